@@ -1,0 +1,30 @@
+// What a client asks the server to run.
+
+pub type ClientId = distinct Int
+
+// A call's id, a journey or a kind of work. It's safe to put in a reply as it is.
+pub type Name = Text where 1 <= it.size <= 64, it.bytes.all(byte => name_bytes.has(byte))
+
+const name_bytes =
+  ascii_set_where(byte => byte is 'a'..='z' | 'A'..='Z' | '0'..='9' | '-' | '_' | '.' | ':' | '/')
+
+// The most important comes first.
+pub type Importance = critical | high | normal | low
+
+pub data Call {
+  id: Name,
+  journey: Name,
+  importance: Importance,
+  time_allowed: Duration,  // from the call's arrival to its deadline
+  kind: Name,
+
+  // How long the simulated work holds a worker. Only the worker may look at it, since a real
+  // service doesn't know what a call costs until it has run.
+  cost: Duration,
+}
+
+// One arrival of a call. No two have the same ticket, even if one is a retry of the other.
+pub data Attempt { ticket: Int, client: ClientId, call: Call, arrived: MonotonicTime }
+
+// An attempt that has been given to a worker.
+pub data Run { attempt: Attempt, started: MonotonicTime }

@@ -1,0 +1,34 @@
+// An overload test server that sheds calls by importance and user journey. See README.md.
+import cli
+import net
+import tasks
+import server/listener
+import ./shedder { Shedder }
+import ./state { Shared }
+import ./talk
+import ./workers
+
+type WorkerCount = Int where 1 <= it <= 1000
+
+// Runs simulated calls, and sheds whole journeys when there are too many.
+data Options is cli.Cli {
+  listen: net.Address,       // where clients connect
+  workers: WorkerCount = 8,  // how many calls can run at once
+}
+
+// The exit code is 2 for a bad option, and 1 for any other failure.
+fn main() {
+  options = cli.read<Options>("shed")
+  with Shared = state.new(Shedder()) {
+    has_listened = listener.serve(
+      options.listen.host,
+      options.listen.port,
+      talk.options,
+      port => Console.line("listening on {options.listen.line_with_port(port)}"),
+      talk.handle_connection,
+      talk.send_goodbye,
+      background: () => workers.run_all(options.workers),
+    )
+    if not has_listened { tasks.quit(1) }
+  }
+}

@@ -1,0 +1,71 @@
+// These tests run the real main on a simulated network and clock.
+import tasks
+import server/scenarios { checkpoint, send_sigterm, write_bytes, write_bytes_until }
+
+fn with_server(workers: Int = 1, scenario: fn()) {
+  scenarios.run(main, settings: ["--listen", "127.0.0.1:8090", "--workers", "{workers}"], scenario)
+}
+
+// Sends lines on the named connection, which stays open, and waits for `count` lines in reply.
+fn ask(connection: Str, lines: [Str], count: Int, timeout: Duration = 10s) -> List<Text> {
+  text = lines.map(line => "{line}\n").join("")
+  reply = write_bytes_until(
+    connection,
+    text,
+    timeout,
+    so_far => so_far.bytes().count(byte => byte == '\n') >= count,
+  )
+  reply.bytes().utf8_lossy().lines().map(line => copy line)
+}
+
+test "one connection carries many calls, and each is answered when it ends" with scenarios {
+  with_server(workers: 2, () => {
+    calls = ["call a j normal 900 k 300", "call b j normal 900 k 100", "call c j normal 900 k 50"]
+    expect ask("team", calls, 3) == [
+      "done b waited_ms=0 ran_ms=100",
+      "done c waited_ms=100 ran_ms=50",
+      "done a waited_ms=0 ran_ms=300",
+    ]
+  })
+}
+
+test "clients that call at once share the workers, and each gets its own reply" with scenarios {
+  with_server(() => {
+    start = checkpoint().at
+    replies = simulate(
+      only: [],
+      () => tasks.map_index(3, i => ask("client-{i}", ["call c{i} j normal 9000 k 100"], 1)),
+    )
+    for i, lines in replies {
+      expect lines.size == 1 and lines[0].starts_with("done c{i} ")
+    }
+
+    expect checkpoint().at - start >= 300
+  })
+}
+
+test "a bad line closes the connection" with scenarios {
+  with_server(() => {
+    reply = write_bytes("team", "hello\ncall a j normal 900 k 1\n", 1s)
+    expect reply.bytes() == "error not a command\n"
+    expect reply.is_closed()
+  })
+}
+
+test "an id can be used again, but only once it has been answered" with scenarios {
+  with_server(() => {
+    call = "call a j normal 900 k 10"
+    expect ask("team", [call], 1) == ["done a waited_ms=0 ran_ms=10"]
+    expect ask("team", [call, call], 1) == ["error a call with that id hasn't been answered yet"]
+  })
+}
+
+test "a shutdown doesn't wait for an idle client" with scenarios {
+  with_server(() => {
+    expect ask("team", ["call a j normal 900 k 10"], 1).size == 1
+    since = checkpoint()
+    send_sigterm()
+    expect since.exit_codes() == [0]
+    expect checkpoint().at - since.at < 1000
+  })
+}

@@ -1,0 +1,47 @@
+// The lines that clients send and receive. README.md describes them.
+import ./calls { Call, Importance, Name, Run }
+
+pub const max_line_size = 512
+const max_duration = 1h
+
+pub type Command = call(Call)
+
+// Why a line was rejected. The client is told `message`.
+pub table BadLine | message: Str {
+  command         | "not a command"
+  name            | "a name is 1 to 64 letters, digits or any of -_.:/"
+  importance      | "the importance is critical, high, normal or low"
+  duration        | "a time is a whole number of milliseconds, up to an hour"
+  id_in_use       | "a call with that id hasn't been answered yet"
+}
+
+pub fn parse_command(line: [u8]) -> Command fails BadLine {
+  text = line.utf8() else fail BadLine.command
+  match text.words().list() {
+    ["call", id, journey, importance, deadline, kind, cost] => :call(Call {
+      id: parse_name(id),
+      journey: parse_name(journey),
+      importance: Importance.from_name(importance) else fail BadLine.importance,
+      time_allowed: parse_duration(deadline),
+      kind: parse_name(kind),
+      cost: parse_duration(cost),
+    })
+    else => fail BadLine.command
+  }
+}
+
+fn parse_name(word: Str) -> Name fails BadLine { Name.of(word) else fail BadLine.name }
+
+fn parse_duration(word: Str) -> Duration fails BadLine {
+  ms = word.parse_digits(10) else fail BadLine.duration
+  if ms > max_duration.ms() { fail BadLine.duration }
+  Duration.from_ms(Int(ms))
+}
+
+pub fn error_line(bad: BadLine) -> Text { "error {bad.message}\n" }
+
+pub fn result_line(run: Run, ended: MonotonicTime) -> Text {
+  waited = run.started - run.attempt.arrived
+  ran = ended - run.started
+  "done {run.attempt.call.id} waited_ms={waited.ms()} ran_ms={ran.ms()}\n"
+}

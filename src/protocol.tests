@@ -1,0 +1,30 @@
+test "a call's fields are read in order" {
+  expect parse_command("call c1 cart-7 high 250 pay 20") == :call(Call {
+    id: "c1",
+    journey: "cart-7",
+    importance: :high,
+    time_allowed: 250ms,
+    kind: "pay",
+    cost: 20ms,
+  })
+}
+
+test "a time is from 0 to an hour" {
+  expect parse_command("call c j low 3600000 k 0") is :call(call) and call.time_allowed == 1h
+  bad = each("3600001", "-1", "+1", "1.5", "1s", "99999999999999999999")
+  expect parse_command("call c j low {bad} k 1") fails :duration
+  expect parse_command("call c j low 1 k {bad}") fails :duration
+}
+
+test "a name is short and plain" {
+  expect parse_command("call {"x".repeat(64)} j low 1 k 1") is :call(_)
+  bad = each("x".repeat(65), "a=b", "é", "a\u{1b}")
+  expect parse_command("call {bad} j low 1 k 1") fails :name
+  expect parse_command("call c {bad} low 1 k 1") fails :name
+  expect parse_command("call c j low 1 {bad} 1") fails :name
+}
+
+expect parse_command("call c j urgent 1 k 1") fails :importance
+expect parse_command("call c j low 1 k") fails :command
+expect parse_command("") fails :command
+expect parse_command([0xff]) fails :command

@@ -1,0 +1,91 @@
+// The state that connections and workers share: the shedder, and each client's unsent replies.
+import shared_state { SharedState, Table, Tx, Visitor }
+import tasks
+import ./calls { Attempt, Call, ClientId, Name, Run }
+import ./protocol { BadLine, Command }
+import ./shedder { Shedder }
+
+pub const call_admitted = tasks.Notify.new()
+const reply_added = tasks.Notify.new()
+
+pub shared port Shared = SharedState<State>
+
+pub type State {
+  shedder: Shedder,
+  clients: Table<ClientId, Client> = Table(),
+  next_client: Int = 0,
+}
+
+// A connection empties its outbox before it reads another line, so the outbox only ever holds the
+// replies to that line and to calls that were unanswered then.
+type Client {
+  outbox: shared_state.Queue<Text> = shared_state.Queue(),
+  unanswered: shared_state.KeyQueue<Text> = shared_state.KeyQueue(),
+}
+
+fn Client.visit_tables(edit self, edit visitor: Visitor) {
+  @outbox.visit(edit visitor)
+  @unanswered.visit(edit visitor)
+}
+
+fn State.visit_tables(edit self, edit visitor: Visitor) {
+  @shedder.visit_tables(edit visitor)
+  @clients.visit_with_rows(edit visitor, Client.visit_tables)
+}
+
+pub fn new(take shedder: Shedder) -> SharedState<State> {
+  shared_state.new(State { shedder }, State.visit_tables)
+}
+
+pub fn reply_added_for(client: ClientId) -> tasks.Notify { reply_added.derive(Int(client)) }
+
+pub fn State.join(edit self) -> ClientId {
+  client = ClientId(@next_client)
+  @next_client += 1
+  @clients.put(client, Client {})
+  client
+}
+
+pub fn State.leave(edit self, client: ClientId) { @clients.remove(client) }
+
+pub fn State.has_replies(self, client: ClientId) -> Bool {
+  not @clients.at(client).outbox.is_empty()
+}
+
+pub fn State.take_replies(edit self, client: ClientId) -> Text {
+  edit outbox = @clients.at_to_edit(client).outbox
+  var replies = ""
+  while outbox.pop_front() is some(line) { replies.add(line) }
+  replies
+}
+
+pub fn State.obey(edit self, edit tx: Tx, client: ClientId, command: Command, now: MonotonicTime)
+    fails BadLine {
+  match command {
+    :call(call) => @submit(edit tx, client, call, now)
+  }
+}
+
+fn State.submit(edit self, edit tx: Tx, client: ClientId, call: Call, now: MonotonicTime)
+    fails BadLine {
+  // If two calls shared an id, the client couldn't tell which of them a reply was about.
+  edit unanswered = @clients.at_to_edit(client).unanswered
+  if unanswered.has(call.id) { fail BadLine.id_in_use }
+  unanswered.push_back(call.id)
+
+  @shedder.submit(client, call, now)
+  tx.wake_all(call_admitted)
+}
+
+pub fn State.start_next(edit self, now: MonotonicTime) -> Run? { @shedder.start_next(now) }
+
+pub fn State.complete(edit self, edit tx: Tx, run: Run, now: MonotonicTime) {
+  @answer(edit tx, run.attempt, protocol.result_line(run, now))
+}
+
+fn State.answer(edit self, edit tx: Tx, attempt: Attempt, take line: Text) {
+  edit client = @clients.get_to_edit(attempt.client) else return  // It has disconnected.
+  client.unanswered.remove(attempt.call.id)
+  client.outbox.push_back(line)
+  tx.wake_all(reply_added_for(attempt.client))
+}
