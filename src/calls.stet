@@ -1,4 +1,5 @@
 // What a client asks the server to run.
+import ./ranks { Rank }
 
 pub type ClientId = distinct Int
 
@@ -23,8 +24,17 @@ pub data Call {
   cost: Duration,
 }
 
-// One arrival of a call. No two have the same ticket, even if one is a retry of the other.
-pub data Attempt { ticket: Int, client: ClientId, call: Call, arrived: MonotonicTime }
+// Tickets count up, so no two attempts have the same one, even if one is a retry of the other.
+pub type Ticket = Int
+
+// One arrival of a call.
+pub data Attempt {
+  ticket: Ticket,
+  client: ClientId,
+  call: Call,
+  rank: Rank,
+  arrived: MonotonicTime,
+}
 
 // An attempt that has been given to a worker.
 pub data Run { attempt: Attempt, started: MonotonicTime }

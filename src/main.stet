@@ -3,7 +3,7 @@ import cli
 import net
 import tasks
 import server/listener
-import ./shedder { Shedder }
+import ./shedder { Settings, Shedder }
 import ./state { Shared }
 import ./talk
 import ./workers
@@ -14,12 +14,14 @@ type WorkerCount = Int where 1 <= it <= 1000
 data Options is cli.Cli {
   listen: net.Address,       // where clients connect
   workers: WorkerCount = 8,  // how many calls can run at once
+  seed: u64 = 0,             // decides which journeys are favored
 }
 
 // The exit code is 2 for a bad option, and 1 for any other failure.
 fn main() {
   options = cli.read<Options>("shed")
-  with Shared = state.new(Shedder()) {
+  settings = Settings { seed: options.seed }
+  with Shared = state.new(Shedder(settings)) {
     has_listened = listener.serve(
       options.listen.host,
       options.listen.port,

@@ -1,6 +1,6 @@
 // These tests run the real main on a simulated network and clock.
 import tasks
-import server/scenarios { checkpoint, send_sigterm, write_bytes, write_bytes_until }
+import server/scenarios { checkpoint, close, send_sigterm, wait, write_bytes, write_bytes_until }
 
 fn with_server(workers: Int = 1, scenario: fn()) {
   scenarios.run(main, settings: ["--listen", "127.0.0.1:8090", "--workers", "{workers}"], scenario)
@@ -26,6 +26,24 @@ test "one connection carries many calls, and each is answered when it ends" with
       "done c waited_ms=100 ran_ms=50",
       "done a waited_ms=0 ran_ms=300",
     ]
+  })
+}
+
+test "a free worker takes the most important call" with scenarios {
+  with_server(() => {
+    _ = ask("team", ["call first j low 900 k 20"], 1, 5ms)
+    calls = ["call c j low 900 k 1", "call b j high 900 k 1", "call a j critical 900 k 1"]
+    ids = ask("team", calls, 4).map(line => copy line.words().list()[1])
+    expect ids == ["first", "a", "b", "c"]
+  })
+}
+
+test "the waiting calls of a client that has gone don't take a worker" with scenarios {
+  with_server(() => {
+    _ = ask("gone", ["call a j high 9000 k 100", "call b j high 9000 k 5000"], 1, 5ms)
+    close("gone")
+    wait(1s)
+    expect ask("team", ["call c j low 9000 k 1"], 1) == ["done c waited_ms=0 ran_ms=1"]
   })
 }
 

@@ -1,19 +1,29 @@
 // Decides what runs and when. It never waits or reads a clock, so a test can drive it directly.
-import shared_state { Queue, Visitor }
-import ./calls { Attempt, Call, ClientId, Run }
+import shared_state { Visitor }
+import ./calls { Attempt, Call, ClientId, Run, Ticket }
+import ./line { Line }
+import ./ranks { Seed }
 
-pub type Shedder { waiting: Queue<Attempt> = Queue(), next_ticket: Int = 0 }
+pub data Settings { seed: Seed = 0 }
 
-pub fn Shedder.new() -> Shedder { Shedder {} }
+pub type Shedder { settings: Settings, line: Line = Line(), next_ticket: Ticket = 0 }
 
-pub fn Shedder.visit_tables(edit self, edit visitor: Visitor) { @waiting.visit(edit visitor) }
+pub fn Shedder.new(settings: Settings) -> Shedder { Shedder { settings } }
+
+pub fn Shedder.visit_tables(edit self, edit visitor: Visitor) { @line.visit_tables(edit visitor) }
 
 pub fn Shedder.submit(edit self, client: ClientId, take call: Call, now: MonotonicTime) {
-  @waiting.push_back(Attempt { ticket: @next_ticket, client, call, arrived: now })
+  rank = ranks.rank_of(@settings.seed, call.journey, call.importance)
+  @line.add(Attempt { ticket: @next_ticket, client, call, rank, arrived: now })
   @next_ticket += 1
 }
 
 // Picks the call for a worker that's free.
 pub fn Shedder.start_next(edit self, now: MonotonicTime) -> Run? {
-  Run { attempt: try @waiting.pop_front(), started: now }
+  Run { attempt: try @line.remove_next(), started: now }
+}
+
+// Drops the waiting calls of a client that has disconnected.
+pub fn Shedder.withdraw(edit self, client: ClientId) {
+  _ = @line.remove_where(attempt => attempt.client == client)
 }

@@ -46,7 +46,10 @@ pub fn State.join(edit self) -> ClientId {
   client
 }
 
-pub fn State.leave(edit self, client: ClientId) { @clients.remove(client) }
+pub fn State.leave(edit self, client: ClientId) {
+  if not @clients.at(client).unanswered.is_empty() { @shedder.withdraw(client) }
+  @clients.remove(client)
+}
 
 pub fn State.has_replies(self, client: ClientId) -> Bool {
   not @clients.at(client).outbox.is_empty()

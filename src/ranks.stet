@@ -1,0 +1,16 @@
+// Every call has a rank, from its importance and its journey and nothing else. 0 is the best.
+import siphash
+import ./calls { Importance }
+
+// Each importance has this many ranks, and a journey draws the same one of them in each.
+const lots = 256
+pub const rank_count = 4 * lots
+
+pub type Rank = Int where 0 <= it < rank_count
+pub type Seed = u64
+
+// The seed never changes while the server runs. If it did, a retry could draw a better lot.
+pub fn rank_of(seed: Seed, journey: Str, importance: Importance) -> Rank {
+  lot = Int(siphash.siphash13([0; 16], seed, journey) % lots)
+  Int(importance) * lots + lot
+}
