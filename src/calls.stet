@@ -36,5 +36,14 @@ pub data Attempt {
   arrived: MonotonicTime,
 }
 
+pub fn Attempt.deadline(self) -> MonotonicTime { @arrived + @call.time_allowed }
+
+pub type Reason = deadline
+
+// An attempt that never ran, and never will.
+pub data Refusal { attempt: Attempt, reason: Reason }
+
 // An attempt that has been given to a worker.
 pub data Run { attempt: Attempt, started: MonotonicTime }
+
+pub fn Run.is_late(self, ended: MonotonicTime) -> Bool { ended > @attempt.deadline() }

@@ -31,16 +31,34 @@ test "one connection carries many calls, and each is answered when it ends" with
 
 test "a free worker takes the most important call" with scenarios {
   with_server(() => {
-    _ = ask("team", ["call first j low 900 k 20"], 1, 5ms)
+    _ = ask("team", ["call first j low 900 k 300"], 1, 5ms)
     calls = ["call c j low 900 k 1", "call b j high 900 k 1", "call a j critical 900 k 1"]
     ids = ask("team", calls, 4).map(line => copy line.words().list()[1])
     expect ids == ["first", "a", "b", "c"]
   })
 }
 
+test "a call is refused when its deadline passes, even though no worker is free" with scenarios {
+  with_server(() => {
+    calls = ["call slow j high 9000 k 1000", "call b j high 400 k 500"]
+    expect ask("team", calls, 1, 420ms) == ["refused b deadline"]
+
+    // If b had run, c would have had to wait for it.
+    expect ask("team", [], 1) == ["done slow waited_ms=0 ran_ms=1000"]
+    expect ask("team", ["call c j low 9000 k 1"], 1) == ["done c waited_ms=0 ran_ms=1"]
+  })
+}
+
+test "work that overruns its deadline is late, and not refused" with scenarios {
+  with_server(() => {
+    expect ask("team", ["call a j high 50 k 50"], 1) == ["done a waited_ms=0 ran_ms=50"]
+    expect ask("team", ["call b j high 50 other 51"], 1) == ["late b waited_ms=0 ran_ms=51"]
+  })
+}
+
 test "the waiting calls of a client that has gone don't take a worker" with scenarios {
   with_server(() => {
-    _ = ask("gone", ["call a j high 9000 k 100", "call b j high 9000 k 5000"], 1, 5ms)
+    _ = ask("gone", ["call a j high 9000 k 500", "call b j high 9000 k 5000"], 1, 5ms)
     close("gone")
     wait(1s)
     expect ask("team", ["call c j low 9000 k 1"], 1) == ["done c waited_ms=0 ran_ms=1"]

@@ -1,5 +1,5 @@
 // The lines that clients send and receive. README.md describes them.
-import ./calls { Call, Importance, Name, Run }
+import ./calls { Call, Importance, Name, Refusal, Run }
 
 pub const max_line_size = 512
 const max_duration = 1h
@@ -43,5 +43,13 @@ pub fn error_line(bad: BadLine) -> Text { "error {bad.message}\n" }
 pub fn result_line(run: Run, ended: MonotonicTime) -> Text {
   waited = run.started - run.attempt.arrived
   ran = ended - run.started
-  "done {run.attempt.call.id} waited_ms={waited.ms()} ran_ms={ran.ms()}\n"
+  outcome = if run.is_late(ended) { "late" } else { "done" }
+  "{outcome} {run.attempt.call.id} waited_ms={waited.ms()} ran_ms={ran.ms()}\n"
+}
+
+pub fn refusal_line(refusal: Refusal) -> Text {
+  id = refusal.attempt.call.id
+  match refusal.reason {
+    :deadline => "refused {id} deadline\n"
+  }
 }

@@ -1,8 +1,10 @@
 // Decides what runs and when. It never waits or reads a clock, so a test can drive it directly.
 import shared_state { Visitor }
-import ./calls { Attempt, Call, ClientId, Run, Ticket }
+import ./calls { Attempt, Call, ClientId, Refusal, Run, Ticket }
 import ./line { Line }
 import ./ranks { Seed }
+
+pub const tick_interval = 10ms
 
 pub data Settings { seed: Seed = 0 }
 
@@ -12,15 +14,38 @@ pub fn Shedder.new(settings: Settings) -> Shedder { Shedder { settings } }
 
 pub fn Shedder.visit_tables(edit self, edit visitor: Visitor) { @line.visit_tables(edit visitor) }
 
-pub fn Shedder.submit(edit self, client: ClientId, take call: Call, now: MonotonicTime) {
+// Takes in a call, and returns the calls that are refused as a result.
+pub fn Shedder.submit(
+  edit self,
+  client: ClientId,
+  take call: Call,
+  now: MonotonicTime,
+) -> List<Refusal> {
   rank = ranks.rank_of(@settings.seed, call.journey, call.importance)
-  @line.add(Attempt { ticket: @next_ticket, client, call, rank, arrived: now })
+  attempt = Attempt { ticket: @next_ticket, client, call, rank, arrived: now }
   @next_ticket += 1
+  if not has_time(attempt, now) { return [Refusal { attempt, reason: :deadline }] }
+  @line.add(attempt)
+  []
 }
 
-// Picks the call for a worker that's free.
-pub fn Shedder.start_next(edit self, now: MonotonicTime) -> Run? {
-  Run { attempt: try @line.remove_next(), started: now }
+fn has_time(attempt: Attempt, now: MonotonicTime) -> Bool { now < attempt.deadline() }
+
+// Picks the call for a worker that's free. It also returns the calls that it had to pass over.
+pub fn Shedder.start_next(edit self, now: MonotonicTime) -> (Run?, List<Refusal>) {
+  var refusals = List<Refusal>()
+  while @line.remove_next() is some(attempt) {
+    if has_time(attempt, now) { return (Run { attempt, started: now }, refusals) }
+    refusals.push(Refusal { attempt, reason: :deadline })
+  }
+
+  (none, refusals)
+}
+
+// Call this every `tick_interval`, so that a refusal doesn't have to wait for a free worker.
+pub fn Shedder.tick(edit self, now: MonotonicTime) -> List<Refusal> {
+  out_of_time = @line.remove_where(attempt => not has_time(attempt, now))
+  out_of_time.map(attempt => Refusal { attempt, reason: :deadline })
 }
 
 // Drops the waiting calls of a client that has disconnected.

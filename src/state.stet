@@ -1,7 +1,7 @@
 // The state that connections and workers share: the shedder, and each client's unsent replies.
 import shared_state { SharedState, Table, Tx, Visitor }
 import tasks
-import ./calls { Attempt, Call, ClientId, Name, Run }
+import ./calls { Attempt, Call, ClientId, Refusal, Run }
 import ./protocol { BadLine, Command }
 import ./shedder { Shedder }
 
@@ -76,14 +76,28 @@ fn State.submit(edit self, edit tx: Tx, client: ClientId, call: Call, now: Monot
   if unanswered.has(call.id) { fail BadLine.id_in_use }
   unanswered.push_back(call.id)
 
-  @shedder.submit(client, call, now)
+  @refuse(edit tx, @shedder.submit(client, call, now))
   tx.wake_all(call_admitted)
 }
 
-pub fn State.start_next(edit self, now: MonotonicTime) -> Run? { @shedder.start_next(now) }
+pub fn State.start_next(edit self, edit tx: Tx, now: MonotonicTime) -> Run? {
+  (run, refusals) = @shedder.start_next(now)
+  @refuse(edit tx, refusals)
+  run
+}
+
+pub fn State.tick(edit self, edit tx: Tx, now: MonotonicTime) {
+  @refuse(edit tx, @shedder.tick(now))
+}
 
 pub fn State.complete(edit self, edit tx: Tx, run: Run, now: MonotonicTime) {
   @answer(edit tx, run.attempt, protocol.result_line(run, now))
+}
+
+fn State.refuse(edit self, edit tx: Tx, refusals: [Refusal]) {
+  for refusal in refusals {
+    @answer(edit tx, refusal.attempt, protocol.refusal_line(refusal))
+  }
 }
 
 fn State.answer(edit self, edit tx: Tx, attempt: Attempt, take line: Text) {

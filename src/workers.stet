@@ -1,11 +1,21 @@
-// The server's capacity: a fixed number of workers, each of which runs one call at a time.
+// The server's capacity: a fixed number of workers, each of which runs one call at a time. A timer
+// runs beside them.
 import shared_state
 import tasks
 import ./calls { Run }
+import ./shedder
 import ./state { Shared }
 
 // Runs until it's canceled.
-pub fn run_all(count: Int) {
+pub fn run_all(count: Int) { _ = tasks.all(() => run_pool(count), keep_time) }
+
+fn keep_time() {
+  while tasks.sleep(shedder.tick_interval) is :woke {
+    shared_state.change(Shared, (shared, tx) => shared.tick(edit tx, Clock.monotonic()))
+  }
+}
+
+fn run_pool(count: Int) {
   tasks.workers(
     max_tasks: count,
     () => state.call_admitted.wait_for_item(start_next),
@@ -14,7 +24,7 @@ pub fn run_all(count: Int) {
 }
 
 fn start_next() -> Run? {
-  shared_state.change(Shared, (shared, _) => shared.start_next(Clock.monotonic()))
+  shared_state.change(Shared, (shared, tx) => shared.start_next(edit tx, Clock.monotonic()))
 }
 
 fn work(run: Run) {
