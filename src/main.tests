@@ -56,6 +56,18 @@ test "work that overruns its deadline is late, and not refused" with scenarios {
   })
 }
 
+test "a call that typically wouldn't meet its deadline is refused at once" with scenarios {
+  with_server(() => {
+    expect ask("team", ["costs"], 1) == ["costs"]
+    _ = ask("team", ["call a j high 900 pay 500", "call b j high 900 search 2"], 2)
+    expect ask("team", ["costs"], 1) == ["costs pay=500.0 search=2.0"]
+
+    // The server goes by what it has learned, and can't see that this one would be quick.
+    expect ask("team", ["call c j high 499 pay 1"], 1, 5ms) == ["refused c deadline"]
+    expect ask("team", ["call d j high 499 search 1"], 1) == ["done d waited_ms=0 ran_ms=1"]
+  })
+}
+
 test "the waiting calls of a client that has gone don't take a worker" with scenarios {
   with_server(() => {
     _ = ask("gone", ["call a j high 9000 k 500", "call b j high 9000 k 5000"], 1, 5ms)

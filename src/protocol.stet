@@ -4,7 +4,7 @@ import ./calls { Call, Importance, Name, Refusal, Run }
 pub const max_line_size = 512
 const max_duration = 1h
 
-pub type Command = call(Call)
+pub type Command = call(Call) | costs
 
 // Why a line was rejected. The client is told `message`.
 pub table BadLine | message: Str {
@@ -26,6 +26,7 @@ pub fn parse_command(line: [u8]) -> Command fails BadLine {
       kind: parse_name(kind),
       cost: parse_duration(cost),
     })
+    ["costs"] => :costs
     else => fail BadLine.command
   }
 }
@@ -52,4 +53,9 @@ pub fn refusal_line(refusal: Refusal) -> Text {
   match refusal.reason {
     :deadline => "refused {id} deadline\n"
   }
+}
+
+pub fn costs_line(costs: [(Name, Duration)]) -> Text {
+  fields = costs.map(((kind, cost)) => " {kind}={(cost.float_seconds() * 1000.0).to_fixed(1)}")
+  "costs{fields.join("")}\n"
 }

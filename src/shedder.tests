@@ -33,6 +33,15 @@ test "a tick refuses only the calls that have expired" {
   expect ids_of(shedder.tick(now + 40ms)) == ["a"]
 }
 
+test "a waiting call is refused as soon as its typical cost no longer fits" {
+  var shedder = Shedder(Settings {})
+  now = Clock.monotonic()
+  shedder.costs.learn("k", 30ms, now)
+  _ = shedder.submit(team, call_in("a", time_allowed: 100ms), now)
+  expect shedder.tick(now + 70ms) == []
+  expect ids_of(shedder.tick(now + 71ms)) == ["a"]
+}
+
 test "a retry goes behind the calls that already wait at its rank" {
   var shedder = Shedder(Settings {})
   now = Clock.monotonic()

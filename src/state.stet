@@ -66,6 +66,7 @@ pub fn State.obey(edit self, edit tx: Tx, client: ClientId, command: Command, no
     fails BadLine {
   match command {
     :call(call) => @submit(edit tx, client, call, now)
+    :costs => @tell(client, protocol.costs_line(@shedder.costs.list()))
   }
 }
 
@@ -91,7 +92,13 @@ pub fn State.tick(edit self, edit tx: Tx, now: MonotonicTime) {
 }
 
 pub fn State.complete(edit self, edit tx: Tx, run: Run, now: MonotonicTime) {
+  @shedder.complete(run, now)
   @answer(edit tx, run.attempt, protocol.result_line(run, now))
+}
+
+// Replies to the command that the client's own task is running, so there's nobody to wake.
+fn State.tell(edit self, client: ClientId, take line: Text) {
+  @clients.at_to_edit(client).outbox.push_back(line)
 }
 
 fn State.refuse(edit self, edit tx: Tx, refusals: [Refusal]) {

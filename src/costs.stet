@@ -1,0 +1,58 @@
+// Learns what each kind of call typically costs, from the time that its runs took.
+import shared_state { KeyQueue, Table, Visitor }
+import ./calls { Name }
+
+const max_kinds = 1000
+const samples_averaged = 8
+
+// An estimate that's too high gets its calls refused, and then no run would ever correct it. So one
+// that's this old no longer refuses anything, and the next run replaces it.
+const trusted_for = 10s
+
+// The plain mean of the first few samples, and a moving average after that.
+type Average { value: Duration = 0s, samples: Size = 0 }
+
+fn Average.add(edit self, sample: Duration) {
+  @samples = min(@samples + 1, samples_averaged)
+  @value += (sample - @value) / @samples
+}
+
+type Estimate { average: Average, measured: MonotonicTime }
+
+fn Estimate.is_trusted(self, now: MonotonicTime) -> Bool { now - @measured < trusted_for }
+
+pub type Costs {
+  estimates: Table<Name, Estimate> = Table(),
+  oldest_first: KeyQueue<Name> = KeyQueue(),
+}
+
+pub fn Costs.new() -> Costs { Costs {} }
+
+pub fn Costs.visit_tables(edit self, edit visitor: Visitor) {
+  @estimates.visit(edit visitor)
+  @oldest_first.visit(edit visitor)
+}
+
+pub fn Costs.learn(edit self, kind: Name, took: Duration, now: MonotonicTime) {
+  var average = Average {}
+  if @estimates.get(kind) is some(known) and known.is_trusted(now) { average = known.average }
+  average.add(took)
+  @estimates.put(kind, Estimate { average, measured: now })
+
+  @oldest_first.remove(kind)
+  @oldest_first.push_back(kind)
+  if @oldest_first.size() > max_kinds and @oldest_first.pop_front() is some(oldest) {
+    @estimates.remove(oldest)
+  }
+}
+
+// The typical cost of a kind, if it's recent enough to refuse a call by.
+pub fn Costs.trusted(self, kind: Name, now: MonotonicTime) -> Duration? {
+  estimate = try @estimates.get(kind)
+  if estimate.is_trusted(now) { estimate.average.value } else { none }
+}
+
+// Every kind with its typical cost, in order of name.
+pub fn Costs.list(self) -> List<(Name, Duration)> {
+  @estimates.keys().sorted().map(kind => (kind, @estimates.at(kind).average.value))
+}

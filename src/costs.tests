@@ -1,0 +1,38 @@
+test "each kind's estimate starts as the mean of its runs" {
+  var costs = Costs()
+  now = Clock.monotonic()
+  for took in [10ms, 30ms, 20ms] { costs.learn("search", took, now) }
+  costs.learn("pay", 100ms, now)
+  expect costs.list() == [("pay", 100ms), ("search", 20ms)]
+  expect costs.trusted("ship", now) is none
+}
+
+test "an estimate follows a lasting change, and is only nudged by one odd run" {
+  var costs = Costs()
+  now = Clock.monotonic()
+  for _ in 0..100 { costs.learn("pay", 10ms, now) }
+  costs.learn("pay", 90ms, now)
+  expect costs.trusted("pay", now) == 20ms
+  for _ in 0..40 { costs.learn("pay", 90ms, now) }
+  expect costs.trusted("pay", now) is some(cost) and 89ms <= cost <= 90ms
+}
+
+test "an old estimate isn't trusted, and the next run replaces it" {
+  var costs = Costs()
+  now = Clock.monotonic()
+  costs.learn("pay", 1h, now)
+  expect costs.trusted("pay", now + 9999ms) == 1h
+  expect costs.trusted("pay", now + 10s) is none
+  costs.learn("pay", 5ms, now + 10s)
+  expect costs.trusted("pay", now + 10s) == 5ms
+}
+
+test "with too many kinds, the one that ran longest ago is forgotten" {
+  var costs = Costs()
+  now = Clock.monotonic()
+  for n in 0..max_kinds { costs.learn("kind-{n}", 1ms, now) }
+  costs.learn("kind-0", 1ms, now)
+  costs.learn("another", 1ms, now)
+  expect costs.list().size == max_kinds
+  expect costs.trusted("kind-0", now) == 1ms and costs.trusted("kind-1", now) is none
+}
