@@ -38,7 +38,9 @@ pub data Attempt {
 
 pub fn Attempt.deadline(self) -> MonotonicTime { @arrived + @call.time_allowed }
 
-pub type Reason = deadline
+pub type Reason =
+  | deadline   // It expired, or had less time left than its kind typically takes.
+  | withdrawn  // Its client disconnected.
 
 // An attempt that never ran, and never will.
 pub data Refusal { attempt: Attempt, reason: Reason }

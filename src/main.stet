@@ -9,18 +9,21 @@ import ./talk
 import ./workers
 
 type WorkerCount = Int where 1 <= it <= 1000
+type JourneyTimeout = Duration where it > 0s
 
 // Runs simulated calls, and sheds whole journeys when there are too many.
 data Options is cli.Cli {
   listen: net.Address,       // where clients connect
   workers: WorkerCount = 8,  // how many calls can run at once
   seed: u64 = 0,             // decides which journeys are favored
+  // how long a journey may be quiet before it counts as abandoned
+  journey_timeout: JourneyTimeout = 30s,
 }
 
 // The exit code is 2 for a bad option, and 1 for any other failure.
 fn main() {
   options = cli.read<Options>("shed")
-  settings = Settings { seed: options.seed }
+  settings = Settings { seed: options.seed, journey_timeout: options.journey_timeout }
   with Shared = state.new(Shedder(settings)) {
     has_listened = listener.serve(
       options.listen.host,

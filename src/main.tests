@@ -18,6 +18,12 @@ fn ask(connection: Str, lines: [Str], count: Int, timeout: Duration = 10s) -> Li
   reply.bytes().utf8_lossy().lines().map(line => copy line)
 }
 
+// Asks for a report, and returns the named fields of it.
+fn reported(names: [Str]) -> Text {
+  report = ask("observer", ["report"], 1)[0]
+  report.words().filter(field => names.has(field.cut('=').0)).join(" ")
+}
+
 test "one connection carries many calls, and each is answered when it ends" with scenarios {
   with_server(workers: 2, () => {
     calls = ["call a j normal 900 k 300", "call b j normal 900 k 100", "call c j normal 900 k 50"]
@@ -65,6 +71,36 @@ test "a call that typically wouldn't meet its deadline is refused at once" with 
     // The server goes by what it has learned, and can't see that this one would be quick.
     expect ask("team", ["call c j high 499 pay 1"], 1, 5ms) == ["refused c deadline"]
     expect ask("team", ["call d j high 499 search 1"], 1) == ["done d waited_ms=0 ran_ms=1"]
+  })
+}
+
+test "work on journeys that never finish is reported as wasted" with scenarios {
+  with_server(workers: 4, () => {
+    calls = [
+      "call a1 ann normal 900 cart 10",
+      "call a2 ann normal 900 pay 20",
+      "call b1 bob normal 900 cart 40",
+      "call b2 bob normal 0 pay 20",
+      "call c1 cy normal 900 cart 80",
+      "call d1 di normal 0 cart 10",
+      "finish ann",
+    ]
+    expect ask("team", calls, 7).has("busy ann")
+    expect ask("team", ["finish ann", "abandon bob", "abandon di", "finish ann"], 4) == [
+      "finished ann work_ms=30",
+      "abandoned bob work_ms=40",
+      "abandoned di work_ms=0",
+      "unknown ann",
+    ]
+    expect reported(["calls", "done", "deadline"]) == "calls=6 done=4 deadline=2"
+    journey_counts = ["open", "finished", "broken", "turned_away"]
+    work = ["open_ms", "useful_ms", "wasted_ms"]
+    expect reported(journey_counts) == "open=1 finished=1 broken=1 turned_away=1"
+    expect reported(work) == "open_ms=80 useful_ms=30 wasted_ms=40"
+
+    wait(30s)
+    expect reported(journey_counts) == "open=0 finished=1 broken=2 turned_away=1"
+    expect reported(work) == "open_ms=0 useful_ms=30 wasted_ms=120"
   })
 }
 

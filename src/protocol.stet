@@ -1,10 +1,12 @@
 // The lines that clients send and receive. README.md describes them.
 import ./calls { Call, Importance, Name, Refusal, Run }
+import ./journeys { Ending, NotEnded }
+import ./shedder { Report }
 
 pub const max_line_size = 512
 const max_duration = 1h
 
-pub type Command = call(Call) | costs
+pub type Command = call(Call) | end(journey: Name, Ending) | report | costs
 
 // Why a line was rejected. The client is told `message`.
 pub table BadLine | message: Str {
@@ -26,6 +28,9 @@ pub fn parse_command(line: [u8]) -> Command fails BadLine {
       kind: parse_name(kind),
       cost: parse_duration(cost),
     })
+    ["finish", journey] => :end(parse_name(journey), :finished)
+    ["abandon", journey] => :end(parse_name(journey), :abandoned)
+    ["report"] => :report
     ["costs"] => :costs
     else => fail BadLine.command
   }
@@ -52,7 +57,34 @@ pub fn refusal_line(refusal: Refusal) -> Text {
   id = refusal.attempt.call.id
   match refusal.reason {
     :deadline => "refused {id} deadline\n"
+    :withdrawn => "refused {id} withdrawn\n"
   }
+}
+
+pub fn ended_line(journey: Name, ending: Ending, work: Duration) -> Text {
+  "{ending.name} {journey} work_ms={work.ms()}\n"
+}
+
+pub fn not_ended_line(journey: Name, why: NotEnded) -> Text { "{why.name} {journey}\n" }
+
+pub fn report_line(report: Report) -> Text {
+  fields = [
+    "calls={report.calls}",
+    "waiting={report.waiting}",
+    "running={report.tally.running}",
+    "done={report.tally.done}",
+    "late={report.tally.late}",
+    "deadline={report.tally.deadline}",
+    "withdrawn={report.tally.withdrawn}",
+    "open={report.open_journeys}",
+    "finished={report.totals.finished}",
+    "broken={report.totals.broken}",
+    "turned_away={report.totals.turned_away}",
+    "open_ms={report.totals.open_work.ms()}",
+    "useful_ms={report.totals.useful_work.ms()}",
+    "wasted_ms={report.totals.wasted_work.ms()}",
+  ]
+  "report {fields.join(" ")}\n"
 }
 
 pub fn costs_line(costs: [(Name, Duration)]) -> Text {

@@ -1,26 +1,49 @@
 // Decides what runs and when. It never waits or reads a clock, so a test can drive it directly.
 import shared_state { Visitor }
-import ./calls { Attempt, Call, ClientId, Refusal, Run, Ticket }
+import ./calls { Attempt, Call, ClientId, Name, Reason, Refusal, Run, Ticket }
 import ./costs { Costs }
+import ./journeys { Ending, Journeys, NotEnded }
 import ./line { Line }
 import ./ranks { Seed }
 
 pub const tick_interval = 10ms
 
-pub data Settings { seed: Seed = 0 }
+pub data Settings { seed: Seed = 0, journey_timeout: Duration = 30s }
+
+// What has become of the calls that have left the line, or never joined it.
+pub data Tally {
+  running: Int = 0,
+  done: Int = 0,
+  late: Int = 0,
+  deadline: Int = 0,
+  withdrawn: Int = 0,
+}
+
+pub data Report {
+  calls: Int,
+  waiting: Int,
+  tally: Tally,
+  open_journeys: Int,
+  totals: journeys.Totals,
+}
 
 pub type Shedder {
   settings: Settings,
   line: Line = Line(),
   pub readonly costs: Costs = Costs(),
+  journeys: Journeys,
+  tally: Tally = Tally {},
   next_ticket: Ticket = 0,
 }
 
-pub fn Shedder.new(settings: Settings) -> Shedder { Shedder { settings } }
+pub fn Shedder.new(settings: Settings) -> Shedder {
+  Shedder { settings, journeys: Journeys(settings.journey_timeout) }
+}
 
 pub fn Shedder.visit_tables(edit self, edit visitor: Visitor) {
   @line.visit_tables(edit visitor)
   @costs.visit_tables(edit visitor)
+  @journeys.visit_tables(edit visitor)
 }
 
 // Takes in a call, and returns the calls that are refused as a result.
@@ -30,10 +53,11 @@ pub fn Shedder.submit(
   take call: Call,
   now: MonotonicTime,
 ) -> List<Refusal> {
+  @journeys.call_arrived(call.journey, now)
   rank = ranks.rank_of(@settings.seed, call.journey, call.importance)
   attempt = Attempt { ticket: @next_ticket, client, call, rank, arrived: now }
   @next_ticket += 1
-  if not has_time(attempt, @costs, now) { return [Refusal { attempt, reason: :deadline }] }
+  if not has_time(attempt, @costs, now) { return [@refuse(attempt, :deadline, now)] }
   @line.add(attempt)
   []
 }
@@ -50,8 +74,12 @@ fn has_time(attempt: Attempt, costs: Costs, now: MonotonicTime) -> Bool {
 pub fn Shedder.start_next(edit self, now: MonotonicTime) -> (Run?, List<Refusal>) {
   var refusals = List<Refusal>()
   while @line.remove_next() is some(attempt) {
-    if has_time(attempt, @costs, now) { return (Run { attempt, started: now }, refusals) }
-    refusals.push(Refusal { attempt, reason: :deadline })
+    if has_time(attempt, @costs, now) {
+      @tally.running += 1
+      return (Run { attempt, started: now }, refusals)
+    }
+
+    refusals.push(@refuse(attempt, :deadline, now))
   }
 
   (none, refusals)
@@ -59,16 +87,57 @@ pub fn Shedder.start_next(edit self, now: MonotonicTime) -> (Run?, List<Refusal>
 
 // Records that a worker has run a call to its end.
 pub fn Shedder.complete(edit self, run: Run, now: MonotonicTime) {
-  @costs.learn(run.attempt.call.kind, now - run.started, now)
+  took = now - run.started
+  @costs.learn(run.attempt.call.kind, took, now)
+  @journeys.call_answered(run.attempt.call.journey, took, now)
+  @tally.running -= 1
+  if run.is_late(now) { @tally.late += 1 } else { @tally.done += 1 }
 }
 
 // Call this every `tick_interval`, so that a refusal doesn't have to wait for a free worker.
 pub fn Shedder.tick(edit self, now: MonotonicTime) -> List<Refusal> {
+  @journeys.abandon_timed_out(now)
   out_of_time = @line.remove_where(attempt => not has_time(attempt, @costs, now))
-  out_of_time.map(attempt => Refusal { attempt, reason: :deadline })
+  @refuse_all(out_of_time, :deadline, now)
 }
 
 // Drops the waiting calls of a client that has disconnected.
-pub fn Shedder.withdraw(edit self, client: ClientId) {
-  _ = @line.remove_where(attempt => attempt.client == client)
+pub fn Shedder.withdraw(edit self, client: ClientId, now: MonotonicTime) -> List<Refusal> {
+  @refuse_all(@line.remove_where(attempt => attempt.client == client), :withdrawn, now)
+}
+
+fn Shedder.refuse(edit self, take attempt: Attempt, reason: Reason, now: MonotonicTime) -> Refusal {
+  @journeys.call_answered(attempt.call.journey, none, now)
+  match reason {
+    :deadline => @tally.deadline += 1
+    :withdrawn => @tally.withdrawn += 1
+  }
+
+  Refusal { attempt, reason }
+}
+
+fn Shedder.refuse_all(
+  edit self,
+  attempts: [Attempt],
+  reason: Reason,
+  now: MonotonicTime,
+) -> List<Refusal> {
+  var refusals = List<Refusal>()
+  for attempt in attempts { refusals.push(@refuse(attempt, reason, now)) }
+  refusals
+}
+
+// Returns the work that was done for the journey.
+pub fn Shedder.end_journey(edit self, name: Name, ending: Ending) -> Duration fails NotEnded {
+  @journeys.end(name, ending)
+}
+
+pub fn Shedder.report(self) -> Report {
+  Report {
+    calls: @next_ticket,
+    waiting: @line.size(),
+    tally: @tally,
+    open_journeys: @journeys.open_count(),
+    totals: @journeys.totals,
+  }
 }

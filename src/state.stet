@@ -1,7 +1,8 @@
 // The state that connections and workers share: the shedder, and each client's unsent replies.
 import shared_state { SharedState, Table, Tx, Visitor }
 import tasks
-import ./calls { Attempt, Call, ClientId, Refusal, Run }
+import ./calls { Attempt, Call, ClientId, Name, Refusal, Run }
+import ./journeys { Ending }
 import ./protocol { BadLine, Command }
 import ./shedder { Shedder }
 
@@ -46,8 +47,8 @@ pub fn State.join(edit self) -> ClientId {
   client
 }
 
-pub fn State.leave(edit self, client: ClientId) {
-  if not @clients.at(client).unanswered.is_empty() { @shedder.withdraw(client) }
+pub fn State.leave(edit self, client: ClientId, now: MonotonicTime) {
+  if not @clients.at(client).unanswered.is_empty() { _ = @shedder.withdraw(client, now) }
   @clients.remove(client)
 }
 
@@ -66,6 +67,8 @@ pub fn State.obey(edit self, edit tx: Tx, client: ClientId, command: Command, no
     fails BadLine {
   match command {
     :call(call) => @submit(edit tx, client, call, now)
+    :end(journey, ending) => @tell(client, @end_journey(journey, ending))
+    :report => @tell(client, protocol.report_line(@shedder.report()))
     :costs => @tell(client, protocol.costs_line(@shedder.costs.list()))
   }
 }
@@ -79,6 +82,14 @@ fn State.submit(edit self, edit tx: Tx, client: ClientId, call: Call, now: Monot
 
   @refuse(edit tx, @shedder.submit(client, call, now))
   tx.wake_all(call_admitted)
+}
+
+fn State.end_journey(edit self, journey: Name, ending: Ending) -> Text {
+  work = @shedder.end_journey(journey, ending) catch why {
+    return protocol.not_ended_line(journey, why)
+  }
+
+  protocol.ended_line(journey, ending, work)
 }
 
 pub fn State.start_next(edit self, edit tx: Tx, now: MonotonicTime) -> Run? {

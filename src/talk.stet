@@ -16,7 +16,7 @@ pub const options: listener.Options = listener.Options {
 unique type Member { client: ClientId } cleanup leave(client)
 
 fn leave(client: ClientId) {
-  shared_state.change(Shared, (shared, _) => shared.leave(client))
+  shared_state.change(Shared, (shared, _) => shared.leave(client, Clock.monotonic()))
 }
 
 pub fn handle_connection(edit connection: listener.Connection) {
