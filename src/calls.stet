@@ -1,4 +1,5 @@
 // What a client asks the server to run.
+import ./gate { Threshold }
 import ./ranks { Rank }
 
 pub type ClientId = distinct Int
@@ -39,8 +40,9 @@ pub data Attempt {
 pub fn Attempt.deadline(self) -> MonotonicTime { @arrived + @call.time_allowed }
 
 pub type Reason =
-  | deadline   // It expired, or had less time left than its kind typically takes.
-  | withdrawn  // Its client disconnected.
+  | shed(threshold: Threshold)  // Its rank wasn't below the threshold.
+  | deadline                    // It expired, or had less time left than its kind typically takes.
+  | withdrawn                   // Its client disconnected.
 
 // An attempt that never ran, and never will.
 pub data Refusal { attempt: Attempt, reason: Reason }

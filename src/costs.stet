@@ -24,6 +24,7 @@ fn Estimate.is_trusted(self, now: MonotonicTime) -> Bool { now - @measured < tru
 pub type Costs {
   estimates: Table<Name, Estimate> = Table(),
   oldest_first: KeyQueue<Name> = KeyQueue(),
+  all_kinds: Average = Average {},
 }
 
 pub fn Costs.new() -> Costs { Costs {} }
@@ -38,6 +39,7 @@ pub fn Costs.learn(edit self, kind: Name, took: Duration, now: MonotonicTime) {
   if @estimates.get(kind) is some(known) and known.is_trusted(now) { average = known.average }
   average.add(took)
   @estimates.put(kind, Estimate { average, measured: now })
+  @all_kinds.add(took)
 
   @oldest_first.remove(kind)
   @oldest_first.push_back(kind)
@@ -50,6 +52,11 @@ pub fn Costs.learn(edit self, kind: Name, took: Duration, now: MonotonicTime) {
 pub fn Costs.trusted(self, kind: Name, now: MonotonicTime) -> Duration? {
   estimate = try @estimates.get(kind)
   if estimate.is_trusted(now) { estimate.average.value } else { none }
+}
+
+// The best guess at a call's cost. A kind that hasn't run is taken to be like the others.
+pub fn Costs.expected(self, kind: Name) -> Duration {
+  @estimates.get(kind)?.average.value else @all_kinds.value
 }
 
 // Every kind with its typical cost, in order of name.

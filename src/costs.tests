@@ -5,6 +5,7 @@ test "each kind's estimate starts as the mean of its runs" {
   costs.learn("pay", 100ms, now)
   expect costs.list() == [("pay", 100ms), ("search", 20ms)]
   expect costs.trusted("ship", now) is none
+  expect costs.expected("pay") == 100ms and costs.expected("ship") == 40ms
 }
 
 test "an estimate follows a lasting change, and is only nudged by one odd run" {

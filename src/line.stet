@@ -19,6 +19,27 @@ pub fn Line.visit_tables(edit self, edit visitor: Visitor) {
 
 pub fn Line.size(self) -> Size { @attempts.size() }
 
+// The queue delay: how long the calls in line have waited so far, on average.
+pub fn Line.delay(self, now: MonotonicTime) -> Duration {
+  if @size() == 0 { return 0s }
+  var total = 0s
+  @attempts.each((_, attempt) => { total += now - attempt.arrived })
+  total / @size()
+}
+
+pub fn Line.work_by_rank(self, cost_of: fn(Attempt) -> Duration) -> Map<Rank, Duration> {
+  var work = Map<Rank, Duration>()
+  @attempts.each((_, attempt) => { work.get_or_insert(attempt.rank, 0s) += cost_of(attempt) })
+  work
+}
+
+// At least half of the calls in line have this rank or a worse one.
+pub fn Line.median_rank(self) -> Rank {
+  require @size() > 0
+
+  @attempts.keys().map(ticket => @attempts.at(ticket).rank).sorted()[@size() / 2]
+}
+
 pub fn Line.add(edit self, take attempt: Attempt) {
   if @order.size() > 2 * @size() + 100 { @compact() }
   @order.push((attempt.rank, attempt.ticket))

@@ -3,6 +3,7 @@ import cli
 import net
 import tasks
 import server/listener
+import ./gate { TargetDelay }
 import ./shedder { Settings, Shedder }
 import ./state { Shared }
 import ./talk
@@ -13,9 +14,10 @@ type JourneyTimeout = Duration where it > 0s
 
 // Runs simulated calls, and sheds whole journeys when there are too many.
 data Options is cli.Cli {
-  listen: net.Address,       // where clients connect
-  workers: WorkerCount = 8,  // how many calls can run at once
-  seed: u64 = 0,             // decides which journeys are favored
+  listen: net.Address,               // where clients connect
+  workers: WorkerCount = 8,          // how many calls can run at once
+  target_delay: TargetDelay = 50ms,  // the queue delay above which calls are shed
+  seed: u64 = 0,                     // decides which journeys are favored
   // how long a journey may be quiet before it counts as abandoned
   journey_timeout: JourneyTimeout = 30s,
 }
@@ -23,8 +25,14 @@ data Options is cli.Cli {
 // The exit code is 2 for a bad option, and 1 for any other failure.
 fn main() {
   options = cli.read<Options>("shed")
-  settings = Settings { seed: options.seed, journey_timeout: options.journey_timeout }
-  with Shared = state.new(Shedder(settings)) {
+  settings = Settings {
+    workers: options.workers,
+    target_delay: options.target_delay,
+    seed: options.seed,
+    journey_timeout: options.journey_timeout,
+  }
+
+  with Shared = state.new(Shedder(settings, Clock.monotonic())) {
     has_listened = listener.serve(
       options.listen.host,
       options.listen.port,

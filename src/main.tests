@@ -1,9 +1,22 @@
 // These tests run the real main on a simulated network and clock.
 import tasks
 import server/scenarios { checkpoint, close, send_sigterm, wait, write_bytes, write_bytes_until }
+import ./ranks
 
-fn with_server(workers: Int = 1, scenario: fn()) {
-  scenarios.run(main, settings: ["--listen", "127.0.0.1:8090", "--workers", "{workers}"], scenario)
+// This default target is so long that only the tests that set one see any shedding.
+fn with_server(workers: Int = 1, target_delay: Str = "1m", scenario: fn()) {
+  scenarios.run(
+    main,
+    settings: [
+      "--listen",
+      "127.0.0.1:8090",
+      "--workers",
+      "{workers}",
+      "--target-delay",
+      target_delay,
+    ],
+    scenario,
+  )
 }
 
 // Sends lines on the named connection, which stays open, and waits for `count` lines in reply.
@@ -101,6 +114,25 @@ test "work on journeys that never finish is reported as wasted" with scenarios {
     wait(30s)
     expect reported(journey_counts) == "open=0 finished=1 broken=2 turned_away=1"
     expect reported(work) == "open_ms=0 useful_ms=30 wasted_ms=120"
+  })
+}
+
+test "overload sheds a journey and its retries, until it has passed" with scenarios {
+  with_server(target_delay: "50ms", () => {
+    flood = List.filled_by(300, n => "call f{n} flood-{n} high 60000 k 20")
+    expect ask("team", flood.map(line => line[..]), 200).any(line => line.contains(" shed "))
+
+    rank = ranks.rank_of(0, "ann", :low)
+    retry = "call a ann low 9000 k 1"
+    for _ in 0..3 {
+      expect ask("ann", [retry], 1)[0].starts_with("refused a shed rank={rank} threshold=")
+    }
+
+    expect ask("ann", ["call b ann critical 9000 k 1"], 1)[0].starts_with("done b ")
+
+    wait(10s)
+    expect ask("ann", [retry], 1) == ["done a waited_ms=0 ran_ms=1"]
+    expect reported(["threshold", "delay_ms", "deadline"]) == "threshold=1024 delay_ms=0 deadline=0"
   })
 }
 

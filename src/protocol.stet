@@ -56,6 +56,7 @@ pub fn result_line(run: Run, ended: MonotonicTime) -> Text {
 pub fn refusal_line(refusal: Refusal) -> Text {
   id = refusal.attempt.call.id
   match refusal.reason {
+    :shed(threshold) => "refused {id} shed rank={refusal.attempt.rank} threshold={threshold}\n"
     :deadline => "refused {id} deadline\n"
     :withdrawn => "refused {id} withdrawn\n"
   }
@@ -69,11 +70,14 @@ pub fn not_ended_line(journey: Name, why: NotEnded) -> Text { "{why.name} {journ
 
 pub fn report_line(report: Report) -> Text {
   fields = [
+    "threshold={report.threshold}",
+    "delay_ms={report.delay.ms()}",
     "calls={report.calls}",
     "waiting={report.waiting}",
     "running={report.tally.running}",
     "done={report.tally.done}",
     "late={report.tally.late}",
+    "shed={report.tally.shed}",
     "deadline={report.tally.deadline}",
     "withdrawn={report.tally.withdrawn}",
     "open={report.open_journeys}",

@@ -2,24 +2,34 @@
 import shared_state { Visitor }
 import ./calls { Attempt, Call, ClientId, Name, Reason, Refusal, Run, Ticket }
 import ./costs { Costs }
+import ./gate { Gate, TargetDelay, Threshold }
 import ./journeys { Ending, Journeys, NotEnded }
 import ./line { Line }
 import ./ranks { Seed }
 
 pub const tick_interval = 10ms
 
-pub data Settings { seed: Seed = 0, journey_timeout: Duration = 30s }
+pub data Settings {
+  workers: Size = 1,
+  target_delay: TargetDelay = 50ms,
+  max_waiting: Size = 10_000,
+  seed: Seed = 0,
+  journey_timeout: Duration = 30s,
+}
 
 // What has become of the calls that have left the line, or never joined it.
 pub data Tally {
   running: Int = 0,
   done: Int = 0,
   late: Int = 0,
+  shed: Int = 0,
   deadline: Int = 0,
   withdrawn: Int = 0,
 }
 
 pub data Report {
+  threshold: Threshold,
+  delay: Duration,
   calls: Int,
   waiting: Int,
   tally: Tally,
@@ -29,6 +39,7 @@ pub data Report {
 
 pub type Shedder {
   settings: Settings,
+  gate: Gate,
   line: Line = Line(),
   pub readonly costs: Costs = Costs(),
   journeys: Journeys,
@@ -36,11 +47,16 @@ pub type Shedder {
   next_ticket: Ticket = 0,
 }
 
-pub fn Shedder.new(settings: Settings) -> Shedder {
-  Shedder { settings, journeys: Journeys(settings.journey_timeout) }
+pub fn Shedder.new(settings: Settings, now: MonotonicTime) -> Shedder {
+  Shedder {
+    settings,
+    gate: Gate(settings.workers, settings.target_delay, now),
+    journeys: Journeys(settings.journey_timeout),
+  }
 }
 
 pub fn Shedder.visit_tables(edit self, edit visitor: Visitor) {
+  @gate.visit_tables(edit visitor)
   @line.visit_tables(edit visitor)
   @costs.visit_tables(edit visitor)
   @journeys.visit_tables(edit visitor)
@@ -57,9 +73,19 @@ pub fn Shedder.submit(
   rank = ranks.rank_of(@settings.seed, call.journey, call.importance)
   attempt = Attempt { ticket: @next_ticket, client, call, rank, arrived: now }
   @next_ticket += 1
-  if not has_time(attempt, @costs, now) { return [@refuse(attempt, :deadline, now)] }
+
+  // A call that has no chance wouldn't take a worker at any threshold, so it isn't demand.
+  is_in_time = has_time(attempt, @costs, now)
+  if is_in_time { @gate.note_demand(rank, @costs.expected(attempt.call.kind)) }
+
+  if not @gate.admits(rank) { return [@refuse(attempt, :shed(@gate.threshold), now)] }
+  if not is_in_time { return [@refuse(attempt, :deadline, now)] }
   @line.add(attempt)
-  []
+  if @line.size() <= @settings.max_waiting { return [] }
+
+  // Refusing just the newcomer would split its journey, so a full line lowers the threshold.
+  @gate.close_to(@line.median_rank())
+  @shed_waiting(now)
 }
 
 // Whether the call would typically meet its deadline, if it started now.
@@ -79,6 +105,7 @@ pub fn Shedder.start_next(edit self, now: MonotonicTime) -> (Run?, List<Refusal>
       return (Run { attempt, started: now }, refusals)
     }
 
+    @gate.note_missed_deadline()
     refusals.push(@refuse(attempt, :deadline, now))
   }
 
@@ -98,7 +125,21 @@ pub fn Shedder.complete(edit self, run: Run, now: MonotonicTime) {
 pub fn Shedder.tick(edit self, now: MonotonicTime) -> List<Refusal> {
   @journeys.abandon_timed_out(now)
   out_of_time = @line.remove_where(attempt => not has_time(attempt, @costs, now))
-  @refuse_all(out_of_time, :deadline, now)
+  if not out_of_time.is_empty() { @gate.note_missed_deadline() }
+  refusals = @refuse_all(out_of_time, :deadline, now)
+  if not @gate.is_due(now) { return refusals }
+
+  backlog = @line.work_by_rank(attempt => @costs.expected(attempt.call.kind))
+  for rank, work in backlog { @gate.note_backlog(rank, work) }
+  @gate.adjust(@line.delay(now), now)
+  refusals + @shed_waiting(now)
+}
+
+// The threshold applies to the line too, or a burst's worst calls would use up the capacity that
+// was freed for better ones.
+fn Shedder.shed_waiting(edit self, now: MonotonicTime) -> List<Refusal> {
+  shut_out = @line.remove_where(attempt => not @gate.admits(attempt.rank))
+  @refuse_all(shut_out, :shed(@gate.threshold), now)
 }
 
 // Drops the waiting calls of a client that has disconnected.
@@ -109,6 +150,7 @@ pub fn Shedder.withdraw(edit self, client: ClientId, now: MonotonicTime) -> List
 fn Shedder.refuse(edit self, take attempt: Attempt, reason: Reason, now: MonotonicTime) -> Refusal {
   @journeys.call_answered(attempt.call.journey, none, now)
   match reason {
+    :shed(_) => @tally.shed += 1
     :deadline => @tally.deadline += 1
     :withdrawn => @tally.withdrawn += 1
   }
@@ -132,8 +174,10 @@ pub fn Shedder.end_journey(edit self, name: Name, ending: Ending) -> Duration fa
   @journeys.end(name, ending)
 }
 
-pub fn Shedder.report(self) -> Report {
+pub fn Shedder.report(self, now: MonotonicTime) -> Report {
   Report {
+    threshold: @gate.threshold,
+    delay: @line.delay(now),
     calls: @next_ticket,
     waiting: @line.size(),
     tally: @tally,

@@ -9,15 +9,15 @@ fn call_in(journey: Name, importance: Importance = :normal, time_allowed: Durati
 fn ids_of(refusals: [Refusal]) -> List<Text> { refusals.map(refusal => refusal.attempt.call.id) }
 
 test "a call that arrives with no time is refused" {
-  var shedder = Shedder(Settings {})
   now = Clock.monotonic()
+  var shedder = Shedder(Settings {}, now)
   expect ids_of(shedder.submit(team, call_in("a", time_allowed: 0s), now)) == ["a"]
   expect shedder.start_next(now).0 is none
 }
 
 test "a worker passes over a call at the instant that it expires" {
-  var shedder = Shedder(Settings {})
   now = Clock.monotonic()
+  var shedder = Shedder(Settings {}, now)
   _ = shedder.submit(team, call_in("a", :high, 5ms), now)
   _ = shedder.submit(team, call_in("b", :low, 5001us), now)
   (run, refusals) = shedder.start_next(now + 5ms)
@@ -26,16 +26,16 @@ test "a worker passes over a call at the instant that it expires" {
 }
 
 test "a tick refuses only the calls that have expired" {
-  var shedder = Shedder(Settings {})
   now = Clock.monotonic()
+  var shedder = Shedder(Settings {}, now)
   _ = shedder.submit(team, call_in("a", time_allowed: 40ms), now)
   expect shedder.tick(now + 39ms) == []
   expect ids_of(shedder.tick(now + 40ms)) == ["a"]
 }
 
 test "a waiting call is refused as soon as its typical cost no longer fits" {
-  var shedder = Shedder(Settings {})
   now = Clock.monotonic()
+  var shedder = Shedder(Settings {}, now)
   shedder.costs.learn("k", 30ms, now)
   _ = shedder.submit(team, call_in("a", time_allowed: 100ms), now)
   expect shedder.tick(now + 70ms) == []
@@ -43,11 +43,40 @@ test "a waiting call is refused as soon as its typical cost no longer fits" {
 }
 
 test "a retry goes behind the calls that already wait at its rank" {
-  var shedder = Shedder(Settings {})
   now = Clock.monotonic()
+  var shedder = Shedder(Settings {}, now)
   _ = shedder.submit(team, Call { ..call_in("j", time_allowed: 5ms), id: "a" }, now)
   _ = shedder.submit(team, Call { ..call_in("j"), id: "b" }, now)
   expect ids_of(shedder.tick(now + 10ms)) == ["a"]
   _ = shedder.submit(team, Call { ..call_in("j"), id: "a" }, now + 10ms)
   expect shedder.start_next(now + 10ms).0?.attempt.call.id == "b"
+}
+
+test "a full line sheds its worse half, and later calls of those journeys too" {
+  now = Clock.monotonic()
+  var shedder = Shedder(Settings { max_waiting: 3 }, now)
+  for call in [call_in("a", :low), call_in("b", :high), call_in("c", :normal)] {
+    expect shedder.submit(team, call, now) == []
+  }
+
+  expect ids_of(shedder.submit(team, call_in("d", :critical), now)) == ["a", "c"]
+  expect ids_of(shedder.submit(team, call_in("c", :normal), now)) == ["c"]
+  expect shedder.submit(team, call_in("b", :high), now) == []
+}
+
+test "calls with no chance don't crowd out the rest" {
+  now = Clock.monotonic()
+  var shedder = Shedder(Settings {}, now)
+  shedder.costs.learn("k", 10ms, now)
+  for _ in 0..1000 { _ = shedder.submit(team, call_in("hasty", :high, 1ms), now) }
+  _ = shedder.submit(team, call_in("patient", :low), now)
+  expect shedder.tick(now + 1s) == []
+}
+
+test "a burst that arrived before any cost was known is shed once it is" {
+  now = Clock.monotonic()
+  var shedder = Shedder(Settings {}, now)
+  for n in 0..300 { expect shedder.submit(team, call_in("j{n}"), now) == [] }
+  shedder.complete(shedder.start_next(now).0 else panic("nothing started"), now + 10ms)
+  expect shedder.tick(now + 100ms).size > 280
 }

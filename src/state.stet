@@ -68,7 +68,7 @@ pub fn State.obey(edit self, edit tx: Tx, client: ClientId, command: Command, no
   match command {
     :call(call) => @submit(edit tx, client, call, now)
     :end(journey, ending) => @tell(client, @end_journey(journey, ending))
-    :report => @tell(client, protocol.report_line(@shedder.report()))
+    :report => @tell(client, protocol.report_line(@shedder.report(now)))
     :costs => @tell(client, protocol.costs_line(@shedder.costs.list()))
   }
 }

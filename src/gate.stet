@@ -1,0 +1,96 @@
+// The admission threshold, and the rule that moves it.
+//
+// Queue delay decides which way the threshold may move. Recent demand decides how far: to where the
+// ranks under it would just keep the workers busy. A threshold that swings breaks every journey
+// that it crosses, so demand is averaged over many adjustments.
+import shared_state { Table, Visitor }
+import ./ranks { Rank, rank_count }
+
+// Ranks below the threshold are admitted.
+pub type Threshold = Int where 0 <= it <= rank_count
+
+// The queue delay to stay under. It's also the time between adjustments, so that this one setting
+// fits the gate to slower or faster calls.
+pub type TargetDelay = Duration where 10ms <= it <= 1h
+
+// These two were tuned on the crowds in overload.tests.
+const memory = 16         // Each adjustment forgets one part in this many of the past.
+const drain_targets = 32  // Excess delay is worked off over this many target delays.
+
+pub type Gate {
+  pub readonly threshold: Threshold = rank_count,
+  target: TargetDelay,
+  workers: Size,
+  demand: Table<Rank, Duration> = Table(),  // the work recently offered, whether or not it was shed
+  capacity: Duration = 0s,  // the work that the workers could have done in the same time
+  adjusted: MonotonicTime,
+  has_missed_deadline: Bool = false,  // whether a call has run out of time in line since then
+}
+
+pub fn Gate.new(workers: Size, target: TargetDelay, now: MonotonicTime) -> Gate {
+  Gate { target, workers, adjusted: now }
+}
+
+pub fn Gate.visit_tables(edit self, edit visitor: Visitor) { @demand.visit(edit visitor) }
+
+pub fn Gate.admits(self, rank: Rank) -> Bool { rank < @threshold }
+
+pub fn Gate.note_demand(edit self, rank: Rank, work: Duration) {
+  @demand.get_or_insert(rank, 0s) += work
+}
+
+// A rank's demand is at least the work that it has waiting. This corrects for a burst that was
+// counted before anything was known of its cost.
+pub fn Gate.note_backlog(edit self, rank: Rank, work: Duration) {
+  edit demand = @demand.get_or_insert(rank, 0s)
+  demand = max(demand, work)
+}
+
+pub fn Gate.note_missed_deadline(edit self) { @has_missed_deadline = true }
+
+pub fn Gate.close_to(edit self, rank: Rank) { @threshold = min(@threshold, rank) }
+
+pub fn Gate.is_due(self, now: MonotonicTime) -> Bool { now - @adjusted >= @target }
+
+pub fn Gate.adjust(edit self, delay: Duration, now: MonotonicTime) {
+  @capacity += (now - @adjusted) * @workers
+  @adjusted = now
+  fitting = @ranks_within(@budget(delay))
+  if delay > @target {
+    @threshold = min(@threshold, fitting)
+  } else if @has_missed_deadline {
+    // Deadlines that are shorter than the target keep the delay low, however great the overload.
+    @threshold = fitting
+  } else {
+    // The first rank that doesn't fit is let in too, or one large journey could idle the workers.
+    @threshold = max(@threshold, min(fitting + 1, rank_count))
+  }
+
+  @has_missed_deadline = false
+  @fade()
+}
+
+// How much of the recent demand to admit. It's never under half of the capacity, so that one long
+// stall doesn't shut out even the most important calls.
+fn Gate.budget(self, delay: Duration) -> Duration {
+  per_thousand = 1000 - (delay - @target) * 1000 / (@target * drain_targets)
+  @capacity * max(per_thousand, 500) / 1000
+}
+
+fn Gate.ranks_within(self, budget: Duration) -> Threshold {
+  var total = 0s
+  for rank in @demand.keys().sorted() {
+    total += @demand.at(rank)
+    if total > budget { return rank }
+  }
+
+  rank_count
+}
+
+fn Gate.fade(edit self) {
+  @capacity = faded(@capacity)
+  for rank in @demand.keys() { @demand.put(rank, faded(@demand.at(rank))) }
+  @demand.retain((_, work) => work > 0s)
+}
+
+fn faded(work: Duration) -> Duration { work * (memory - 1) / memory }
