@@ -1,0 +1,189 @@
+// Drives a Shedder with crowds of shoppers, a millisecond at a time, to see what it achieves.
+import random
+import ./calls { Call, ClientId, Importance, Name, Refusal, Run }
+import ./shedder { Settings, Shedder }
+
+const workers = 8
+
+const checkout: [(Name, Int)] = [
+  ("search", 5),
+  ("cart", 5),
+  ("ship", 10),
+  ("pay", 20),
+  ("mail", 10),
+]
+
+const checkout_cost_ms = 50
+const think_time = 100ms
+
+// Shoppers who each go through `checkout`, and give up at the first step that fails.
+data Crowd {
+  percent_of_capacity: Int,
+  importance: Importance = :normal,
+  time_allowed: Duration = 300ms,
+  keeps_journey: Bool = true,  // If not, each call draws its own rank, so calls are shed at random.
+}
+
+type Shopper { crowd: Int, steps_done: Size = 0, work: Duration = 0s }
+
+data Outcome { finished: Int = 0, abandoned: Int = 0, useful: Duration = 0s, wasted: Duration = 0s }
+
+type Shop {
+  shedder: Shedder,
+  now: MonotonicTime,
+  rng: random.Rng = random.new(1),
+  crowds: List<Crowd> = [],
+  outcomes: List<Outcome> = [],
+  shoppers: Map<Name, Shopper> = Map(),
+  shopper_count: Int = 0,
+  thinking: Deque<(MonotonicTime, Name)> = Deque(),
+  running: List<Run> = [],
+}
+
+fn Shop.new() -> Shop {
+  now = Clock.monotonic()
+  Shop { shedder: Shedder(Settings { workers }, now), now }
+}
+
+// Returns what became of each crowd's checkouts in that time. Earlier shoppers carry on.
+fn Shop.serve(edit self, crowds: [Crowd], time: Duration) -> List<Outcome> {
+  first = @crowds.size
+  @crowds.extend(crowds)
+  @outcomes.grow_by(crowds.size, Outcome {})
+  for ms in 0..time.ms() {
+    @now += 1ms
+    @end_runs()
+    for crowd in first..@crowds.size { @let_in(crowd) }
+    while @thinking.first() is some((due, _))
+        and due <= @now
+        and @thinking.pop_front() is some((_, name)) {
+      @call(name)
+    }
+
+    if ms % shedder.tick_interval.ms() == 0 { @give_up(@shedder.tick(@now)) }
+    @start_runs()
+  }
+
+  copy @outcomes[first..]
+}
+
+fn Shop.let_in(edit self, crowd: Int) {
+  for _ in 0..workers {
+    if @rng.below(100 * checkout_cost_ms) >= @crowds[crowd].percent_of_capacity { continue }
+    name: Name = "shopper-{@shopper_count}"
+    @shopper_count += 1
+    @shoppers[name] = Shopper { crowd }
+    @call(name)
+  }
+}
+
+fn Shop.call(edit self, name: Name) {
+  shopper = @shoppers[name]
+  crowd = @crowds[shopper.crowd]
+  (kind, typical_ms) = checkout[shopper.steps_done]
+  call = Call {
+    id: name,
+    journey: if crowd.keeps_journey { name } else { "{name}-{kind}" },
+    importance: crowd.importance,
+    time_allowed: crowd.time_allowed,
+    kind,
+    cost: (1 + @rng.below(2 * typical_ms - 1)) * 1ms,
+  }
+
+  @give_up(@shedder.submit(ClientId(0), call, @now))
+}
+
+fn Shop.start_runs(edit self) {
+  while @running.size < workers {
+    (run, refusals) = @shedder.start_next(@now)
+    @give_up(refusals)
+    @running.push(run else return)
+  }
+}
+
+fn Shop.end_runs(edit self) {
+  ended = @running.filter(run => run.started + run.attempt.call.cost <= @now)
+  @running.retain(run => run.started + run.attempt.call.cost > @now)
+  for run in ended {
+    @shedder.complete(run, @now)
+    name = run.attempt.call.id
+    edit shopper = @shoppers[name]
+    shopper.work += run.attempt.call.cost
+    shopper.steps_done += 1
+    if run.is_late(@now) {
+      @leave(name, has_finished: false)
+    } else if shopper.steps_done == checkout.size {
+      @leave(name, has_finished: true)
+    } else {
+      @thinking.push_back((@now + think_time, name))
+    }
+  }
+}
+
+fn Shop.give_up(edit self, refusals: [Refusal]) {
+  for refusal in refusals { @leave(refusal.attempt.call.id, has_finished: false) }
+}
+
+fn Shop.leave(edit self, name: Name, has_finished: Bool = false) {
+  shopper = @shoppers.swap_remove(name) else panic("a call was answered twice")
+  edit outcome = @outcomes[shopper.crowd]
+  if has_finished {
+    outcome.finished += 1
+    outcome.useful += shopper.work
+  } else {
+    outcome.abandoned += 1
+    outcome.wasted += shopper.work
+  }
+}
+
+fn percent_of_capacity(work: Duration, time: Duration) -> Int { work * 100 / (time * workers) }
+
+// A shop that has been running at half of its capacity, and so knows its costs.
+fn warm_shop() -> Shop {
+  var shop = Shop()
+  _ = shop.serve([Crowd { percent_of_capacity: 50 }], 2s)
+  shop
+}
+
+// What a crowd achieves in ten seconds, once the threshold has had three to settle.
+fn settled_outcome(crowd: Crowd) -> Outcome {
+  var shop = warm_shop()
+  _ = shop.serve([crowd], 3s)
+  shop.serve([crowd], 10s)[0]
+}
+
+test "every checkout finishes while there's room" {
+  expect settled_outcome(Crowd { percent_of_capacity: 70 }).abandoned == 0
+}
+
+test "under overload, the capacity goes to checkouts that finish" {
+  crowd = Crowd { percent_of_capacity: each(150, 500, 2000), time_allowed: each(300ms, 1m) }
+  outcome = settled_outcome(crowd)
+  expect percent_of_capacity(outcome.useful, 10s) >= 85
+  expect percent_of_capacity(outcome.wasted, 10s) <= 5
+}
+
+test "shedding calls at random wastes most of it" {
+  outcome = settled_outcome(Crowd { percent_of_capacity: 500, keeps_journey: false })
+  expect percent_of_capacity(outcome.wasted, 10s) >= 55
+}
+
+test "deadlines that are shorter than the target delay still move the threshold" {
+  outcome = settled_outcome(Crowd { percent_of_capacity: 500, time_allowed: 40ms })
+  expect percent_of_capacity(outcome.useful, 10s) >= 70
+}
+
+test "a sudden flood of less important work doesn't cost an important checkout" {
+  var shop = warm_shop()
+  important = Crowd { percent_of_capacity: 40, importance: :high }
+  outcomes = shop.serve([important, Crowd { percent_of_capacity: 1000, importance: :low }], 5s)
+  expect outcomes[0].finished > 250 and outcomes[0].abandoned == 0
+  expect outcomes[1].finished > 250
+}
+
+test "shedding stops soon after the overload does" {
+  var shop = warm_shop()
+  _ = shop.serve([Crowd { percent_of_capacity: 1000 }], 5s)
+  _ = shop.serve([Crowd { percent_of_capacity: 50 }], 2s)
+  expect shop.serve([Crowd { percent_of_capacity: 50 }], 3s)[0].abandoned == 0
+}
