@@ -138,9 +138,18 @@ test "overload sheds a journey and its retries, until it has passed" with scenar
 
 test "the waiting calls of a client that has gone don't take a worker" with scenarios {
   with_server(() => {
-    _ = ask("gone", ["call a j high 9000 k 500", "call b j high 9000 k 5000"], 1, 5ms)
+    // Only a write that fails shows that the client has stopped reading as well as sending.
+    calls = [
+      "call a j high 9000 k 500",
+      "call b j high 9000 k 100",
+      "call c j high 9000 k 100",
+      "call d j high 9000 k 5000",
+    ]
+    _ = ask("gone", calls, 1, 5ms)
     close("gone")
     wait(1s)
+    expect reported(["waiting", "running"]) == "waiting=0 running=0"
+    expect reported(["withdrawn"]) != "withdrawn=0"
     expect ask("team", ["call c j low 9000 k 1"], 1) == ["done c waited_ms=0 ran_ms=1"]
   })
 }
@@ -168,11 +177,37 @@ test "a bad line closes the connection" with scenarios {
   })
 }
 
+test "calls that came before a bad line are still answered" with scenarios {
+  with_server(() => {
+    lines = ["call a j normal 900 k 500", "x".repeat(513)[..], "call b j normal 900 k 1"]
+    expect ask("team", lines, 3)
+      == ["error a line is at most 512 bytes", "done a waited_ms=0 ran_ms=500"]
+  })
+}
+
+test "a silent client is only dropped a minute after its last answer" with scenarios {
+  with_server(() => {
+    expect ask("team", ["call a j normal 900000 k 100000"], 1, 101s)
+      == ["done a waited_ms=0 ran_ms=100000"]
+    expect not write_bytes("team", "", 58s).is_closed()
+    expect write_bytes("team", "", 3s).is_closed()
+  })
+}
+
+test "half of a line doesn't hold up an answer" with scenarios {
+  with_server(() => {
+    expect write_bytes("team", "call a j normal 900 k 500\ncall b j", 1s).bytes()
+      == "done a waited_ms=0 ran_ms=500\n"
+    expect ask("team", [" normal 900 k 1"], 1) == ["done b waited_ms=0 ran_ms=1"]
+  })
+}
+
 test "an id can be used again, but only once it has been answered" with scenarios {
   with_server(() => {
     call = "call a j normal 900 k 10"
     expect ask("team", [call], 1) == ["done a waited_ms=0 ran_ms=10"]
-    expect ask("team", [call, call], 1) == ["error a call with that id hasn't been answered yet"]
+    expect ask("team", [call, call], 2)
+      == ["error a call with that id hasn't been answered yet", "done a waited_ms=0 ran_ms=10"]
   })
 }
 

@@ -14,6 +14,8 @@ pub table BadLine | message: Str {
   name            | "a name is 1 to 64 letters, digits or any of -_.:/"
   importance      | "the importance is critical, high, normal or low"
   duration        | "a time is a whole number of milliseconds, up to an hour"
+  too_long        | "a line is at most 512 bytes"
+  no_memory       | "the server is out of memory"
   id_in_use       | "a call with that id hasn't been answered yet"
 }
 

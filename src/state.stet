@@ -56,6 +56,11 @@ pub fn State.has_replies(self, client: ClientId) -> Bool {
   not @clients.at(client).outbox.is_empty()
 }
 
+// Whether the client has been sent an answer to every call.
+pub fn State.is_settled(self, client: ClientId) -> Bool {
+  @clients.at(client).unanswered.is_empty() and not @has_replies(client)
+}
+
 pub fn State.take_replies(edit self, client: ClientId) -> Text {
   edit outbox = @clients.at_to_edit(client).outbox
   var replies = ""

@@ -2,6 +2,7 @@
 // sends each reply when it's ready.
 import net
 import shared_state
+import server/config
 import server/listener
 import ./calls { ClientId }
 import ./protocol { BadLine }
@@ -21,22 +22,72 @@ fn leave(client: ClientId) {
 
 pub fn handle_connection(edit connection: listener.Connection) {
   member = Member { client: shared_state.change(Shared, (shared, _) => shared.join()) }
-  loop {
-    connection.send(shared_state.change(Shared, (shared, _) => shared.take_replies(member.client)))
-    connection.mark_idle()
-    line = connection.read_line_or(
-      protocol.max_line_size,
-      state.reply_added_for(member.client),
-      () => shared_state.read(Shared, shared => shared.has_replies(member.client)),
-    ) else continue
 
-    // A bad line closes the connection, since the client may be speaking some other protocol.
-    obey(member.client, line) catch bad { return connection.send(protocol.error_line(bad)) }
+  // A bad line ends the input, since the client may be speaking some other protocol.
+  obey_commands(edit connection, member.client) catch BadLine(bad) {
+    send_replies(edit connection, member.client)
+    connection.send(protocol.error_line(bad))
   }
+
+  // A client that has stopped sending may still be reading, and is owed its answers.
+  while not is_settled(member.client) {
+    connection.flush()
+    _ = connection.wait_for(
+      state.reply_added_for(member.client),
+      forever,
+      () => has_replies(member.client),
+    )
+    send_replies(edit connection, member.client)
+  }
+}
+
+// Returns when the client closes its sending side.
+fn obey_commands(edit connection: listener.Connection, client: ClientId) {
+  loop {
+    send_replies(edit connection, client)
+    line = next_line(edit connection, client) catch e {
+      match e {
+        :closed => return
+        :too_long => fail BadLine.too_long
+        :full | :idle | :draining | :stopped(_) | :aborted => fail e
+      }
+    }
+
+    obey(client, line else continue)
+  }
+}
+
+// Returns none if there are replies to send first.
+fn next_line(edit connection: listener.Connection, client: ClientId) -> List<u8>? {
+  // A client that's waiting for an answer isn't idle, however long that takes.
+  is_idle = is_settled(client)
+  if is_idle { connection.mark_idle() }
+  timeout = if is_idle { options.idle_timeout } else { forever }
+  reply_added = state.reply_added_for(client)
+  match connection.wait_for_input_or(reply_added, timeout, () => has_replies(client)) {
+    :input =>
+      connection.read_line_or(protocol.max_line_size, reply_added, () => has_replies(client))
+    :condition_met => none
+    :timed_out => fail listener.EndReason.idle
+  }
+}
+
+fn send_replies(edit connection: listener.Connection, client: ClientId) {
+  if not has_replies(client) { return }
+  connection.send(shared_state.change(Shared, (shared, _) => shared.take_replies(client)))
+}
+
+fn has_replies(client: ClientId) -> Bool {
+  shared_state.read(Shared, shared => shared.has_replies(client))
+}
+
+fn is_settled(client: ClientId) -> Bool {
+  shared_state.read(Shared, shared => shared.is_settled(client))
 }
 
 fn obey(client: ClientId, line: [u8]) fails BadLine {
   command = protocol.parse_command(line)
+  if command is :call(_) and not config.has_memory_for_growth() { fail BadLine.no_memory }
   shared_state.change(
     Shared,
     (shared, tx) => shared.obey(edit tx, client, command, Clock.monotonic()),
