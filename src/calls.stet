@@ -42,6 +42,7 @@ pub fn Attempt.deadline(self) -> MonotonicTime { @arrived + @call.time_allowed }
 pub type Reason =
   | shed(threshold: Threshold)  // Its rank wasn't below the threshold.
   | deadline                    // It expired, or had less time left than its kind typically takes.
+  | shutdown                    // The server is stopping.
   | withdrawn                   // Its client disconnected.
 
 // An attempt that never ran, and never will.

@@ -220,3 +220,24 @@ test "a shutdown doesn't wait for an idle client" with scenarios {
     expect checkpoint().at - since.at < 1000
   })
 }
+
+test "a shutdown refuses what's waiting, and lets what's running finish" with scenarios {
+  with_server(() => {
+    expect ask("team", ["call a j high 9000 k 1000", "call b j high 9000 k 1"], 1, 5ms) == []
+    since = checkpoint()
+    send_sigterm()
+    expect ask("team", [], 2) == ["refused b shutdown", "done a waited_ms=0 ran_ms=1000"]
+    expect since.exit_codes() == [0]
+  })
+}
+
+test "work that a shutdown cuts short gets no answer, since it did start" with scenarios {
+  with_server(() => {
+    expect ask("team", ["call a j high 90000 k 60000"], 1, 5ms) == []
+    since = checkpoint()
+    send_sigterm()
+    expect ask("team", [], 1) == []
+    expect since.exit_codes() == [0]
+    expect checkpoint().at - since.at < 5000
+  })
+}

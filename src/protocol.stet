@@ -60,6 +60,7 @@ pub fn refusal_line(refusal: Refusal) -> Text {
   match refusal.reason {
     :shed(threshold) => "refused {id} shed rank={refusal.attempt.rank} threshold={threshold}\n"
     :deadline => "refused {id} deadline\n"
+    :shutdown => "refused {id} shutdown\n"
     :withdrawn => "refused {id} withdrawn\n"
   }
 }
@@ -81,6 +82,7 @@ pub fn report_line(report: Report) -> Text {
     "late={report.tally.late}",
     "shed={report.tally.shed}",
     "deadline={report.tally.deadline}",
+    "shutdown={report.tally.shutdown}",
     "withdrawn={report.tally.withdrawn}",
     "open={report.open_journeys}",
     "finished={report.totals.finished}",

@@ -24,6 +24,7 @@ pub data Tally {
   late: Int = 0,
   shed: Int = 0,
   deadline: Int = 0,
+  shutdown: Int = 0,
   withdrawn: Int = 0,
 }
 
@@ -45,6 +46,7 @@ pub type Shedder {
   journeys: Journeys,
   tally: Tally = Tally {},
   next_ticket: Ticket = 0,
+  is_shutting_down: Bool = false,
 }
 
 pub fn Shedder.new(settings: Settings, now: MonotonicTime) -> Shedder {
@@ -80,6 +82,7 @@ pub fn Shedder.submit(
 
   if not @gate.admits(rank) { return [@refuse(attempt, :shed(@gate.threshold), now)] }
   if not is_in_time { return [@refuse(attempt, :deadline, now)] }
+  if @is_shutting_down { return [@refuse(attempt, :shutdown, now)] }
   @line.add(attempt)
   if @line.size() <= @settings.max_waiting { return [] }
 
@@ -142,6 +145,12 @@ fn Shedder.shed_waiting(edit self, now: MonotonicTime) -> List<Refusal> {
   @refuse_all(shut_out, :shed(@gate.threshold), now)
 }
 
+// Refuses every call that hasn't started, now and from now on.
+pub fn Shedder.shut_down(edit self, now: MonotonicTime) -> List<Refusal> {
+  @is_shutting_down = true
+  @refuse_all(@line.remove_where(_ => true), :shutdown, now)
+}
+
 // Drops the waiting calls of a client that has disconnected.
 pub fn Shedder.withdraw(edit self, client: ClientId, now: MonotonicTime) -> List<Refusal> {
   @refuse_all(@line.remove_where(attempt => attempt.client == client), :withdrawn, now)
@@ -152,6 +161,7 @@ fn Shedder.refuse(edit self, take attempt: Attempt, reason: Reason, now: Monoton
   match reason {
     :shed(_) => @tally.shed += 1
     :deadline => @tally.deadline += 1
+    :shutdown => @tally.shutdown += 1
     :withdrawn => @tally.withdrawn += 1
   }
 

@@ -80,3 +80,10 @@ test "a burst that arrived before any cost was known is shed once it is" {
   shedder.complete(shedder.start_next(now).0 else panic("nothing started"), now + 10ms)
   expect shedder.tick(now + 100ms).size > 280
 }
+
+test "a call that arrives during a shutdown is refused" {
+  now = Clock.monotonic()
+  var shedder = Shedder(Settings {}, now)
+  expect shedder.shut_down(now) == []
+  expect shedder.submit(team, call_in("a"), now).map(refusal => refusal.reason) == [:shutdown]
+}

@@ -107,6 +107,10 @@ pub fn State.tick(edit self, edit tx: Tx, now: MonotonicTime) {
   @refuse(edit tx, @shedder.tick(now))
 }
 
+pub fn State.shut_down(edit self, edit tx: Tx, now: MonotonicTime) {
+  @refuse(edit tx, @shedder.shut_down(now))
+}
+
 pub fn State.complete(edit self, edit tx: Tx, run: Run, now: MonotonicTime) {
   @shedder.complete(run, now)
   @answer(edit tx, run.attempt, protocol.result_line(run, now))

@@ -2,6 +2,7 @@
 // runs beside them.
 import shared_state
 import tasks
+import server/listener
 import ./calls { Run }
 import ./shedder
 import ./state { Shared }
@@ -11,6 +12,10 @@ pub fn run_all(count: Int) { _ = tasks.all(() => run_pool(count), keep_time) }
 
 fn keep_time() {
   while tasks.sleep(shedder.tick_interval) is :woke {
+    if listener.is_draining() {
+      shared_state.change(Shared, (shared, tx) => shared.shut_down(edit tx, Clock.monotonic()))
+    }
+
     shared_state.change(Shared, (shared, tx) => shared.tick(edit tx, Clock.monotonic()))
   }
 }
