@@ -1,19 +1,120 @@
-// Checks the built server on real sockets. It's started with the program's path in PROGRAM and a
-// free port in PORT.
+// Checks the built server on real sockets and a real clock. It's started with the program's path in
+// PROGRAM and a free port in PORT.
+import error
 import exec
 import net
 import settings
+import streams
+import tasks
 
 fn main() {
+  with_server(client => check_flood(client))
+  with_server(client => check_checkouts(client))
+}
+
+fn with_server(scenario: fn(net.Conn) fails error.Error) {
   program = Env.get("PROGRAM") else panic("PROGRAM isn't set")
   port = settings.port("PORT") else panic("PORT isn't set")
-  command = exec.any_program(program, ["--listen", "127.0.0.1:{port}"])
+  command = exec.any_program(program, ["--listen", "127.0.0.1:{port}", "--journey-timeout", "1h"])
   :started(server) = exec.start(command, exec.Start { output: :pipe, error: :inherit })
     else panic("the server didn't start")
   if Exec.stream(server, :output)?.next() is none { panic("the server didn't start") }
 
-  client = net.connect("127.0.0.1", port)
-  client.add("call a j normal 60000 k 1\n".bytes)
-  if not (client.next() else []).starts_with("done a ") { panic("the call wasn't run") }
+  scenario(net.connect("127.0.0.1", port))
   if exec.stop(server, :term, 10s) is not :exited(0) { panic("the server didn't stop cleanly") }
+}
+
+fn number_in(line: Str, name: Str) -> Int {
+  line.words().filter_map(word => word.strip_prefix("{name}=")?.to_int()).first()
+    else panic("no {name} in {line}")
+}
+
+// Sends more journeys and kinds than the server keeps, under the longest names, as fast as it can.
+// Then it closes its sending side, and expects one answer to each call.
+fn check_flood(client: net.Conn) {
+  call_count = 1_100_000
+  (_, answers) =
+    tasks.all(() => send_flood(client, call_count), () => count_answers(client, call_count))
+  if answers.any(count => count != 1) { panic("a call wasn't answered exactly once") }
+}
+
+fn send_flood(client: net.Conn, call_count: Int) {
+  for batch in 0..call_count by 1000 {
+    var lines = ""
+    for n in batch..batch + 1000 {
+      name = n.zero_pad(64)
+      importance = ["critical", "high", "normal", "low"][n % 4]
+      lines.add("call {name} {name} {importance} 3600000 {name} 1\n")
+    }
+
+    client.add(lines.bytes)
+  }
+
+  Net.shutdown(client)
+}
+
+fn count_answers(client: net.Conn, call_count: Int) -> List<Int> {
+  var counts = List.filled(call_count, 0), lines = streams.LineReader.new_fail_fast(1000)
+  while client.next_line(edit lines) {
+    line = lines.line().utf8_lossy()
+    id = match line.words().list() {
+      ["done", id, _, _] => id
+      ["refused", id, "shed", _, _] if number_in(line, "rank") >= number_in(line, "threshold") => id
+      else => panic("unexpected reply: {line}")
+    }
+
+    counts[id.to_int() else panic("unexpected id: {line}")] += 1
+  }
+
+  counts
+}
+
+const checkout_count = 4000
+const checkout_steps = 5
+
+// Starts five times as many checkouts as the server can finish, for about five seconds.
+fn check_checkouts(client: net.Conn) {
+  (_, report) = tasks.all(() => start_checkouts(client), () => follow_checkouts(client))
+  Console.print(report)
+  ended = ["finished", "broken", "turned_away"].sum(name => number_in(report, name))
+  if ended != checkout_count { panic("a checkout is missing from the report") }
+  if number_in(report, "shed") == 0 { panic("nothing was shed") }
+  if number_in(report, "useful_ms") < 2 * number_in(report, "wasted_ms") { panic("too much waste") }
+}
+
+fn step_line(journey: Str, step: Int) -> Text {
+  "call {journey}/{step} {journey} normal 2000 step-{step} 10\n"
+}
+
+fn start_checkouts(client: net.Conn) {
+  for n in 0..checkout_count {
+    client.add(step_line("cart-{n}", 1).bytes)
+    if n % 8 == 0 { _ = tasks.sleep(10ms) }
+  }
+}
+
+// Takes each checkout to its end, and returns the server's report.
+fn follow_checkouts(client: net.Conn) -> Text {
+  var ended = 0, lines = streams.LineReader.new_fail_fast(1000)
+  while client.next_line(edit lines) {
+    line = lines.line().utf8_lossy()
+    match line.words().list() {
+      ["report", ..] => return line
+      ["finished" | "abandoned", ..] => {
+        ended += 1
+        if ended == checkout_count { client.add("report\n".bytes) }
+      }
+      [outcome, id, ..] => client.add(next_command(outcome, id).bytes)
+      else => panic("unexpected reply: {line}")
+    }
+  }
+
+  panic("the server closed the connection")
+}
+
+fn next_command(outcome: Str, id: Str) -> Text {
+  (journey, suffix) = id.cut('/')
+  step = suffix?.to_int() else panic("unexpected reply: {outcome} {id}")
+  if outcome != "done" { return "abandon {journey}\n" }
+  if step == checkout_steps { "finish {journey}\n" } else { step_line(journey, step + 1) }
 }
