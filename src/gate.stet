@@ -53,6 +53,10 @@ pub fn Gate.close_to(edit self, rank: Rank) { @threshold = min(@threshold, rank)
 pub fn Gate.is_due(self, now: MonotonicTime) -> Bool { now - @adjusted >= @target }
 
 pub fn Gate.adjust(edit self, delay: Duration, now: MonotonicTime) {
+  // Shedding never grows while calls are served promptly, and never eases while they aren't.
+  claim if delay <= @target and not old @has_missed_deadline { @threshold >= old @threshold }
+  claim if delay > @target { @threshold <= old @threshold }
+
   @capacity += (now - @adjusted) * @workers
   @adjusted = now
   fitting = @ranks_within(@budget(delay))

@@ -9,6 +9,21 @@ pub type Line {
   // A call that leaves out of turn keeps its entry here, until that's reached or `compact` runs.
   order: PriorityQueue<(Rank, Ticket)> = PriorityQueue(),
 }
+  claim every ticket: Ticket {
+    if @get(ticket) is some(attempt) { attempt.ticket == ticket }
+  }
+
+pub spec fn Line.get(self, ticket: Ticket) -> Attempt? { @attempts.get(ticket) }
+
+// Every call in this line was in `earlier`.
+pub spec fn Line.is_part_of(self, earlier: Line) -> Bool {
+  every ticket: Ticket { @get(ticket) is none or @get(ticket) == earlier.get(ticket) }
+}
+
+// This call was in `earlier`, and isn't in this line.
+pub spec fn Line.has_lost(self, attempt: Attempt, earlier: Line) -> Bool {
+  earlier.get(attempt.ticket) == attempt and @get(attempt.ticket) is none
+}
 
 pub fn Line.new() -> Line { Line {} }
 
@@ -53,7 +68,12 @@ fn Line.compact(edit self) {
 }
 
 pub fn Line.remove_next(edit self) -> Attempt? {
+  claim @is_part_of(old self)
+  claim if result is some(attempt) { @has_lost(attempt, old self) }
+
   while @order.pop() is some((_, ticket)) {
+    invariant @is_part_of(old self)
+
     if @remove(ticket) is some(attempt) { return attempt }
   }
 
@@ -61,12 +81,19 @@ pub fn Line.remove_next(edit self) -> Attempt? {
 }
 
 // Returns the calls that it removed, in order of arrival.
-pub fn Line.remove_where(edit self, matches: fn(Attempt) -> Bool) -> List<Attempt> {
+pub fn Line.remove_where(edit self, matches: pure fn(Attempt) -> Bool) -> List<Attempt> {
+  claim @is_part_of(old self)
+  claim every attempt in result { matches(attempt) and @has_lost(attempt, old self) }
+
   var removed = List<Attempt>()
-  for ticket in @attempts.keys_where((_, attempt) => matches(attempt)).sorted() {
-    removed.push(@remove(ticket) else panic("a table's keys are distinct"))
+  for ticket in @attempts.keys() {
+    invariant @is_part_of(old self)
+    invariant every attempt in removed { matches(attempt) and @has_lost(attempt, old self) }
+
+    if matches(@attempts.at(ticket)) and @remove(ticket) is some(attempt) { removed.push(attempt) }
   }
 
+  removed.sort_by(attempt => attempt.ticket)
   removed
 }
 

@@ -14,3 +14,11 @@ pub fn rank_of(seed: Seed, journey: Str, importance: Importance) -> Rank {
   lot = Int(siphash.siphash13([0; 16], seed, journey) % lots)
   Int(importance) * lots + lot
 }
+
+// No journey is lucky enough to outrank a more important call.
+pub proof fn importance_comes_first(seed: Seed, a: Str, b: Str, c: Str, d: Str) {
+  claim rank_of(seed, a, :critical)
+    < rank_of(seed, b, :high)
+    < rank_of(seed, c, :normal)
+    < rank_of(seed, d, :low)
+}

@@ -5,7 +5,7 @@ import ./costs { Costs }
 import ./gate { Gate, TargetDelay, Threshold }
 import ./journeys { Ending, Journeys, NotEnded }
 import ./line { Line }
-import ./ranks { Seed }
+import ./ranks { Rank, Seed }
 
 pub const tick_interval = 10ms
 
@@ -48,6 +48,45 @@ pub type Shedder {
   next_ticket: Ticket = 0,
   is_shutting_down: Bool = false,
 }
+  // A call waits at the rank of its journey and importance, however long or often it has tried.
+  claim every ticket: Ticket {
+    if @line.get(ticket) is some(attempt) {
+      ticket < @next_ticket and attempt.rank == @rank_for(attempt.call)
+    }
+  }
+
+  // Nothing that happens changes the rank that a retry would get.
+  claim every pub method except [visit_tables] { @settings.seed == old @settings.seed }
+
+  // A decision is final. Only an undecided call is ever started or refused, so none is both.
+  claim every pub method except [visit_tables] {
+    every ticket: Ticket {
+      if (old self).has_decided(ticket) { @has_decided(ticket) }
+    }
+  }
+
+spec fn Shedder.rank_for(self, call: Call) -> Rank {
+  ranks.rank_of(@settings.seed, call.journey, call.importance)
+}
+
+// The call has arrived, and is no longer waiting.
+spec fn Shedder.has_decided(self, ticket: Ticket) -> Bool {
+  ticket < @next_ticket and @line.get(ticket) is none
+}
+
+spec fn Shedder.has_just_decided(self, attempt: Attempt, earlier: Shedder) -> Bool {
+  @has_decided(attempt.ticket) and not earlier.has_decided(attempt.ticket)
+}
+
+// What's true of every refusal: the call hadn't been started, and it's only shed by the threshold.
+spec fn Shedder.may_refuse(self, refusal: Refusal, earlier: Shedder) -> Bool {
+  @has_just_decided(refusal.attempt, earlier)
+    and if refusal.reason is :shed(threshold) {
+      threshold == @gate.threshold and @rank_for(refusal.attempt.call) >= threshold
+    } else {
+      true
+    }
+}
 
 pub fn Shedder.new(settings: Settings, now: MonotonicTime) -> Shedder {
   Shedder {
@@ -71,6 +110,21 @@ pub fn Shedder.submit(
   take call: Call,
   now: MonotonicTime,
 ) -> List<Refusal> {
+  // Admission comes from the rank and the threshold alone. A call that the threshold shuts out is
+  // shed here, and `may_refuse` says that no other call ever is.
+  claim if @rank_for(old call) >= old @gate.threshold {
+    result is [refusal] and refusal.attempt.call == old call and refusal.reason is :shed(_)
+  }
+
+  claim every refusal in result { @may_refuse(refusal, old self) }
+
+  // A call that isn't refused is in line as it came, and its deadline counts from now.
+  claim if result.is_empty() and (old @line).size() < @settings.max_waiting {
+    @line.get(old @next_ticket) is some(attempt)
+      and attempt.call == old call
+      and attempt.arrived == now
+  }
+
   @journeys.call_arrived(call.journey, now)
   rank = ranks.rank_of(@settings.seed, call.journey, call.importance)
   attempt = Attempt { ticket: @next_ticket, client, call, rank, arrived: now }
@@ -101,6 +155,18 @@ fn has_time(attempt: Attempt, costs: Costs, now: MonotonicTime) -> Bool {
 
 // Picks the call for a worker that's free. It also returns the calls that it had to pass over.
 pub fn Shedder.start_next(edit self, now: MonotonicTime) -> (Run?, List<Refusal>) {
+  // Expired work is never started.
+  claim if result.0 is some(run) {
+    run.started == now and now - run.attempt.arrived < run.attempt.call.time_allowed
+  }
+
+  claim if result.0 is some(run) {
+    @has_just_decided(run.attempt, old self)
+      and every refusal in result.1 { refusal.attempt.ticket != run.attempt.ticket }
+  }
+
+  claim every refusal in result.1 { @may_refuse(refusal, old self) }
+
   var refusals = List<Refusal>()
   while @line.remove_next() is some(attempt) {
     if has_time(attempt, @costs, now) {
@@ -126,6 +192,8 @@ pub fn Shedder.complete(edit self, run: Run, now: MonotonicTime) {
 
 // Call this every `tick_interval`, so that a refusal doesn't have to wait for a free worker.
 pub fn Shedder.tick(edit self, now: MonotonicTime) -> List<Refusal> {
+  claim every refusal in result { @may_refuse(refusal, old self) }
+
   @journeys.abandon_timed_out(now)
   out_of_time = @line.remove_where(attempt => not has_time(attempt, @costs, now))
   if not out_of_time.is_empty() { @gate.note_missed_deadline() }
@@ -141,18 +209,25 @@ pub fn Shedder.tick(edit self, now: MonotonicTime) -> List<Refusal> {
 // The threshold applies to the line too, or a burst's worst calls would use up the capacity that
 // was freed for better ones.
 fn Shedder.shed_waiting(edit self, now: MonotonicTime) -> List<Refusal> {
+  claim @line.is_part_of(old @line)
+  claim every refusal in result { @may_refuse(refusal, old self) }
+
   shut_out = @line.remove_where(attempt => not @gate.admits(attempt.rank))
   @refuse_all(shut_out, :shed(@gate.threshold), now)
 }
 
 // Refuses every call that hasn't started, now and from now on.
 pub fn Shedder.shut_down(edit self, now: MonotonicTime) -> List<Refusal> {
+  claim every refusal in result { @may_refuse(refusal, old self) }
+
   @is_shutting_down = true
   @refuse_all(@line.remove_where(_ => true), :shutdown, now)
 }
 
 // Drops the waiting calls of a client that has disconnected.
 pub fn Shedder.withdraw(edit self, client: ClientId, now: MonotonicTime) -> List<Refusal> {
+  claim every refusal in result { @may_refuse(refusal, old self) }
+
   @refuse_all(@line.remove_where(attempt => attempt.client == client), :withdrawn, now)
 }
 
@@ -174,6 +249,8 @@ fn Shedder.refuse_all(
   reason: Reason,
   now: MonotonicTime,
 ) -> List<Refusal> {
+  claim result == attempts.map(attempt => Refusal { attempt, reason })
+
   var refusals = List<Refusal>()
   for attempt in attempts { refusals.push(@refuse(attempt, reason, now)) }
   refusals
