@@ -169,6 +169,29 @@ test "clients that call at once share the workers, and each gets its own reply" 
   })
 }
 
+test "clients that overload the server at once each get one answer to each call" with scenarios {
+  with_server(workers: 2, target_delay: "50ms", () => {
+    ids = List.filled_by(20, n => "c{n}")
+    calls = ids.map(id => "call {id} journey-{id} normal 200 k 20")
+    replies = simulate(
+      only: [],
+      () => tasks.map_index(3, i => ask("client-{i}", calls.map(line => line[..]), ids.size)),
+    )
+    for lines in replies {
+      expect lines.map(line => copy line.words().list()[1]).sorted() == ids.sorted()
+    }
+
+    // No refused call is among those that ran.
+    refused = replies.sum(lines => lines.count(line => line.starts_with("refused ")))
+    ran = reported(["done", "late"])
+      .words()
+      .list()
+      .sum(field => field.cut('=').1?.to_int() else panic("no count"))
+    expect refused > 0 and ran == 60 - refused
+    expect reported(["waiting", "running"]) == "waiting=0 running=0"
+  })
+}
+
 test "a bad line closes the connection" with scenarios {
   with_server(() => {
     reply = write_bytes("team", "hello\ncall a j normal 900 k 1\n", 1s)
