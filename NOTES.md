@@ -18,3 +18,19 @@
 5. A call is never shed at a threshold that admits a less important one.
 6. While I stay connected and the server is up, each of my calls gets exactly one answer.
 7. All work that has run is reported once: as useful, as wasted, or as part of an open journey.
+
+## Other rules that a user would notice
+- Work that has started runs to its end, even if it's late or its client has gone.
+- A call that runs out of time in line is refused at the next 10 ms tick, without waiting for a worker.
+- When over 10,000 calls are waiting, the threshold drops at once, to shed at least the worse half.
+- A typical cost stops refusing calls 10 s after its kind last ran, so that a bad estimate can heal.
+- Costs are kept for the 1,000 kinds that ran last.
+- Past 1,000,000 quiet journeys, the quietest is abandoned early. That many take up to about 420 MB.
+- A call for a journey that has ended opens a new one of that name, at the same rank.
+- Using an id that's still unanswered on the same connection is a bad line. So is a line of over 512
+  bytes, and a call that arrives when the server is nearly out of memory.
+- A client that closes its sending side still gets its answers. One that has gone is noticed when a
+  write fails, and its waiting calls are then withdrawn.
+- A connection with no unanswered call is closed after a minute of silence.
+- At SIGTERM, running calls get about 3 s to end. One that doesn't gets no answer, since it did start.
+- Nothing is saved, so a restart forgets the costs and totals. With the same seed, ranks are the same.
