@@ -56,12 +56,15 @@ pub type Shedder {
   }
 
   // Nothing that happens changes the rank that a retry would get.
-  claim every pub method except [visit_tables] { @settings.seed == old @settings.seed }
+  claim every pub method { @settings.seed == old @settings.seed }
 
-  // A decision is final. Only an undecided call is ever started or refused, so none is both.
-  claim every pub method except [visit_tables] {
-    every ticket: Ticket {
-      if (old self).has_decided(ticket) { @has_decided(ticket) }
+  // A call never changes while it waits, and never rejoins the line. Only a call that has just left
+  // the line or arrived is ever started or refused, so none is both.
+  claim every pub method {
+    @next_ticket >= old @next_ticket and every ticket: Ticket {
+      if ticket < old @next_ticket and @line.get(ticket) is some(attempt) {
+        (old @line).get(ticket) == attempt
+      }
     }
   }
 
@@ -69,23 +72,25 @@ spec fn Shedder.rank_for(self, call: Call) -> Rank {
   ranks.rank_of(@settings.seed, call.journey, call.importance)
 }
 
-// The call has arrived, and is no longer waiting.
-spec fn Shedder.has_decided(self, ticket: Ticket) -> Bool {
-  ticket < @next_ticket and @line.get(ticket) is none
+// The attempt that a call becomes if it arrives now.
+spec fn Shedder.arrival(self, client: ClientId, call: Call, now: MonotonicTime) -> Attempt {
+  Attempt { ticket: @next_ticket, client, call, rank: @rank_for(call), arrived: now }
 }
 
-spec fn Shedder.has_just_decided(self, attempt: Attempt, earlier: Shedder) -> Bool {
-  @has_decided(attempt.ticket) and not earlier.has_decided(attempt.ticket)
+// Only the threshold sheds a call.
+spec fn Shedder.may_refuse(self, refusal: Refusal) -> Bool {
+  if refusal.reason is :shed(threshold) {
+    threshold == @gate.threshold and @rank_for(refusal.attempt.call) >= threshold
+  } else {
+    true
+  }
 }
 
-// What's true of every refusal: the call hadn't been started, and it's only shed by the threshold.
-spec fn Shedder.may_refuse(self, refusal: Refusal, earlier: Shedder) -> Bool {
-  @has_just_decided(refusal.attempt, earlier)
-    and if refusal.reason is :shed(threshold) {
-      threshold == @gate.threshold and @rank_for(refusal.attempt.call) >= threshold
-    } else {
-      true
-    }
+// Each refusal is for a call that was waiting in `earlier`, down to its client and its deadline.
+spec fn Shedder.has_refused(self, refusals: [Refusal], earlier: Shedder) -> Bool {
+  every refusal in refusals {
+    @line.has_lost(refusal.attempt, earlier.line) and @may_refuse(refusal)
+  }
 }
 
 pub fn Shedder.new(settings: Settings, now: MonotonicTime) -> Shedder {
@@ -116,13 +121,20 @@ pub fn Shedder.submit(
     result is [refusal] and refusal.attempt.call == old call and refusal.reason is :shed(_)
   }
 
-  claim every refusal in result { @may_refuse(refusal, old self) }
+  // The call waits as it came, with a deadline that counts from now, or else it's refused.
+  claim if @line.get(old @next_ticket) is some(attempt) {
+    attempt == (old self).arrival(client, old call, now)
+  }
 
-  // A call that isn't refused is in line as it came, and its deadline counts from now.
+  claim every refusal in result {
+    @may_refuse(refusal)
+      and @line.get(refusal.attempt.ticket) is none
+      and (refusal.attempt == (old self).arrival(client, old call, now)
+        or @line.has_lost(refusal.attempt, old @line))
+  }
+
   claim if result.is_empty() and (old @line).size() < @settings.max_waiting {
-    @line.get(old @next_ticket) is some(attempt)
-      and attempt.call == old call
-      and attempt.arrived == now
+    @line.get(old @next_ticket) is not none
   }
 
   @journeys.call_arrived(call.journey, now)
@@ -160,15 +172,19 @@ pub fn Shedder.start_next(edit self, now: MonotonicTime) -> (Run?, List<Refusal>
     run.started == now and now - run.attempt.arrived < run.attempt.call.time_allowed
   }
 
+  // That deadline is the one that the call had in line, and the call isn't also refused.
   claim if result.0 is some(run) {
-    @has_just_decided(run.attempt, old self)
+    @line.has_lost(run.attempt, old @line)
       and every refusal in result.1 { refusal.attempt.ticket != run.attempt.ticket }
   }
 
-  claim every refusal in result.1 { @may_refuse(refusal, old self) }
+  claim @has_refused(result.1, old self)
 
   var refusals = List<Refusal>()
   while @line.remove_next() is some(attempt) {
+    invariant @line.is_part_of(old @line)
+    invariant @has_refused(refusals, old self)
+
     if has_time(attempt, @costs, now) {
       @tally.running += 1
       return (Run { attempt, started: now }, refusals)
@@ -192,7 +208,7 @@ pub fn Shedder.complete(edit self, run: Run, now: MonotonicTime) {
 
 // Call this every `tick_interval`, so that a refusal doesn't have to wait for a free worker.
 pub fn Shedder.tick(edit self, now: MonotonicTime) -> List<Refusal> {
-  claim every refusal in result { @may_refuse(refusal, old self) }
+  claim @has_refused(result, old self)
 
   @journeys.abandon_timed_out(now)
   out_of_time = @line.remove_where(attempt => not has_time(attempt, @costs, now))
@@ -210,7 +226,7 @@ pub fn Shedder.tick(edit self, now: MonotonicTime) -> List<Refusal> {
 // was freed for better ones.
 fn Shedder.shed_waiting(edit self, now: MonotonicTime) -> List<Refusal> {
   claim @line.is_part_of(old @line)
-  claim every refusal in result { @may_refuse(refusal, old self) }
+  claim @has_refused(result, old self)
 
   shut_out = @line.remove_where(attempt => not @gate.admits(attempt.rank))
   @refuse_all(shut_out, :shed(@gate.threshold), now)
@@ -218,7 +234,7 @@ fn Shedder.shed_waiting(edit self, now: MonotonicTime) -> List<Refusal> {
 
 // Refuses every call that hasn't started, now and from now on.
 pub fn Shedder.shut_down(edit self, now: MonotonicTime) -> List<Refusal> {
-  claim every refusal in result { @may_refuse(refusal, old self) }
+  claim @has_refused(result, old self)
 
   @is_shutting_down = true
   @refuse_all(@line.remove_where(_ => true), :shutdown, now)
@@ -226,7 +242,7 @@ pub fn Shedder.shut_down(edit self, now: MonotonicTime) -> List<Refusal> {
 
 // Drops the waiting calls of a client that has disconnected.
 pub fn Shedder.withdraw(edit self, client: ClientId, now: MonotonicTime) -> List<Refusal> {
-  claim every refusal in result { @may_refuse(refusal, old self) }
+  claim @has_refused(result, old self)
 
   @refuse_all(@line.remove_where(attempt => attempt.client == client), :withdrawn, now)
 }
