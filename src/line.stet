@@ -25,6 +25,11 @@ pub spec fn Line.has_lost(self, attempt: Attempt, earlier: Line) -> Bool {
   earlier.get(attempt.ticket) == attempt and @get(attempt.ticket) is none
 }
 
+// 1 if the call with this ticket has left the line since `earlier`, and otherwise 0.
+pub spec fn Line.times_lost(self, ticket: Ticket, earlier: Line) -> Int {
+  if earlier.get(ticket) is not none and @get(ticket) is none { 1 } else { 0 }
+}
+
 pub fn Line.new() -> Line { Line {} }
 
 pub fn Line.visit_tables(edit self, edit visitor: Visitor) {
@@ -56,6 +61,11 @@ pub fn Line.median_rank(self) -> Rank {
 }
 
 pub fn Line.add(edit self, take attempt: Attempt) {
+  claim every ticket: Ticket {
+    @get(ticket)
+      == if ticket == old attempt.ticket { some(old attempt) } else { (old self).get(ticket) }
+  }
+
   if @order.size() > 2 * @size() + 100 { @compact() }
   @order.push((attempt.rank, attempt.ticket))
   @attempts.put(attempt.ticket, attempt)
@@ -70,9 +80,12 @@ fn Line.compact(edit self) {
 pub fn Line.remove_next(edit self) -> Attempt? {
   claim @is_part_of(old self)
   claim if result is some(attempt) { @has_lost(attempt, old self) }
+  claim every ticket: Ticket {
+    if result?.ticket != ticket { @get(ticket) == (old self).get(ticket) }
+  }
 
   while @order.pop() is some((_, ticket)) {
-    invariant @is_part_of(old self)
+    invariant every other: Ticket { @get(other) == (old self).get(other) }
 
     if @remove(ticket) is some(attempt) { return attempt }
   }
@@ -85,9 +98,27 @@ pub fn Line.remove_where(edit self, matches: pure fn(Attempt) -> Bool) -> List<A
   claim @is_part_of(old self)
   claim every attempt in result { matches(attempt) and @has_lost(attempt, old self) }
 
+  // No call that matches stays behind, and each one that leaves is returned once.
+  claim every ticket: Ticket {
+    if @get(ticket) is some(attempt) { not matches(attempt) }
+  }
+
+  claim every ticket: Ticket {
+    result.count(attempt => attempt.ticket == ticket) == @times_lost(ticket, old self)
+  }
+
   var removed = List<Attempt>()
-  for ticket in @attempts.keys() {
+  tickets = @attempts.keys()
+  for at, ticket in tickets {
     invariant @is_part_of(old self)
+    invariant every other: Ticket {
+      if @get(other) is some(attempt) and matches(attempt) { tickets[at..].has(other) }
+    }
+
+    invariant every other: Ticket {
+      removed.count(attempt => attempt.ticket == other) == @times_lost(other, old self)
+    }
+
     invariant every attempt in removed { matches(attempt) and @has_lost(attempt, old self) }
 
     if matches(@attempts.at(ticket)) and @remove(ticket) is some(attempt) { removed.push(attempt) }

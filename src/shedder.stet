@@ -68,6 +68,12 @@ pub type Shedder {
     }
   }
 
+  // Calls only join or leave the line in the methods that return what became of them.
+  claim every pub method except [submit, start_next, tick, shut_down, withdraw] {
+    @next_ticket == old @next_ticket
+      and every ticket: Ticket { @line.get(ticket) == (old @line).get(ticket) }
+  }
+
 spec fn Shedder.rank_for(self, call: Call) -> Rank {
   ranks.rank_of(@settings.seed, call.journey, call.importance)
 }
@@ -86,10 +92,21 @@ spec fn Shedder.may_refuse(self, refusal: Refusal) -> Bool {
   }
 }
 
+spec fn times_refused(refusals: [Refusal], ticket: Ticket) -> Int {
+  refusals.count(refusal => refusal.attempt.ticket == ticket)
+}
+
 // Each refusal is for a call that was waiting in `earlier`, down to its client and its deadline.
 spec fn Shedder.has_refused(self, refusals: [Refusal], earlier: Shedder) -> Bool {
   every refusal in refusals {
     @line.has_lost(refusal.attempt, earlier.line) and @may_refuse(refusal)
+  }
+}
+
+// Every call that has left the line since `earlier` is refused exactly once.
+spec fn Shedder.accounts_for(self, refusals: [Refusal], earlier: Shedder) -> Bool {
+  every ticket: Ticket {
+    times_refused(refusals, ticket) == @line.times_lost(ticket, earlier.line)
   }
 }
 
@@ -133,8 +150,15 @@ pub fn Shedder.submit(
         or @line.has_lost(refusal.attempt, old @line))
   }
 
-  claim if result.is_empty() and (old @line).size() < @settings.max_waiting {
-    @line.get(old @next_ticket) is not none
+  // The new call, and each one that was waiting, is either in line or refused exactly once.
+  claim @next_ticket == old @next_ticket + 1
+  claim every ticket: Ticket {
+    times_refused(result, ticket)
+      == if ticket == old @next_ticket {
+        if @line.get(ticket) is none { 1 } else { 0 }
+      } else {
+        @line.times_lost(ticket, old @line)
+      }
   }
 
   @journeys.call_arrived(call.journey, now)
@@ -172,18 +196,21 @@ pub fn Shedder.start_next(edit self, now: MonotonicTime) -> (Run?, List<Refusal>
     run.started == now and now - run.attempt.arrived < run.attempt.call.time_allowed
   }
 
-  // That deadline is the one that the call had in line, and the call isn't also refused.
-  claim if result.0 is some(run) {
-    @line.has_lost(run.attempt, old @line)
-      and every refusal in result.1 { refusal.attempt.ticket != run.attempt.ticket }
-  }
-
+  // That deadline is the one that the call had in line.
+  claim if result.0 is some(run) { @line.has_lost(run.attempt, old @line) }
   claim @has_refused(result.1, old self)
+
+  // Every call that leaves the line comes back exactly once, as the run or as a refusal.
+  claim every ticket: Ticket {
+    times_refused(result.1, ticket) + (if result.0?.attempt.ticket == ticket { 1 } else { 0 })
+      == @line.times_lost(ticket, old @line)
+  }
 
   var refusals = List<Refusal>()
   while @line.remove_next() is some(attempt) {
     invariant @line.is_part_of(old @line)
     invariant @has_refused(refusals, old self)
+    invariant @accounts_for(refusals, old self)
 
     if has_time(attempt, @costs, now) {
       @tally.running += 1
@@ -209,6 +236,7 @@ pub fn Shedder.complete(edit self, run: Run, now: MonotonicTime) {
 // Call this every `tick_interval`, so that a refusal doesn't have to wait for a free worker.
 pub fn Shedder.tick(edit self, now: MonotonicTime) -> List<Refusal> {
   claim @has_refused(result, old self)
+  claim @accounts_for(result, old self)
 
   @journeys.abandon_timed_out(now)
   out_of_time = @line.remove_where(attempt => not has_time(attempt, @costs, now))
@@ -227,6 +255,7 @@ pub fn Shedder.tick(edit self, now: MonotonicTime) -> List<Refusal> {
 fn Shedder.shed_waiting(edit self, now: MonotonicTime) -> List<Refusal> {
   claim @line.is_part_of(old @line)
   claim @has_refused(result, old self)
+  claim @accounts_for(result, old self)
 
   shut_out = @line.remove_where(attempt => not @gate.admits(attempt.rank))
   @refuse_all(shut_out, :shed(@gate.threshold), now)
@@ -235,6 +264,7 @@ fn Shedder.shed_waiting(edit self, now: MonotonicTime) -> List<Refusal> {
 // Refuses every call that hasn't started, now and from now on.
 pub fn Shedder.shut_down(edit self, now: MonotonicTime) -> List<Refusal> {
   claim @has_refused(result, old self)
+  claim @accounts_for(result, old self)
 
   @is_shutting_down = true
   @refuse_all(@line.remove_where(_ => true), :shutdown, now)
@@ -243,6 +273,7 @@ pub fn Shedder.shut_down(edit self, now: MonotonicTime) -> List<Refusal> {
 // Drops the waiting calls of a client that has disconnected.
 pub fn Shedder.withdraw(edit self, client: ClientId, now: MonotonicTime) -> List<Refusal> {
   claim @has_refused(result, old self)
+  claim @accounts_for(result, old self)
 
   @refuse_all(@line.remove_where(attempt => attempt.client == client), :withdrawn, now)
 }
@@ -266,6 +297,9 @@ fn Shedder.refuse_all(
   now: MonotonicTime,
 ) -> List<Refusal> {
   claim result == attempts.map(attempt => Refusal { attempt, reason })
+  claim every ticket: Ticket {
+    times_refused(result, ticket) == attempts.count(attempt => attempt.ticket == ticket)
+  }
 
   var refusals = List<Refusal>()
   for attempt in attempts { refusals.push(@refuse(attempt, reason, now)) }
