@@ -48,6 +48,10 @@ pub type Reason =
 // An attempt that never ran, and never will.
 pub data Refusal { attempt: Attempt, reason: Reason }
 
+pub spec fn times_refused(refusals: [Refusal], ticket: Ticket) -> Int {
+  refusals.count(refusal => refusal.attempt.ticket == ticket)
+}
+
 // An attempt that has been given to a worker.
 pub data Run { attempt: Attempt, started: MonotonicTime }
 

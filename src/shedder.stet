@@ -1,9 +1,10 @@
 // Decides what runs and when. It never waits or reads a clock, so a test can drive it directly.
 import shared_state { Visitor }
-import ./calls { Attempt, Call, ClientId, Name, Reason, Refusal, Run, Ticket }
+import ./calls { Attempt, Call, ClientId, Name, Refusal, Run, Ticket, times_refused }
 import ./costs { Costs }
 import ./gate { Gate, TargetDelay, Threshold }
-import ./journeys { Ending, Journeys, NotEnded }
+import ./journeys { Ending, NotEnded }
+import ./ledger { Ledger, Tally }
 import ./line { Line }
 import ./ranks { Rank, Seed }
 
@@ -15,17 +16,6 @@ pub data Settings {
   max_waiting: Size = 10_000,
   seed: Seed = 0,
   journey_timeout: Duration = 30s,
-}
-
-// What has become of the calls that have left the line, or never joined it.
-pub data Tally {
-  running: Int = 0,
-  done: Int = 0,
-  late: Int = 0,
-  shed: Int = 0,
-  deadline: Int = 0,
-  shutdown: Int = 0,
-  withdrawn: Int = 0,
 }
 
 pub data Report {
@@ -43,8 +33,7 @@ pub type Shedder {
   gate: Gate,
   line: Line = Line(),
   pub readonly costs: Costs = Costs(),
-  journeys: Journeys,
-  tally: Tally = Tally {},
+  ledger: Ledger,
   next_ticket: Ticket = 0,
   is_shutting_down: Bool = false,
 }
@@ -92,10 +81,6 @@ spec fn Shedder.may_refuse(self, refusal: Refusal) -> Bool {
   }
 }
 
-spec fn times_refused(refusals: [Refusal], ticket: Ticket) -> Int {
-  refusals.count(refusal => refusal.attempt.ticket == ticket)
-}
-
 // Each refusal is for a call that was waiting in `earlier`, down to its client and its deadline.
 spec fn Shedder.has_refused(self, refusals: [Refusal], earlier: Shedder) -> Bool {
   every refusal in refusals {
@@ -114,7 +99,7 @@ pub fn Shedder.new(settings: Settings, now: MonotonicTime) -> Shedder {
   Shedder {
     settings,
     gate: Gate(settings.workers, settings.target_delay, now),
-    journeys: Journeys(settings.journey_timeout),
+    ledger: Ledger(settings.journey_timeout),
   }
 }
 
@@ -122,7 +107,7 @@ pub fn Shedder.visit_tables(edit self, edit visitor: Visitor) {
   @gate.visit_tables(edit visitor)
   @line.visit_tables(edit visitor)
   @costs.visit_tables(edit visitor)
-  @journeys.visit_tables(edit visitor)
+  @ledger.visit_tables(edit visitor)
 }
 
 // Takes in a call, and returns the calls that are refused as a result.
@@ -161,7 +146,7 @@ pub fn Shedder.submit(
       }
   }
 
-  @journeys.call_arrived(call.journey, now)
+  @ledger.arrive(call, now)
   rank = ranks.rank_of(@settings.seed, call.journey, call.importance)
   attempt = Attempt { ticket: @next_ticket, client, call, rank, arrived: now }
   @next_ticket += 1
@@ -170,15 +155,18 @@ pub fn Shedder.submit(
   is_in_time = has_time(attempt, @costs, now)
   if is_in_time { @gate.note_demand(rank, @costs.expected(attempt.call.kind)) }
 
-  if not @gate.admits(rank) { return [@refuse(attempt, :shed(@gate.threshold), now)] }
-  if not is_in_time { return [@refuse(attempt, :deadline, now)] }
-  if @is_shutting_down { return [@refuse(attempt, :shutdown, now)] }
+  if not @gate.admits(rank) {
+    return [@ledger.refuse(attempt, :shed(@gate.threshold), now)]
+  }
+
+  if not is_in_time { return [@ledger.refuse(attempt, :deadline, now)] }
+  if @is_shutting_down { return [@ledger.refuse(attempt, :shutdown, now)] }
   @line.add(attempt)
   if @line.size() <= @settings.max_waiting { return [] }
 
   // Refusing just the newcomer would split its journey, so a full line lowers the threshold.
   @gate.close_to(@line.median_rank())
-  @shed_waiting(now)
+  shed_waiting(edit @line, edit @ledger, @gate, now)
 }
 
 // Whether the call would typically meet its deadline, if it started now.
@@ -212,13 +200,9 @@ pub fn Shedder.start_next(edit self, now: MonotonicTime) -> (Run?, List<Refusal>
     invariant @has_refused(refusals, old self)
     invariant @accounts_for(refusals, old self)
 
-    if has_time(attempt, @costs, now) {
-      @tally.running += 1
-      return (Run { attempt, started: now }, refusals)
-    }
-
+    if has_time(attempt, @costs, now) { return (@ledger.start(attempt, now), refusals) }
     @gate.note_missed_deadline()
-    refusals.push(@refuse(attempt, :deadline, now))
+    refusals.push(@ledger.refuse(attempt, :deadline, now))
   }
 
   (none, refusals)
@@ -226,11 +210,8 @@ pub fn Shedder.start_next(edit self, now: MonotonicTime) -> (Run?, List<Refusal>
 
 // Records that a worker has run a call to its end.
 pub fn Shedder.complete(edit self, run: Run, now: MonotonicTime) {
-  took = now - run.started
-  @costs.learn(run.attempt.call.kind, took, now)
-  @journeys.call_answered(run.attempt.call.journey, took, now)
-  @tally.running -= 1
-  if run.is_late(now) { @tally.late += 1 } else { @tally.done += 1 }
+  @costs.learn(run.attempt.call.kind, now - run.started, now)
+  @ledger.complete(run, now)
 }
 
 // Call this every `tick_interval`, so that a refusal doesn't have to wait for a free worker.
@@ -238,27 +219,28 @@ pub fn Shedder.tick(edit self, now: MonotonicTime) -> List<Refusal> {
   claim @has_refused(result, old self)
   claim @accounts_for(result, old self)
 
-  @journeys.abandon_timed_out(now)
+  @ledger.abandon_timed_out(now)
   out_of_time = @line.remove_where(attempt => not has_time(attempt, @costs, now))
   if not out_of_time.is_empty() { @gate.note_missed_deadline() }
-  refusals = @refuse_all(out_of_time, :deadline, now)
+  refusals = @ledger.refuse_all(out_of_time, :deadline, now)
   if not @gate.is_due(now) { return refusals }
 
   backlog = @line.work_by_rank(attempt => @costs.expected(attempt.call.kind))
   for rank, work in backlog { @gate.note_backlog(rank, work) }
   @gate.adjust(@line.delay(now), now)
-  refusals + @shed_waiting(now)
+  refusals + shed_waiting(edit @line, edit @ledger, @gate, now)
 }
 
 // The threshold applies to the line too, or a burst's worst calls would use up the capacity that
 // was freed for better ones.
-fn Shedder.shed_waiting(edit self, now: MonotonicTime) -> List<Refusal> {
-  claim @line.is_part_of(old @line)
-  claim @has_refused(result, old self)
-  claim @accounts_for(result, old self)
-
-  shut_out = @line.remove_where(attempt => not @gate.admits(attempt.rank))
-  @refuse_all(shut_out, :shed(@gate.threshold), now)
+fn shed_waiting(
+  edit line: Line,
+  edit ledger: Ledger,
+  gate: Gate,
+  now: MonotonicTime,
+) -> List<Refusal> {
+  shut_out = line.remove_where(attempt => not gate.admits(attempt.rank))
+  ledger.refuse_all(shut_out, :shed(gate.threshold), now)
 }
 
 // Refuses every call that hasn't started, now and from now on.
@@ -267,7 +249,7 @@ pub fn Shedder.shut_down(edit self, now: MonotonicTime) -> List<Refusal> {
   claim @accounts_for(result, old self)
 
   @is_shutting_down = true
-  @refuse_all(@line.remove_where(_ => true), :shutdown, now)
+  @ledger.refuse_all(@line.remove_where(_ => true), :shutdown, now)
 }
 
 // Drops the waiting calls of a client that has disconnected.
@@ -275,40 +257,12 @@ pub fn Shedder.withdraw(edit self, client: ClientId, now: MonotonicTime) -> List
   claim @has_refused(result, old self)
   claim @accounts_for(result, old self)
 
-  @refuse_all(@line.remove_where(attempt => attempt.client == client), :withdrawn, now)
-}
-
-fn Shedder.refuse(edit self, take attempt: Attempt, reason: Reason, now: MonotonicTime) -> Refusal {
-  @journeys.call_answered(attempt.call.journey, none, now)
-  match reason {
-    :shed(_) => @tally.shed += 1
-    :deadline => @tally.deadline += 1
-    :shutdown => @tally.shutdown += 1
-    :withdrawn => @tally.withdrawn += 1
-  }
-
-  Refusal { attempt, reason }
-}
-
-fn Shedder.refuse_all(
-  edit self,
-  attempts: [Attempt],
-  reason: Reason,
-  now: MonotonicTime,
-) -> List<Refusal> {
-  claim result == attempts.map(attempt => Refusal { attempt, reason })
-  claim every ticket: Ticket {
-    times_refused(result, ticket) == attempts.count(attempt => attempt.ticket == ticket)
-  }
-
-  var refusals = List<Refusal>()
-  for attempt in attempts { refusals.push(@refuse(attempt, reason, now)) }
-  refusals
+  @ledger.refuse_all(@line.remove_where(attempt => attempt.client == client), :withdrawn, now)
 }
 
 // Returns the work that was done for the journey.
 pub fn Shedder.end_journey(edit self, name: Name, ending: Ending) -> Duration fails NotEnded {
-  @journeys.end(name, ending)
+  @ledger.end_journey(name, ending)
 }
 
 pub fn Shedder.report(self, now: MonotonicTime) -> Report {
@@ -317,8 +271,8 @@ pub fn Shedder.report(self, now: MonotonicTime) -> Report {
     delay: @line.delay(now),
     calls: @next_ticket,
     waiting: @line.size(),
-    tally: @tally,
-    open_journeys: @journeys.open_count(),
-    totals: @journeys.totals,
+    tally: @ledger.tally,
+    open_journeys: @ledger.journeys.open_count(),
+    totals: @ledger.journeys.totals,
   }
 }

@@ -1,0 +1,80 @@
+// Records what becomes of each call, in the counts and sums that a report shows.
+import shared_state { Visitor }
+import ./calls { Attempt, Call, Name, Reason, Refusal, Run, Ticket, times_refused }
+import ./journeys { Ending, Journeys, NotEnded }
+
+// What has become of the calls that have left the line, or never joined it.
+pub data Tally {
+  running: Int = 0,
+  done: Int = 0,
+  late: Int = 0,
+  shed: Int = 0,
+  deadline: Int = 0,
+  shutdown: Int = 0,
+  withdrawn: Int = 0,
+}
+
+pub type Ledger { pub readonly tally: Tally = Tally {}, pub readonly journeys: Journeys }
+
+pub fn Ledger.new(journey_timeout: Duration) -> Ledger {
+  Ledger { journeys: Journeys(journey_timeout) }
+}
+
+pub fn Ledger.visit_tables(edit self, edit visitor: Visitor) {
+  @journeys.visit_tables(edit visitor)
+}
+
+pub fn Ledger.arrive(edit self, call: Call, now: MonotonicTime) {
+  @journeys.call_arrived(call.journey, now)
+}
+
+pub fn Ledger.start(edit self, take attempt: Attempt, now: MonotonicTime) -> Run {
+  @tally.running += 1
+  Run { attempt, started: now }
+}
+
+pub fn Ledger.complete(edit self, run: Run, now: MonotonicTime) {
+  @journeys.call_answered(run.attempt.call.journey, now - run.started, now)
+  @tally.running -= 1
+  if run.is_late(now) { @tally.late += 1 } else { @tally.done += 1 }
+}
+
+pub fn Ledger.refuse(
+  edit self,
+  take attempt: Attempt,
+  reason: Reason,
+  now: MonotonicTime,
+) -> Refusal {
+  @journeys.call_answered(attempt.call.journey, none, now)
+  match reason {
+    :shed(_) => @tally.shed += 1
+    :deadline => @tally.deadline += 1
+    :shutdown => @tally.shutdown += 1
+    :withdrawn => @tally.withdrawn += 1
+  }
+
+  Refusal { attempt, reason }
+}
+
+pub fn Ledger.refuse_all(
+  edit self,
+  attempts: [Attempt],
+  reason: Reason,
+  now: MonotonicTime,
+) -> List<Refusal> {
+  claim result == attempts.map(attempt => Refusal { attempt, reason })
+  claim every ticket: Ticket {
+    times_refused(result, ticket) == attempts.count(attempt => attempt.ticket == ticket)
+  }
+
+  var refusals = List<Refusal>()
+  for attempt in attempts { refusals.push(@refuse(attempt, reason, now)) }
+  refusals
+}
+
+// Returns the work that was done for the journey.
+pub fn Ledger.end_journey(edit self, name: Name, ending: Ending) -> Duration fails NotEnded {
+  @journeys.end(name, ending)
+}
+
+pub fn Ledger.abandon_timed_out(edit self, now: MonotonicTime) { @journeys.abandon_timed_out(now) }
