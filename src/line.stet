@@ -61,6 +61,7 @@ pub fn Line.median_rank(self) -> Rank {
 }
 
 pub fn Line.add(edit self, take attempt: Attempt) {
+  claim @size() <= (old self).size() + 1
   claim every ticket: Ticket {
     @get(ticket)
       == if ticket == old attempt.ticket { some(old attempt) } else { (old self).get(ticket) }

@@ -44,6 +44,17 @@ pub type Shedder {
     }
   }
 
+  // The threshold applies to the line too, so a journey's calls are never split by when they came.
+  claim every ticket: Ticket {
+    if @line.get(ticket) is some(attempt) { attempt.rank < @gate.threshold }
+  }
+
+  // No call is left waiting for a server that's stopping.
+  claim if @is_shutting_down {
+    every ticket: Ticket { @line.get(ticket) is none }
+  }
+  claim every pub method except [shut_down] { @is_shutting_down == old @is_shutting_down }
+
   // Nothing that happens changes the rank that a retry would get.
   claim every pub method { @settings.seed == old @settings.seed }
 
@@ -72,27 +83,41 @@ spec fn Shedder.arrival(self, client: ClientId, call: Call, now: MonotonicTime) 
   Attempt { ticket: @next_ticket, client, call, rank: @rank_for(call), arrived: now }
 }
 
-// Only the threshold sheds a call.
-spec fn Shedder.may_refuse(self, refusal: Refusal) -> Bool {
-  if refusal.reason is :shed(threshold) {
-    threshold == @gate.threshold and @rank_for(refusal.attempt.call) >= threshold
-  } else {
-    true
+// The call has expired, or has less time left than its kind typically takes.
+spec fn Shedder.is_out_of_time(self, attempt: Attempt, now: MonotonicTime) -> Bool {
+  deadline = attempt.arrived + attempt.call.time_allowed
+  now >= deadline
+    or (@costs.trusted(attempt.call.kind, now) is some(typical) and typical > deadline - now)
+}
+
+// The reason that a refusal gives is true. Only `withdraw` may say that the client has gone.
+spec fn Shedder.may_refuse(self, refusal: Refusal, now: MonotonicTime) -> Bool {
+  match refusal.reason {
+    :shed(threshold) =>
+      threshold == @gate.threshold and @rank_for(refusal.attempt.call) >= threshold
+    :deadline => @is_out_of_time(refusal.attempt, now)
+    :shutdown => @is_shutting_down
+    :withdrawn => false
   }
 }
 
-// Each refusal is for a call that was waiting in `earlier`, down to its client and its deadline.
-spec fn Shedder.has_refused(self, refusals: [Refusal], earlier: Shedder) -> Bool {
-  every refusal in refusals {
-    @line.has_lost(refusal.attempt, earlier.line) and @may_refuse(refusal)
-  }
-}
-
-// Every call that has left the line since `earlier` is refused exactly once.
+// Every call that has left the line since `earlier` is refused exactly once, and no other is. Each
+// is just as it was in line, down to its client and its deadline.
 spec fn Shedder.accounts_for(self, refusals: [Refusal], earlier: Shedder) -> Bool {
-  every ticket: Ticket {
+  refusals.all(refusal => @line.has_lost(refusal.attempt, earlier.line)) and every ticket: Ticket {
     times_refused(refusals, ticket) == @line.times_lost(ticket, earlier.line)
   }
+}
+
+// The harm that shedding must never do: a call is shed while a less important one is kept, or one
+// of its own journey and importance.
+pub proof fn shedding_is_fair(shedder: Shedder, shed: Refusal, kept: Attempt, now: MonotonicTime) {
+  require shed.reason is :shed(_) and shedder.may_refuse(shed, now)
+  require shedder.line.get(kept.ticket) == kept
+
+  claim Int(kept.call.importance) <= Int(shed.attempt.call.importance)
+  claim kept.call.journey != shed.attempt.call.journey
+    or kept.call.importance != shed.attempt.call.importance
 }
 
 pub fn Shedder.new(settings: Settings, now: MonotonicTime) -> Shedder {
@@ -123,13 +148,21 @@ pub fn Shedder.submit(
     result is [refusal] and refusal.attempt.call == old call and refusal.reason is :shed(_)
   }
 
+  // A call that's under the threshold and in time gets into a line that has room.
+  claim if @rank_for(old call) < old @gate.threshold
+      and not @is_out_of_time((old self).arrival(client, old call, now), now)
+      and not @is_shutting_down
+      and (old @line).size() < @settings.max_waiting {
+    result.is_empty()
+  }
+
   // The call waits as it came, with a deadline that counts from now, or else it's refused.
   claim if @line.get(old @next_ticket) is some(attempt) {
     attempt == (old self).arrival(client, old call, now)
   }
 
   claim every refusal in result {
-    @may_refuse(refusal)
+    @may_refuse(refusal, now)
       and @line.get(refusal.attempt.ticket) is none
       and (refusal.attempt == (old self).arrival(client, old call, now)
         or @line.has_lost(refusal.attempt, old @line))
@@ -186,7 +219,9 @@ pub fn Shedder.start_next(edit self, now: MonotonicTime) -> (Run?, List<Refusal>
 
   // That deadline is the one that the call had in line.
   claim if result.0 is some(run) { @line.has_lost(run.attempt, old @line) }
-  claim @has_refused(result.1, old self)
+  claim every refusal in result.1 {
+    @may_refuse(refusal, now) and @line.has_lost(refusal.attempt, old @line)
+  }
 
   // Every call that leaves the line comes back exactly once, as the run or as a refusal.
   claim every ticket: Ticket {
@@ -197,7 +232,7 @@ pub fn Shedder.start_next(edit self, now: MonotonicTime) -> (Run?, List<Refusal>
   var refusals = List<Refusal>()
   while @line.remove_next() is some(attempt) {
     invariant @line.is_part_of(old @line)
-    invariant @has_refused(refusals, old self)
+    invariant every refusal in refusals { @may_refuse(refusal, now) }
     invariant @accounts_for(refusals, old self)
 
     if has_time(attempt, @costs, now) { return (@ledger.start(attempt, now), refusals) }
@@ -216,8 +251,13 @@ pub fn Shedder.complete(edit self, run: Run, now: MonotonicTime) {
 
 // Call this every `tick_interval`, so that a refusal doesn't have to wait for a free worker.
 pub fn Shedder.tick(edit self, now: MonotonicTime) -> List<Refusal> {
-  claim @has_refused(result, old self)
   claim @accounts_for(result, old self)
+  claim every refusal in result { @may_refuse(refusal, now) }
+
+  // No call waits on once it's out of time.
+  claim every ticket: Ticket {
+    if @line.get(ticket) is some(attempt) { not @is_out_of_time(attempt, now) }
+  }
 
   @ledger.abandon_timed_out(now)
   out_of_time = @line.remove_where(attempt => not has_time(attempt, @costs, now))
@@ -245,8 +285,8 @@ fn shed_waiting(
 
 // Refuses every call that hasn't started, now and from now on.
 pub fn Shedder.shut_down(edit self, now: MonotonicTime) -> List<Refusal> {
-  claim @has_refused(result, old self)
-  claim @accounts_for(result, old self)
+  claim @is_shutting_down and @accounts_for(result, old self)
+  claim every refusal in result { refusal.reason is :shutdown }
 
   @is_shutting_down = true
   @ledger.refuse_all(@line.remove_where(_ => true), :shutdown, now)
@@ -254,8 +294,16 @@ pub fn Shedder.shut_down(edit self, now: MonotonicTime) -> List<Refusal> {
 
 // Drops the waiting calls of a client that has disconnected.
 pub fn Shedder.withdraw(edit self, client: ClientId, now: MonotonicTime) -> List<Refusal> {
-  claim @has_refused(result, old self)
   claim @accounts_for(result, old self)
+
+  // It drops all of that client's calls, and nobody else's.
+  claim every refusal in result {
+    refusal.reason is :withdrawn and refusal.attempt.client == client
+  }
+
+  claim every ticket: Ticket {
+    if @line.get(ticket) is some(attempt) { attempt.client != client }
+  }
 
   @ledger.refuse_all(@line.remove_where(attempt => attempt.client == client), :withdrawn, now)
 }
