@@ -14,6 +14,29 @@ pub data Tally {
   withdrawn: Int = 0,
 }
 
+pub spec fn Tally.total(self) -> Int {
+  @running + @done + @late + @shed + @deadline + @shutdown + @withdrawn
+}
+
+// This is `earlier` with each refusal counted under its reason, and `started` more calls running.
+pub spec fn Tally.has_counted(self, refusals: [Refusal], started: Int, earlier: Tally) -> Bool {
+  @running == earlier.running + started
+    and @done == earlier.done
+    and @late == earlier.late
+    and @shed == earlier.shed + refusals.count(refusal => refusal.reason is :shed(_))
+    and @deadline == earlier.deadline + refusals.count(refusal => refusal.reason is :deadline)
+    and @shutdown == earlier.shutdown + refusals.count(refusal => refusal.reason is :shutdown)
+    and @withdrawn == earlier.withdrawn + refusals.count(refusal => refusal.reason is :withdrawn)
+}
+
+// This is `earlier` with one running call counted as late, or else as done.
+pub spec fn Tally.has_ended_run(self, is_late: Bool, earlier: Tally) -> Bool {
+  @running == earlier.running - 1
+    and @late == earlier.late + (if is_late { 1 } else { 0 })
+    and @done == earlier.done + (if is_late { 0 } else { 1 })
+    and self == Tally { ..earlier, running: @running, late: @late, done: @done }
+}
+
 pub type Ledger { pub readonly tally: Tally = Tally {}, pub readonly journeys: Journeys }
 
 pub fn Ledger.new(journey_timeout: Duration) -> Ledger {
@@ -67,8 +90,17 @@ pub fn Ledger.refuse_all(
     times_refused(result, ticket) == attempts.count(attempt => attempt.ticket == ticket)
   }
 
+  claim @tally.has_counted(result, 0, old @tally)
+  claim @tally.total() == (old @tally).total() + attempts.size
+
   var refusals = List<Refusal>()
-  for attempt in attempts { refusals.push(@refuse(attempt, reason, now)) }
+  for at, attempt in attempts {
+    invariant @tally.has_counted(refusals, 0, old @tally)
+    invariant @tally.total() == (old @tally).total() + at
+
+    refusals.push(@refuse(attempt, reason, now))
+  }
+
   refusals
 }
 

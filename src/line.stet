@@ -61,7 +61,8 @@ pub fn Line.median_rank(self) -> Rank {
 }
 
 pub fn Line.add(edit self, take attempt: Attempt) {
-  claim @size() <= (old self).size() + 1
+  claim @size()
+    == (old self).size() + if (old self).get(old attempt.ticket) is none { 1 } else { 0 }
   claim every ticket: Ticket {
     @get(ticket)
       == if ticket == old attempt.ticket { some(old attempt) } else { (old self).get(ticket) }
@@ -79,6 +80,7 @@ fn Line.compact(edit self) {
 }
 
 pub fn Line.remove_next(edit self) -> Attempt? {
+  claim @size() == (old self).size() - if result is none { 0 } else { 1 }
   claim @is_part_of(old self)
   claim if result is some(attempt) { @has_lost(attempt, old self) }
   claim every ticket: Ticket {
@@ -86,6 +88,7 @@ pub fn Line.remove_next(edit self) -> Attempt? {
   }
 
   while @order.pop() is some((_, ticket)) {
+    invariant @size() == (old self).size()
     invariant every other: Ticket { @get(other) == (old self).get(other) }
 
     if @remove(ticket) is some(attempt) { return attempt }
@@ -96,6 +99,7 @@ pub fn Line.remove_next(edit self) -> Attempt? {
 
 // Returns the calls that it removed, in order of arrival.
 pub fn Line.remove_where(edit self, matches: pure fn(Attempt) -> Bool) -> List<Attempt> {
+  claim @size() == (old self).size() - result.size
   claim @is_part_of(old self)
   claim every attempt in result { matches(attempt) and @has_lost(attempt, old self) }
 
@@ -111,6 +115,7 @@ pub fn Line.remove_where(edit self, matches: pure fn(Attempt) -> Bool) -> List<A
   var removed = List<Attempt>()
   tickets = @attempts.keys()
   for at, ticket in tickets {
+    invariant @size() == (old self).size() - removed.size
     invariant @is_part_of(old self)
     invariant every other: Ticket {
       if @get(other) is some(attempt) and matches(attempt) { tickets[at..].has(other) }

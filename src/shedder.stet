@@ -55,6 +55,12 @@ pub type Shedder {
   }
   claim every pub method except [shut_down] { @is_shutting_down == old @is_shutting_down }
 
+  // Each call that has arrived is in exactly one of a report's counts.
+  claim @next_ticket == @line.size() + @ledger.tally.total()
+  claim every pub method except [submit, start_next, complete, tick, shut_down, withdraw] {
+    @ledger.tally == old @ledger.tally
+  }
+
   // Nothing that happens changes the rank that a retry would get.
   claim every pub method { @settings.seed == old @settings.seed }
 
@@ -101,12 +107,14 @@ spec fn Shedder.may_refuse(self, refusal: Refusal, now: MonotonicTime) -> Bool {
   }
 }
 
-// Every call that has left the line since `earlier` is refused exactly once, and no other is. Each
-// is just as it was in line, down to its client and its deadline.
+// Every call that has left the line since `earlier` is refused and counted exactly once, and no
+// other is. Each is just as it was in line, down to its client and its deadline.
 spec fn Shedder.accounts_for(self, refusals: [Refusal], earlier: Shedder) -> Bool {
-  refusals.all(refusal => @line.has_lost(refusal.attempt, earlier.line)) and every ticket: Ticket {
-    times_refused(refusals, ticket) == @line.times_lost(ticket, earlier.line)
-  }
+  refusals.all(refusal => @line.has_lost(refusal.attempt, earlier.line))
+    and @ledger.tally.has_counted(refusals, 0, earlier.ledger.tally)
+    and every ticket: Ticket {
+      times_refused(refusals, ticket) == @line.times_lost(ticket, earlier.line)
+    }
 }
 
 // The harm that shedding must never do: a call is shed while a less important one is kept, or one
@@ -179,6 +187,8 @@ pub fn Shedder.submit(
       }
   }
 
+  claim @ledger.tally.has_counted(result, 0, old @ledger.tally)
+
   @ledger.arrive(call, now)
   rank = ranks.rank_of(@settings.seed, call.journey, call.importance)
   attempt = Attempt { ticket: @next_ticket, client, call, rank, arrived: now }
@@ -229,8 +239,11 @@ pub fn Shedder.start_next(edit self, now: MonotonicTime) -> (Run?, List<Refusal>
       == @line.times_lost(ticket, old @line)
   }
 
+  claim @ledger.tally.has_counted(result.1, if result.0 is none { 0 } else { 1 }, old @ledger.tally)
+
   var refusals = List<Refusal>()
   while @line.remove_next() is some(attempt) {
+    invariant @next_ticket == @line.size() + @ledger.tally.total()
     invariant @line.is_part_of(old @line)
     invariant every refusal in refusals { @may_refuse(refusal, now) }
     invariant @accounts_for(refusals, old self)
@@ -245,6 +258,12 @@ pub fn Shedder.start_next(edit self, now: MonotonicTime) -> (Run?, List<Refusal>
 
 // Records that a worker has run a call to its end.
 pub fn Shedder.complete(edit self, run: Run, now: MonotonicTime) {
+  // It moves from running to done if it ended by its deadline, and to late if not.
+  claim @ledger.tally.has_ended_run(
+    is_late: now > run.attempt.arrived + run.attempt.call.time_allowed,
+    earlier: old @ledger.tally,
+  )
+
   @costs.learn(run.attempt.call.kind, now - run.started, now)
   @ledger.complete(run, now)
 }
@@ -314,6 +333,9 @@ pub fn Shedder.end_journey(edit self, name: Name, ending: Ending) -> Duration fa
 }
 
 pub fn Shedder.report(self, now: MonotonicTime) -> Report {
+  claim result.calls == result.waiting + result.tally.total()
+  claim result.waiting == @line.size() and result.tally == @ledger.tally
+
   Report {
     threshold: @gate.threshold,
     delay: @line.delay(now),
