@@ -7,17 +7,25 @@ pub type Ending = finished | abandoned
 // Why a journey couldn't be ended.
 pub type NotEnded = unknown | busy
 
+// Durations clamp at 36,000 years. This stops just short of that, so every sum of work is exact.
+type Work = Duration where 0 <= it.micros() < 1 << 60
+
 pub data Totals {
   finished: Int = 0,
   broken: Int = 0,       // journeys that were abandoned after some of their calls had run
   turned_away: Int = 0,  // journeys that were abandoned with nothing run
-  useful_work: Duration = 0s,
-  wasted_work: Duration = 0s,
-  open_work: Duration = 0s,  // done for journeys that haven't ended yet
+  useful_work: Work = 0s,
+  wasted_work: Work = 0s,
+  open_work: Work = 0s,  // done for journeys that haven't ended yet
+}
+
+// All the work that a report shows, in microseconds.
+pub spec fn Totals.all_work(self) -> Int {
+  @useful_work.micros() + @wasted_work.micros() + @open_work.micros()
 }
 
 type Journey {
-  work: Duration = 0s,
+  work: Work = 0s,
   has_run: Bool = false,
   unanswered: Size = 0,
   last_answered: MonotonicTime,
@@ -29,6 +37,37 @@ pub type Journeys {
   open: Table<Name, Journey> = Table(),
   quiet: KeyQueue<Name> = KeyQueue(),  // those with no unanswered call, the longest quiet first
   pub readonly totals: Totals = Totals {},
+
+  // The work in `open` again, since a claim can't add up a Table's rows.
+  shares: ProofOnly<SpecMap<Name, Duration>> = proof_only(SpecMap<Name, Duration>()),
+}
+  // The open work in a report is the sum of the open journeys' work.
+  claim every name: Name { @shares.get(name) == @work_of(name) }
+  claim @totals.open_work.micros() == @shares.entry_list().sum(share => share.value.micros())
+
+  // Work and journeys move from one total to another, and none is lost or counted twice.
+  claim every pub method except [call_answered] { @totals.all_work() == (old @totals).all_work() }
+  claim every pub method except [call_arrived] { @ever_opened() == (old self).ever_opened() }
+
+  // Only a client can say that a journey has finished.
+  claim every pub method except [end] {
+    @totals.useful_work == old @totals.useful_work and @totals.finished == old @totals.finished
+  }
+
+// The work done for a journey, if it's open.
+pub spec fn Journeys.work_of(self, name: Name) -> Duration? {
+  if @open.get(name) is some(journey) { some(journey.work) } else { none }
+}
+
+spec fn Journeys.ever_opened(self) -> Int {
+  @open.size() + @totals.finished + @totals.broken + @totals.turned_away
+}
+
+// Every journey that's open, but for `changed`, has the work that it had in `earlier`.
+pub spec fn Journeys.keeps_work(self, earlier: Journeys, changed: Name?) -> Bool {
+  every name: Name {
+    if name != changed and @work_of(name) is some(work) { earlier.work_of(name) == work }
+  }
 }
 
 // A journey is abandoned once it has been quiet for `timeout`, or for longer than `max_quiet`
@@ -45,12 +84,25 @@ pub fn Journeys.visit_tables(edit self, edit visitor: Visitor) {
 pub fn Journeys.open_count(self) -> Size { @open.size() }
 
 pub fn Journeys.call_arrived(edit self, name: Name, now: MonotonicTime) {
+  claim @totals == old @totals and @keeps_work(old self, changed: name)
+  claim @work_of(name) == ((old self).work_of(name) else 0s)
+  claim @open.size() == (old @open).size() + if (old @open).has(name) { 0 } else { 1 }
+
   @open.get_or_insert(name, Journey { last_answered: now }).unanswered += 1
+  @shares = proof_only(@shares.with_entry(name, @open.at(name).work))
   @quiet.remove(name)
 }
 
 // `work` is none for a call that was refused.
 pub fn Journeys.call_answered(edit self, name: Name, work: Duration?, now: MonotonicTime) {
+  // The work is added once, and to its own journey.
+  claim @totals.all_work() == (old @totals).all_work() + (work else 0s).micros()
+  claim @keeps_work(old self, changed: name)
+  claim if @work_of(name) is some(sum) {
+    (old self).work_of(name) is some(earlier)
+      and sum.micros() == earlier.micros() + (work else 0s).micros()
+  }
+
   edit journey = @open.at_to_edit(name)
   if work is some(took) {
     journey.has_run = true
@@ -61,6 +113,7 @@ pub fn Journeys.call_answered(edit self, name: Name, work: Duration?, now: Monot
   journey.last_answered = now
   journey.unanswered -= 1
   if journey.unanswered == 0 { @quiet.push_back(name) }
+  @shares = proof_only(@shares.with_entry(name, @open.at(name).work))
   if @quiet.size() > @max_quiet and @quiet.first() is some(quietest) {
     _ = @book(quietest, :abandoned)
   }
@@ -68,20 +121,58 @@ pub fn Journeys.call_answered(edit self, name: Name, work: Duration?, now: Monot
 
 // Returns the work that was done for the journey.
 pub fn Journeys.end(edit self, name: Name, ending: Ending) -> Duration fails NotEnded {
+  claim succeeds == ((old @open).get(name) is some(journey) and journey.unanswered == 0)
+  claim if succeeds {
+    @has_booked(name, ending, old self) and (old self).work_of(name) == result
+  }
+
+  claim if fails { identical(self, old self) }
+
   journey = @open.get(name) else fail NotEnded.unknown
   if journey.unanswered > 0 { fail NotEnded.busy }
   @book(name, ending)
 }
 
 pub fn Journeys.abandon_timed_out(edit self, now: MonotonicTime) {
+  claim @keeps_work(old self, changed: none)
+
   while @quiet.first() is some(name) and now - @open.at(name).last_answered >= @timeout {
+    invariant @keeps_work(old self, changed: none) and @ever_opened() == (old self).ever_opened()
+    invariant @totals.all_work() == (old @totals).all_work()
+    invariant @totals.useful_work == old @totals.useful_work
+      and @totals.finished == old @totals.finished
+
     _ = @book(name, :abandoned)
   }
 }
 
+// Just this journey has closed since `earlier`. It's counted by its ending, and its work is useful
+// if it finished and wasted if it didn't.
+pub spec fn Journeys.has_booked(self, name: Name, ending: Ending, earlier: Journeys) -> Bool {
+  journey = earlier.open.get(name) else return false
+  was = earlier.totals
+  is_finished = ending is :finished
+  work = journey.work.micros()
+  @work_of(name) is none
+    and (every other: Name { other == name or @open.get(other) == earlier.open.get(other) })
+    and @open.size() == earlier.open.size() - 1
+    and @totals.finished == was.finished + (if is_finished { 1 } else { 0 })
+    and @totals.broken == was.broken + (if not is_finished and journey.has_run { 1 } else { 0 })
+    and @totals.turned_away
+      == was.turned_away + (if is_finished or journey.has_run { 0 } else { 1 })
+    and @totals.open_work.micros() == was.open_work.micros() - work
+    and @totals.useful_work.micros()
+      == was.useful_work.micros() + (if is_finished { work } else { 0 })
+    and @totals.wasted_work.micros()
+      == was.wasted_work.micros() + (if is_finished { 0 } else { work })
+}
+
 fn Journeys.book(edit self, name: Name, ending: Ending) -> Duration {
+  claim @has_booked(name, ending, old self) and (old self).work_of(name) == result
+
   journey = copy @open.at(name)
   @open.remove(name)
+  @shares = proof_only(@shares.without(name))
   @quiet.remove(name)
   @totals.open_work -= journey.work
   match ending {

@@ -38,6 +38,14 @@ pub spec fn Tally.has_ended_run(self, is_late: Bool, earlier: Tally) -> Bool {
 }
 
 pub type Ledger { pub readonly tally: Tally = Tally {}, pub readonly journeys: Journeys }
+  // Work is only added by a run that has ended, and only made useful by a client's word.
+  claim every pub method except [complete] {
+    @journeys.totals.all_work() == (old @journeys).totals.all_work()
+  }
+
+  claim every pub method except [end_journey] {
+    @journeys.totals.useful_work == old @journeys.totals.useful_work
+  }
 
 pub fn Ledger.new(journey_timeout: Duration) -> Ledger {
   Ledger { journeys: Journeys(journey_timeout) }
@@ -97,6 +105,8 @@ pub fn Ledger.refuse_all(
   for at, attempt in attempts {
     invariant @tally.has_counted(refusals, 0, old @tally)
     invariant @tally.total() == (old @tally).total() + at
+    invariant @journeys.totals.all_work() == (old @journeys).totals.all_work()
+    invariant @journeys.totals.useful_work == old @journeys.totals.useful_work
 
     refusals.push(@refuse(attempt, reason, now))
   }

@@ -61,6 +61,14 @@ pub type Shedder {
     @ledger.tally == old @ledger.tally
   }
 
+  // The work in a report only grows when a run ends, and only a client can make it useful.
+  claim every pub method except [complete] {
+    @totals().all_work() == (old self).totals().all_work()
+  }
+  claim every pub method except [end_journey] {
+    @totals().useful_work == (old self).totals().useful_work
+  }
+
   // Nothing that happens changes the rank that a retry would get.
   claim every pub method { @settings.seed == old @settings.seed }
 
@@ -79,6 +87,8 @@ pub type Shedder {
     @next_ticket == old @next_ticket
       and every ticket: Ticket { @line.get(ticket) == (old @line).get(ticket) }
   }
+
+spec fn Shedder.totals(self) -> journeys.Totals { @ledger.journeys.totals }
 
 spec fn Shedder.rank_for(self, call: Call) -> Rank {
   ranks.rank_of(@settings.seed, call.journey, call.importance)
@@ -264,6 +274,10 @@ pub fn Shedder.complete(edit self, run: Run, now: MonotonicTime) {
     earlier: old @ledger.tally,
   )
 
+  // The time that it took is reported once, as work for its own journey.
+  claim @totals().all_work() == (old self).totals().all_work() + (now - run.started).micros()
+  claim @ledger.journeys.keeps_work(old @ledger.journeys, changed: run.attempt.call.journey)
+
   @costs.learn(run.attempt.call.kind, now - run.started, now)
   @ledger.complete(run, now)
 }
@@ -329,12 +343,20 @@ pub fn Shedder.withdraw(edit self, client: ClientId, now: MonotonicTime) -> List
 
 // Returns the work that was done for the journey.
 pub fn Shedder.end_journey(edit self, name: Name, ending: Ending) -> Duration fails NotEnded {
+  claim if succeeds {
+    @ledger.journeys.has_booked(name, ending, old @ledger.journeys)
+      and (old @ledger.journeys).work_of(name) == result
+  }
+
+  claim if fails { @totals() == (old self).totals() }
+
   @ledger.end_journey(name, ending)
 }
 
 pub fn Shedder.report(self, now: MonotonicTime) -> Report {
   claim result.calls == result.waiting + result.tally.total()
   claim result.waiting == @line.size() and result.tally == @ledger.tally
+  claim result.totals == @totals() and result.open_journeys == @ledger.journeys.open_count()
 
   Report {
     threshold: @gate.threshold,
