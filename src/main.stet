@@ -5,9 +5,17 @@ import tasks
 import server/listener
 import ./gate { TargetDelay }
 import ./shedder { Settings, Shedder }
-import ./state { Shared }
+import ./state { Shared, State }
 import ./talk
 import ./workers
+
+// The shedder's decisions are only asked for by the methods that are proved to pass them on.
+claim never uses Shedder.submit except [State.submit]
+claim never uses Shedder.start_next except [State.start_next]
+claim never uses Shedder.complete except [State.complete]
+claim never uses Shedder.tick except [State.tick]
+claim never uses Shedder.shut_down except [State.shut_down]
+claim never uses Shedder.withdraw except [State.leave]
 
 type WorkerCount = Int where 1 <= it <= 1000
 type JourneyTimeout = Duration where it > 0s

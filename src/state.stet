@@ -48,6 +48,8 @@ pub fn State.join(edit self) -> ClientId {
 }
 
 pub fn State.leave(edit self, client: ClientId, now: MonotonicTime) {
+  claim before Shedder.withdraw(_, gone, _) { gone == client }
+
   if not @clients.at(client).unanswered.is_empty() { _ = @shedder.withdraw(client, now) }
   @clients.remove(client)
 }
@@ -70,6 +72,10 @@ pub fn State.take_replies(edit self, client: ClientId) -> Text {
 
 pub fn State.obey(edit self, edit tx: Tx, client: ClientId, command: Command, now: MonotonicTime)
     fails BadLine {
+  claim before Shedder.submit(_, sender, call, arrived) {
+    sender == client and command == :call(call) and arrived == now
+  }
+
   match command {
     :call(call) => @submit(edit tx, client, call, now)
     :end(journey, ending) => @tell(client, @end_journey(journey, ending))
@@ -80,6 +86,12 @@ pub fn State.obey(edit self, edit tx: Tx, client: ClientId, command: Command, no
 
 fn State.submit(edit self, edit tx: Tx, client: ClientId, call: Call, now: MonotonicTime)
     fails BadLine {
+  claim if succeeds {
+    Shedder.submit.calls.size == 1 and State.refuse.calls.size == 1
+  }
+
+  claim after Shedder.submit returned refusals { State.refuse(refusals: refusals) called }
+
   // If two calls shared an id, the client couldn't tell which of them a reply was about.
   edit unanswered = @clients.at_to_edit(client).unanswered
   if unanswered.has(call.id) { fail BadLine.id_in_use }
@@ -98,38 +110,72 @@ fn State.end_journey(edit self, journey: Name, ending: Ending) -> Text {
 }
 
 pub fn State.start_next(edit self, edit tx: Tx, now: MonotonicTime) -> Run? {
+  claim before Shedder.start_next(_, time) { time == now }
+  claim Shedder.start_next.calls.size == 1 and State.refuse.calls.size == 1
+  claim every Shedder.start_next returned picked { result == picked.0 }
+  claim after Shedder.start_next returned picked { State.refuse(refusals: picked.1) called }
+
   (run, refusals) = @shedder.start_next(now)
   @refuse(edit tx, refusals)
   run
 }
 
 pub fn State.tick(edit self, edit tx: Tx, now: MonotonicTime) {
+  claim State.refuse.calls.size == 1
+  claim after Shedder.tick returned refusals { State.refuse(refusals: refusals) called }
+
   @refuse(edit tx, @shedder.tick(now))
 }
 
 pub fn State.shut_down(edit self, edit tx: Tx, now: MonotonicTime) {
+  claim State.refuse.calls.size == 1
+  claim after Shedder.shut_down returned refusals { State.refuse(refusals: refusals) called }
+
   @refuse(edit tx, @shedder.shut_down(now))
 }
 
 pub fn State.complete(edit self, edit tx: Tx, run: Run, now: MonotonicTime) {
+  claim Shedder.complete.calls.size == 1 and Shedder.complete(_, run, now) called
+  claim State.answer.calls.size == 1
+  claim before State.answer(_, _, attempt, line) {
+    attempt == run.attempt and line == protocol.result_line(run, now)
+  }
+
   @shedder.complete(run, now)
   @answer(edit tx, run.attempt, protocol.result_line(run, now))
 }
 
-// Replies to the command that the client's own task is running, so there's nobody to wake.
+// It wakes nobody, which suits a reply to the command that the client's own task is running.
 fn State.tell(edit self, client: ClientId, take line: Text) {
   @clients.at_to_edit(client).outbox.push_back(line)
 }
 
 fn State.refuse(edit self, edit tx: Tx, refusals: [Refusal]) {
+  // Each refusal is answered once, in its own words.
+  claim State.answer.calls.size == refusals.size
+  claim before State.answer(_, _, attempt, line) {
+    refusals.get(State.answer.calls.size) is some(refusal)
+      and attempt == refusal.attempt
+      and line == protocol.refusal_line(refusal)
+  }
+
   for refusal in refusals {
     @answer(edit tx, refusal.attempt, protocol.refusal_line(refusal))
   }
 }
 
 fn State.answer(edit self, edit tx: Tx, attempt: Attempt, take line: Text) {
+  // The answer goes to the client that made the call, and to no other.
+  claim every other: ClientId {
+    if other != attempt.client { identical(@clients.get(other), (old @clients).get(other)) }
+  }
+
+  claim if (old @clients).has(attempt.client) {
+    State.tell.calls.size == 1 and State.tell(_, attempt.client, old line) called
+  }
+
   edit client = @clients.get_to_edit(attempt.client) else return  // It has disconnected.
   client.unanswered.remove(attempt.call.id)
-  client.outbox.push_back(line)
+  @tell(attempt.client, line)
   tx.wake_all(reply_added_for(attempt.client))
 }

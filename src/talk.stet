@@ -86,6 +86,12 @@ fn is_settled(client: ClientId) -> Bool {
 }
 
 fn obey(client: ClientId, line: [u8]) fails BadLine {
+  claim before state.State.obey(_, _, sender, command, now) {
+    sender == client
+      and protocol.parse_command(line) returned command
+      and last Clock.monotonic returned now
+  }
+
   command = protocol.parse_command(line)
   if command is :call(_) and not config.has_memory_for_growth() { fail BadLine.no_memory }
   shared_state.change(
