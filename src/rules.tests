@@ -1,84 +1,129 @@
 // Takes a Shedder through generated histories, and checks NOTES.md's rules from the outside: by
 // what it returns and reports, against a plain record of what was sent.
+import random
 import ./calls { Call, ClientId, Importance, Name, Refusal, Run }
-import ./journeys { Ending }
+import ./journeys { Ending, Totals }
+import ./ledger { Tally }
 import ./ranks
 import ./shedder { Settings, Shedder }
 
+const seed = 7
+const journey_timeout = 150ms  // Two waits can reach it, and one can't.
+
 type Who = ann | bob | cy
+type Client = Int where 0 <= it < 2  // Clients share journeys.
+type Kind = search | pay | mail
 type Millis = Int where 0 <= it <= 120
 type Burst = Int where 1 <= it <= 4
 
 type Step =
-  | submit(Who, Importance, time_allowed: Millis, Burst)
+  | submit(Client, Who, Importance, Kind, time_allowed: Millis, Burst)
   | start
-  | complete
+  | complete(is_oldest: Bool)
   | wait(Millis)
   | tick
   | end(Who, Ending)
-  | disconnect(Who)
+  | disconnect(Client)
 
-data Sent { call: Call, deadline: MonotonicTime }
+data Sent { client: ClientId, call: Call, number: Int, deadline: MonotonicTime }
+data Running { run: Run, sent: Sent, started: MonotonicTime }
+data OpenJourney { work: Duration = 0s, has_run: Bool = false, last_answered: MonotonicTime }
+
+// Any fair estimate of a kind's cost is between its shortest run and its longest.
+data Timings { shortest: Duration, longest: Duration, last_ended: MonotonicTime }
 
 type History {
   shedder: Shedder,
   now: MonotonicTime,
   sent_count: Int = 0,
   waiting: Map<Name, Sent> = Map(),
-  running: Deque<Run> = Deque(),
-  open_work: Map<Text, Duration> = Map(),
-  useful: Duration = 0s,
-  wasted: Duration = 0s,
-  longest_run: Duration = 0s,
+  running: List<Running> = [],
+  open: Map<Name, OpenJourney> = Map(),
+  timings: Map<Name, Timings> = Map(),
+  tally: Tally = Tally {},
+  totals: Totals = Totals {},
+  timed_out: Int = 0,
+  is_shut_down: Bool = false,
 }
 
-fn rank_of(call: Call) -> Int { ranks.rank_of(0, call.journey, call.importance) }
+fn History.new() -> History {
+  now = Clock.monotonic()
+  settings = Settings { target_delay: 10ms, max_waiting: 6, seed, journey_timeout }
+  History { shedder: Shedder(settings, now), now }
+}
+
+fn rank_of(call: Call) -> Int { ranks.rank_of(seed, call.journey, call.importance) }
 
 fn History.threshold(self) -> Int { @shedder.report(@now).threshold }
 
 fn History.take_step(edit self, step: Step) {
   match step {
-    :submit(who, importance, time_allowed, burst) => {
-      for _ in 0..burst { @submit(who, importance, time_allowed * 1ms) }
+    :submit(client, who, importance, kind, time_allowed, burst) => {
+      for _ in 0..burst {
+        @submit(ClientId(client), who, importance, kind, time_allowed * 1ms)
+      }
     }
     :start => @start()
-    :complete => @complete()
+    :complete(is_oldest) => @complete(is_oldest)
     :wait(ms) => @now += ms * 1ms
-    :tick => {
-      @check_refusals(@shedder.tick(@now))
-      expect @waiting.all((_, sent) => sent.deadline > @now)
-    }
+    :tick => @tick()
     :end(who, ending) => @end(who.name, ending)
-    :disconnect(who) => {
-      refusals = @shedder.withdraw(ClientId(Int(who)), @now)
-      expect refusals.size == @waiting.count((_, sent) => sent.call.journey == who.name)
-      @check_refusals(refusals)
-    }
+    :disconnect(client) => @disconnect(ClientId(client))
   }
+
+  @check_report()
 }
 
-fn History.submit(edit self, who: Who, importance: Importance, time_allowed: Duration) {
+fn History.submit(
+  edit self,
+  client: ClientId,
+  who: Who,
+  importance: Importance,
+  kind: Kind,
+  time_allowed: Duration,
+) {
   @sent_count += 1
-  call = Call {
-    id: "c{@sent_count}",
-    journey: who.name,
-    importance,
-    time_allowed,
-    kind: "k",
-    cost: 0s,
-  }
-
-  @waiting[call.id] = Sent { call, deadline: @now + time_allowed }
-  _ = @open_work.get_or_insert(who.name, 0s)
-  @check_refusals(@shedder.submit(ClientId(Int(who)), call, @now))
+  id: Name = "c{@sent_count}"
+  call = Call { id, journey: who.name, importance, time_allowed, kind: kind.name, cost: 0s }
+  @waiting[id] = Sent { client, call, number: @sent_count, deadline: @now + time_allowed }
+  _ = @open.get_or_insert(who.name, OpenJourney { last_answered: @now })
+  @check_refusals(@shedder.submit(client, call, @now))
 }
 
-fn History.check_refusals(edit self, refusals: [Refusal]) {
+fn History.check_refusals(edit self, refusals: [Refusal], gone: ClientId? = none) {
   for refusal in refusals {
     sent = @waiting.swap_remove(refusal.attempt.call.id) else panic("it wasn't waiting")
-    if refusal.reason is :shed(_) { expect rank_of(sent.call) >= @threshold() }
-    if refusal.reason is :deadline { expect sent.deadline - @now <= @longest_run }
+    expect refusal.attempt.client == sent.client and refusal.attempt.rank == rank_of(sent.call)
+    @open[sent.call.journey].last_answered = @now
+    match refusal.reason {
+      :shed(threshold) => {
+        expect threshold == @threshold() and rank_of(sent.call) >= threshold
+        @tally.shed += 1
+      }
+      :deadline => {
+        longest = @timings.get(sent.call.kind)?.longest else 0s
+        expect sent.deadline <= @now or sent.deadline - @now < longest
+        @tally.deadline += 1
+      }
+      :shutdown => {
+        expect @is_shut_down
+        @tally.shutdown += 1
+      }
+      :withdrawn => {
+        expect gone == sent.client
+        @tally.withdrawn += 1
+      }
+    }
   }
+}
+
+// It hasn't expired, and it has time for the shortest run of its kind, if that has run lately.
+fn History.has_a_chance(self, sent: Sent) -> Bool {
+  if @timings.get(sent.call.kind) is some(timings) and @now - timings.last_ended < 10s {
+    if sent.deadline - @now < timings.shortest { return false }
+  }
+
+  @now < sent.deadline
 }
 
 fn History.start(edit self) {
@@ -90,50 +135,135 @@ fn History.start(edit self) {
   }
 
   sent = @waiting.swap_remove(run.attempt.call.id) else panic("it wasn't waiting")
-  expect @now < sent.deadline
-  expect @waiting.all((_, other) => rank_of(other.call) >= rank_of(sent.call))
-  @running.push_back(run)
+  expect @has_a_chance(sent)
+  place = (rank_of(sent.call), sent.number)
+  expect @waiting.all((_, other) => (rank_of(other.call), other.number) > place)
+  @running.push(Running { run, sent, started: @now })
+  @tally.running += 1
 }
 
-fn History.complete(edit self) {
-  run = @running.pop_front() else return
-  @shedder.complete(run, @now)
-  @open_work[run.attempt.call.journey] += @now - run.started
-  @longest_run = max(@longest_run, @now - run.started)
+fn History.complete(edit self, is_oldest: Bool) {
+  if @running.is_empty() { return }
+  ended = @running.remove(if is_oldest { 0 } else { @running.size - 1 })
+  @shedder.complete(ended.run, @now)
+  @tally.running -= 1
+  if @now <= ended.sent.deadline { @tally.done += 1 } else { @tally.late += 1 }
+
+  call = ended.sent.call
+  took = @now - ended.started
+  work = @open[call.journey].work + took
+  @open[call.journey] = OpenJourney { work, has_run: true, last_answered: @now }
+  @timings[call.kind] = Timings {
+    shortest: min(took, @timings.get(call.kind)?.shortest else took),
+    longest: max(took, @timings.get(call.kind)?.longest else took),
+    last_ended: @now,
+  }
+}
+
+fn History.tick(edit self) {
+  @check_refusals(@shedder.tick(@now))
+  expect @waiting.all((_, sent) => @has_a_chance(sent))
+  for name in @open.keys() {
+    if not @is_busy(name) and @now - @open[name].last_answered >= journey_timeout {
+      @book(name, :abandoned)
+      @timed_out += 1
+    }
+  }
+}
+
+fn History.disconnect(edit self, client: ClientId) {
+  refusals = @shedder.withdraw(client, @now)
+  expect refusals.size == @waiting.count((_, sent) => sent.client == client)
+  @check_refusals(refusals, gone: client)
+}
+
+fn History.shut_down(edit self) {
+  @is_shut_down = true
+  @check_refusals(@shedder.shut_down(@now))
+  @check_report()
+}
+
+fn History.is_busy(self, journey: Name) -> Bool {
+  @waiting.any((_, sent) => sent.call.journey == journey)
+    or @running.any(running => running.sent.call.journey == journey)
 }
 
 fn History.end(edit self, journey: Name, ending: Ending) {
-  if @waiting.any((_, sent) => sent.call.journey == journey)
-      or @running.any(run => run.attempt.call.journey == journey) {
+  if @is_busy(journey) {
     expect @shedder.end_journey(journey, ending) fails :busy
-  } else if @open_work.swap_remove(journey) is some(work) {
-    expect @shedder.end_journey(journey, ending) == work
-    if ending is :finished { @useful += work } else { @wasted += work }
+  } else if @open.has(journey) {
+    expect @shedder.end_journey(journey, ending) == @open[journey].work
+    @book(journey, ending)
   } else {
     expect @shedder.end_journey(journey, ending) fails :unknown
+  }
+}
+
+fn History.book(edit self, name: Name, ending: Ending) {
+  journey = @open.swap_remove(name) else panic("it wasn't open")
+  if ending is :finished {
+    @totals.finished += 1
+    @totals.useful_work += journey.work
+  } else {
+    if journey.has_run { @totals.broken += 1 } else { @totals.turned_away += 1 }
+    @totals.wasted_work += journey.work
   }
 }
 
 fn History.check_report(self) {
   report = @shedder.report(@now)
   expect @waiting.all((_, sent) => rank_of(sent.call) < report.threshold)
-  expect report.waiting == @waiting.size and report.tally.running == @running.size
+  expect @waiting.size <= if @is_shut_down { 0 } else { 6 }
+  expect report.calls == @sent_count and report.waiting == @waiting.size and report.tally == @tally
 
-  tally = report.tally
-  answered = tally.done + tally.late + tally.shed + tally.deadline + tally.withdrawn
-  expect report.calls == @sent_count and answered == @sent_count - @waiting.size - @running.size
-
-  expect report.open_journeys == @open_work.size
-  expect report.totals.open_work.micros() == @open_work.values().sum(work => work.micros())
-  expect report.totals.useful_work == @useful and report.totals.wasted_work == @wasted
+  open_work = @open.values().sum(journey => journey.work.micros()) * 1us
+  expect report.open_journeys == @open.size
+  expect report.totals == Totals { ..@totals, open_work }
 }
 
-test "the rules hold through any history" (steps: List<Step>) {
-  now = Clock.monotonic()
-  settings = Settings { target_delay: 10ms, max_waiting: 6, journey_timeout: 1h }
-  var history = History { shedder: Shedder(settings, now), now }
-  for step in steps {
-    history.take_step(step)
-    history.check_report()
+// Shuts down, takes some more steps, and lets everything end. Then nothing may be left open.
+fn History.wind_up(edit self, steps: [Step]) {
+  @shut_down()
+  for step in steps { @take_step(step) }
+  while not @running.is_empty() { @take_step(:complete(true)) }
+  @now += journey_timeout
+  @take_step(:tick)
+  expect @shedder.report(@now).open_journeys == 0
+}
+
+test "the rules hold through any history" (steps: List<Step>, after_shutdown: List<Step>) {
+  var history = History()
+  for step in steps { history.take_step(step) }
+  history.wind_up(after_shutdown)
+}
+
+fn draw_step(edit rng: random.Rng) -> Step {
+  client = rng.below(2)
+  who = Who.all[rng.below(3)]
+  match rng.below(16) {
+    0..=2 => {
+      importance = Importance.all[rng.below(4)]
+      :submit(client, who, importance, Kind.all[rng.below(3)], rng.below(121), 1 + rng.below(4))
+    }
+    3..=5 => :start
+    6..=8 => :complete(rng.below(2) == 0)
+    9..=11 => :wait(5 * rng.below(7))  // Round numbers land exactly on deadlines and timeouts.
+    12..=13 => :tick
+    14 => :end(who, Ending.all[rng.below(2)])
+    else => :disconnect(client)
   }
+}
+
+// Generated lists are short, so this makes sure that no outcome goes untried.
+test "the rules hold through a long history, which reaches every outcome" {
+  var history = History(), rng = random.new(each(1, 2, 3))
+  for _ in 0..3000 { history.take_step(draw_step(edit rng)) }
+  expect history.timed_out > 0
+
+  history.wind_up(List.filled_by(200, _ => draw_step(edit rng)))
+  tally = history.tally
+  totals = history.totals
+  expect [tally.done, tally.late, tally.shed, tally.deadline].all(count => count > 0)
+  expect tally.shutdown > 0 and tally.withdrawn > 0
+  expect totals.finished > 0 and totals.broken > 0 and totals.turned_away > 0
 }
