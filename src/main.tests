@@ -1,6 +1,7 @@
 // These tests run the real main on a simulated network and clock.
 import tasks
 import server/scenarios { checkpoint, close, send_sigterm, wait, write_bytes, write_bytes_until }
+import ./calls { Importance }
 import ./ranks
 
 // This default target is so long that only the tests that set one see any shedding.
@@ -189,6 +190,101 @@ test "clients that overload the server at once each get one answer to each call"
       .sum(field => field.cut('=').1?.to_int() else panic("no count"))
     expect refused > 0 and ran == 60 - refused
     expect reported(["waiting", "running"]) == "waiting=0 running=0"
+  })
+}
+
+type Who = ann | bob | cy
+type Kind = search | pay
+type Deadline = Int where 0 <= it <= 150
+type Cost = Int where 0 <= it <= 60
+data Planned { who: Who, importance: Importance, deadline: Deadline, kind: Kind, cost: Cost }
+type Plan = List<Planned> where it.size <= 8
+
+fn number_in(line: Str, name: Str) -> Int {
+  line.words().filter_map(word => word.strip_prefix("{name}=")?.to_int()).first()
+    else panic("no {name} in {line}")
+}
+
+// Sends the calls, and returns the answer to each, in the same order. Every client uses the same
+// ids.
+fn answers_to(connection: Str, plan: [Planned]) -> List<Text> {
+  calls = List.filled_by(plan.size, id => {
+    call = plan[id]
+    "call {id} {call.who.name} {call.importance.name} {call.deadline} {call.kind.name} {call.cost}"
+  })
+
+  answers = ask(connection, calls.map(line => line[..]), plan.size)
+    .sorted_by(line => line.words().list()[1].to_int() else panic("no id in {line}"))
+  expect answers.map(line => copy line.words().list()[1]) == List.filled_by(plan.size, id => "{id}")
+  answers
+}
+
+test "whatever clients send at once, their answers agree with the report" (plans: [Plan; 3])
+    with scenarios {
+  with_server(workers: 2, target_delay: "10ms", () => {
+    answers = tasks.map_index(3, i => answers_to("client-{i}", plans[i]))
+    var outcomes = Map<Text, Int>(), work = Map<Who, Int>()
+    for i, plan in plans {
+      for id, call in plan {
+        answer = answers[i][id]
+        words = answer.words().list()
+        ran = if words[0] == "refused" { 0 } else { number_in(answer, "ran_ms") }
+        work.get_or_insert(call.who, 0) += ran
+        outcomes.increment(if words[0] == "refused" { words[2] } else { words[0] })
+        if words[0] == "refused" { continue }
+
+        waited = number_in(answer, "waited_ms")
+        expect waited < call.deadline and ran == call.cost
+        expect words[0] == if waited + ran <= call.deadline { "done" } else { "late" }
+      }
+    }
+
+    // No second answer follows, and no work is done for a call that was refused.
+    wait(1s)
+    for i in 0..3 { expect ask("client-{i}", [], 1, 1ms) == [] }
+    report = ask("observer", ["report"], 1)[0]
+    expect number_in(report, "calls") == plans.sum(plan => plan.size)
+    for name in [
+      "waiting", "running", "done", "late", "shed", "deadline", "shutdown", "withdrawn",
+    ] {
+      expect number_in(report, name) == (outcomes.get(name) else 0)
+    }
+
+    expect number_in(report, "open_ms") == work.values().sum()
+    for who, ms in work {
+      expect ask("observer", ["finish {who.name}"], 1) == ["finished {who.name} work_ms={ms}"]
+    }
+  })
+}
+
+test "a client that leaves takes only its own calls, and its running one is still reported"
+    with scenarios {
+  with_server(() => {
+    calls = List.filled_by(4, n => "call c{n} lost high 9000 k 200")
+    _ = ask("gone", calls.map(line => line[..]), 1, 5ms)
+    _ = ask("team", ["call c3 kept low 9000 k 7"], 1, 5ms)
+    close("gone")
+    expect ask("team", [], 1)[0].starts_with("done c3 ")
+    expect reported(["calls", "done", "withdrawn", "open_ms"])
+      == "calls=5 done=4 withdrawn=1 open_ms=607"
+  })
+}
+
+test "the seed and the journey timeout are taken from the options" with scenarios {
+  options = [
+    "--listen", "127.0.0.1:8090", "--workers", "1", "--seed", "5", "--journey-timeout", "2s",
+  ]
+  scenarios.run(main, settings: options, () => {
+    journeys = List.filled_by(8, n => "j{n}")
+    _ = ask("team", ["call first first low 900 k 300"], 1, 5ms)
+    calls = journeys.map(name => "call {name} {name} low 900 k 1")
+    ids = ask("team", calls.map(line => line[..]), 9).map(line => copy line.words().list()[1])
+    expect ids[1..] == journeys.sorted_by(name => ranks.rank_of(5, name, :low))
+
+    wait(1500ms)
+    expect reported(["open", "broken"]) == "open=9 broken=0"
+    wait(500ms)
+    expect reported(["open", "broken"]) == "open=0 broken=9"
   })
 }
 

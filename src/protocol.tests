@@ -1,3 +1,6 @@
+import ./journeys { Totals }
+import ./ledger { Tally }
+
 test "a call's fields are read in order" {
   expect parse_command("call c1 cart-7 high 250 pay 20") == :call(Call {
     id: "c1",
@@ -28,3 +31,35 @@ expect parse_command("call c j urgent 1 k 1") fails :importance
 expect parse_command("call c j low 1 k") fails :command
 expect parse_command("") fails :command
 expect parse_command([0xff]) fails :command
+
+test "a report shows each number under its own name" {
+  report = Report {
+    threshold: 1,
+    delay: 2ms,
+    calls: 3,
+    waiting: 4,
+    tally: Tally {
+      running: 5,
+      done: 6,
+      late: 7,
+      shed: 8,
+      deadline: 9,
+      shutdown: 10,
+      withdrawn: 11,
+    },
+    open_journeys: 12,
+    totals: Totals {
+      finished: 13,
+      broken: 14,
+      turned_away: 15,
+      open_work: 16ms,
+      useful_work: 17ms,
+      wasted_work: 18ms,
+    },
+  }
+
+  expect report_line(report)
+    == "report threshold=1 delay_ms=2 calls=3 waiting=4 running=5 done=6 late=7 shed=8 deadline=9 "
+      + "shutdown=10 withdrawn=11 open=12 finished=13 broken=14 turned_away=15 open_ms=16 "
+      + "useful_ms=17 wasted_ms=18\n"
+}
