@@ -9,11 +9,12 @@ import ./line { Line }
 import ./ranks { Rank, Seed }
 
 pub const tick_interval = 10ms
+pub const most_waiting = 10_000
 
 pub data Settings {
   workers: Size = 1,
   target_delay: TargetDelay = 50ms,
-  max_waiting: Size = 10_000,
+  max_waiting: Size = most_waiting,
   seed: Seed = 0,
   journey_timeout: Duration = 30s,
 }
@@ -352,6 +353,8 @@ pub fn Shedder.end_journey(edit self, name: Name, ending: Ending) -> Duration fa
 
   @ledger.end_journey(name, ending)
 }
+
+pub fn Shedder.waiting_count(self) -> Size { @line.size() }
 
 pub fn Shedder.report(self, now: MonotonicTime) -> Report {
   claim result.calls == result.waiting + result.tally.total()

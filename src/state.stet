@@ -54,6 +54,8 @@ pub fn State.leave(edit self, client: ClientId, now: MonotonicTime) {
   @clients.remove(client)
 }
 
+pub fn State.waiting_count(self) -> Size { @shedder.waiting_count() }
+
 pub fn State.has_replies(self, client: ClientId) -> Bool {
   not @clients.at(client).outbox.is_empty()
 }

@@ -6,6 +6,7 @@ import server/config
 import server/listener
 import ./calls { ClientId }
 import ./protocol { BadLine }
+import ./shedder
 import ./state { Shared }
 
 pub const options: listener.Options = listener.Options {
@@ -93,11 +94,22 @@ fn obey(client: ClientId, line: [u8]) fails BadLine {
   }
 
   command = protocol.parse_command(line)
-  if command is :call(_) and not config.has_memory_for_growth() { fail BadLine.no_memory }
+  if command is :call(_) and not has_memory_for_call() { fail BadLine.no_memory }
   shared_state.change(
     Shared,
     (shared, tx) => shared.obey(edit tx, client, command, Clock.monotonic()),
   )
+}
+
+// One change may refuse the whole line, and its draft takes about this much for each call. If that
+// ran out of memory, their answers would be lost, and in a tick it would end the server.
+const bytes_to_refuse_a_call = 3000
+
+fn has_memory_for_call() -> Bool {
+  // There's usually room for the longest line, and then its length needn't be looked up.
+  if config.has_memory_for_growth(shedder.most_waiting * bytes_to_refuse_a_call) { return true }
+  waiting = shared_state.read(Shared, shared => shared.waiting_count())
+  config.has_memory_for_growth(waiting * bytes_to_refuse_a_call)
 }
 
 // The listener calls this whenever a connection ends, unless handle_connection returned normally.

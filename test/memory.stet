@@ -1,0 +1,90 @@
+// Checks the built server near its memory limit, which a simulated one doesn't have. It's started
+// with the program's path in PROGRAM and a free port in PORT.
+import exec
+import net
+import settings
+import streams
+import tasks
+
+const memory = "16M"
+const flood_size = 60_000  // over twice as many journeys as fit in that
+const no_memory = "error the server is out of memory"
+
+fn main() {
+  program = Env.get("PROGRAM") else panic("PROGRAM isn't set")
+  port = settings.port("PORT") else panic("PORT isn't set")
+
+  // Nothing is shed and no journey times out, so only memory limits what the server holds.
+  command = exec.any_program(program, [
+    "--listen",
+    "127.0.0.1:{port}",
+    "--target-delay",
+    "1h",
+    "--journey-timeout",
+    "1h",
+  ])
+  limit = exec.EnvVar { name: "STET_MEMORY", value: memory }
+  :started(server) = exec.start(command, exec.Start {
+    output: :pipe,
+    error: :inherit,
+    settings: [limit],
+  }) else panic("the server didn't start")
+
+  if Exec.stream(server, :output)?.next() is none { panic("the server didn't start") }
+
+  // The first flood fills the line, and its calls all run out of time together. The second is
+  // refused call by call, and fills what's left with quiet journeys.
+  waited = flood(port, "w", deadline_ms: 2000)
+  quiet = flood(port, "q", deadline_ms: 0)
+  if waited < 1000 or waited + quiet < 15_000 { panic("calls were turned away too soon") }
+
+  // A call that was turned away isn't counted, and commands that add nothing still work.
+  report = talk(port, 1, _ => "report")[0]
+  if not report.contains(" calls={waited + quiet} waiting=0 running=0 ") { panic("{report}") }
+  ended = talk(port, quiet, n => "abandon {name_of("q", n)}")
+  if ended.count(line => line.starts_with("abandoned ")) != quiet { panic("a journey didn't end") }
+
+  after = talk(port, 1, _ => "call a j critical 60000 k 1")[0]
+  if not after.starts_with("done a ") { panic("with memory free again, a call got: {after}") }
+  if exec.stop(server, :term, 10s) is not :exited(0) { panic("the server didn't stop cleanly") }
+}
+
+// The longest names take the most memory.
+fn name_of(prefix: Str, n: Int) -> Text { "{prefix}{n.zero_pad(63)}" }
+
+// Sends calls until memory is full. Each one before that has to be answered exactly once, and none
+// after it. Returns how many were answered.
+fn flood(port: net.Port, prefix: Str, deadline_ms: Int) -> Int {
+  replies = talk(port, flood_size, n => {
+    name = name_of(prefix, n)
+    "call {name} {name} high {deadline_ms} {name} 100"
+  })
+
+  if replies.count(line => line == no_memory) != 1 { panic("memory was never said to be full") }
+
+  ids = replies.filter(line => line != no_memory).map(line => copy line.words().list()[1]).sorted()
+  if ids != List.filled_by(ids.size, n => name_of(prefix, n)) {
+    panic("a call wasn't answered exactly once")
+  }
+
+  ids.size
+}
+
+// Sends `count` lines on a new connection, and returns the replies once the server has closed it.
+fn talk(port: net.Port, count: Int, line_for: fn(Int) -> Text) -> List<Text> {
+  text = List.filled_by(count, n => "{line_for(n)}\n").join("")
+  client = net.connect("127.0.0.1", port)
+  tasks.all(() => send(client, text), () => read_all(client)).1
+}
+
+fn send(client: net.Conn, text: Str) {
+  // The server reads no more after a bad line, so the write may fail. The replies are the test.
+  _ = Net.write(client, text)
+  Net.shutdown(client)
+}
+
+fn read_all(client: net.Conn) -> List<Text> {
+  var replies = List<Text>(), lines = streams.LineReader.new_fail_fast(1000)
+  while client.next_line(edit lines) { replies.push(lines.line().utf8_lossy()) }
+  replies
+}
