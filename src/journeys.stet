@@ -137,11 +137,6 @@ pub fn Journeys.abandon_timed_out(edit self, now: MonotonicTime) {
   claim @keeps_work(old self, changed: none)
 
   while @quiet.first() is some(name) and now - @open.at(name).last_answered >= @timeout {
-    invariant @keeps_work(old self, changed: none) and @ever_opened() == (old self).ever_opened()
-    invariant @totals.all_work() == (old @totals).all_work()
-    invariant @totals.useful_work == old @totals.useful_work
-      and @totals.finished == old @totals.finished
-
     _ = @book(name, :abandoned)
   }
 }

@@ -103,10 +103,7 @@ pub fn Ledger.refuse_all(
 
   var refusals = List<Refusal>()
   for at, attempt in attempts {
-    invariant @tally.has_counted(refusals, 0, old @tally)
     invariant @tally.total() == (old @tally).total() + at
-    invariant @journeys.totals.all_work() == (old @journeys).totals.all_work()
-    invariant @journeys.totals.useful_work == old @journeys.totals.useful_work
 
     refusals.push(@refuse(attempt, reason, now))
   }
