@@ -81,17 +81,45 @@ threshold to where the ranks below it fit the workers. Calls in line that it shu
 It raises the threshold again as demand falls.
 
 ## What's proved, and what's tested
-These are proved of the part that decides (src/shedder.stet), for any calls in any order:
-- A call whose rank isn't below the threshold is shed on arrival, and no call is shed while its rank
-  is below it. Rank comes from the journey and importance alone, so calls that share those get the
-  same admission decision at any one threshold.
-- No call is handed to a worker at or after its deadline.
-- A call that's refused hasn't been handed to a worker, and never will be.
-- A retry gets the same rank, whatever has happened since the first try.
-- A more important call always has the better rank, whatever the journeys.
+**The decisions** (src/shedder.stet) are proved for any calls in any order:
+- A call whose rank isn't below the threshold is shed, on arrival or when the threshold drops past
+  it, and no other call is. Rank comes from the journey and importance alone, so a call is never shed
+  while one that shares those stays in line, or while a less important one does.
+- A retry gets the same rank, whatever has happened since the first try. A more important call
+  always has the better rank, whatever the journeys.
+- No call is handed to a worker at or after its deadline. That counts from its arrival, and can't
+  change while it waits.
+- Each call is still in line, or has come back exactly once, as a run or as a refusal. So one that's
+  refused hasn't been handed to a worker, and never will be.
+- A refusal's reason is true, going by the costs that have been learned. A call that's under the
+  threshold and in time gets into a line that has room, unless the server is stopping.
+- A tick leaves no call in line that's out of time, a shutdown leaves none at all, and a client's
+  leaving removes its own calls and no others.
 
-These are only tested:
-- That the connections and workers carry those decisions out, and each call gets exactly one answer.
-- That the best rank runs first, a lower threshold clears the line of the calls that it shuts out,
-  and a call with enough time isn't refused for its deadline.
-- The learned costs, the report's counts and sums, and how well the threshold is placed.
+**The report's numbers** are proved too, as they are before they're printed:
+- Each call is in exactly one of the counts, and a refusal or an ended run is counted as what it was.
+- `open_ms`, `useful_ms` and `wasted_ms` add up to the time of all the runs that have ended, and
+  `open_ms` is the sum of the open journeys' work. Each is rounded down when it's printed.
+- Ending a journey moves just its own work, to useful if the client finished it and otherwise to
+  wasted. Each journey that was opened is in exactly one of the four counts.
+
+**Passing decisions on** is proved one step at a time (src/talk.stet, state.stet and workers.stet):
+- The shedder gets the call that was parsed, and its arrival and start are timed by the latest
+  reading of the clock.
+- Each refusal, other than a withdrawal, and each ended run makes one reply. It's given to the client
+  that made the call, if that's still connected, and to no other.
+- A worker that has waited out a call's cost reports that same call as ended.
+
+The proofs stop at the worker pool, at each client's queue of replies and at the text of a line. They
+don't say that anything happens in time, or that nothing panics. So these are only tested:
+- That the pool runs each started call once and at once, that a tick comes every 10 ms, and that
+  each reply reaches the socket. So "exactly one answer" is tested from end to end, with generated
+  calls from several clients at once and with a flood of 1.1 million.
+- That lines are parsed and printed correctly.
+- That the best rank runs first, and no worker idles while a call waits.
+- When a quiet journey is abandoned, and whether one counts as `broken` or `turned_away`.
+- The learned costs, and how well the threshold is placed.
+- That a server which is nearly out of memory turns calls away, and still answers those that it took.
+
+One thing is checked at run time, which the proofs of the sums rely on: no amount of work is negative,
+or reaches 36,000 years. Turning a connection away when there are too many isn't tested.
