@@ -17,6 +17,9 @@ claim never uses Shedder.tick except [State.tick]
 claim never uses Shedder.shut_down except [State.shut_down]
 claim never uses Shedder.withdraw except [State.leave]
 
+// A call is only answered because it was refused or has run.
+claim never uses State.answer except [State.refuse, State.complete]
+
 type WorkerCount = Int where 1 <= it <= 1000
 type JourneyTimeout = Duration where it > 0s
 

@@ -140,6 +140,9 @@ pub proof fn shedding_is_fair(shedder: Shedder, shed: Refusal, kept: Attempt, no
 }
 
 pub fn Shedder.new(settings: Settings, now: MonotonicTime) -> Shedder {
+  claim result.next_ticket == 0 and result.ledger.tally == Tally {} and not result.is_shutting_down
+  claim result.totals() == journeys.Totals {} and result.ledger.journeys.open_count() == 0
+
   Shedder {
     settings,
     gate: Gate(settings.workers, settings.target_delay, now),
