@@ -16,12 +16,13 @@ const checkout: [(Name, Int)] = [
 const checkout_cost_ms = 50
 const think_time = 100ms
 
-// Shoppers who each go through `checkout`, and give up at the first step that fails.
+// Shoppers who each go through `checkout`, and give up at the first step that fails for good.
 data Crowd {
   percent_of_capacity: Int,
   importance: Importance = :normal,
   time_allowed: Duration = 300ms,
   keeps_journey: Bool = true,  // If not, each call draws its own rank, so calls are shed at random.
+  retry_after: Duration? = none,  // how soon a refused step is sent again, if it is
 }
 
 type Shopper { crowd: Int, steps_done: Size = 0, work: Duration = 0s }
@@ -37,6 +38,7 @@ type Shop {
   shoppers: Map<Name, Shopper> = Map(),
   shopper_count: Int = 0,
   thinking: Deque<(MonotonicTime, Name)> = Deque(),
+  retrying: Deque<(MonotonicTime, Name)> = Deque(),
   running: List<Run> = [],
 }
 
@@ -54,17 +56,18 @@ fn Shop.serve(edit self, crowds: [Crowd], time: Duration) -> List<Outcome> {
     @now += 1ms
     @end_runs()
     for crowd in first..@crowds.size { @let_in(crowd) }
-    while @thinking.first() is some((due, _))
-        and due <= @now
-        and @thinking.pop_front() is some((_, name)) {
-      @call(name)
-    }
-
-    if ms % shedder.tick_interval.ms() == 0 { @give_up(@shedder.tick(@now)) }
+    while pop_due(edit @thinking, @now) is some(name) { @call(name) }
+    while pop_due(edit @retrying, @now) is some(name) { @call(name) }
+    if ms % shedder.tick_interval.ms() == 0 { @handle_refusals(@shedder.tick(@now)) }
     @start_runs()
   }
 
   copy @outcomes[first..]
+}
+
+fn pop_due(edit shoppers: Deque<(MonotonicTime, Name)>, now: MonotonicTime) -> Name? {
+  if (try shoppers.first()).0 > now { return none }
+  (try shoppers.pop_front()).1
 }
 
 fn Shop.let_in(edit self, crowd: Int) {
@@ -90,13 +93,13 @@ fn Shop.call(edit self, name: Name) {
     cost: (1 + @rng.below(2 * typical_ms - 1)) * 1ms,
   }
 
-  @give_up(@shedder.submit(ClientId(0), call, @now))
+  @handle_refusals(@shedder.submit(ClientId(0), call, @now))
 }
 
 fn Shop.start_runs(edit self) {
   while @running.size < workers {
     (run, refusals) = @shedder.start_next(@now)
-    @give_up(refusals)
+    @handle_refusals(refusals)
     @running.push(run else return)
   }
 }
@@ -120,8 +123,15 @@ fn Shop.end_runs(edit self) {
   }
 }
 
-fn Shop.give_up(edit self, refusals: [Refusal]) {
-  for refusal in refusals { @leave(refusal.attempt.call.id, has_finished: false) }
+fn Shop.handle_refusals(edit self, refusals: [Refusal]) {
+  for refusal in refusals {
+    name = refusal.attempt.call.id
+    if @crowds[@shoppers[name].crowd].retry_after is some(pause) {
+      @retrying.push_back((@now + pause, name))
+    } else {
+      @leave(name, has_finished: false)
+    }
+  }
 }
 
 fn Shop.leave(edit self, name: Name, has_finished: Bool = false) {
@@ -186,4 +196,13 @@ test "shedding stops soon after the overload does" {
   _ = shop.serve([Crowd { percent_of_capacity: 1000 }], 5s)
   _ = shop.serve([Crowd { percent_of_capacity: 50 }], 2s)
   expect shop.serve([Crowd { percent_of_capacity: 50 }], 3s)[0].abandoned == 0
+}
+
+test "shoppers who retry get through a rush about as fast as the workers allow" {
+  var shop = warm_shop()
+
+  // This is two seconds of work.
+  _ = shop.serve([Crowd { percent_of_capacity: 2000, time_allowed: 1m, retry_after: 5ms }], 100ms)
+  _ = shop.serve([], 5s)
+  expect shop.shoppers.size == 0
 }
