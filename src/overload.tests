@@ -3,7 +3,7 @@ import random
 import ./calls { Call, ClientId, Importance, Name, Refusal, Run }
 import ./shedder { Settings, Shedder }
 
-const workers = 8
+const default_workers = 8
 
 const checkout: [(Name, Int)] = [
   ("search", 5),
@@ -30,6 +30,7 @@ type Shopper { crowd: Int, steps_done: Size = 0, work: Duration = 0s }
 data Outcome { finished: Int = 0, abandoned: Int = 0, useful: Duration = 0s, wasted: Duration = 0s }
 
 type Shop {
+  workers: Size,
   shedder: Shedder,
   now: MonotonicTime,
   rng: random.Rng = random.new(1),
@@ -42,9 +43,9 @@ type Shop {
   running: List<Run> = [],
 }
 
-fn Shop.new() -> Shop {
+fn Shop.new(workers: Size) -> Shop {
   now = Clock.monotonic()
-  Shop { shedder: Shedder(Settings { workers }, now), now }
+  Shop { workers, shedder: Shedder(Settings { workers }, now), now }
 }
 
 // Returns what became of each crowd's checkouts in that time. Earlier shoppers carry on.
@@ -71,7 +72,7 @@ fn pop_due(edit shoppers: Deque<(MonotonicTime, Name)>, now: MonotonicTime) -> N
 }
 
 fn Shop.let_in(edit self, crowd: Int) {
-  for _ in 0..workers {
+  for _ in 0..@workers {
     if @rng.below(100 * checkout_cost_ms) >= @crowds[crowd].percent_of_capacity { continue }
     name: Name = "shopper-{@shopper_count}"
     @shopper_count += 1
@@ -97,7 +98,7 @@ fn Shop.call(edit self, name: Name) {
 }
 
 fn Shop.start_runs(edit self) {
-  while @running.size < workers {
+  while @running.size < @workers {
     (run, refusals) = @shedder.start_next(@now)
     @handle_refusals(refusals)
     @running.push(run else return)
@@ -146,11 +147,13 @@ fn Shop.leave(edit self, name: Name, has_finished: Bool = false) {
   }
 }
 
-fn percent_of_capacity(work: Duration, time: Duration) -> Int { work * 100 / (time * workers) }
+fn percent_of_capacity(work: Duration, time: Duration) -> Int {
+  work * 100 / (time * default_workers)
+}
 
 // A shop that has been running at half of its capacity, and so knows its costs.
-fn warm_shop() -> Shop {
-  var shop = Shop()
+fn warm_shop(workers: Size = default_workers) -> Shop {
+  var shop = Shop(workers)
   _ = shop.serve([Crowd { percent_of_capacity: 50 }], 2s)
   shop
 }
@@ -204,5 +207,26 @@ test "shoppers who retry get through a rush about as fast as the workers allow" 
   // This is two seconds of work.
   _ = shop.serve([Crowd { percent_of_capacity: 2000, time_allowed: 1m, retry_after: 5ms }], 100ms)
   _ = shop.serve([], 5s)
+  expect shop.shoppers.size == 0
+}
+
+type FewWorkers = Int where 1 <= it <= 3
+type RushMillis = Int where 1 <= it <= 100
+type PauseMillis = Int where 2 <= it <= 200
+
+test "however soon shoppers retry, a rush is over in twice the time that its work takes" (
+  workers: FewWorkers,
+  rush_ms: RushMillis,
+  pause_ms: PauseMillis,
+  is_patient: Bool,
+) {
+  var shop = warm_shop(workers)
+  time_allowed = if is_patient { 1m } else { 100ms }
+  crowd = Crowd { percent_of_capacity: 2000, time_allowed, retry_after: pause_ms * 1ms }
+  _ = shop.serve([crowd], rush_ms * 1ms)
+  work = shop.shoppers.size * checkout_cost_ms * 1ms / workers
+
+  // The last shopper also has to think, and may pause before each step.
+  _ = shop.serve([], 2 * work + checkout.size * (think_time + pause_ms * 1ms))
   expect shop.shoppers.size == 0
 }

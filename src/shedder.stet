@@ -296,6 +296,11 @@ pub fn Shedder.tick(edit self, now: MonotonicTime) -> List<Refusal> {
     if @line.get(ticket) is some(attempt) { not @is_out_of_time(attempt, now) }
   }
 
+  // A server with nothing to do always eases its shedding, whatever it has been sent.
+  claim if (old @gate).is_due(now) and (old @line).size() == 0 and old @ledger.tally.running == 0 {
+    @gate.threshold > old @gate.threshold or @gate.threshold == ranks.rank_count
+  }
+
   @ledger.abandon_timed_out(now)
   out_of_time = @line.remove_where(attempt => not has_time(attempt, @costs, now))
   if not out_of_time.is_empty() { @gate.note_missed_deadline() }
