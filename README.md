@@ -78,7 +78,8 @@ and the best rank in line runs first.
 The server keeps track of how much work each rank has been offering, by the costs that it has
 learned. When queue delay passes its target, or calls run out of time in line, it moves the
 threshold to where the ranks below it fit the workers. Calls in line that it shuts out are shed too.
-It raises the threshold again as demand falls.
+It raises the threshold again as demand falls. Retries make demand look greater than it is, so the
+threshold also rises, in steps that double, whenever most of the workers are idle.
 
 ## What's proved, and what's tested
 **The decisions** (src/shedder.stet) are proved for any calls in any order:

@@ -3,6 +3,9 @@
 // Queue delay decides which way the threshold may move. Recent demand decides how far: to where the
 // ranks under it would just keep the workers busy. A threshold that swings breaks every journey
 // that it crosses, so demand is averaged over many adjustments.
+//
+// Demand can be far too high, since a shed call counts again each time that it's retried. So when
+// the workers are idle, the threshold rises whatever the demand.
 import shared_state { Table, Visitor }
 import ./ranks { Rank, rank_count }
 
@@ -17,17 +20,21 @@ pub type TargetDelay = Duration where 10ms <= it <= 1h
 const memory = 16         // Each adjustment forgets one part in this many of the past.
 const drain_targets = 32  // Excess delay is worked off over this many target delays.
 
+pub type WorkerCount = Int where 1 <= it <= 1000
+type Stride = Int where 1 <= it <= rank_count
+
 pub type Gate {
   pub readonly threshold: Threshold = rank_count,
   target: TargetDelay,
-  workers: Size,
+  workers: WorkerCount,
   demand: Table<Rank, Duration> = Table(),  // the work recently offered, whether or not it was shed
   capacity: Duration = 0s,  // the work that the workers could have done in the same time
   adjusted: MonotonicTime,
   has_missed_deadline: Bool = false,  // whether a call has run out of time in line since then
+  stride: Stride = 1,  // how far the threshold has to rise, if the workers are found idle
 }
 
-pub fn Gate.new(workers: Size, target: TargetDelay, now: MonotonicTime) -> Gate {
+pub fn Gate.new(workers: WorkerCount, target: TargetDelay, now: MonotonicTime) -> Gate {
   Gate { target, workers, adjusted: now }
 }
 
@@ -52,16 +59,25 @@ pub fn Gate.close_to(edit self, rank: Rank) { @threshold = min(@threshold, rank)
 
 pub fn Gate.is_due(self, now: MonotonicTime) -> Bool { now - @adjusted >= @target }
 
-pub fn Gate.adjust(edit self, delay: Duration, now: MonotonicTime) {
+// `calls_held` is how many calls are running or in line.
+pub fn Gate.adjust(edit self, delay: Duration, calls_held: Int, now: MonotonicTime) {
   // Shedding never grows while calls are served promptly, and never eases while they aren't.
   claim if delay <= @target and not old @has_missed_deadline { @threshold >= old @threshold }
   claim if delay > @target { @threshold <= old @threshold }
 
+  // It always eases when most of the workers have nothing to do.
+  claim if delay <= @target and 2 * calls_held < @workers {
+    @threshold > old @threshold or @threshold == rank_count
+  }
+
   @capacity += (now - @adjusted) * @workers
   @adjusted = now
   fitting = @ranks_within(@budget(delay))
+  stride = replace(edit @stride, 1)
   if delay > @target {
     @threshold = min(@threshold, fitting)
+  } else if 2 * calls_held < @workers {
+    if @threshold < rank_count { @open_for_idle_workers(stride, fitting) }
   } else if @has_missed_deadline {
     // Deadlines that are shorter than the target keep the delay low, however great the overload.
     @threshold = fitting
@@ -72,6 +88,16 @@ pub fn Gate.adjust(edit self, delay: Duration, now: MonotonicTime) {
 
   @has_missed_deadline = false
   @fade()
+}
+
+// One idle moment may be chance, so the steps start small, and double while the idling lasts.
+fn Gate.open_for_idle_workers(edit self, stride: Stride, fitting: Threshold) {
+  @threshold = min(max(@threshold + stride, fitting + 1), rank_count)
+  @stride = min(2 * stride, rank_count)
+
+  // By the second step, the demand on record plainly isn't coming. It mustn't pull the threshold
+  // back down.
+  if stride > 1 { @demand.retain((rank, _) => rank >= @threshold) }
 }
 
 // How much of the recent demand to admit. It's never under half of the capacity, so that one long

@@ -6,8 +6,8 @@ fn gate_with_demand(ranks: Rank) -> Gate {
   gate
 }
 
-fn Gate.next_threshold(edit self, delay: Duration) -> Threshold {
-  @adjust(delay, @adjusted + 100ms)
+fn Gate.next_threshold(edit self, delay: Duration, calls_held: Int = 1) -> Threshold {
+  @adjust(delay, calls_held, @adjusted + 100ms)
   @threshold
 }
 
@@ -42,4 +42,19 @@ test "the gate opens fully once the overload is over, and forgets it" {
   expect gate.next_threshold(1s) < 100
   for _ in 0..200 { _ = gate.next_threshold(0s) }
   expect gate.threshold == rank_count and gate.demand.is_empty()
+}
+
+test "idle workers raise the threshold in steps that double, until they're busy again" {
+  var gate = gate_with_demand(0)
+  for rank in 0..rank_count { gate.note_demand(rank, 1h) }
+  expect gate.next_threshold(1s) == 0
+  expect gate.next_threshold(0s, calls_held: 0) == 1
+  expect gate.next_threshold(0s, calls_held: 0) == 3
+  expect gate.next_threshold(0s, calls_held: 0) == 7
+
+  // The demand of the ranks that were let in is forgotten, so a delay doesn't shut them out again.
+  expect gate.next_threshold(1s) == 7
+  expect gate.next_threshold(0s, calls_held: 0) == 8
+  for _ in 0..9 { _ = gate.next_threshold(0s, calls_held: 0) }
+  expect gate.threshold == rank_count
 }

@@ -3,7 +3,7 @@ import cli
 import net
 import tasks
 import server/listener
-import ./gate { TargetDelay }
+import ./gate { TargetDelay, WorkerCount }
 import ./shedder { Settings, Shedder }
 import ./state { Shared, State }
 import ./talk
@@ -20,7 +20,6 @@ claim never uses Shedder.withdraw except [State.leave]
 // A call is only answered because it was refused or has run.
 claim never uses State.answer except [State.refuse, State.complete]
 
-type WorkerCount = Int where 1 <= it <= 1000
 type JourneyTimeout = Duration where it > 0s
 
 // Runs simulated calls, and sheds whole journeys when there are too many.

@@ -2,7 +2,7 @@
 import shared_state { Visitor }
 import ./calls { Attempt, Call, ClientId, Name, Refusal, Run, Ticket, times_refused }
 import ./costs { Costs }
-import ./gate { Gate, TargetDelay, Threshold }
+import ./gate { Gate, TargetDelay, Threshold, WorkerCount }
 import ./journeys { Ending, NotEnded }
 import ./ledger { Ledger, Tally }
 import ./line { Line }
@@ -12,7 +12,7 @@ pub const tick_interval = 10ms
 pub const most_waiting = 10_000
 
 pub data Settings {
-  workers: Size = 1,
+  workers: WorkerCount = 1,
   target_delay: TargetDelay = 50ms,
   max_waiting: Size = most_waiting,
   seed: Seed = 0,
@@ -309,7 +309,7 @@ pub fn Shedder.tick(edit self, now: MonotonicTime) -> List<Refusal> {
 
   backlog = @line.work_by_rank(attempt => @costs.expected(attempt.call.kind))
   for rank, work in backlog { @gate.note_backlog(rank, work) }
-  @gate.adjust(@line.delay(now), now)
+  @gate.adjust(@line.delay(now), @line.size() + @ledger.tally.running, now)
   refusals + shed_waiting(edit @line, edit @ledger, @gate, now)
 }
 
