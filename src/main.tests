@@ -321,6 +321,13 @@ test "half of a line doesn't hold up an answer" with scenarios {
   })
 }
 
+test "half of a line doesn't cost a client the answer to a long call" with scenarios {
+  with_server(() => {
+    expect write_bytes("team", "call a j normal 900000 k 100000\ncall b j", 101s).bytes()
+      == "done a waited_ms=0 ran_ms=100000\n"
+  })
+}
+
 test "an id can be used again, but only once it has been answered" with scenarios {
   with_server(() => {
     call = "call a j normal 900 k 10"
