@@ -328,6 +328,27 @@ test "half of a line doesn't cost a client the answer to a long call" with scena
   })
 }
 
+const later_lines = "call b j normal 900000 k 1\r\nfinish other\n"
+
+type Cut = Int where 0 <= it <= later_lines.size
+type PauseSeconds = Int where 1 <= it <= 130
+
+test "a client that's owed an answer may pause at any byte, for any time" (
+  cut: Cut,
+  pause: PauseSeconds,
+) with scenarios {
+  with_server(workers: 2, () => {
+    start = "call a j normal 900000 k {pause * 1000 + 500}\n{later_lines[..cut]}"
+    early = write_bytes_until("team", start, pause * 1s, _ => false)
+    late = write_bytes_until("team", later_lines[cut..], 2s, _ => false)
+    expect concat([early.bytes(), late.bytes()]).utf8_lossy().lines().sorted() == [
+      "done a waited_ms=0 ran_ms={pause * 1000 + 500}",
+      "done b waited_ms=0 ran_ms=1",
+      "unknown other",
+    ]
+  })
+}
+
 test "an id can be used again, but only once it has been answered" with scenarios {
   with_server(() => {
     call = "call a j normal 900 k 10"
