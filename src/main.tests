@@ -325,6 +325,10 @@ test "half of a line doesn't cost a client the answer to a long call" with scena
   with_server(() => {
     expect write_bytes("team", "call a j normal 900000 k 100000\ncall b j", 101s).bytes()
       == "done a waited_ms=0 ran_ms=100000\n"
+
+    // Once it's owed nothing, it's dropped like any other silent client.
+    expect not write_bytes("team", "", 58s).is_closed()
+    expect write_bytes("team", "", 3s).is_closed()
   })
 }
 

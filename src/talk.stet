@@ -60,10 +60,12 @@ fn obey_commands(edit connection: listener.Connection, client: ClientId) {
 
 // Returns none if there are replies to send first.
 fn next_line(edit connection: listener.Connection, client: ClientId) -> List<u8>? {
-  // A client that's waiting for an answer isn't idle, however long that takes.
+  // A client that's waiting for an answer isn't idle, however long that takes, and even if it has
+  // stopped partway through a line.
   is_idle = is_settled(client)
   if is_idle { connection.mark_idle() }
   timeout = if is_idle { options.idle_timeout } else { forever }
+  connection.read_timeout = timeout
   reply_added = state.reply_added_for(client)
   match connection.wait_for_input_or(reply_added, timeout, () => has_replies(client)) {
     :input =>
