@@ -1,5 +1,6 @@
 // Checks the built server near its memory limit, which a simulated one doesn't have. It's started
 // with the program's path in PROGRAM and a free port in PORT.
+import error
 import exec
 import net
 import settings
@@ -11,6 +12,11 @@ const flood_size = 60_000  // over twice as many journeys as fit in that
 const no_memory = "error the server is out of memory"
 
 fn main() {
+  with_server(workers: 8, port => check_filling_and_emptying(port))
+  with_server(workers: 1000, port => check_flood(port, deadline_ms: 2000, cost_ms: 1500))
+}
+
+fn with_server(workers: Int, scenario: fn(net.Port) fails error.Error) {
   program = Env.get("PROGRAM") else panic("PROGRAM isn't set")
   port = settings.port("PORT") else panic("PORT isn't set")
 
@@ -18,6 +24,8 @@ fn main() {
   command = exec.any_program(program, [
     "--listen",
     "127.0.0.1:{port}",
+    "--workers",
+    "{workers}",
     "--target-delay",
     "1h",
     "--journey-timeout",
@@ -32,21 +40,37 @@ fn main() {
 
   if Exec.stream(server, :output)?.next() is none { panic("the server didn't start") }
 
+  scenario(port)
+  if exec.stop(server, :term, 10s) is not :exited(0) { panic("the server didn't stop cleanly") }
+}
+
+fn check_filling_and_emptying(port: net.Port) {
   // The first flood fills the line, and its calls all run out of time together. The second is
   // refused call by call, and fills what's left with quiet journeys.
   waited = flood(port, "w", deadline_ms: 2000)
   quiet = flood(port, "q", deadline_ms: 0)
   if waited < 1000 or waited + quiet < 15_000 { panic("calls were turned away too soon") }
 
-  // A call that was turned away isn't counted, and commands that add nothing still work.
-  report = talk(port, 1, _ => "report")[0]
-  if not report.contains(" calls={waited + quiet} waiting=0 running=0 ") { panic("{report}") }
+  // Commands that add nothing still work.
+  check_all_answered(port, waited + quiet)
   ended = talk(port, quiet, n => "abandon {name_of("q", n)}")
   if ended.count(line => line.starts_with("abandoned ")) != quiet { panic("a journey didn't end") }
 
   after = talk(port, 1, _ => "call a j critical 60000 k 1")[0]
   if not after.starts_with("done a ") { panic("with memory free again, a call got: {after}") }
-  if exec.stop(server, :term, 10s) is not :exited(0) { panic("the server didn't stop cleanly") }
+}
+
+// Every call that was taken is answered, and the report agrees.
+fn check_flood(port: net.Port, deadline_ms: Int, cost_ms: Int) {
+  answered = flood(port, "w", deadline_ms, cost_ms)
+  if answered < 1000 { panic("calls were turned away too soon") }
+  check_all_answered(port, answered)
+}
+
+// A call that was turned away isn't counted.
+fn check_all_answered(port: net.Port, answered: Int) {
+  report = talk(port, 1, _ => "report")[0]
+  if not report.contains(" calls={answered} waiting=0 running=0 ") { panic("{report}") }
 }
 
 // The longest names take the most memory.
@@ -54,10 +78,10 @@ fn name_of(prefix: Str, n: Int) -> Text { "{prefix}{n.zero_pad(63)}" }
 
 // Sends calls until memory is full. Each one before that has to be answered exactly once, and none
 // after it. Returns how many were answered.
-fn flood(port: net.Port, prefix: Str, deadline_ms: Int) -> Int {
+fn flood(port: net.Port, prefix: Str, deadline_ms: Int, cost_ms: Int = 100) -> Int {
   replies = talk(port, flood_size, n => {
     name = name_of(prefix, n)
-    "call {name} {name} high {deadline_ms} {name} 100"
+    "call {name} {name} high {deadline_ms} {name} {cost_ms}"
   })
 
   if replies.count(line => line == no_memory) != 1 { panic("memory was never said to be full") }
