@@ -13,7 +13,13 @@ const no_memory = "error the server is out of memory"
 
 fn main() {
   with_server(workers: 8, port => check_filling_and_emptying(port))
-  with_server(workers: 1000, port => check_flood(port, deadline_ms: 2000, cost_ms: 1500))
+
+  // The line runs out of time during the workers' first calls, their second or their fourth.
+  for workers in [1, 500, 1000] {
+    for (deadline_ms, cost_ms) in [(500, 1000), (2000, 1500), (1000, 300)] {
+      with_server(workers, port => check_flood(port, deadline_ms, cost_ms))
+    }
+  }
 }
 
 fn with_server(workers: Int, scenario: fn(net.Port) fails error.Error) {
