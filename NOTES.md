@@ -29,8 +29,9 @@
 - A call for a journey that has ended opens a new one of that name, at the same rank.
 - Using an id that's still unanswered on the same connection is a bad line. So is a line of over 512
   bytes, and a call that arrives when the server is nearly out of memory.
-- Memory is nearly out at 70% of the limit (`STET_MEMORY`), less 3 KB for each call in line, which
-  is kept back for answering it. Commands other than `call` still work then.
+- Memory is nearly out at 70% of the limit (`STET_MEMORY`), less what's kept back for answering the
+  calls that were taken: 8 KB for each that has a worker, and 3 KB for each in line. Commands other
+  than `call` still work then.
 - A client that closes its sending side still gets its answers. One that has gone is noticed when a
   write fails, and its waiting calls are then withdrawn.
 - A connection with no unanswered call is closed after a minute of silence.

@@ -20,7 +20,9 @@ pub type TargetDelay = Duration where 10ms <= it <= 1h
 const memory = 16         // Each adjustment forgets one part in this many of the past.
 const drain_targets = 32  // Excess delay is worked off over this many target delays.
 
-pub type WorkerCount = Int where 1 <= it <= 1000
+pub const most_workers = 1000
+
+pub type WorkerCount = Int where 1 <= it <= most_workers
 type Stride = Int where 1 <= it <= rank_count
 
 pub type Gate {

@@ -309,7 +309,7 @@ pub fn Shedder.tick(edit self, now: MonotonicTime) -> List<Refusal> {
 
   backlog = @line.work_by_rank(attempt => @costs.expected(attempt.call.kind))
   for rank, work in backlog { @gate.note_backlog(rank, work) }
-  @gate.adjust(@line.delay(now), @line.size() + @ledger.tally.running, now)
+  @gate.adjust(@line.delay(now), @calls_held(), now)
   refusals + shed_waiting(edit @line, edit @ledger, @gate, now)
 }
 
@@ -362,7 +362,10 @@ pub fn Shedder.end_journey(edit self, name: Name, ending: Ending) -> Duration fa
   @ledger.end_journey(name, ending)
 }
 
-pub fn Shedder.waiting_count(self) -> Size { @line.size() }
+// How many calls are running or in line.
+pub fn Shedder.calls_held(self) -> Int { @line.size() + @ledger.tally.running }
+
+pub fn Shedder.worker_count(self) -> WorkerCount { @settings.workers }
 
 pub fn Shedder.report(self, now: MonotonicTime) -> Report {
   claim result.calls == result.waiting + result.tally.total()

@@ -54,7 +54,12 @@ pub fn State.leave(edit self, client: ClientId, now: MonotonicTime) {
   @clients.remove(client)
 }
 
-pub fn State.waiting_count(self) -> Size { @shedder.waiting_count() }
+// How many of the unanswered calls there's a worker for, and how many more there are.
+pub fn State.load(self) -> (Int, Int) {
+  held = @shedder.calls_held()
+  running = min(held, @shedder.worker_count())
+  (running, held - running)
+}
 
 pub fn State.has_replies(self, client: ClientId) -> Bool {
   not @clients.at(client).outbox.is_empty()

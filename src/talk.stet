@@ -5,6 +5,7 @@ import shared_state
 import server/config
 import server/listener
 import ./calls { ClientId }
+import ./gate
 import ./protocol { BadLine }
 import ./shedder
 import ./state { Shared }
@@ -107,11 +108,18 @@ fn obey(client: ClientId, line: [u8]) fails BadLine {
 // ran out of memory, their answers would be lost, and in a tick it would end the server.
 const bytes_to_refuse_a_call = 3000
 
+// A busy worker's task takes about this much, which `has_memory_for_growth` doesn't count.
+const bytes_to_run_a_call = 8000
+
 fn has_memory_for_call() -> Bool {
-  // There's usually room for the longest line, and then its length needn't be looked up.
-  if config.has_memory_for_growth(shedder.most_waiting * bytes_to_refuse_a_call) { return true }
-  waiting = shared_state.read(Shared, shared => shared.waiting_count())
-  config.has_memory_for_growth(waiting * bytes_to_refuse_a_call)
+  // There's usually room for the greatest load, and then the real one needn't be looked up.
+  if has_memory_to_answer(gate.most_workers, shedder.most_waiting) { return true }
+  (running, waiting) = shared_state.read(Shared, shared => shared.load())
+  has_memory_to_answer(running, waiting)
+}
+
+fn has_memory_to_answer(running: Int, waiting: Int) -> Bool {
+  config.has_memory_for_growth(running * bytes_to_run_a_call + waiting * bytes_to_refuse_a_call)
 }
 
 // The listener calls this whenever a connection ends, unless handle_connection returned normally.
