@@ -121,6 +121,7 @@ don't say that anything happens in time, or that nothing panics. So these are on
 - When a quiet journey is abandoned, and whether one counts as `broken` or `turned_away`.
 - The learned costs, and how well the threshold is placed.
 - That a server which is nearly out of memory turns calls away, and still answers those that it took.
+  Also that it turns a connection away when there are too many.
 
 One thing is checked at run time, which the proofs of the sums rely on: no amount of work is negative,
-or reaches 36,000 years. Turning a connection away when there are too many isn't tested.
+or reaches 36,000 years.

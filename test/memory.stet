@@ -13,6 +13,7 @@ const no_memory = "error the server is out of memory"
 
 fn main() {
   with_server(workers: 8, port => check_filling_and_emptying(port))
+  with_server(workers: 8, port => check_too_many_connections(port))
 
   // The line runs out of time during the workers' first calls, their second or their fourth.
   for workers in [1, 500, 1000] {
@@ -77,6 +78,30 @@ fn check_flood(port: net.Port, deadline_ms: Int, cost_ms: Int) {
 fn check_all_answered(port: net.Port, answered: Int) {
   report = talk(port, 1, _ => "report")[0]
   if not report.contains(" calls={answered} waiting=0 running=0 ") { panic("{report}") }
+}
+
+// About 400 connections fit in this memory. The next is told so, and the others carry on.
+fn check_too_many_connections(port: net.Port) {
+  var clients = List<net.Conn>()
+  loop {
+    client = net.connect("127.0.0.1", port)
+    reply = ask(client, "costs")
+    if reply == "error the server is full" { break }
+    if reply != "costs" or clients.size == 800 { panic("connection {clients.size} got: {reply}") }
+    clients.push(client)
+  }
+
+  if clients.size < 100 { panic("connections were turned away too soon") }
+  for client in clients {
+    if not ask(client, "call a j high 60000 k 0").starts_with("done a ") { panic("a call failed") }
+  }
+}
+
+fn ask(client: net.Conn, line: Str) -> Text {
+  client.add("{line}\n".bytes)
+  var lines = streams.LineReader.new_fail_fast(1000)
+  if not client.next_line(edit lines) { panic("the server closed the connection") }
+  lines.line().utf8_lossy()
 }
 
 // The longest names take the most memory.
