@@ -16,6 +16,7 @@ claim never uses Shedder.complete except [State.complete]
 claim never uses Shedder.tick except [State.tick]
 claim never uses Shedder.shut_down except [State.shut_down]
 claim never uses Shedder.withdraw except [State.leave]
+claim never uses Shedder.end_journey except [State.obey]
 
 // A call is only answered because it was refused or has run.
 claim never uses State.answer except [State.refuse, State.complete]

@@ -83,6 +83,9 @@ pub fn State.obey(edit self, edit tx: Tx, client: ClientId, command: Command, no
     sender == client and command == :call(call) and arrived == now
   }
 
+  // A journey ends as its client said, since that decides whether its work was wasted.
+  claim before Shedder.end_journey(_, journey, ending) { command == :end(journey, ending) }
+
   match command {
     :call(call) => @submit(edit tx, client, call, now)
     :end(journey, ending) => @tell(client, @end_journey(journey, ending))
@@ -128,6 +131,7 @@ pub fn State.start_next(edit self, edit tx: Tx, now: MonotonicTime) -> Run? {
 }
 
 pub fn State.tick(edit self, edit tx: Tx, now: MonotonicTime) {
+  claim before Shedder.tick(_, time) { time == now }
   claim State.refuse.calls.size == 1
   claim after Shedder.tick returned refusals { State.refuse(refusals: refusals) called }
 

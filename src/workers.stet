@@ -11,6 +11,9 @@ import ./state { Shared }
 pub fn run_all(count: Int) { _ = tasks.all(() => run_pool(count), keep_time) }
 
 fn keep_time() {
+  // A tick refuses calls for their deadlines, so it has to go by the real time.
+  claim before state.State.tick(_, _, now) { last Clock.monotonic returned now }
+
   while tasks.sleep(shedder.tick_interval) is :woke {
     if listener.is_draining() {
       shared_state.change(Shared, (shared, tx) => shared.shut_down(edit tx, Clock.monotonic()))
