@@ -9,6 +9,15 @@
   says which of the two happened.
 - **How does the server know that a journey has finished?** The client says so, and is believed,
   since only it knows which steps a journey needs. A journey that goes quiet counts as abandoned.
+- **Are 256 ranks for each importance enough?** Taken as yes. The threshold can't split a rank, so
+  the server does badly once one rank alone overloads it. With one worker, about 80% of capacity is
+  useful at 100 times overload, and 40% at 500 times. More ranks would change every rank in a reply.
+- **Should a last line with no newline get an error?** Taken as no. It may have been cut short, so
+  it isn't run, and the connection ends with no reply to it.
+- **Must the server withstand many clients that send without reading?** Taken as no, since only the
+  team can connect. Each holds over 100 KB, where 20 KB is allowed for. With the line full, 100 of
+  them at a limit of 16 MB, or 800 at 128 MB, cost other clients their answers. Allowing for that
+  would mean far fewer connections at such limits.
 
 ## Rules that must always hold
 1. At any one threshold, calls from the same journey and importance get the same admission decision.
@@ -34,6 +43,7 @@
   than `call` still work then.
 - A client that closes its sending side still gets its answers. One that has gone is noticed when a
   write fails, and its waiting calls are then withdrawn.
-- A connection with no unanswered call is closed after a minute of silence.
+- A connection with no unanswered call is closed after a minute of silence. Any connection is closed
+  if its replies have backed up and it reads none for a minute.
 - At SIGTERM, running calls get about 3 s to end. One that doesn't gets no answer, since it did start.
 - Nothing is saved, so a restart forgets the costs and totals. With the same seed, ranks are the same.

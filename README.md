@@ -33,9 +33,9 @@ There's no sign-in, and all connections share the workers and journeys, so liste
 team alone can connect.
 
 ## The protocol
-Each command and reply is one line. Send calls without waiting for their answers, and keep reading
-as you send: answers come in any order. A name is 1 to 64 letters, digits or any of `-_.:/`, and a
-time is in whole milliseconds, up to an hour.
+Each command and reply is one line, with a newline at its end. Send calls without waiting for their
+answers, and keep reading as you send: answers come in any order. A name is 1 to 64 letters, digits
+or any of `-_.:/`, and a time is in whole milliseconds, up to an hour.
 
     call ID JOURNEY IMPORTANCE DEADLINE KIND COST
 
@@ -86,8 +86,9 @@ threshold also rises, in steps that double, whenever most of the workers are idl
 - A call whose rank isn't below the threshold is shed, on arrival or when the threshold drops past
   it, and no other call is. Rank comes from the journey and importance alone, so a call is never shed
   while one that shares those stays in line, or while a less important one does.
-- A retry gets the same rank, whatever has happened since the first try. A more important call
-  always has the better rank, whatever the journeys.
+- A retry with the same journey and importance gets the same rank, whatever has happened since the
+  first try. A more important call always has the better rank, whatever the journeys.
+- While no call is running or in line, each adjustment raises the threshold, until nothing is shed.
 - No call is handed to a worker at or after its deadline. That counts from its arrival, and can't
   change while it waits.
 - Each call is still in line, or has come back exactly once, as a run or as a refusal. So one that's
@@ -106,7 +107,8 @@ threshold also rises, in steps that double, whenever most of the workers are idl
 
 **Passing decisions on** is proved one step at a time (src/talk.stet, state.stet and workers.stet):
 - The shedder gets the call that was parsed, and its arrival and start are timed by the latest
-  reading of the clock.
+  reading of the clock, as each tick is. A `finish` or an `abandon` is never passed on as the other,
+  or for another journey.
 - Each refusal, other than a withdrawal, and each ended run makes one reply. It's given to the client
   that made the call, if that's still connected, and to no other.
 - A worker that has waited out a call's cost reports that same call as ended.
@@ -119,7 +121,7 @@ don't say that anything happens in time, or that nothing panics. So these are on
 - That lines are parsed and printed correctly.
 - That the best rank runs first, and no worker idles while a call waits.
 - When a quiet journey is abandoned, and whether one counts as `broken` or `turned_away`.
-- The learned costs, and how well the threshold is placed.
+- The learned costs, how well the threshold is placed, and how soon it recovers from retries.
 - That a server which is nearly out of memory turns calls away, and still answers those that it took.
   Also that it turns a connection away when there are too many.
 
