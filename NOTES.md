@@ -1,23 +1,11 @@
 # Notes
 
 ## Open questions about the spec
-- **Is a call that's sent again with a higher importance a retry?** Taken as no. A retry keeps its
-  journey and importance. Holding the call to its old importance would give it a different decision
-  from its journey's other calls at the new one, which the spec forbids.
-- **Is a refusal for a deadline an admission decision?** Taken as no. Admission is the threshold's
-  decision alone, and is made first. An admitted call can still run out of time, and the refusal
-  says which of the two happened.
-- **How does the server know that a journey has finished?** The client says so, and is believed,
-  since only it knows which steps a journey needs. A journey that goes quiet counts as abandoned.
-- **Are 256 ranks for each importance enough?** Taken as yes. The threshold can't split a rank, so
-  the server does badly once one rank alone overloads it. With one worker, about 80% of capacity is
-  useful at 100 times overload, and 40% at 500 times. More ranks would change every rank in a reply.
-- **Should a last line with no newline get an error?** Taken as no. It may have been cut short, so
-  it isn't run, and the connection ends with no reply to it.
-- **Must the server withstand many clients that send without reading?** Taken as no, since only the
-  team can connect. Each holds over 100 KB, where 20 KB is allowed for. With the line full, 100 of
-  them at a limit of 16 MB, or 800 at 128 MB, cost other clients their answers. Allowing for that
-  would mean far fewer connections at such limits.
+- **May a `begin` be over 512 bytes?** Taken as yes, up to 2,438, since 32 steps with the longest
+  names take that many. Every other line still stops at 512.
+- **How long does the door believe plans that send nothing?** A plan's steps count before they're
+  sent, but `begin`s mustn't keep an idle server declining. Taken as 64 target delays (3.2 s) with no
+  call running or in line. So shoppers who all wait longer than that for their first step get in.
 
 ## Rules that must always hold
 1. At any one threshold, calls from the same journey and importance get the same admission decision.
@@ -27,8 +15,27 @@
 5. A call is never shed at a threshold that admits a less important one.
 6. While I stay connected and the server is up, each of my calls gets exactly one answer.
 7. All work that has run is reported once: as useful, as wasted, or as part of an open journey.
+8. A plan is only begun if every one of its steps would be admitted at that moment's threshold.
+9. At any one door, the same plan for the same unopened journey gets the same decision, and sending
+   it again never improves its rank.
+10. A planned journey's work never counts as useful unless every step of its plan was done.
 
 ## Other rules that a user would notice
+The owner has decided these six:
+- A call or plan that's sent again with other importances is new, not a retry, and has its own rank.
+- A refusal for a deadline isn't an admission decision. Admission is the threshold's decision alone,
+  and is made first. An admitted call can still run out of time, and the refusal says which happened.
+- `finish` is believed, unless the journey has a plan with steps left. A journey that goes quiet
+  counts as abandoned.
+- Each importance has 256 ranks, though the server does badly once one rank alone overloads it. With
+  one worker, about 80% of capacity is useful at 100 times overload, and 40% at 500 times.
+- A last line with no newline isn't run, since it may have been cut short. It gets no reply.
+- The server needn't withstand many clients that send without reading. With the line full, 100 of
+  them at a limit of 16 MB, or 800 at 128 MB, cost other clients their answers.
+
+The rest:
+- The door counts a call that's outside its journey's plan as it does one of a journey with no plan.
+- `abandon` takes a plan's remaining steps off the work that the door expects.
 - Work that has started runs to its end, even if it's late or its client has gone.
 - A call that runs out of time in line is refused at the next 10 ms tick, without waiting for a worker.
 - When over 10,000 calls are waiting, the threshold drops at once, to shed at least the worse half.
@@ -37,10 +44,11 @@
 - Past 1,000,000 quiet journeys, the quietest is abandoned early. That many take up to about 420 MB.
 - A call for a journey that has ended opens a new one of that name, at the same rank.
 - Using an id that's still unanswered on the same connection is a bad line. So is a line of over 512
-  bytes, and a call that arrives when the server is nearly out of memory.
+  bytes (2,438 if it starts with `begin` and a space), and a `call` or a `begin` that arrives when
+  the server is nearly out of memory.
 - Memory is nearly out at 70% of the limit (`STET_MEMORY`), less what's kept back for answering the
   calls that were taken: 8 KB for each that has a worker, and 3 KB for each in line. Commands other
-  than `call` still work then.
+  than those two still work then.
 - A client that closes its sending side still gets its answers. One that has gone is noticed when a
   write fails, and its waiting calls are then withdrawn.
 - A connection with no unanswered call is closed after a minute of silence. Any connection is closed
