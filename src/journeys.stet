@@ -47,7 +47,7 @@ pub type Journeys {
 
   // Work and journeys move from one total to another, and none is lost or counted twice.
   claim every pub method except [call_answered] { @totals.all_work() == (old @totals).all_work() }
-  claim every pub method except [call_arrived] { @ever_opened() == (old self).ever_opened() }
+  claim every pub method except [begin, call_arrived] { @ever_opened() == (old self).ever_opened() }
 
   // Only a client can say that a journey has finished.
   claim every pub method except [end] {
@@ -83,6 +83,17 @@ pub fn Journeys.visit_tables(edit self, edit visitor: Visitor) {
 
 pub fn Journeys.open_count(self) -> Size { @open.size() }
 
+pub fn Journeys.is_open(self, name: Name) -> Bool { @open.has(name) }
+
+pub fn Journeys.begin(edit self, name: Name, now: MonotonicTime) {
+  require not @is_open(name)
+
+  @open.put(name, Journey { last_answered: now })
+  @shares = proof_only(@shares.with_entry(name, 0s))
+  @quiet.push_back(name)
+  @limit_quiet()
+}
+
 pub fn Journeys.call_arrived(edit self, name: Name, now: MonotonicTime) {
   claim @totals == old @totals and @keeps_work(old self, changed: name)
   claim @work_of(name) == ((old self).work_of(name) else 0s)
@@ -114,6 +125,10 @@ pub fn Journeys.call_answered(edit self, name: Name, work: Duration?, now: Monot
   journey.unanswered -= 1
   if journey.unanswered == 0 { @quiet.push_back(name) }
   @shares = proof_only(@shares.with_entry(name, @open.at(name).work))
+  @limit_quiet()
+}
+
+fn Journeys.limit_quiet(edit self) {
   if @quiet.size() > @max_quiet and @quiet.first() is some(quietest) {
     _ = @book(quietest, :abandoned)
   }

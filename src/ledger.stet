@@ -55,6 +55,8 @@ pub fn Ledger.visit_tables(edit self, edit visitor: Visitor) {
   @journeys.visit_tables(edit visitor)
 }
 
+pub fn Ledger.begin(edit self, journey: Name, now: MonotonicTime) { @journeys.begin(journey, now) }
+
 pub fn Ledger.arrive(edit self, call: Call, now: MonotonicTime) {
   @journeys.call_arrived(call.journey, now)
 }

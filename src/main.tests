@@ -288,6 +288,19 @@ test "the seed and the journey timeout are taken from the options" with scenario
   })
 }
 
+test "a malformed plan is a bad line, and opens nothing" with scenarios {
+  with_server(() => {
+    plans = ["", " low", " low mail high", " urgent mail", " low k".repeat(33)[..]]
+    for i, plan in plans {
+      reply = write_bytes("client-{i}", "begin d{plan}\n", 1s)
+      expect reply.bytes().starts_with("error ") and reply.is_closed()
+    }
+
+    expect reported(["open", "declined"]) == "open=0 declined=0"
+    expect ask("team", ["begin d{" low k".repeat(32)}"], 1) == ["begun d"]
+  })
+}
+
 test "a bad line closes the connection" with scenarios {
   with_server(() => {
     reply = write_bytes("team", "hello\ncall a j normal 900 k 1\n", 1s)

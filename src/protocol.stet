@@ -1,12 +1,18 @@
 // The lines that clients send and receive. README.md describes them.
 import ./calls { Call, Importance, Name, Refusal, Run }
 import ./journeys { Ending, NotEnded }
+import ./plans { Plan, Step, Verdict }
 import ./shedder { Report }
 
 pub const max_line_size = 512
 const max_duration = 1h
 
-pub type Command = call(Call) | end(journey: Name, Ending) | report | costs
+pub type Command =
+  | begin(journey: Name, Plan)
+  | call(Call)
+  | end(journey: Name, Ending)
+  | report
+  | costs
 
 // Why a line was rejected. The client is told `message`.
 pub table BadLine | message: Str {
@@ -14,6 +20,7 @@ pub table BadLine | message: Str {
   name            | "a name is 1 to 64 letters, digits or any of -_.:/"
   importance      | "the importance is critical, high, normal or low"
   duration        | "a time is a whole number of milliseconds, up to an hour"
+  plan            | "a plan is 1 to 32 steps, each an importance and a kind"
   too_long        | "a line is at most 512 bytes"
   no_memory       | "the server is out of memory"
   id_in_use       | "a call with that id hasn't been answered yet"
@@ -21,11 +28,13 @@ pub table BadLine | message: Str {
 
 pub fn parse_command(line: [u8]) -> Command fails BadLine {
   text = line.utf8() else fail BadLine.command
-  match text.words().list() {
+  words = text.words().list()
+  match words {
+    ["begin", journey, ..] => :begin(parse_name(journey), parse_plan(words[2..]))
     ["call", id, journey, importance, deadline, kind, cost] => :call(Call {
       id: parse_name(id),
       journey: parse_name(journey),
-      importance: Importance.from_name(importance) else fail BadLine.importance,
+      importance: parse_importance(importance),
       time_allowed: parse_duration(deadline),
       kind: parse_name(kind),
       cost: parse_duration(cost),
@@ -38,6 +47,20 @@ pub fn parse_command(line: [u8]) -> Command fails BadLine {
   }
 }
 
+fn parse_plan(words: [Str]) -> Plan fails BadLine {
+  var steps = List<Step>()
+  for pair in words.chunks(2) {
+    [importance, kind] = pair else fail BadLine.plan
+    steps.push(Step { importance: parse_importance(importance), kind: parse_name(kind) })
+  }
+
+  Plan.of(steps) else fail BadLine.plan
+}
+
+fn parse_importance(word: Str) -> Importance fails BadLine {
+  Importance.from_name(word) else fail BadLine.importance
+}
+
 fn parse_name(word: Str) -> Name fails BadLine { Name.of(word) else fail BadLine.name }
 
 fn parse_duration(word: Str) -> Duration fails BadLine {
@@ -47,6 +70,15 @@ fn parse_duration(word: Str) -> Duration fails BadLine {
 }
 
 pub fn error_line(bad: BadLine) -> Text { "error {bad.message}\n" }
+
+pub fn verdict_line(journey: Name, verdict: Verdict) -> Text {
+  match verdict {
+    :begun => "begun {journey}\n"
+    :already => "already {journey}\n"
+    :shutdown => "declined {journey} shutdown\n"
+    :declined(rank, door) => "declined {journey} rank={rank} door={door}\n"
+  }
+}
 
 pub fn result_line(run: Run, ended: MonotonicTime) -> Text {
   waited = run.started - run.attempt.arrived
@@ -91,6 +123,8 @@ pub fn report_line(report: Report) -> Text {
     "open_ms={report.totals.open_work.ms()}",
     "useful_ms={report.totals.useful_work.ms()}",
     "wasted_ms={report.totals.wasted_work.ms()}",
+    "door={report.door}",
+    "declined={report.declined}",
   ]
   "report {fields.join(" ")}\n"
 }

@@ -6,6 +6,7 @@ import ./gate { Gate, TargetDelay, Threshold, WorkerCount }
 import ./journeys { Ending, NotEnded }
 import ./ledger { Ledger, Tally }
 import ./line { Line }
+import ./plans { Plan, Verdict }
 import ./ranks { Rank, Seed }
 
 pub const tick_interval = 10ms
@@ -27,6 +28,8 @@ pub data Report {
   tally: Tally,
   open_journeys: Int,
   totals: journeys.Totals,
+  door: Threshold,
+  declined: Int,
 }
 
 pub type Shedder {
@@ -36,6 +39,7 @@ pub type Shedder {
   pub readonly costs: Costs = Costs(),
   ledger: Ledger,
   next_ticket: Ticket = 0,
+  declined: Int = 0,
   is_shutting_down: Bool = false,
 }
   // A call waits at the rank of its journey and importance, however long or often it has tried.
@@ -155,6 +159,24 @@ pub fn Shedder.visit_tables(edit self, edit visitor: Visitor) {
   @line.visit_tables(edit visitor)
   @costs.visit_tables(edit visitor)
   @ledger.visit_tables(edit visitor)
+}
+
+// Opens a journey with a plan, or turns it away before any work is done for it.
+pub fn Shedder.begin(edit self, journey: Name, take plan: Plan, now: MonotonicTime) -> Verdict {
+  if @ledger.journeys.is_open(journey) { return :already }
+  if @is_shutting_down {
+    @declined += 1
+    return :shutdown
+  }
+
+  rank = plans.rank_of(@settings.seed, journey, plan)
+  if not @gate.admits(rank) {
+    @declined += 1
+    return :declined(rank, @gate.threshold)
+  }
+
+  @ledger.begin(journey, now)
+  :begun
 }
 
 // Takes in a call, and returns the calls that are refused as a result.
@@ -380,5 +402,7 @@ pub fn Shedder.report(self, now: MonotonicTime) -> Report {
     tally: @ledger.tally,
     open_journeys: @ledger.journeys.open_count(),
     totals: @ledger.journeys.totals,
+    door: @gate.threshold,
+    declined: @declined,
   }
 }

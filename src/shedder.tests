@@ -87,3 +87,35 @@ test "a call that arrives during a shutdown is refused" {
   expect shedder.shut_down(now) == []
   expect shedder.submit(team, call_in("a"), now).map(refusal => refusal.reason) == [:shutdown]
 }
+
+fn plan_of(importances: [Importance]) -> Plan {
+  importances.map(importance => plans.Step { importance, kind: "k" })
+}
+
+test "a plan is declined by its least important step, as soon as that would be shed" {
+  now = Clock.monotonic()
+  var shedder = Shedder(Settings { max_waiting: 0 }, now)
+  expect shedder.submit(team, call_in("a", :normal), now).size == 1
+  door = ranks.rank_of(0, "a", :normal)
+  expect shedder.begin("b", plan_of([:high, :low, :critical]), now)
+    == :declined(ranks.rank_of(0, "b", :low), door)
+  expect shedder.end_journey("b", :abandoned) fails :unknown
+
+  // The door is shut to a plan of just its own rank.
+  _ = shedder.end_journey("a", :abandoned)
+  expect shedder.begin("a", plan_of([:normal]), now) == :declined(door, door)
+  expect shedder.begin("b", plan_of([:high, :critical]), now) == :begun
+  expect shedder.begin("b", plan_of([:low]), now) == :already
+  report = shedder.report(now)
+  expect report.door == door and report.declined == 2 and report.calls == 1
+}
+
+test "a plan that arrives during a shutdown is declined, unless its journey is open" {
+  now = Clock.monotonic()
+  var shedder = Shedder(Settings {}, now)
+  expect shedder.begin("a", plan_of([:low]), now) == :begun
+  expect shedder.shut_down(now) == []
+  expect shedder.begin("a", plan_of([:low]), now) == :already
+  expect shedder.begin("b", plan_of([:critical]), now) == :shutdown
+  expect shedder.report(now).declined == 1 and shedder.report(now).open_journeys == 1
+}

@@ -87,6 +87,8 @@ pub fn State.obey(edit self, edit tx: Tx, client: ClientId, command: Command, no
   claim before Shedder.end_journey(_, journey, ending) { command == :end(journey, ending) }
 
   match command {
+    :begin(journey, plan) =>
+      @tell(client, protocol.verdict_line(journey, @shedder.begin(journey, plan, now)))
     :call(call) => @submit(edit tx, client, call, now)
     :end(journey, ending) => @tell(client, @end_journey(journey, ending))
     :report => @tell(client, protocol.report_line(@shedder.report(now)))

@@ -97,7 +97,7 @@ fn obey(client: ClientId, line: [u8]) fails BadLine {
   }
 
   command = protocol.parse_command(line)
-  if command is :call(_) and not has_memory_for_call() { fail BadLine.no_memory }
+  if command is :begin(_, _) | :call(_) and not has_memory_for_more() { fail BadLine.no_memory }
   shared_state.change(
     Shared,
     (shared, tx) => shared.obey(edit tx, client, command, Clock.monotonic()),
@@ -111,7 +111,7 @@ const bytes_to_refuse_a_call = 3000
 // A busy worker's task takes about this much, which `has_memory_for_growth` doesn't count.
 const bytes_to_run_a_call = 8000
 
-fn has_memory_for_call() -> Bool {
+fn has_memory_for_more() -> Bool {
   // There's usually room for the greatest load, and then the real one needn't be looked up.
   if has_memory_to_answer(gate.most_workers, shedder.most_waiting) { return true }
   (running, waiting) = shared_state.read(Shared, shared => shared.load())
