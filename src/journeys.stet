@@ -1,11 +1,12 @@
 // Adds up the work that's done for each journey, and books it as useful or wasted when it ends.
 import shared_state { KeyQueue, Table, Visitor }
-import ./calls { Name }
+import ./calls { Call, Name }
+import ./plans { Plan, Step }
 
 pub type Ending = finished | abandoned
 
 // Why a journey couldn't be ended.
-pub type NotEnded = unknown | busy
+pub type NotEnded = unknown | busy | unfinished(left: Size)
 
 // Durations clamp at 36,000 years. This stops just short of that, so every sum of work is exact.
 type Work = Duration where 0 <= it.micros() < 1 << 60
@@ -29,6 +30,14 @@ type Journey {
   has_run: Bool = false,
   unanswered: Size = 0,
   last_answered: MonotonicTime,
+
+  // What's left of its plan, if it has one. It's frozen because a change copies each row that it
+  // edits, and the memory that's kept back for refusing the whole line has no room for plans.
+  plan: Frozen<List<Step>>? = none,
+}
+
+fn Journey.steps_left(self) -> [Step] {
+  if @plan is some(plan) { plan.value[..] } else { [] }
 }
 
 pub type Journeys {
@@ -85,10 +94,11 @@ pub fn Journeys.open_count(self) -> Size { @open.size() }
 
 pub fn Journeys.is_open(self, name: Name) -> Bool { @open.has(name) }
 
-pub fn Journeys.begin(edit self, name: Name, now: MonotonicTime) {
+pub fn Journeys.begin(edit self, name: Name, take plan: Plan, now: MonotonicTime) {
   require not @is_open(name)
 
-  @open.put(name, Journey { last_answered: now })
+  steps: List<Step> = plan
+  @open.put(name, Journey { last_answered: now, plan: Frozen.of(steps) })
   @shares = proof_only(@shares.with_entry(name, 0s))
   @quiet.push_back(name)
   @limit_quiet()
@@ -102,6 +112,14 @@ pub fn Journeys.call_arrived(edit self, name: Name, now: MonotonicTime) {
   @open.get_or_insert(name, Journey { last_answered: now }).unanswered += 1
   @shares = proof_only(@shares.with_entry(name, @open.at(name).work))
   @quiet.remove(name)
+}
+
+// Takes one step off a journey's plan, if any that's left is for this call.
+pub fn Journeys.tick_off(edit self, call: Call) {
+  steps = @open.at(call.journey).steps_left()
+  at = steps.find_where(step => step.is_for(call)) else return
+  rest = steps[..at] + steps[at + 1..]
+  @open.at_to_edit(call.journey).plan = Frozen.of(rest)
 }
 
 // `work` is none for a call that was refused.
@@ -136,7 +154,10 @@ fn Journeys.limit_quiet(edit self) {
 
 // Returns the work that was done for the journey.
 pub fn Journeys.end(edit self, name: Name, ending: Ending) -> Duration fails NotEnded {
-  claim succeeds == ((old @open).get(name) is some(journey) and journey.unanswered == 0)
+  claim succeeds
+    == ((old @open).get(name) is some(journey)
+      and journey.unanswered == 0
+      and (ending is :abandoned or journey.steps_left().is_empty()))
   claim if succeeds {
     @has_booked(name, ending, old self) and (old self).work_of(name) == result
   }
@@ -145,6 +166,8 @@ pub fn Journeys.end(edit self, name: Name, ending: Ending) -> Duration fails Not
 
   journey = @open.get(name) else fail NotEnded.unknown
   if journey.unanswered > 0 { fail NotEnded.busy }
+  left = journey.steps_left().size
+  if ending is :finished and left > 0 { fail NotEnded.unfinished(left) }
   @book(name, ending)
 }
 

@@ -56,7 +56,10 @@ test "with too many quiet journeys, the quietest is abandoned" {
 test "a journey that has only begun is quiet" {
   var journeys = Journeys(30s, max_quiet: 2)
   now = Clock.monotonic()
-  for name in ["a", "b", "c"] { journeys.begin(name, now) }
+  for name in ["a", "b", "c"] {
+    journeys.begin(name, [Step { importance: :low, kind: "k" }], now)
+  }
+
   expect not journeys.is_open("a") and journeys.open_count() == 2
   journeys.abandon_timed_out(now + 30s)
   expect journeys.totals == Totals { turned_away: 3 }

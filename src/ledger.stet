@@ -2,6 +2,7 @@
 import shared_state { Visitor }
 import ./calls { Attempt, Call, Name, Reason, Refusal, Run, Ticket, times_refused }
 import ./journeys { Ending, Journeys, NotEnded }
+import ./plans { Plan }
 
 // What has become of the calls that have left the line, or never joined it.
 pub data Tally {
@@ -55,7 +56,9 @@ pub fn Ledger.visit_tables(edit self, edit visitor: Visitor) {
   @journeys.visit_tables(edit visitor)
 }
 
-pub fn Ledger.begin(edit self, journey: Name, now: MonotonicTime) { @journeys.begin(journey, now) }
+pub fn Ledger.begin(edit self, journey: Name, take plan: Plan, now: MonotonicTime) {
+  @journeys.begin(journey, plan, now)
+}
 
 pub fn Ledger.arrive(edit self, call: Call, now: MonotonicTime) {
   @journeys.call_arrived(call.journey, now)
@@ -67,6 +70,7 @@ pub fn Ledger.start(edit self, take attempt: Attempt, now: MonotonicTime) -> Run
 }
 
 pub fn Ledger.complete(edit self, run: Run, now: MonotonicTime) {
+  if not run.is_late(now) { @journeys.tick_off(run.attempt.call) }
   @journeys.call_answered(run.attempt.call.journey, now - run.started, now)
   @tally.running -= 1
   if run.is_late(now) { @tally.late += 1 } else { @tally.done += 1 }

@@ -32,6 +32,8 @@ fn ask(connection: Str, lines: [Str], count: Int, timeout: Duration = 10s) -> Li
   reply.bytes().utf8_lossy().lines().map(line => copy line)
 }
 
+fn reply_to(line: Str) -> Text { ask("team", [line], 1)[0] }
+
 // Asks for a report, and returns the named fields of it.
 fn reported(names: [Str]) -> Text {
   report = ask("observer", ["report"], 1)[0]
@@ -288,6 +290,69 @@ test "the seed and the journey timeout are taken from the options" with scenario
   })
 }
 
+test "a journey with a plan only finishes once each step is done" with scenarios {
+  with_server(workers: 8, target_delay: "50ms", () => {
+    expect reply_to("begin a high cart low mail") == "begun a"
+    expect reply_to("begin a critical pay") == "already a"
+    expect reported(["calls", "open"]) == "calls=0 open=1"
+    expect reply_to("report").ends_with(" wasted_ms=0 door=1024 declined=0")
+    expect reply_to("finish a") == "unfinished a left=2"
+    expect reply_to("call 1 a low 500 mail 10").starts_with("done 1 ")
+    expect reply_to("finish a") == "unfinished a left=1"
+    expect reply_to("call 2 a high 500 cart 10").starts_with("done 2 ")
+    expect reply_to("finish a") == "finished a work_ms=20"
+
+    // Only a call that's done, with the step's importance and kind, ticks it off.
+    expect reply_to("begin b normal pay normal pay") == "begun b"
+    expect reply_to("call 3 b normal 0 pay 5") == "refused 3 deadline"
+    expect reply_to("call 4 b normal 50 pay 100").starts_with("late 4 ")
+    expect reply_to("call 5 b high 500 pay 5").starts_with("done 5 ")
+    expect reply_to("call 6 b normal 500 ads 5").starts_with("done 6 ")
+    expect reply_to("finish b") == "unfinished b left=2"
+    expect reply_to("call 7 b normal 500 pay 5").starts_with("done 7 ")
+    expect reply_to("finish b") == "unfinished b left=1"
+
+    // The plan ends with its journey, and one that's already open can't be given another.
+    expect reply_to("abandon b") == "abandoned b work_ms=115"
+    expect reply_to("call 8 b low 500 ads 5").starts_with("done 8 ")
+    expect reply_to("begin b low ads") == "already b"
+    expect reply_to("finish b") == "finished b work_ms=5"
+
+    expect reply_to("begin c low mail") == "begun c"
+    expect ask("team", ["call 9 c low 900 mail 300", "finish c"], 2)
+      == ["busy c", "done 9 waited_ms=0 ran_ms=300"]
+    expect reply_to("finish c") == "finished c work_ms=300"
+    expect reply_to("begin c low mail") == "begun c"
+    expect reply_to("abandon c") == "abandoned c work_ms=0"
+    expect reported(["open", "finished", "broken", "turned_away"])
+      == "open=0 finished=3 broken=1 turned_away=1"
+  })
+}
+
+test "neither an early finish nor a second begin keeps a journey from timing out" with scenarios {
+  scenarios.run(main, settings: ["--listen", "127.0.0.1:8090", "--journey-timeout", "1s"], () => {
+    expect reply_to("begin e low mail") == "begun e"
+    wait(600ms)
+    expect reply_to("finish e") == "unfinished e left=1"
+    expect reply_to("begin e low mail") == "already e"
+    wait(600ms)
+    expect reply_to("finish e") == "unknown e"
+    expect reported(["turned_away"]) == "turned_away=1"
+  })
+}
+
+test "of clients that begin one journey at once, just one has its plan taken" with scenarios {
+  with_server(() => {
+    replies = simulate(
+      only: [],
+      () => tasks.map_index(3, i => ask("client-{i}", ["begin j{" low k".repeat(i + 1)}"], 1)[0]),
+    )
+    expect replies.sorted() == ["already j", "already j", "begun j"]
+    winner = replies.find("begun j") else panic("nobody began it")
+    expect reply_to("finish j") == "unfinished j left={winner + 1}"
+  })
+}
+
 test "a malformed plan is a bad line, and opens nothing" with scenarios {
   with_server(() => {
     plans = ["", " low", " low mail high", " urgent mail", " low k".repeat(33)[..]]
@@ -297,7 +362,8 @@ test "a malformed plan is a bad line, and opens nothing" with scenarios {
     }
 
     expect reported(["open", "declined"]) == "open=0 declined=0"
-    expect ask("team", ["begin d{" low k".repeat(32)}"], 1) == ["begun d"]
+    expect reply_to("begin d{" low k".repeat(32)}") == "begun d"
+    expect reply_to("finish d") == "unfinished d left=32"
   })
 }
 

@@ -1,11 +1,15 @@
 // The steps that a journey can't finish without.
-import ./calls { Importance, Name }
+import ./calls { Call, Importance, Name }
 import ./gate { Threshold }
 import ./ranks { Rank, Seed }
 
 pub const most_steps = 32
 
 pub data Step { importance: Importance, kind: Name }
+
+pub fn Step.is_for(self, call: Call) -> Bool {
+  @importance == call.importance and @kind == call.kind
+}
 
 pub type Plan = List<Step> where 1 <= it.size <= most_steps
 

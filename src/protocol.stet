@@ -101,7 +101,13 @@ pub fn ended_line(journey: Name, ending: Ending, work: Duration) -> Text {
   "{ending.name} {journey} work_ms={work.ms()}\n"
 }
 
-pub fn not_ended_line(journey: Name, why: NotEnded) -> Text { "{why.name} {journey}\n" }
+pub fn not_ended_line(journey: Name, why: NotEnded) -> Text {
+  match why {
+    :unknown => "unknown {journey}\n"
+    :busy => "busy {journey}\n"
+    :unfinished(left) => "unfinished {journey} left={left}\n"
+  }
+}
 
 pub fn report_line(report: Report) -> Text {
   fields = [

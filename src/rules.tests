@@ -4,6 +4,7 @@ import random
 import ./calls { Call, ClientId, Importance, Name, Refusal, Run }
 import ./journeys { Ending, Totals }
 import ./ledger { Tally }
+import ./plans
 import ./ranks
 import ./shedder { Settings, Shedder }
 
@@ -15,8 +16,10 @@ type Client = Int where 0 <= it < 2  // Clients share journeys.
 type Kind = search | pay | mail
 type Millis = Int where 0 <= it <= 120
 type Burst = Int where 1 <= it <= 4
+type Needs = List<(Importance, Kind)> where 1 <= it.size <= 3
 
 type Step =
+  | begin(Who, Needs)
   | submit(Client, Who, Importance, Kind, time_allowed: Millis, Burst)
   | start
   | complete(is_oldest: Bool)
@@ -27,7 +30,21 @@ type Step =
 
 data Sent { client: ClientId, call: Call, number: Int, deadline: MonotonicTime }
 data Running { run: Run, sent: Sent, started: MonotonicTime }
-data OpenJourney { work: Duration = 0s, has_run: Bool = false, last_answered: MonotonicTime }
+
+data OpenJourney {
+  work: Duration = 0s,
+  has_run: Bool = false,
+  last_answered: MonotonicTime,
+  planned: List<plans.Step> = [],
+  done: List<plans.Step> = [],  // every call that was done, in the plan or not
+}
+
+// The steps that have been planned more often than they've been done.
+fn OpenJourney.steps_left(self) -> Int {
+  Set.of(@planned).keys().sum(step => {
+    max(@planned.count(other => other == step) - @done.count(other => other == step), 0)
+  })
+}
 
 // Any fair estimate of a kind's cost is between its shortest run and its longest.
 data Timings { shortest: Duration, longest: Duration, last_ended: MonotonicTime }
@@ -43,6 +60,9 @@ type History {
   tally: Tally = Tally {},
   totals: Totals = Totals {},
   timed_out: Int = 0,
+  declined: Int = 0,
+  unfinished: Int = 0,
+  plans_finished: Int = 0,
   is_shut_down: Bool = false,
 }
 
@@ -58,6 +78,7 @@ fn History.threshold(self) -> Int { @shedder.report(@now).threshold }
 
 fn History.take_step(edit self, step: Step) {
   match step {
+    :begin(who, needs) => @begin(who.name, needs)
     :submit(client, who, importance, kind, time_allowed, burst) => {
       for _ in 0..burst {
         @submit(ClientId(client), who, importance, kind, time_allowed * 1ms)
@@ -72,6 +93,23 @@ fn History.take_step(edit self, step: Step) {
   }
 
   @check_report()
+}
+
+fn History.begin(edit self, journey: Name, needs: Needs) {
+  planned = needs.map(((importance, kind)) => plans.Step { importance, kind: kind.name })
+  step_ranks = planned.map(step => ranks.rank_of(seed, journey, step.importance))
+  rank = step_ranks.max() else panic("the plan is empty")
+  door = @shedder.report(@now).door
+  verdict = @shedder.begin(journey, planned, @now)
+  if @open.has(journey) {
+    expect verdict == :already
+  } else if @is_shut_down or rank >= door {
+    expect verdict == if @is_shut_down { :shutdown } else { :declined(rank, door) }
+    @declined += 1
+  } else {
+    expect verdict == :begun and step_ranks.all(each => each < @threshold())
+    @open[journey] = OpenJourney { last_answered: @now, planned }
+  }
 }
 
 fn History.submit(
@@ -152,7 +190,17 @@ fn History.complete(edit self, is_oldest: Bool) {
   call = ended.sent.call
   took = @now - ended.started
   work = @open[call.journey].work + took
-  @open[call.journey] = OpenJourney { work, has_run: true, last_answered: @now }
+  @open[call.journey] = OpenJourney {
+    ..@open[call.journey],
+    work,
+    has_run: true,
+    last_answered: @now,
+  }
+
+  if @now <= ended.sent.deadline {
+    @open[call.journey].done.push(plans.Step { importance: call.importance, kind: call.kind })
+  }
+
   @timings[call.kind] = Timings {
     shortest: min(took, @timings.get(call.kind)?.shortest else took),
     longest: max(took, @timings.get(call.kind)?.longest else took),
@@ -191,6 +239,9 @@ fn History.is_busy(self, journey: Name) -> Bool {
 fn History.end(edit self, journey: Name, ending: Ending) {
   if @is_busy(journey) {
     expect @shedder.end_journey(journey, ending) fails :busy
+  } else if ending is :finished and @open.get(journey)?.steps_left() is some(left) and left > 0 {
+    expect @shedder.end_journey(journey, ending) fails :unfinished(said) and said == left
+    @unfinished += 1
   } else if @open.has(journey) {
     expect @shedder.end_journey(journey, ending) == @open[journey].work
     @book(journey, ending)
@@ -202,6 +253,7 @@ fn History.end(edit self, journey: Name, ending: Ending) {
 fn History.book(edit self, name: Name, ending: Ending) {
   journey = @open.swap_remove(name) else panic("it wasn't open")
   if ending is :finished {
+    if not journey.planned.is_empty() { @plans_finished += 1 }
     @totals.finished += 1
     @totals.useful_work += journey.work
   } else {
@@ -215,6 +267,7 @@ fn History.check_report(self) {
   expect @waiting.all((_, sent) => rank_of(sent.call) < report.threshold)
   expect @waiting.size <= if @is_shut_down { 0 } else { 6 }
   expect report.calls == @sent_count and report.waiting == @waiting.size and report.tally == @tally
+  expect report.door <= report.threshold and report.declined == @declined
 
   open_work = @open.values().sum(journey => journey.work.micros()) * 1us
   expect report.open_journeys == @open.size
@@ -237,10 +290,14 @@ test "the rules hold through any history" (steps: List<Step>, after_shutdown: Li
   history.wind_up(after_shutdown)
 }
 
+fn draw_need(edit rng: random.Rng) -> (Importance, Kind) {
+  (Importance.all[rng.below(4)], Kind.all[rng.below(3)])
+}
+
 fn draw_step(edit rng: random.Rng) -> Step {
   client = rng.below(2)
   who = Who.all[rng.below(3)]
-  match rng.below(16) {
+  match rng.below(17) {
     0..=2 => {
       importance = Importance.all[rng.below(4)]
       :submit(client, who, importance, Kind.all[rng.below(3)], rng.below(121), 1 + rng.below(4))
@@ -250,6 +307,7 @@ fn draw_step(edit rng: random.Rng) -> Step {
     9..=11 => :wait(5 * rng.below(7))  // Round numbers land exactly on deadlines and timeouts.
     12..=13 => :tick
     14 => :end(who, Ending.all[rng.below(2)])
+    15 => :begin(who, List.filled_by(1 + rng.below(2), _ => draw_need(edit rng)))
     else => :disconnect(client)
   }
 }
@@ -266,4 +324,5 @@ test "the rules hold through a long history, which reaches every outcome" {
   expect [tally.done, tally.late, tally.shed, tally.deadline].all(count => count > 0)
   expect tally.shutdown > 0 and tally.withdrawn > 0
   expect totals.finished > 0 and totals.broken > 0 and totals.turned_away > 0
+  expect history.declined > 0 and history.unfinished > 0 and history.plans_finished > 0
 }

@@ -175,7 +175,7 @@ pub fn Shedder.begin(edit self, journey: Name, take plan: Plan, now: MonotonicTi
     return :declined(rank, @gate.threshold)
   }
 
-  @ledger.begin(journey, now)
+  @ledger.begin(journey, plan, now)
   :begun
 }
 
