@@ -367,6 +367,28 @@ test "a malformed plan is a bad line, and opens nothing" with scenarios {
   })
 }
 
+const longest_name = "x".repeat(64)
+const longest_begin = "begin {longest_name}{" critical {longest_name}".repeat(32)}"
+
+test "the longest plan fits in a line, however it's split, and doesn't hold up an answer"
+    with scenarios {
+  with_server(() => {
+    cut = each(3, 512, 513, 600, longest_begin.size)
+    expect write_bytes("team", "call a j normal 900 k 500\n{longest_begin[..cut]}", 1s).bytes()
+      == "done a waited_ms=0 ran_ms=500\n"
+    expect ask("team", ["{longest_begin[cut..]}{each("", "\r")}"], 1) == ["begun {longest_name}"]
+    expect reply_to("finish {longest_name}") == "unfinished {longest_name} left=32"
+  })
+}
+
+test "only a begin may be over 512 bytes, and it has a limit too" with scenarios {
+  with_server(() => {
+    expect ask("one", ["{longest_begin} "], 1) == ["error a begin is at most 2438 bytes"]
+    expect ask("two", [longest_begin, "report".pad_end(513)], 2)
+      == ["begun {longest_name}", "error a line is at most 512 bytes"]
+  })
+}
+
 test "a bad line closes the connection" with scenarios {
   with_server(() => {
     reply = write_bytes("team", "hello\ncall a j normal 900 k 1\n", 1s)

@@ -5,6 +5,10 @@ import ./plans { Plan, Step, Verdict }
 import ./shedder { Report }
 
 pub const max_line_size = 512
+
+// A begin may be longer, so that it has room for the most steps under the longest names.
+pub const max_begin_size = "begin ".size + 64 + plans.most_steps * (" critical ".size + 64)
+
 const max_duration = 1h
 
 pub type Command =
@@ -22,9 +26,12 @@ pub table BadLine | message: Str {
   duration        | "a time is a whole number of milliseconds, up to an hour"
   plan            | "a plan is 1 to 32 steps, each an importance and a kind"
   too_long        | "a line is at most 512 bytes"
+  begin_too_long  | "a begin is at most 2438 bytes"
   no_memory       | "the server is out of memory"
   id_in_use       | "a call with that id hasn't been answered yet"
 }
+
+pub fn is_begin(start_of_line: [u8]) -> Bool { start_of_line.starts_with("begin ") }
 
 pub fn parse_command(line: [u8]) -> Command fails BadLine {
   text = line.utf8() else fail BadLine.command

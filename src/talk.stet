@@ -50,6 +50,7 @@ fn obey_commands(edit connection: listener.Connection, client: ClientId) {
     line = next_line(edit connection, client) catch e {
       match e {
         :closed => return
+        :too_long if protocol.is_begin(connection.buffered()) => fail BadLine.begin_too_long
         :too_long => fail BadLine.too_long
         :full | :idle | :draining | :stopped(_) | :aborted => fail e
       }
@@ -69,11 +70,17 @@ fn next_line(edit connection: listener.Connection, client: ClientId) -> List<u8>
   connection.read_timeout = timeout
   reply_added = state.reply_added_for(client)
   match connection.wait_for_input_or(reply_added, timeout, () => has_replies(client)) {
-    :input =>
-      connection.read_line_or(protocol.max_line_size, reply_added, () => has_replies(client))
+    :input => read_line(edit connection, client, protocol.max_line_size) catch :too_long {
+      if not protocol.is_begin(connection.buffered()) { fail listener.EndReason.too_long }
+      read_line(edit connection, client, protocol.max_begin_size)
+    }
     :condition_met => none
     :timed_out => fail listener.EndReason.idle
   }
+}
+
+fn read_line(edit connection: listener.Connection, client: ClientId, max_size: Int) -> List<u8>? {
+  connection.read_line_or(max_size, state.reply_added_for(client), () => has_replies(client))
 }
 
 fn send_replies(edit connection: listener.Connection, client: ClientId) {
