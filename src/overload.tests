@@ -1,6 +1,8 @@
 // Drives a Shedder with crowds of shoppers, a millisecond at a time, to see what it achieves.
 import random
 import ./calls { Call, ClientId, Importance, Name, Refusal, Run }
+import ./plans
+import ./ranks
 import ./shedder { Settings, Shedder }
 
 const default_workers = 8
@@ -13,27 +15,49 @@ const checkout: [(Name, Int)] = [
   ("mail", 10),
 ]
 
+// Its cost is drawn evenly from this range.
+data Step { importance: Importance, kind: Name, least_ms: Int, most_ms: Int }
+
+fn checkout_with(importances: [Importance]) -> List<Step> {
+  List.filled_by(checkout.size, at => {
+    (kind, typical_ms) = checkout[at]
+    Step { importance: importances[at], kind, least_ms: 1, most_ms: 2 * typical_ms - 1 }
+  })
+}
+
+fn checkout_at(importance: Importance) -> List<Step> {
+  checkout_with(List.filled(checkout.size, importance))
+}
+
 const checkout_cost_ms = 50
 const think_time = 100ms
 
-// Shoppers who each go through `checkout`, and give up at the first step that fails for good.
+// Shoppers who each go through `steps`, and give up at the first step that fails for good.
 data Crowd {
   percent_of_capacity: Int,
-  importance: Importance = :normal,
+  steps: List<Step> = checkout_at(:normal),
+  gives_plan: Bool = false,
+  time_between_steps: Duration = think_time,
   time_allowed: Duration = 300ms,
   keeps_journey: Bool = true,  // If not, each call draws its own rank, so calls are shed at random.
-  retry_after: Duration? = none,  // how soon a refused step is sent again, if it is
+  retry_after: Duration? = none,  // how soon a step or a plan that failed is sent again, if it is
 }
 
-type Shopper { crowd: Int, steps_done: Size = 0, work: Duration = 0s }
+type Shopper { crowd: Int, has_begun: Bool = false, steps_done: Size = 0, work: Duration = 0s }
 
-data Outcome { finished: Int = 0, abandoned: Int = 0, useful: Duration = 0s, wasted: Duration = 0s }
+data Outcome {
+  finished: Int = 0,
+  abandoned: Int = 0,
+  declined: Int = 0,
+  useful: Duration = 0s,
+  wasted: Duration = 0s,
+}
 
 type Shop {
   workers: Size,
   shedder: Shedder,
   now: MonotonicTime,
-  rng: random.Rng = random.new(1),
+  rng: random.Rng,
   crowds: List<Crowd> = [],
   outcomes: List<Outcome> = [],
   shoppers: Map<Name, Shopper> = Map(),
@@ -41,11 +65,12 @@ type Shop {
   thinking: Deque<(MonotonicTime, Name)> = Deque(),
   retrying: Deque<(MonotonicTime, Name)> = Deque(),
   running: List<Run> = [],
+  lowest_door: Int = ranks.rank_count,
 }
 
-fn Shop.new(workers: Size) -> Shop {
+fn Shop.new(workers: Size = default_workers, seed: u64 = 1) -> Shop {
   now = Clock.monotonic()
-  Shop { workers, shedder: Shedder(Settings { workers }, now), now }
+  Shop { workers, shedder: Shedder(Settings { workers }, now), now, rng: random.new(seed) }
 }
 
 // Returns what became of each crowd's checkouts in that time. Earlier shoppers carry on.
@@ -58,7 +83,7 @@ fn Shop.serve(edit self, crowds: [Crowd], time: Duration) -> List<Outcome> {
     @end_runs()
     for crowd in first..@crowds.size { @let_in(crowd) }
     while pop_due(edit @thinking, @now) is some(name) { @call(name) }
-    while pop_due(edit @retrying, @now) is some(name) { @call(name) }
+    while pop_due(edit @retrying, @now) is some(name) { @go_on(name) }
     if ms % shedder.tick_interval.ms() == 0 { @handle_refusals(@shedder.tick(@now)) }
     @start_runs()
   }
@@ -73,25 +98,47 @@ fn pop_due(edit shoppers: Deque<(MonotonicTime, Name)>, now: MonotonicTime) -> N
 
 fn Shop.let_in(edit self, crowd: Int) {
   for _ in 0..@workers {
-    if @rng.below(100 * checkout_cost_ms) >= @crowds[crowd].percent_of_capacity { continue }
-    name: Name = "shopper-{@shopper_count}"
-    @shopper_count += 1
-    @shoppers[name] = Shopper { crowd }
-    @call(name)
+    if @rng.below(100 * checkout_cost_ms) < @crowds[crowd].percent_of_capacity { @arrive(crowd) }
   }
+}
+
+fn Shop.arrive(edit self, crowd: Int) {
+  name: Name = "shopper-{@shopper_count}"
+  @shopper_count += 1
+  @shoppers[name] = Shopper { crowd }
+  @go_on(name)
+}
+
+// Sends the shopper's next step, after its plan if it has one that hasn't been begun.
+fn Shop.go_on(edit self, name: Name) {
+  crowd = @crowds[@shoppers[name].crowd]
+  if crowd.gives_plan and not @shoppers[name].has_begun {
+    plan = crowd.steps.map(step => plans.Step { importance: step.importance, kind: step.kind })
+    match @shedder.begin(name, plan, @now) {
+      :begun => @shoppers[name].has_begun = true
+      :declined(_, door) => {
+        @lowest_door = min(@lowest_door, door)
+        @retry_or_leave(name)
+        return
+      }
+      :already | :shutdown => panic("the plan wasn't weighed")
+    }
+  }
+
+  @call(name)
 }
 
 fn Shop.call(edit self, name: Name) {
   shopper = @shoppers[name]
   crowd = @crowds[shopper.crowd]
-  (kind, typical_ms) = checkout[shopper.steps_done]
+  step = crowd.steps[shopper.steps_done]
   call = Call {
     id: name,
-    journey: if crowd.keeps_journey { name } else { "{name}-{kind}" },
-    importance: crowd.importance,
+    journey: if crowd.keeps_journey { name } else { "{name}-{step.kind}" },
+    importance: step.importance,
     time_allowed: crowd.time_allowed,
-    kind,
-    cost: (1 + @rng.below(2 * typical_ms - 1)) * 1ms,
+    kind: step.kind,
+    cost: (step.least_ms + @rng.below(step.most_ms - step.least_ms + 1)) * 1ms,
   }
 
   @handle_refusals(@shedder.submit(ClientId(0), call, @now))
@@ -113,31 +160,46 @@ fn Shop.end_runs(edit self) {
     name = run.attempt.call.id
     edit shopper = @shoppers[name]
     shopper.work += run.attempt.call.cost
-    shopper.steps_done += 1
     if run.is_late(@now) {
-      @leave(name, has_finished: false)
-    } else if shopper.steps_done == checkout.size {
+      @retry_or_leave(name)
+      continue
+    }
+
+    shopper.steps_done += 1
+    crowd = @crowds[shopper.crowd]
+    if shopper.steps_done == crowd.steps.size {
       @leave(name, has_finished: true)
     } else {
-      @thinking.push_back((@now + think_time, name))
+      @thinking.push_back((@now + crowd.time_between_steps, name))
     }
   }
 }
 
 fn Shop.handle_refusals(edit self, refusals: [Refusal]) {
-  for refusal in refusals {
-    name = refusal.attempt.call.id
-    if @crowds[@shoppers[name].crowd].retry_after is some(pause) {
-      @retrying.push_back((@now + pause, name))
-    } else {
-      @leave(name, has_finished: false)
-    }
+  for refusal in refusals { @retry_or_leave(refusal.attempt.call.id) }
+}
+
+fn Shop.retry_or_leave(edit self, name: Name) {
+  if @crowds[@shoppers[name].crowd].retry_after is some(pause) {
+    @retrying.push_back((@now + pause, name))
+  } else {
+    @leave(name, has_finished: false)
   }
 }
 
 fn Shop.leave(edit self, name: Name, has_finished: Bool = false) {
   shopper = @shoppers.swap_remove(name) else panic("a call was answered twice")
+  crowd = @crowds[shopper.crowd]
   edit outcome = @outcomes[shopper.crowd]
+  if crowd.gives_plan and not shopper.has_begun {
+    outcome.declined += 1
+    return
+  }
+
+  if crowd.keeps_journey {
+    _ = @shedder.end_journey(name, if has_finished { :finished } else { :abandoned })
+  }
+
   if has_finished {
     outcome.finished += 1
     outcome.useful += shopper.work
@@ -188,8 +250,9 @@ test "deadlines that are shorter than the target delay still move the threshold"
 
 test "a sudden flood of less important work doesn't cost an important checkout" {
   var shop = warm_shop()
-  important = Crowd { percent_of_capacity: 40, importance: :high }
-  outcomes = shop.serve([important, Crowd { percent_of_capacity: 1000, importance: :low }], 5s)
+  important = Crowd { percent_of_capacity: 40, steps: checkout_at(:high) }
+  outcomes =
+    shop.serve([important, Crowd { percent_of_capacity: 1000, steps: checkout_at(:low) }], 5s)
   expect outcomes[0].finished > 250 and outcomes[0].abandoned == 0
   expect outcomes[1].finished > 250
 }
@@ -229,4 +292,27 @@ test "however soon shoppers retry, a rush is over in twice the time that its wor
   // The last shopper also has to think, and may pause before each step.
   _ = shop.serve([], 2 * work + checkout.size * (think_time + pause_ms * 1ms))
   expect shop.shoppers.size == 0
+}
+
+const mixed: [Importance] = [:high, :high, :normal, :critical, :low]
+
+// What became of the shoppers who arrive in the next `time`. Others keep coming until they've left.
+fn Shop.follow(edit self, crowds: [Crowd], time: Duration) -> List<Outcome> {
+  first = @crowds.size
+  _ = @serve(crowds, time)
+  @keep_coming(crowds)
+  copy @outcomes[first..first + crowds.size]
+}
+
+// Lets these crowds arrive until everyone who's in the shop now has left.
+fn Shop.keep_coming(edit self, crowds: [Crowd]) {
+  first = @crowds.size
+  while @shoppers.any((_, shopper) => shopper.crowd < first) { _ = @serve(crowds, 100ms) }
+}
+
+test "with room for everyone, hardly any plan is declined" {
+  var shop = Shop()
+  crowd = Crowd { percent_of_capacity: 70, steps: checkout_with(mixed), gives_plan: true }
+  outcome = shop.follow([crowd], 18s)[0]
+  expect outcome.declined * 100 < outcome.finished and outcome.abandoned == 0
 }
