@@ -17,8 +17,11 @@ pub type Threshold = Int where 0 <= it <= rank_count
 pub type TargetDelay = Duration where 10ms <= it <= 1h
 
 // These two were tuned on the crowds in overload.tests.
-const memory = 16         // Each adjustment forgets one part in this many of the past.
+const usual_memory = 16
 const drain_targets = 32  // Excess delay is worked off over this many target delays.
+
+// Each adjustment forgets one part in this many of the past.
+type Memory = Int where it >= 1
 
 pub const most_workers = 1000
 
@@ -27,17 +30,23 @@ type Stride = Int where 1 <= it <= rank_count
 
 pub type Gate {
   pub readonly threshold: Threshold = rank_count,
-  target: TargetDelay,
-  workers: WorkerCount,
+  pub readonly target: TargetDelay,
+  pub readonly workers: WorkerCount,
+  memory: Memory,
   demand: Table<Rank, Duration> = Table(),  // the work recently offered, whether or not it was shed
   capacity: Duration = 0s,  // the work that the workers could have done in the same time
-  adjusted: MonotonicTime,
+  pub readonly adjusted: MonotonicTime,
   has_missed_deadline: Bool = false,  // whether a call has run out of time in line since then
   stride: Stride = 1,  // how far the threshold has to rise, if the workers are found idle
 }
 
-pub fn Gate.new(workers: WorkerCount, target: TargetDelay, now: MonotonicTime) -> Gate {
-  Gate { target, workers, adjusted: now }
+pub fn Gate.new(
+  workers: WorkerCount,
+  target: TargetDelay,
+  now: MonotonicTime,
+  memory: Memory = usual_memory,
+) -> Gate {
+  Gate { target, workers, memory, adjusted: now }
 }
 
 pub fn Gate.visit_tables(edit self, edit visitor: Visitor) { @demand.visit(edit visitor) }
@@ -57,7 +66,7 @@ pub fn Gate.note_backlog(edit self, rank: Rank, work: Duration) {
 
 pub fn Gate.note_missed_deadline(edit self) { @has_missed_deadline = true }
 
-pub fn Gate.close_to(edit self, rank: Rank) { @threshold = min(@threshold, rank) }
+pub fn Gate.close_to(edit self, limit: Threshold) { @threshold = min(@threshold, limit) }
 
 pub fn Gate.is_due(self, now: MonotonicTime) -> Bool { now - @adjusted >= @target }
 
@@ -120,9 +129,9 @@ fn Gate.ranks_within(self, budget: Duration) -> Threshold {
 }
 
 fn Gate.fade(edit self) {
-  @capacity = faded(@capacity)
-  for rank in @demand.keys() { @demand.put(rank, faded(@demand.at(rank))) }
+  @capacity = @faded(@capacity)
+  for rank in @demand.keys() { @demand.put(rank, @faded(@demand.at(rank))) }
   @demand.retain((_, work) => work > 0s)
 }
 
-fn faded(work: Duration) -> Duration { work * (memory - 1) / memory }
+fn Gate.faded(self, work: Duration) -> Duration { work * (@memory - 1) / @memory }

@@ -94,6 +94,11 @@ pub fn Journeys.open_count(self) -> Size { @open.size() }
 
 pub fn Journeys.is_open(self, name: Name) -> Bool { @open.has(name) }
 
+// What's left of a journey's plan. That's nothing if it has no plan, or isn't open.
+pub fn Journeys.steps_left(self, name: Name) -> [Step] {
+  if @open.get(name) is some(journey) { journey.steps_left() } else { [] }
+}
+
 pub fn Journeys.begin(edit self, name: Name, take plan: Plan, now: MonotonicTime) {
   require not @is_open(name)
 
@@ -116,7 +121,7 @@ pub fn Journeys.call_arrived(edit self, name: Name, now: MonotonicTime) {
 
 // Takes one step off a journey's plan, if any that's left is for this call.
 pub fn Journeys.tick_off(edit self, call: Call) {
-  steps = @open.at(call.journey).steps_left()
+  steps = @steps_left(call.journey)
   at = steps.find_where(step => step.is_for(call)) else return
   rest = steps[..at] + steps[at + 1..]
   @open.at_to_edit(call.journey).plan = Frozen.of(rest)

@@ -57,6 +57,7 @@ type Shop {
   workers: Size,
   shedder: Shedder,
   now: MonotonicTime,
+  ms_served: Int = 0,
   rng: random.Rng,
   crowds: List<Crowd> = [],
   outcomes: List<Outcome> = [],
@@ -78,13 +79,14 @@ fn Shop.serve(edit self, crowds: [Crowd], time: Duration) -> List<Outcome> {
   first = @crowds.size
   @crowds.extend(crowds)
   @outcomes.grow_by(crowds.size, Outcome {})
-  for ms in 0..time.ms() {
+  for _ in 0..time.ms() {
     @now += 1ms
     @end_runs()
     for crowd in first..@crowds.size { @let_in(crowd) }
     while pop_due(edit @thinking, @now) is some(name) { @call(name) }
     while pop_due(edit @retrying, @now) is some(name) { @go_on(name) }
-    if ms % shedder.tick_interval.ms() == 0 { @handle_refusals(@shedder.tick(@now)) }
+    if @ms_served % shedder.tick_interval.ms() == 0 { @handle_refusals(@shedder.tick(@now)) }
+    @ms_served += 1
     @start_runs()
   }
 
@@ -315,4 +317,73 @@ test "with room for everyone, hardly any plan is declined" {
   crowd = Crowd { percent_of_capacity: 70, steps: checkout_with(mixed), gives_plan: true }
   outcome = shop.follow([crowd], 18s)[0]
   expect outcome.declined * 100 < outcome.finished and outcome.abandoned == 0
+}
+
+test "under overload, the capacity goes to plans that finish, though their importances are mixed" {
+  var shop = Shop(seed: each(1, 2, 3))
+  crowd = Crowd { percent_of_capacity: 300, steps: checkout_with(mixed), gives_plan: true }
+  _ = shop.serve([crowd], 4s)
+  outcome = shop.follow([crowd], 14s)[0]
+  expect percent_of_capacity(outcome.useful, 14s) >= 80
+  expect outcome.wasted * 100 <= 14s * default_workers * 8
+
+  // All along, there was room for any critical plan.
+  expect outcome.declined > 0 and shop.lowest_door >= 256
+  expect shop.shedder.begin("urgent", [plans.Step { importance: :critical, kind: "pay" }], shop.now)
+    == :begun
+}
+
+test "shoppers with and without plans share the capacity" {
+  var shop = Shop()
+  crowds = [
+    Crowd { percent_of_capacity: 150, gives_plan: true },
+    Crowd { percent_of_capacity: 150 },
+  ]
+  _ = shop.serve(crowds, 4s)
+  outcomes = shop.follow(crowds, 14s)
+  expect percent_of_capacity(outcomes[0].useful + outcomes[1].useful, 14s) >= 80
+  expect outcomes.all(half => 3 * half.finished >= outcomes[0].finished + outcomes[1].finished)
+}
+
+test "a spike doesn't displace the shoppers who are halfway through" {
+  var shop = Shop(seed: each(1, 2, 3))
+  steps = each(checkout_at(:normal), checkout_with(mixed))
+  calm = Crowd { percent_of_capacity: 70, steps, gives_plan: true, time_between_steps: 3s }
+  _ = shop.serve([calm], 5s)
+  _ = shop.serve([calm], 10s)
+  during = shop.follow([Crowd { ..calm, percent_of_capacity: 500 }], 10s)[0]
+  before = shop.outcomes[1]
+  expect percent_of_capacity(before.useful + during.useful, 20s) >= 65
+  expect (before.wasted + during.wasted) * 100 <= 20s * default_workers * 12
+
+  shop.keep_coming([])
+  _ = shop.serve([], 5s)
+  expect shop.shedder.report(shop.now).door == 1024
+}
+
+test "a sudden flood of less important plans doesn't cost an important one" {
+  var shop = warm_shop()
+  important = Crowd { percent_of_capacity: 40, steps: checkout_at(:high), gives_plan: true }
+  flood = Crowd { percent_of_capacity: 1000, steps: checkout_at(:low), gives_plan: true }
+  outcomes = shop.serve([important, flood], 5s)
+  expect outcomes[0].finished > 250 and outcomes[0].abandoned == 0 and outcomes[0].declined == 0
+  expect outcomes[1].finished > 250
+}
+
+test "plans that are sent again and again get through a rush" {
+  var shop = each(Shop(), warm_shop())
+  steps = [Step { importance: :normal, kind: "k", least_ms: 20, most_ms: 20 }]
+  rush = shop.crowds.size
+  _ = shop.serve([Crowd { percent_of_capacity: 0, steps, gives_plan: true, retry_after: 20ms }], 0s)
+
+  // They come at once, or over a second.
+  start = shop.now
+  each_ms = each(1000, 1)
+  for _ in 0..1000 / each_ms {
+    for _ in 0..each_ms { shop.arrive(rush) }
+    _ = shop.serve([], 1ms)
+  }
+
+  _ = shop.serve([], start + 10s - shop.now)
+  expect shop.outcomes[rush].finished == 1000
 }

@@ -21,6 +21,7 @@ type Needs = List<(Importance, Kind)> where 1 <= it.size <= 3
 type Step =
   | begin(Who, Needs)
   | submit(Client, Who, Importance, Kind, time_allowed: Millis, Burst)
+  | follow_plan(Client, Who)
   | start
   | complete(is_oldest: Bool)
   | wait(Millis)
@@ -84,6 +85,7 @@ fn History.take_step(edit self, step: Step) {
         @submit(ClientId(client), who, importance, kind, time_allowed * 1ms)
       }
     }
+    :follow_plan(client, who) => @follow_plan(ClientId(client), who)
     :start => @start()
     :complete(is_oldest) => @complete(is_oldest)
     :wait(ms) => @now += ms * 1ms
@@ -126,6 +128,15 @@ fn History.submit(
   @waiting[id] = Sent { client, call, number: @sent_count, deadline: @now + time_allowed }
   _ = @open.get_or_insert(who.name, OpenJourney { last_answered: @now })
   @check_refusals(@shedder.submit(client, call, @now))
+}
+
+// Sends every step of the journey's plan, which calls that are drawn at random seldom do.
+fn History.follow_plan(edit self, client: ClientId, who: Who) {
+  planned = copy (@open.get(who.name) else return).planned
+  for step in planned {
+    kind = Kind.from_name(step.kind) else panic("no such kind")
+    @submit(client, who, step.importance, kind, 120ms)
+  }
 }
 
 fn History.check_refusals(edit self, refusals: [Refusal], gone: ClientId? = none) {
@@ -297,7 +308,7 @@ fn draw_need(edit rng: random.Rng) -> (Importance, Kind) {
 fn draw_step(edit rng: random.Rng) -> Step {
   client = rng.below(2)
   who = Who.all[rng.below(3)]
-  match rng.below(17) {
+  match rng.below(18) {
     0..=2 => {
       importance = Importance.all[rng.below(4)]
       :submit(client, who, importance, Kind.all[rng.below(3)], rng.below(121), 1 + rng.below(4))
@@ -308,6 +319,7 @@ fn draw_step(edit rng: random.Rng) -> Step {
     12..=13 => :tick
     14 => :end(who, Ending.all[rng.below(2)])
     15 => :begin(who, List.filled_by(1 + rng.below(2), _ => draw_need(edit rng)))
+    16 => :follow_plan(client, who)
     else => :disconnect(client)
   }
 }
@@ -315,7 +327,7 @@ fn draw_step(edit rng: random.Rng) -> Step {
 // Generated lists are short, so this makes sure that no outcome goes untried.
 test "the rules hold through a long history, which reaches every outcome" {
   var history = History(), rng = random.new(each(1, 2, 3))
-  for _ in 0..3000 { history.take_step(draw_step(edit rng)) }
+  for _ in 0..20_000 { history.take_step(draw_step(edit rng)) }
   expect history.timed_out > 0
 
   history.wind_up(List.filled_by(200, _ => draw_step(edit rng)))

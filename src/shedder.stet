@@ -2,11 +2,12 @@
 import shared_state { Visitor }
 import ./calls { Attempt, Call, ClientId, Name, Refusal, Run, Ticket, times_refused }
 import ./costs { Costs }
+import ./door { Door }
 import ./gate { Gate, TargetDelay, Threshold, WorkerCount }
 import ./journeys { Ending, NotEnded }
 import ./ledger { Ledger, Tally }
 import ./line { Line }
-import ./plans { Plan, Verdict }
+import ./plans { Plan, Step, Verdict }
 import ./ranks { Rank, Seed }
 
 pub const tick_interval = 10ms
@@ -35,6 +36,7 @@ pub data Report {
 pub type Shedder {
   settings: Settings,
   gate: Gate,
+  door: Door,
   line: Line = Line(),
   pub readonly costs: Costs = Costs(),
   ledger: Ledger,
@@ -150,12 +152,14 @@ pub fn Shedder.new(settings: Settings, now: MonotonicTime) -> Shedder {
   Shedder {
     settings,
     gate: Gate(settings.workers, settings.target_delay, now),
+    door: Door(settings.workers, settings.target_delay, now),
     ledger: Ledger(settings.journey_timeout),
   }
 }
 
 pub fn Shedder.visit_tables(edit self, edit visitor: Visitor) {
   @gate.visit_tables(edit visitor)
+  @door.visit_tables(edit visitor)
   @line.visit_tables(edit visitor)
   @costs.visit_tables(edit visitor)
   @ledger.visit_tables(edit visitor)
@@ -170,13 +174,20 @@ pub fn Shedder.begin(edit self, journey: Name, take plan: Plan, now: MonotonicTi
   }
 
   rank = plans.rank_of(@settings.seed, journey, plan)
-  if not @gate.admits(rank) {
+  @door.note_demand(rank, cost_of(plan, @costs))
+  if not @door.admits(rank) {
     @declined += 1
-    return :declined(rank, @gate.threshold)
+    return :declined(rank, @door.limit())
   }
 
   @ledger.begin(journey, plan, now)
   :begun
+}
+
+fn cost_of(steps: [Step], costs: Costs) -> Duration {
+  var total = 0s
+  for step in steps { total += costs.expected(step.kind) }
+  total
 }
 
 // Takes in a call, and returns the calls that are refused as a result.
@@ -232,7 +243,14 @@ pub fn Shedder.submit(
 
   // A call that has no chance wouldn't take a worker at any threshold, so it isn't demand.
   is_in_time = has_time(attempt, @costs, now)
-  if is_in_time { @gate.note_demand(rank, @costs.expected(attempt.call.kind)) }
+  if is_in_time {
+    work = @costs.expected(attempt.call.kind)
+    @gate.note_demand(rank, work)
+
+    // The door has already counted a plan's steps.
+    steps = @ledger.journeys.steps_left(attempt.call.journey)
+    if not steps.any(step => step.is_for(attempt.call)) { @door.note_demand(rank, work) }
+  }
 
   if not @gate.admits(rank) {
     return [@ledger.refuse(attempt, :shed(@gate.threshold), now)]
@@ -245,6 +263,7 @@ pub fn Shedder.submit(
 
   // Refusing just the newcomer would split its journey, so a full line lowers the threshold.
   @gate.close_to(@line.median_rank())
+  @door.close_to(@gate.threshold)
   shed_waiting(edit @line, edit @ledger, @gate, now)
 }
 
@@ -332,6 +351,7 @@ pub fn Shedder.tick(edit self, now: MonotonicTime) -> List<Refusal> {
   backlog = @line.work_by_rank(attempt => @costs.expected(attempt.call.kind))
   for rank, work in backlog { @gate.note_backlog(rank, work) }
   @gate.adjust(@line.delay(now), @calls_held(), now)
+  @door.adjust(@gate.threshold, now)
   refusals + shed_waiting(edit @line, edit @ledger, @gate, now)
 }
 
@@ -381,7 +401,10 @@ pub fn Shedder.end_journey(edit self, name: Name, ending: Ending) -> Duration fa
 
   claim if fails { @totals() == (old self).totals() }
 
-  @ledger.end_journey(name, ending)
+  unsent = cost_of(@ledger.journeys.steps_left(name), @costs)
+  work = @ledger.end_journey(name, ending)
+  @door.release(unsent)
+  work
 }
 
 // How many calls are running or in line.
@@ -402,7 +425,7 @@ pub fn Shedder.report(self, now: MonotonicTime) -> Report {
     tally: @ledger.tally,
     open_journeys: @ledger.journeys.open_count(),
     totals: @ledger.journeys.totals,
-    door: @gate.threshold,
+    door: @door.limit(),
     declined: @declined,
   }
 }

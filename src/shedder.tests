@@ -119,3 +119,38 @@ test "a plan that arrives during a shutdown is declined, unless its journey is o
   expect shedder.begin("b", plan_of([:critical]), now) == :shutdown
   expect shedder.report(now).declined == 1 and shedder.report(now).open_journeys == 1
 }
+
+// A shedder whose one worker has nothing to do, and takes 10 ms for a call.
+fn idle_shedder(now: MonotonicTime) -> Shedder {
+  var shedder = Shedder(Settings {}, now)
+  shedder.costs.learn("k", 10ms, now)
+  shedder
+}
+
+test "steps that haven't been sent close the door, unless their journeys are abandoned" {
+  now = Clock.monotonic()
+  var shedder = idle_shedder(now)
+  is_abandoned = each(false, true)
+  for n in 0..10 {
+    expect shedder.begin("j{n}", plan_of([:low, :low, :low]), now) == :begun
+    if is_abandoned { _ = shedder.end_journey("j{n}", :abandoned) }
+  }
+
+  _ = shedder.tick(now + 50ms)
+  report = shedder.report(now + 50ms)
+  expect report.threshold == 1024 and (report.door == 1024) == is_abandoned
+}
+
+test "the door counts a call once, as a step of its plan or else by itself" {
+  now = Clock.monotonic()
+  var shedder = idle_shedder(now)
+  importance = each(Importance.low, :normal)
+  for n in 0..10 {
+    expect shedder.begin("j{n}", plan_of([:low]), now) == :begun
+    expect shedder.submit(team, call_in("j{n}", importance), now) == []
+  }
+
+  _ = shedder.tick(now + 50ms)
+  report = shedder.report(now + 50ms)
+  expect report.threshold == 1024 and (report.door == 1024) == (importance is :low)
+}

@@ -1,0 +1,58 @@
+// The limit on the ranks of plans, and the rule that moves it.
+//
+// The real line gives its warning too late, since a plan's steps may come long after it was begun.
+// So the door is the threshold of a second gate, in front of an imaginary line. Each plan joins
+// that line whole as it's begun, and so does each call that's in no plan and ranks below the door.
+//
+// A declined plan counts as demand each time that it's sent, but never joins the line. So repeats
+// leave the imaginary workers idle, and then the gate opens whatever the demand.
+import shared_state { Visitor }
+import ./gate { Gate, TargetDelay, Threshold, WorkerCount }
+import ./ranks { Rank }
+
+// These were tuned on the crowds in overload.tests.
+const percent_to_fill = 90  // Steps come unevenly, and the rest of the capacity absorbs that.
+const slack = 2  // The imaginary line may be this many times as long as the real one.
+const memory = 3  // A door that swings breaks no journey, so it can follow a spike closely.
+
+// However much work one burst promises, it holds the door for only this many target delays.
+const longest_line = 32
+
+pub type Door {
+  gate: Gate,
+  promised: Duration = 0s,  // the work in the imaginary line
+}
+
+pub fn Door.new(workers: WorkerCount, target: TargetDelay, now: MonotonicTime) -> Door {
+  Door { gate: Gate(workers, target, now, memory) }
+}
+
+pub fn Door.visit_tables(edit self, edit visitor: Visitor) { @gate.visit_tables(edit visitor) }
+
+// Plans whose ranks are below this are begun.
+pub fn Door.limit(self) -> Threshold { @gate.threshold }
+
+pub fn Door.admits(self, rank: Rank) -> Bool { @gate.admits(rank) }
+
+pub fn Door.close_to(edit self, threshold: Threshold) { @gate.close_to(threshold) }
+
+pub fn Door.note_demand(edit self, rank: Rank, work: Duration) {
+  @gate.note_demand(rank, padded(work))
+  if @admits(rank) { @promised += padded(work) }
+}
+
+// Takes back work that was promised, and won't be sent.
+pub fn Door.release(edit self, work: Duration) { @promised = max(@promised - padded(work), 0s) }
+
+fn padded(work: Duration) -> Duration { work * 100 / percent_to_fill }
+
+// Call this whenever the threshold has been adjusted.
+pub fn Door.adjust(edit self, threshold: Threshold, now: MonotonicTime) {
+  workers = @gate.workers
+  capacity = (now - @gate.adjusted) * workers
+  is_idle = 2 * @promised <= capacity
+  @promised = min(max(@promised - capacity, 0s), @gate.target * longest_line * workers)
+
+  @gate.adjust(@promised / workers / slack, calls_held: if is_idle { 0 } else { workers }, now)
+  @close_to(threshold)
+}

@@ -1,0 +1,29 @@
+// A door for one worker, which is adjusted every 100 ms.
+fn new_door() -> Door { Door(1, 100ms, Clock.monotonic()) }
+
+// Each rank offers this much work, and then the door is adjusted.
+fn Door.next_limit(edit self, work: Duration, threshold: Threshold = 1024) -> Threshold {
+  for rank in 0..1024 { @note_demand(rank, work) }
+  @adjust(threshold, @gate.adjusted + 100ms)
+  @limit()
+}
+
+test "the door stays open for work that fits, and closes for work that doesn't" {
+  var door = new_door()
+  for _ in 0..100 { expect door.next_limit(80us) == 1024 }
+  for _ in 0..100 { _ = door.next_limit(300us) }
+  expect 290 <= door.limit() <= 310
+}
+
+test "the door is never above the threshold, and reopens when that does" {
+  var door = new_door()
+  for _ in 0..20 { expect door.next_limit(0s, threshold: 7) == 7 }
+  expect door.next_limit(0s) == 1024
+}
+
+test "one huge burst only holds the door for a while" {
+  var door = new_door()
+  expect door.next_limit(1h) == 0
+  for _ in 0..45 { _ = door.next_limit(0s) }
+  expect door.limit() == 1024
+}
