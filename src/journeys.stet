@@ -99,6 +99,11 @@ pub fn Journeys.steps_left(self, name: Name) -> [Step] {
   if @open.get(name) is some(journey) { journey.steps_left() } else { [] }
 }
 
+// Where this call's step is among those that are left, if it has one.
+pub fn Journeys.step_for(self, call: Call) -> Size? {
+  @steps_left(call.journey).find_where(step => step.is_for(call))
+}
+
 pub fn Journeys.begin(edit self, name: Name, take plan: Plan, now: MonotonicTime) {
   require not @is_open(name)
 
@@ -121,8 +126,8 @@ pub fn Journeys.call_arrived(edit self, name: Name, now: MonotonicTime) {
 
 // Takes one step off a journey's plan, if any that's left is for this call.
 pub fn Journeys.tick_off(edit self, call: Call) {
+  at = @step_for(call) else return
   steps = @steps_left(call.journey)
-  at = steps.find_where(step => step.is_for(call)) else return
   rest = steps[..at] + steps[at + 1..]
   @open.at_to_edit(call.journey).plan = Frozen.of(rest)
 }

@@ -42,6 +42,10 @@ pub type Shedder {
   ledger: Ledger,
   next_ticket: Ticket = 0,
   declined: Int = 0,
+
+  // Until then the door counts no calls, and follows the threshold. That keeps calls as fast as
+  // they'd be without it.
+  has_weighed_plan: Bool = false,
   is_shutting_down: Bool = false,
 }
   // A call waits at the rank of its journey and importance, however long or often it has tried.
@@ -174,6 +178,7 @@ pub fn Shedder.begin(edit self, journey: Name, take plan: Plan, now: MonotonicTi
   }
 
   rank = plans.rank_of(@settings.seed, journey, plan)
+  @has_weighed_plan = true
   @door.note_demand(rank, cost_of(plan, @costs))
   if not @door.admits(rank) {
     @declined += 1
@@ -248,8 +253,9 @@ pub fn Shedder.submit(
     @gate.note_demand(rank, work)
 
     // The door has already counted a plan's steps.
-    steps = @ledger.journeys.steps_left(attempt.call.journey)
-    if not steps.any(step => step.is_for(attempt.call)) { @door.note_demand(rank, work) }
+    if @has_weighed_plan and @ledger.journeys.step_for(attempt.call) is none {
+      @door.note_demand(rank, work)
+    }
   }
 
   if not @gate.admits(rank) {
