@@ -8,7 +8,7 @@
 // leave the imaginary workers idle, and then the gate opens whatever the demand.
 import shared_state { Visitor }
 import ./gate { Gate, TargetDelay, Threshold, WorkerCount }
-import ./ranks { Rank }
+import ./ranks { Rank, rank_count }
 
 // These were tuned on the crowds in overload.tests.
 const percent_to_fill = 90  // Steps come unevenly, and the rest of the capacity absorbs that.
@@ -18,9 +18,15 @@ const memory = 3  // A door that swings breaks no journey, so it can follow a sp
 // However much work one burst promises, it holds the door for only this many target delays.
 const longest_line = 32
 
+// After this many adjustments with no real call, the promised work is taken not to be coming.
+pub const patience = 64
+
 pub type Door {
   gate: Gate,
   promised: Duration = 0s,  // the work in the imaginary line
+
+  // How many adjustments in a row have found no real call, while plans were expected or declined.
+  pub readonly waited: Size = 0,
 }
 
 pub fn Door.new(workers: WorkerCount, target: TargetDelay, now: MonotonicTime) -> Door {
@@ -46,13 +52,21 @@ pub fn Door.release(edit self, work: Duration) { @promised = max(@promised - pad
 
 fn padded(work: Duration) -> Duration { work * 100 / percent_to_fill }
 
-// Call this whenever the threshold has been adjusted.
-pub fn Door.adjust(edit self, threshold: Threshold, now: MonotonicTime) {
+// Call this whenever the threshold has been adjusted. `calls_held` is how many real calls are
+// running or in line.
+pub fn Door.adjust(edit self, threshold: Threshold, calls_held: Int, now: MonotonicTime) {
   workers = @gate.workers
   capacity = (now - @gate.adjusted) * workers
   is_idle = 2 * @promised <= capacity
   @promised = min(max(@promised - capacity, 0s), @gate.target * longest_line * workers)
 
-  @gate.adjust(@promised / workers / slack, calls_held: if is_idle { 0 } else { workers }, now)
+  is_waiting = calls_held == 0 and (@promised > 0s or @limit() < rank_count)
+  @waited = if is_waiting { @waited + 1 } else { 0 }
+  if is_idle or @waited >= patience {
+    @gate.adjust(delay: 0s, calls_held: 0, now)
+  } else {
+    @gate.adjust(delay: @promised / workers / slack, calls_held: workers, now)
+  }
+
   @close_to(threshold)
 }

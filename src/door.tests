@@ -2,9 +2,14 @@
 fn new_door() -> Door { Door(1, 100ms, Clock.monotonic()) }
 
 // Each rank offers this much work, and then the door is adjusted.
-fn Door.next_limit(edit self, work: Duration, threshold: Threshold = 1024) -> Threshold {
+fn Door.next_limit(
+  edit self,
+  work: Duration,
+  threshold: Threshold = 1024,
+  calls_held: Int = 1,
+) -> Threshold {
   for rank in 0..1024 { @note_demand(rank, work) }
-  @adjust(threshold, @gate.adjusted + 100ms)
+  @adjust(threshold, calls_held, @gate.adjusted + 100ms)
   @limit()
 }
 
@@ -26,4 +31,17 @@ test "one huge burst only holds the door for a while" {
   expect door.next_limit(1h) == 0
   for _ in 0..45 { _ = door.next_limit(0s) }
   expect door.limit() == 1024
+}
+
+test "plans that send no calls don't keep an idle server declining" {
+  var door = new_door()
+
+  // Time with nothing promised doesn't count. The door remembers 300 ms of its capacity.
+  for _ in 0..100 { _ = door.next_limit(0s, calls_held: 0) }
+  for _ in 1..patience { expect door.next_limit(1ms, calls_held: 0) < 300 }
+  for _ in 0..10 { _ = door.next_limit(1ms, calls_held: 0) }
+  for _ in 0..100 { expect door.next_limit(1ms, calls_held: 0) == 1024 }
+
+  // Once calls come, plans are believed again.
+  expect door.next_limit(1ms) < 300
 }

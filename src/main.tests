@@ -353,6 +353,26 @@ test "of clients that begin one journey at once, just one has its plan taken" wi
   })
 }
 
+test "too many plans close the door before any call is shed, until they've passed" with scenarios {
+  with_server(target_delay: "50ms", () => {
+    expect reply_to("call a j high 900 k 20").starts_with("done a ")
+    flood = List.filled_by(100, n => "begin flood-{n} normal k")
+    _ = ask("flood", flood.map(line => line[..]), flood.size)
+    wait(100ms)
+
+    rank = ranks.rank_of(0, "ann", :low)
+    expect reply_to("begin ann high k low k").starts_with("declined ann rank={rank} door=")
+    expect reply_to("finish ann") == "unknown ann"
+    expect reply_to("begin bob critical k") == "begun bob"
+    expect reply_to("report").ends_with(" declined=1")
+
+    // Calls only meet the threshold, even if their journey was declined.
+    expect reply_to("call b ann low 900 k 20").starts_with("done b ")
+    wait(3s)
+    expect reported(["threshold", "shed", "door"]) == "threshold=1024 shed=0 door=1024"
+  })
+}
+
 test "a malformed plan is a bad line, and opens nothing" with scenarios {
   with_server(() => {
     plans = ["", " low", " low mail high", " urgent mail", " low k".repeat(33)[..]]

@@ -387,3 +387,17 @@ test "plans that are sent again and again get through a rush" {
   _ = shop.serve([], start + 10s - shop.now)
   expect shop.outcomes[rush].finished == 1000
 }
+
+test "slow shoppers hold the door while the workers are still mostly idle" {
+  var shop = warm_shop()
+  crowd = Crowd {
+    percent_of_capacity: 500,
+    steps: checkout_with(mixed),
+    gives_plan: true,
+    time_between_steps: 3s,
+  }
+
+  outcome = shop.follow([crowd], 10s)[0]
+  expect percent_of_capacity(outcome.useful, 10s) >= 80
+  expect percent_of_capacity(outcome.wasted, 10s) <= 12
+}

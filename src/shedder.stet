@@ -357,7 +357,7 @@ pub fn Shedder.tick(edit self, now: MonotonicTime) -> List<Refusal> {
   backlog = @line.work_by_rank(attempt => @costs.expected(attempt.call.kind))
   for rank, work in backlog { @gate.note_backlog(rank, work) }
   @gate.adjust(@line.delay(now), @calls_held(), now)
-  @door.adjust(@gate.threshold, now)
+  @door.adjust(@gate.threshold, @calls_held(), now)
   refusals + shed_waiting(edit @line, edit @ledger, @gate, now)
 }
 
