@@ -13,6 +13,7 @@ const no_memory = "error the server is out of memory"
 
 fn main() {
   with_server(workers: 8, port => check_filling_and_emptying(port))
+  with_server(workers: 8, port => check_plans(port))
   with_server(workers: 8, port => check_too_many_connections(port))
 
   // The line runs out of time during the workers' first calls, their second or their fourth.
@@ -65,6 +66,28 @@ fn check_filling_and_emptying(port: net.Port) {
 
   after = talk(port, 1, _ => "call a j critical 60000 k 1")[0]
   if not after.starts_with("done a ") { panic("with memory free again, a call got: {after}") }
+}
+
+// Fills memory with the largest plans. Then it makes room, and fills that with a line of their
+// calls, which all run out of time together.
+fn check_plans(port: net.Port) {
+  steps = " high {name_of("k", 0)}".repeat(32)
+  replies = talk(port, 6000, n => "begin {name_of("p", n)}{steps}")
+  begun = replies.size - 1
+  if begun < 1000 { panic("plans were turned away too soon") }
+  if replies != List.filled_by(begun, n => "begun {name_of("p", n)}") + [no_memory] {
+    panic("the last plan got: {replies[begun]}")
+  }
+
+  kept = begun * 2 / 3
+  ended = talk(port, begun - kept, n => "abandon {name_of("p", kept + n)}")
+  if ended.count(line => line.starts_with("abandoned ")) != begun - kept {
+    panic("a journey didn't end")
+  }
+
+  answered = flood(port, "p", deadline_ms: 1000)
+  if answered < 500 { panic("calls were turned away too soon") }
+  check_all_answered(port, answered)
 }
 
 // Every call that was taken is answered, and the report agrees.
