@@ -55,6 +55,12 @@ fn padded(work: Duration) -> Duration { work * 100 / percent_to_fill }
 // Call this whenever the threshold has been adjusted. `calls_held` is how many real calls are
 // running or in line.
 pub fn Door.adjust(edit self, threshold: Threshold, calls_held: Int, now: MonotonicTime) {
+  claim @limit() <= threshold
+
+  // Whatever plans are sent, a server that has no calls waits only so long before it eases.
+  claim if calls_held == 0 and (old self).limit() < rank_count { @waited == old @waited + 1 }
+  claim if @waited >= patience { @limit() > (old self).limit() or @limit() == threshold }
+
   workers = @gate.workers
   capacity = (now - @gate.adjusted) * workers
   is_idle = 2 * @promised <= capacity

@@ -63,6 +63,10 @@ pub type Journeys {
     @totals.useful_work == old @totals.useful_work and @totals.finished == old @totals.finished
   }
 
+  // A plan is only set as its journey begins, and only shortened by ticking off a step.
+  claim every pub method except [begin, tick_off] { @keeps_plans(old self, changed: none) }
+  claim every pub method except [begin, call_arrived] { @has_opened_none(old self) }
+
 // The work done for a journey, if it's open.
 pub spec fn Journeys.work_of(self, name: Name) -> Duration? {
   if @open.get(name) is some(journey) { some(journey.work) } else { none }
@@ -76,6 +80,31 @@ spec fn Journeys.ever_opened(self) -> Int {
 pub spec fn Journeys.keeps_work(self, earlier: Journeys, changed: Name?) -> Bool {
   every name: Name {
     if name != changed and @work_of(name) is some(work) { earlier.work_of(name) == work }
+  }
+}
+
+// Every journey that's open, but for `changed`, has the steps left that it had in `earlier`. So one
+// that has opened since then has none.
+pub spec fn Journeys.keeps_plans(self, earlier: Journeys, changed: Name?) -> Bool {
+  every name: Name {
+    if name != changed and @is_open(name) { @steps_left(name) == earlier.steps_left(name) }
+  }
+}
+
+pub spec fn Journeys.has_opened_none(self, earlier: Journeys) -> Bool {
+  every name: Name {
+    if @is_open(name) { earlier.is_open(name) }
+  }
+}
+
+// Since `earlier`, the call's journey has lost one step with the call's importance and kind, if it
+// had any, and no other step.
+pub spec fn Journeys.has_ticked_off(self, call: Call, earlier: Journeys) -> Bool {
+  every step: Step {
+    had = earlier.steps_left(call.journey).count(other => other == step)
+    is_done = step.importance == call.importance and step.kind == call.kind
+    @steps_left(call.journey).count(other => other == step)
+      == if is_done and had > 0 { had - 1 } else { had }
   }
 }
 
@@ -106,6 +135,9 @@ pub fn Journeys.step_for(self, call: Call) -> Size? {
 
 pub fn Journeys.begin(edit self, name: Name, take plan: Plan, now: MonotonicTime) {
   require not @is_open(name)
+  claim @keeps_plans(old self, changed: name)
+  claim if @is_open(name) { @steps_left(name) == old plan }
+  claim @ever_opened() == (old self).ever_opened() + 1
 
   steps: List<Step> = plan
   @open.put(name, Journey { last_answered: now, plan: Frozen.of(steps) })
@@ -126,6 +158,9 @@ pub fn Journeys.call_arrived(edit self, name: Name, now: MonotonicTime) {
 
 // Takes one step off a journey's plan, if any that's left is for this call.
 pub fn Journeys.tick_off(edit self, call: Call) {
+  claim @has_ticked_off(call, old self) and @keeps_plans(old self, changed: call.journey)
+  claim every name: Name { @work_of(name) == (old self).work_of(name) }
+
   at = @step_for(call) else return
   steps = @steps_left(call.journey)
   rest = steps[..at] + steps[at + 1..]

@@ -48,6 +48,12 @@ pub type Ledger { pub readonly tally: Tally = Tally {}, pub readonly journeys: J
     @journeys.totals.useful_work == old @journeys.totals.useful_work
   }
 
+  claim every pub method except [begin, complete] {
+    @journeys.keeps_plans(old @journeys, changed: none)
+  }
+
+  claim every pub method except [begin, arrive] { @journeys.has_opened_none(old @journeys) }
+
 pub fn Ledger.new(journey_timeout: Duration) -> Ledger {
   Ledger { journeys: Journeys(journey_timeout) }
 }

@@ -10,6 +10,7 @@ import ./talk
 import ./workers
 
 // The shedder's decisions are only asked for by the methods that are proved to pass them on.
+claim never uses Shedder.begin except [State.obey]
 claim never uses Shedder.submit except [State.submit]
 claim never uses Shedder.start_next except [State.start_next]
 claim never uses Shedder.complete except [State.complete]

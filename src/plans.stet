@@ -15,6 +15,9 @@ pub type Plan = List<Step> where 1 <= it.size <= most_steps
 
 // A plan has the rank of its least important step, which is the first that would be shed.
 pub fn rank_of(seed: Seed, journey: Str, plan: Plan) -> Rank {
+  claim every step in plan { ranks.rank_of(seed, journey, step.importance) <= result }
+  claim any step in plan { ranks.rank_of(seed, journey, step.importance) == result }
+
   least = plan.max_by(step => Int(step.importance)) else panic("a plan has a step")
   ranks.rank_of(seed, journey, least.importance)
 }

@@ -60,6 +60,14 @@ pub type Shedder {
     if @line.get(ticket) is some(attempt) { attempt.rank < @gate.threshold }
   }
 
+  claim @door.limit() <= @gate.threshold
+  claim every pub method except [begin] { @declined == old @declined }
+
+  // A plan is only set as its journey begins, and only shortened by a run that has ended.
+  claim every pub method except [begin, complete] {
+    @ledger.journeys.keeps_plans(old @ledger.journeys, changed: none)
+  }
+
   // No call is left waiting for a server that's stopping.
   claim if @is_shutting_down {
     every ticket: Ticket { @line.get(ticket) is none }
@@ -110,6 +118,13 @@ spec fn Shedder.arrival(self, client: ClientId, call: Call, now: MonotonicTime) 
   Attempt { ticket: @next_ticket, client, call, rank: @rank_for(call), arrived: now }
 }
 
+spec fn Shedder.verdict_for(self, journey: Name, plan: Plan) -> Verdict {
+  if @ledger.journeys.is_open(journey) { return :already }
+  if @is_shutting_down { return :shutdown }
+  rank = plans.rank_of(@settings.seed, journey, plan)
+  if rank < @door.limit() { :begun } else { :declined(rank, @door.limit()) }
+}
+
 // The call has expired, or has less time left than its kind typically takes.
 spec fn Shedder.is_out_of_time(self, attempt: Attempt, now: MonotonicTime) -> Bool {
   deadline = attempt.arrived + attempt.call.time_allowed
@@ -151,6 +166,7 @@ pub proof fn shedding_is_fair(shedder: Shedder, shed: Refusal, kept: Attempt, no
 
 pub fn Shedder.new(settings: Settings, now: MonotonicTime) -> Shedder {
   claim result.next_ticket == 0 and result.ledger.tally == Tally {} and not result.is_shutting_down
+  claim result.door.limit() == ranks.rank_count and result.declined == 0
   claim result.totals() == journeys.Totals {} and result.ledger.journeys.open_count() == 0
 
   Shedder {
@@ -171,6 +187,27 @@ pub fn Shedder.visit_tables(edit self, edit visitor: Visitor) {
 
 // Opens a journey with a plan, or turns it away before any work is done for it.
 pub fn Shedder.begin(edit self, journey: Name, take plan: Plan, now: MonotonicTime) -> Verdict {
+  // For an unopened journey, the verdict comes from the plan's rank and the door alone.
+  claim result == (old self).verdict_for(journey, old plan)
+  claim @door.limit() == (old @door).limit() and @gate.threshold == old @gate.threshold
+
+  // A journey is never begun while one of its steps would be shed.
+  claim if result is :begun {
+    every step in old plan {
+      ranks.rank_of(@settings.seed, journey, step.importance) < @gate.threshold
+    }
+  }
+
+  // It starts with its whole plan. Any other verdict leaves the journeys and the counts alone.
+  claim @ledger.journeys.keeps_plans(old @ledger.journeys, changed: journey)
+  claim if result is :begun and @ledger.journeys.is_open(journey) {
+    @ledger.journeys.steps_left(journey) == old plan
+  }
+
+  claim if result is not :begun { identical(@ledger, old @ledger) }
+  claim if result is :already { identical(self, old self) }
+  claim @declined == old @declined + if result is :begun | :already { 0 } else { 1 }
+
   if @ledger.journeys.is_open(journey) { return :already }
   if @is_shutting_down {
     @declined += 1
@@ -329,6 +366,14 @@ pub fn Shedder.complete(edit self, run: Run, now: MonotonicTime) {
   claim @totals().all_work() == (old self).totals().all_work() + (now - run.started).micros()
   claim @ledger.journeys.keeps_work(old @ledger.journeys, changed: run.attempt.call.journey)
 
+  // It ticks off a step of its own journey's plan if it ended by its deadline, and nothing if not.
+  claim @ledger.journeys.keeps_plans(old @ledger.journeys, changed: run.attempt.call.journey)
+  claim if now > run.attempt.arrived + run.attempt.call.time_allowed {
+    @ledger.journeys.keeps_plans(old @ledger.journeys, changed: none)
+  } else if @ledger.journeys.is_open(run.attempt.call.journey) {
+    @ledger.journeys.has_ticked_off(run.attempt.call, old @ledger.journeys)
+  }
+
   @costs.learn(run.attempt.call.kind, now - run.started, now)
   @ledger.complete(run, now)
 }
@@ -348,6 +393,15 @@ pub fn Shedder.tick(edit self, now: MonotonicTime) -> List<Refusal> {
     @gate.threshold > old @gate.threshold or @gate.threshold == ranks.rank_count
   }
 
+  // And it soon eases its declining, whatever plans it has been sent.
+  claim if (old @gate).is_due(now)
+      and (old @line).size() == 0
+      and old @ledger.tally.running == 0
+      and (old @door).limit() < ranks.rank_count {
+    @door.waited == old @door.waited + 1
+      and (@door.waited < door.patience or @door.limit() > (old @door).limit())
+  }
+
   @ledger.abandon_timed_out(now)
   out_of_time = @line.remove_where(attempt => not has_time(attempt, @costs, now))
   if not out_of_time.is_empty() { @gate.note_missed_deadline() }
@@ -356,8 +410,9 @@ pub fn Shedder.tick(edit self, now: MonotonicTime) -> List<Refusal> {
 
   backlog = @line.work_by_rank(attempt => @costs.expected(attempt.call.kind))
   for rank, work in backlog { @gate.note_backlog(rank, work) }
-  @gate.adjust(@line.delay(now), @calls_held(), now)
-  @door.adjust(@gate.threshold, @calls_held(), now)
+  calls_held = @calls_held()
+  @gate.adjust(@line.delay(now), calls_held, now)
+  @door.adjust(@gate.threshold, calls_held, now)
   refusals + shed_waiting(edit @line, edit @ledger, @gate, now)
 }
 
@@ -405,7 +460,12 @@ pub fn Shedder.end_journey(edit self, name: Name, ending: Ending) -> Duration fa
       and (old @ledger.journeys).work_of(name) == result
   }
 
-  claim if fails { @totals() == (old self).totals() }
+  // No work becomes useful while a step of its journey's plan is left.
+  claim if not (old @ledger.journeys).steps_left(name).is_empty() {
+    @totals().useful_work == (old self).totals().useful_work
+  }
+
+  claim if fails { identical(self, old self) }
 
   unsent = cost_of(@ledger.journeys.steps_left(name), @costs)
   work = @ledger.end_journey(name, ending)
@@ -422,6 +482,7 @@ pub fn Shedder.report(self, now: MonotonicTime) -> Report {
   claim result.calls == result.waiting + result.tally.total()
   claim result.waiting == @line.size() and result.tally == @ledger.tally
   claim result.totals == @totals() and result.open_journeys == @ledger.journeys.open_count()
+  claim result.door == @door.limit() <= result.threshold and result.declined == @declined
 
   Report {
     threshold: @gate.threshold,

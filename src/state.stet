@@ -83,6 +83,10 @@ pub fn State.obey(edit self, edit tx: Tx, client: ClientId, command: Command, no
     sender == client and command == :call(call) and arrived == now
   }
 
+  claim before Shedder.begin(_, journey, plan, time) {
+    command == :begin(journey, plan) and time == now
+  }
+
   // A journey ends as its client said, since that decides whether its work was wasted.
   claim before Shedder.end_journey(_, journey, ending) { command == :end(journey, ending) }
 
