@@ -35,13 +35,16 @@ The owner has decided these six:
 
 The rest:
 - The door counts a call that's outside its journey's plan as it does one of a journey with no plan.
+- Until the first `begin` is weighed, the door just follows the threshold.
+- The door moves once each target delay, so a burst of plans within that time meets one door.
 - `abandon` takes a plan's remaining steps off the work that the door expects.
 - Work that has started runs to its end, even if it's late or its client has gone.
 - A call that runs out of time in line is refused at the next 10 ms tick, without waiting for a worker.
 - When over 10,000 calls are waiting, the threshold drops at once, to shed at least the worse half.
 - A typical cost stops refusing calls 10 s after its kind last ran, so that a bad estimate can heal.
 - Costs are kept for the 1,000 kinds that ran last.
-- Past 1,000,000 quiet journeys, the quietest is abandoned early. That many take up to about 420 MB.
+- Past 1,000,000 quiet journeys, the quietest is abandoned early. That many take up to about 420 MB,
+  or 3.5 GB if each has the largest plan.
 - A call for a journey that has ended opens a new one of that name, at the same rank.
 - Using an id that's still unanswered on the same connection is a bad line. So is a line of over 512
   bytes (2,438 if it starts with `begin` and a space), and a `call` or a `begin` that arrives when

@@ -8,6 +8,10 @@ With five-step checkouts at five times its capacity, about 90% of that capacity 
 that finish. With the same calls shed at random, about a third does (src/overload.tests). To see
 that difference yourself, give each call a journey of its own.
 
+A journey can also give its plan first, and be turned away before any work is done for it. With
+checkouts of mixed importances at three times capacity, about 90% then goes to checkouts that
+finish, where without plans none does.
+
 ## Running it
 
     stet build
@@ -20,7 +24,9 @@ Then, in bash:
     ask call 1 cart-7 high 500 pay 20    # done 1 waited_ms=0 ran_ms=20
     ask call 2 cart-7 high 5 pay 20      # refused 2 deadline
     ask abandon cart-7                   # abandoned cart-7 work_ms=20
-    ask report                           # report threshold=1024 … wasted_ms=20
+    ask report                           # report threshold=1024 … wasted_ms=20 door=1024 declined=0
+    ask begin cart-8 high pay low mail   # begun cart-8
+    ask finish cart-8                    # unfinished cart-8 left=2
 
 | Option | Default | Meaning |
 |-|-|-|
@@ -51,6 +57,23 @@ KIND typically costs by timing its runs. The answer is one of these.
 | `refused ID deadline` | It expired, or had less time left than its kind typically takes. Nothing ran |
 | `refused ID shutdown` | The server is stopping. Nothing ran |
 
+A journey may start by listing the 1 to 32 steps that it can't finish without. Steps may repeat.
+
+    begin JOURNEY IMPORTANCE KIND [IMPORTANCE KIND …]
+
+The reply comes at once, and is the first of these that applies.
+
+| Reply | Meaning |
+|-|-|
+| `already JOURNEY` | It's open, with or without a plan. Nothing changed |
+| `declined JOURNEY shutdown` | The server is stopping. It wasn't opened |
+| `declined JOURNEY rank=… door=…` | The rank of its least important step wasn't below the door. It wasn't opened |
+| `begun JOURNEY` | It's now open and quiet, and times out like any other |
+
+A call that's `done` ticks off one remaining step with the same importance and kind, in any order.
+Calls outside the plan are allowed, and every call meets the threshold at its own rank, whether its
+journey was begun, declined or neither. A plan ends with its journey.
+
 | Other commands | Reply |
 |-|-|
 | `finish JOURNEY` | `finished JOURNEY work_ms=…`, and that work counts as useful |
@@ -59,8 +82,9 @@ KIND typically costs by timing its runs. The answer is one of these.
 | `report` | `report NAME=NUMBER …`, with the fields below |
 
 `finish` and `abandon` reply `busy JOURNEY` if one of its calls is unanswered, and `unknown JOURNEY`
-if it isn't open. A bad line gets `error WHY`. The server then reads no more, answers the earlier
-calls and closes the connection.
+if it isn't open. Otherwise, while steps of its plan remain, `finish` replies
+`unfinished JOURNEY left=N` and changes nothing. A bad line gets `error WHY`. The server then reads
+no more, answers the earlier calls and closes the connection.
 
 | Fields of a report | Meaning |
 |-|-|
@@ -69,6 +93,7 @@ calls and closes the connection.
 | `open`, `finished` | Journeys that are under way, and that finished |
 | `broken`, `turned_away` | Journeys that were abandoned after some work, and with none |
 | `open_ms`, `useful_ms`, `wasted_ms` | The work done for open, finished and abandoned journeys |
+| `door`, `declined` | The door now, and how many `declined` replies there have been |
 
 ## How it decides
 Each importance has 256 ranks, from 0 for the best `critical` call to 1023 for the worst `low` one.
@@ -80,6 +105,12 @@ learned. When queue delay passes its target, or calls run out of time in line, i
 threshold to where the ranks below it fit the workers. Calls in line that it shuts out are shed too.
 It raises the threshold again as demand falls. Retries make demand look greater than it is, so the
 threshold also rises, in steps that double, whenever most of the workers are idle.
+
+The door is a second limit, for plans, and is never above the threshold. It moves by the same rule,
+but for an imaginary line, which each plan joins whole as it's begun, at its learned cost. Calls that
+are in no plan count too. It aims to fill 90% of the capacity, so it closes before the threshold has
+to, and journeys that are under way can finish. Declined plans never join that line, so repeating
+them doesn't hold the door shut.
 
 ## What's proved, and what's tested
 **The decisions** (src/shedder.stet) are proved for any calls in any order:
@@ -98,6 +129,18 @@ threshold also rises, in steps that double, whenever most of the workers are idl
 - A tick leaves no call in line that's out of time, a shutdown leaves none at all, and a client's
   leaving removes its own calls and no others.
 
+**Plans** (src/shedder.stet too) are proved for any commands in any order:
+- The door is never above the threshold, and a plan is only begun if each of its steps would be
+  admitted at that moment.
+- The reply to a `begin` is the first in the table above that applies. A plan's rank comes from its
+  journey and its least important step alone, so sending it again never changes it. Unless it's
+  begun, no journey changes, and no count but `declined`.
+- A journey's work never becomes useful while a step of its plan is left. While it's open, its plan
+  only loses a step when one of its own calls, of that importance and kind, ends by its deadline.
+  Each such call takes off just one. A name that's opened again has nothing of its old plan.
+- While no call is running or in line, the door is fully open or rising by the 64th adjustment,
+  whatever plans are sent.
+
 **The report's numbers** are proved too, as they are before they're printed:
 - Each call is in exactly one of the counts, and a refusal or an ended run is counted as what it was.
 - `open_ms`, `useful_ms` and `wasted_ms` add up to the time of all the runs that have ended, and
@@ -108,7 +151,7 @@ threshold also rises, in steps that double, whenever most of the workers are idl
 **Passing decisions on** is proved one step at a time (src/talk.stet, state.stet and workers.stet):
 - The shedder gets the call that was parsed, and its arrival and start are timed by the latest
   reading of the clock, as each tick is. A `finish` or an `abandon` is never passed on as the other,
-  or for another journey.
+  or for another journey, and a `begin` is passed on with the journey and plan that were parsed.
 - Each refusal, other than a withdrawal, and each ended run makes one reply. It's given to the client
   that made the call, if that's still connected, and to no other.
 - A worker that has waited out a call's cost reports that same call as ended.
@@ -121,9 +164,11 @@ don't say that anything happens in time, or that nothing panics. So these are on
 - That lines are parsed and printed correctly.
 - That the best rank runs first, and no worker idles while a call waits.
 - When a quiet journey is abandoned, and whether one counts as `broken` or `turned_away`.
+- That a begun journey stays open until it ends or times out, and that `left` is the right number.
+- How well the door is placed, and how soon it reopens (src/overload.tests).
 - The learned costs, how well the threshold is placed, and how soon it recovers from retries.
-- That a server which is nearly out of memory turns calls away, and still answers those that it took.
-  Also that it turns a connection away when there are too many.
+- That a server which is nearly out of memory turns calls and plans away, and still answers the
+  calls that it took. Also that it turns a connection away when there are too many.
 
 One thing is checked at run time, which the proofs of the sums rely on: no amount of work is negative,
 or reaches 36,000 years.
