@@ -132,14 +132,14 @@ them doesn't hold the door shut.
 **Plans** (src/shedder.stet too) are proved for any commands in any order:
 - The door is never above the threshold, and a plan is only begun if each of its steps would be
   admitted at that moment.
-- The reply to a `begin` is the first in the table above that applies. A plan's rank comes from its
-  journey and its least important step alone, so sending it again never changes it. Unless it's
-  begun, no journey changes, and no count but `declined`.
+- The verdict on a plan is the first in the table above that applies. Its rank comes from its journey
+  and its least important step alone, so sending it again never changes that. Unless it's begun, no
+  journey changes, and no count but `declined`.
 - A journey's work never becomes useful while a step of its plan is left. While it's open, its plan
   only loses a step when one of its own calls, of that importance and kind, ends by its deadline.
   Each such call takes off just one. A name that's opened again has nothing of its old plan.
-- While no call is running or in line, the door is fully open or rising by the 64th adjustment,
-  whatever plans are sent.
+- While no call is running or in line, a door that isn't fully open starts to rise within 64
+  adjustments, whatever plans are sent.
 
 **The report's numbers** are proved too, as they are before they're printed:
 - Each call is in exactly one of the counts, and a refusal or an ended run is counted as what it was.
@@ -164,7 +164,8 @@ don't say that anything happens in time, or that nothing panics. So these are on
 - That lines are parsed and printed correctly.
 - That the best rank runs first, and no worker idles while a call waits.
 - When a quiet journey is abandoned, and whether one counts as `broken` or `turned_away`.
-- That a begun journey stays open until it ends or times out, and that `left` is the right number.
+- That a `begin` is answered with its verdict, that a begun journey stays open until it ends or times
+  out, and that `left` is the right number.
 - How well the door is placed, and how soon it reopens (src/overload.tests).
 - The learned costs, how well the threshold is placed, and how soon it recovers from retries.
 - That a server which is nearly out of memory turns calls and plans away, and still answers the

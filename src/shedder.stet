@@ -43,8 +43,8 @@ pub type Shedder {
   next_ticket: Ticket = 0,
   declined: Int = 0,
 
-  // Until then the door counts no calls, and follows the threshold. That keeps calls as fast as
-  // they'd be without it.
+  // Until the first plan, the door counts no calls and just follows the threshold. Counting them
+  // would slow a server that's never sent one.
   has_weighed_plan: Bool = false,
   is_shutting_down: Bool = false,
 }
@@ -62,6 +62,7 @@ pub type Shedder {
 
   claim @door.limit() <= @gate.threshold
   claim every pub method except [begin] { @declined == old @declined }
+  claim every pub method except [tick] { @door.waited == old @door.waited }
 
   // A plan is only set as its journey begins, and only shortened by a run that has ended.
   claim every pub method except [begin, complete] {
@@ -394,6 +395,7 @@ pub fn Shedder.tick(edit self, now: MonotonicTime) -> List<Refusal> {
   }
 
   // And it soon eases its declining, whatever plans it has been sent.
+  claim if not (old @gate).is_due(now) { identical(@door, old @door) }
   claim if (old @gate).is_due(now)
       and (old @line).size() == 0
       and old @ledger.tally.running == 0
