@@ -1,11 +1,11 @@
 # Notes
 
 ## Open questions about the spec
-- **May a `begin` be over 512 bytes?** Taken as yes, up to 2,438, since 32 steps with the longest
-  names take that many. Every other line still stops at 512.
-- **How long does the door believe plans that send nothing?** A plan's steps count before they're
-  sent, but `begin`s mustn't keep an idle server declining. Taken as 64 target delays (3.2 s) with no
-  call running or in line. So shoppers who all wait longer than that for their first step get in.
+- **What should `abandon` do with a call that's already running?** The ticket has each outstanding
+  call refused, but SPEC.md and rule 3 say that a refusal means nothing ran. The rule is kept: that
+  call runs to its end, and gets `done` or `late`. The rest is as the ticket says, so the waiting
+  calls are refused, and the journey ends at once, as `broken`. The reply's `work_ms` can't include
+  that run, whose time is added to `wasted_ms` when it ends.
 
 ## Rules that must always hold
 1. At any one threshold, calls from the same journey and importance get the same admission decision.
@@ -19,9 +19,11 @@
 9. At any one door, the same plan for the same unopened journey gets the same decision, and sending
    it again never improves its rank.
 10. A planned journey's work never counts as useful unless every step of its plan was done.
+11. Abandoning a journey never touches another journey's calls.
+12. Abandoning a journey that has no outstanding call takes no longer when the line is long.
 
 ## Other rules that a user would notice
-The owner has decided these six:
+The owner has decided these eight:
 - A call or plan that's sent again with other importances is new, not a retry, and has its own rank.
 - A refusal for a deadline isn't an admission decision. Admission is the threshold's decision alone,
   and is made first. An admitted call can still run out of time, and the refusal says which happened.
@@ -32,20 +34,27 @@ The owner has decided these six:
 - A last line with no newline isn't run, since it may have been cut short. It gets no reply.
 - The server needn't withstand many clients that send without reading. With the line full, 100 of
   them at a limit of 16 MB, or 800 at 128 MB, cost other clients their answers.
+- A `begin` may have 2,438 bytes, since 32 steps with the longest names take that many.
+- A server with no call running or in line believes plans for 64 target delays (3.2 s). So shoppers
+  who all wait longer than that for their first step get in.
 
 The rest:
 - The door counts a call that's outside its journey's plan as it does one of a journey with no plan.
 - Until the first `begin` is weighed, the door just follows the threshold.
 - The door moves once each target delay, so a burst of plans within that time meets one door.
 - `abandon` takes a plan's remaining steps off the work that the door expects.
-- Work that has started runs to its end, even if it's late or its client has gone.
+- A call that `abandon` calls off ticks off no step, and isn't a missed deadline, even if it has just
+  run out of time. It still counts as demand, as any refused call that came in time does.
+- Work that has started runs to its end, even if it's late, its client has gone or its journey has
+  been abandoned.
 - A call that runs out of time in line is refused at the next 10 ms tick, without waiting for a worker.
 - When over 10,000 calls are waiting, the threshold drops at once, to shed at least the worse half.
 - A typical cost stops refusing calls 10 s after its kind last ran, so that a bad estimate can heal.
 - Costs are kept for the 1,000 kinds that ran last.
 - Past 1,000,000 quiet journeys, the quietest is abandoned early. That many take up to about 420 MB,
   or 3.5 GB if each has the largest plan.
-- A call for a journey that has ended opens a new one of that name, at the same rank.
+- A call for a journey that has ended opens a new one of that name, at the same rank. A call
+  that's still running for the old one is no part of the new one, its work or its plan.
 - Using an id that's still unanswered on the same connection is a bad line. So is a line of over 512
   bytes (2,438 if it starts with `begin` and a space), and a `call` or a `begin` that arrives when
   the server is nearly out of memory.
