@@ -44,6 +44,7 @@ pub type Reason =
   | deadline                    // It expired, or had less time left than its kind typically takes.
   | shutdown                    // The server is stopping.
   | withdrawn                   // Its client disconnected.
+  | abandoned                   // Its journey was abandoned.
 
 // An attempt that never ran, and never will.
 pub data Refusal { attempt: Attempt, reason: Reason }

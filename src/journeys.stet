@@ -1,6 +1,6 @@
 // Adds up the work that's done for each journey, and books it as useful or wasted when it ends.
 import shared_state { KeyQueue, Table, Visitor }
-import ./calls { Call, Name }
+import ./calls { Attempt, Call, Name, Ticket }
 import ./plans { Plan, Step }
 
 pub type Ending = finished | abandoned
@@ -13,7 +13,7 @@ type Work = Duration where 0 <= it.micros() < 1 << 60
 
 pub data Totals {
   finished: Int = 0,
-  broken: Int = 0,       // journeys that were abandoned after some of their calls had run
+  broken: Int = 0,       // journeys that were abandoned after some of their calls had started
   turned_away: Int = 0,  // journeys that were abandoned with nothing run
   useful_work: Work = 0s,
   wasted_work: Work = 0s,
@@ -26,6 +26,9 @@ pub spec fn Totals.all_work(self) -> Int {
 }
 
 type Journey {
+  // The next ticket when it opened. A call with a lower one was for an earlier journey of this
+  // name.
+  first_ticket: Ticket,
   work: Work = 0s,
   has_run: Bool = false,
   unanswered: Size = 0,
@@ -55,7 +58,9 @@ pub type Journeys {
   claim @totals.open_work.micros() == @shares.entry_list().sum(share => share.value.micros())
 
   // Work and journeys move from one total to another, and none is lost or counted twice.
-  claim every pub method except [call_answered] { @totals.all_work() == (old @totals).all_work() }
+  claim every pub method except [call_answered, add_waste] {
+    @totals.all_work() == (old @totals).all_work()
+  }
   claim every pub method except [begin, call_arrived] { @ever_opened() == (old self).ever_opened() }
 
   // Only a client can say that a journey has finished.
@@ -123,6 +128,16 @@ pub fn Journeys.open_count(self) -> Size { @open.size() }
 
 pub fn Journeys.is_open(self, name: Name) -> Bool { @open.has(name) }
 
+// Whether one of the journey's calls is unanswered.
+pub fn Journeys.is_busy(self, name: Name) -> Bool {
+  @open.get(name) is some(journey) and journey.unanswered > 0
+}
+
+// Whether the journey that this call was sent for is still open, and not just one of that name.
+pub fn Journeys.is_open_for(self, attempt: Attempt) -> Bool {
+  @open.get(attempt.call.journey) is some(journey) and journey.first_ticket <= attempt.ticket
+}
+
 // What's left of a journey's plan. That's nothing if it has no plan, or isn't open.
 pub fn Journeys.steps_left(self, name: Name) -> [Step] {
   if @open.get(name) is some(journey) { journey.steps_left() } else { [] }
@@ -133,25 +148,31 @@ pub fn Journeys.step_for(self, call: Call) -> Size? {
   @steps_left(call.journey).find_where(step => step.is_for(call))
 }
 
-pub fn Journeys.begin(edit self, name: Name, take plan: Plan, now: MonotonicTime) {
+pub fn Journeys.begin(
+  edit self,
+  name: Name,
+  take plan: Plan,
+  next_ticket: Ticket,
+  now: MonotonicTime,
+) {
   require not @is_open(name)
   claim @keeps_plans(old self, changed: name)
   claim if @is_open(name) { @steps_left(name) == old plan }
   claim @ever_opened() == (old self).ever_opened() + 1
 
   steps: List<Step> = plan
-  @open.put(name, Journey { last_answered: now, plan: Frozen.of(steps) })
+  @open.put(name, Journey { first_ticket: next_ticket, last_answered: now, plan: Frozen.of(steps) })
   @shares = proof_only(@shares.with_entry(name, 0s))
   @quiet.push_back(name)
   @limit_quiet()
 }
 
-pub fn Journeys.call_arrived(edit self, name: Name, now: MonotonicTime) {
+pub fn Journeys.call_arrived(edit self, name: Name, ticket: Ticket, now: MonotonicTime) {
   claim @totals == old @totals and @keeps_work(old self, changed: name)
   claim @work_of(name) == ((old self).work_of(name) else 0s)
   claim @open.size() == (old @open).size() + if (old @open).has(name) { 0 } else { 1 }
 
-  @open.get_or_insert(name, Journey { last_answered: now }).unanswered += 1
+  @open.get_or_insert(name, Journey { first_ticket: ticket, last_answered: now }).unanswered += 1
   @shares = proof_only(@shares.with_entry(name, @open.at(name).work))
   @quiet.remove(name)
 }
@@ -191,29 +212,33 @@ pub fn Journeys.call_answered(edit self, name: Name, work: Duration?, now: Monot
   @limit_quiet()
 }
 
+// Books a run that ended after its journey was abandoned.
+pub fn Journeys.add_waste(edit self, work: Duration) { @totals.wasted_work += work }
+
 fn Journeys.limit_quiet(edit self) {
   if @quiet.size() > @max_quiet and @quiet.first() is some(quietest) {
     _ = @book(quietest, :abandoned)
   }
 }
 
-// Returns the work that was done for the journey.
-pub fn Journeys.end(edit self, name: Name, ending: Ending) -> Duration fails NotEnded {
+// Returns the work that was done for the journey. `called_off` is how many of its unanswered calls
+// have been taken out of the line, so any others are running.
+pub fn Journeys.end(edit self, name: Name, ending: Ending, called_off: Size = 0) -> Duration
+    fails NotEnded {
   claim succeeds
     == ((old @open).get(name) is some(journey)
-      and journey.unanswered == 0
-      and (ending is :abandoned or journey.steps_left().is_empty()))
+      and (ending is :abandoned or (journey.unanswered == 0 and journey.steps_left().is_empty())))
   claim if succeeds {
-    @has_booked(name, ending, old self) and (old self).work_of(name) == result
+    @has_booked(name, ending, called_off, old self) and (old self).work_of(name) == result
   }
 
   claim if fails { identical(self, old self) }
 
   journey = @open.get(name) else fail NotEnded.unknown
-  if journey.unanswered > 0 { fail NotEnded.busy }
+  if ending is :finished and journey.unanswered > 0 { fail NotEnded.busy }
   left = journey.steps_left().size
   if ending is :finished and left > 0 { fail NotEnded.unfinished(left) }
-  @book(name, ending)
+  @book(name, ending, called_off)
 }
 
 pub fn Journeys.abandon_timed_out(edit self, now: MonotonicTime) {
@@ -226,18 +251,24 @@ pub fn Journeys.abandon_timed_out(edit self, now: MonotonicTime) {
 
 // Just this journey has closed since `earlier`. It's counted by its ending, and its work is useful
 // if it finished and wasted if it didn't.
-pub spec fn Journeys.has_booked(self, name: Name, ending: Ending, earlier: Journeys) -> Bool {
+pub spec fn Journeys.has_booked(
+  self,
+  name: Name,
+  ending: Ending,
+  called_off: Int,
+  earlier: Journeys,
+) -> Bool {
   journey = earlier.open.get(name) else return false
   was = earlier.totals
   is_finished = ending is :finished
+  has_started = journey.has_run or journey.unanswered > called_off
   work = journey.work.micros()
   @work_of(name) is none
     and (every other: Name { other == name or @open.get(other) == earlier.open.get(other) })
     and @open.size() == earlier.open.size() - 1
     and @totals.finished == was.finished + (if is_finished { 1 } else { 0 })
-    and @totals.broken == was.broken + (if not is_finished and journey.has_run { 1 } else { 0 })
-    and @totals.turned_away
-      == was.turned_away + (if is_finished or journey.has_run { 0 } else { 1 })
+    and @totals.broken == was.broken + (if not is_finished and has_started { 1 } else { 0 })
+    and @totals.turned_away == was.turned_away + (if is_finished or has_started { 0 } else { 1 })
     and @totals.open_work.micros() == was.open_work.micros() - work
     and @totals.useful_work.micros()
       == was.useful_work.micros() + (if is_finished { work } else { 0 })
@@ -245,8 +276,8 @@ pub spec fn Journeys.has_booked(self, name: Name, ending: Ending, earlier: Journ
       == was.wasted_work.micros() + (if is_finished { 0 } else { work })
 }
 
-fn Journeys.book(edit self, name: Name, ending: Ending) -> Duration {
-  claim @has_booked(name, ending, old self) and (old self).work_of(name) == result
+fn Journeys.book(edit self, name: Name, ending: Ending, called_off: Size = 0) -> Duration {
+  claim @has_booked(name, ending, called_off, old self) and (old self).work_of(name) == result
 
   journey = copy @open.at(name)
   @open.remove(name)
@@ -259,7 +290,8 @@ fn Journeys.book(edit self, name: Name, ending: Ending) -> Duration {
       @totals.useful_work += journey.work
     }
     :abandoned => {
-      if journey.has_run { @totals.broken += 1 } else { @totals.turned_away += 1 }
+      is_running = journey.unanswered > called_off
+      if journey.has_run or is_running { @totals.broken += 1 } else { @totals.turned_away += 1 }
       @totals.wasted_work += journey.work
     }
   }

@@ -1,5 +1,5 @@
 fn Journeys.whole_call(edit self, name: Name, work: Duration?, now: MonotonicTime) {
-  @call_arrived(name, now)
+  @call_arrived(name, 0, now)
   @call_answered(name, work, now)
 }
 
@@ -22,14 +22,14 @@ test "a journey's work is useful if it finishes, and wasted if it doesn't" {
   }
 }
 
-test "a journey can't end or time out while a call is unanswered" {
+test "a journey can't finish or time out while a call is unanswered" {
   var journeys = Journeys(30s)
   now = Clock.monotonic()
   journeys.whole_call("j", 1ms, now)
-  journeys.call_arrived("j", now)
+  journeys.call_arrived("j", 0, now)
   journeys.whole_call("j", none, now)
   journeys.abandon_timed_out(now + 1h)
-  expect journeys.end("j", each(Ending.all)) fails :busy
+  expect journeys.end("j", :finished) fails :busy
 }
 
 test "the timeout counts from a journey's last answer" {
@@ -57,7 +57,7 @@ test "a journey that has only begun is quiet" {
   var journeys = Journeys(30s, max_quiet: 2)
   now = Clock.monotonic()
   for name in ["a", "b", "c"] {
-    journeys.begin(name, [Step { importance: :low, kind: "k" }], now)
+    journeys.begin(name, [Step { importance: :low, kind: "k" }], 0, now)
   }
 
   expect not journeys.is_open("a") and journeys.open_count() == 2

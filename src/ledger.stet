@@ -27,7 +27,8 @@ pub spec fn Tally.has_counted(self, refusals: [Refusal], started: Int, earlier: 
     and @shed == earlier.shed + refusals.count(refusal => refusal.reason is :shed(_))
     and @deadline == earlier.deadline + refusals.count(refusal => refusal.reason is :deadline)
     and @shutdown == earlier.shutdown + refusals.count(refusal => refusal.reason is :shutdown)
-    and @withdrawn == earlier.withdrawn + refusals.count(refusal => refusal.reason is :withdrawn)
+    and @withdrawn
+      == earlier.withdrawn + refusals.count(refusal => refusal.reason is :withdrawn | :abandoned)
 }
 
 // This is `earlier` with one running call counted as late, or else as done.
@@ -62,12 +63,18 @@ pub fn Ledger.visit_tables(edit self, edit visitor: Visitor) {
   @journeys.visit_tables(edit visitor)
 }
 
-pub fn Ledger.begin(edit self, journey: Name, take plan: Plan, now: MonotonicTime) {
-  @journeys.begin(journey, plan, now)
+pub fn Ledger.begin(
+  edit self,
+  journey: Name,
+  take plan: Plan,
+  next_ticket: Ticket,
+  now: MonotonicTime,
+) {
+  @journeys.begin(journey, plan, next_ticket, now)
 }
 
-pub fn Ledger.arrive(edit self, call: Call, now: MonotonicTime) {
-  @journeys.call_arrived(call.journey, now)
+pub fn Ledger.arrive(edit self, call: Call, ticket: Ticket, now: MonotonicTime) {
+  @journeys.call_arrived(call.journey, ticket, now)
 }
 
 pub fn Ledger.start(edit self, take attempt: Attempt, now: MonotonicTime) -> Run {
@@ -76,8 +83,13 @@ pub fn Ledger.start(edit self, take attempt: Attempt, now: MonotonicTime) -> Run
 }
 
 pub fn Ledger.complete(edit self, run: Run, now: MonotonicTime) {
-  if not run.is_late(now) { @journeys.tick_off(run.attempt.call) }
-  @journeys.call_answered(run.attempt.call.journey, now - run.started, now)
+  if @journeys.is_open_for(run.attempt) {
+    if not run.is_late(now) { @journeys.tick_off(run.attempt.call) }
+    @journeys.call_answered(run.attempt.call.journey, now - run.started, now)
+  } else {
+    @journeys.add_waste(now - run.started)
+  }
+
   @tally.running -= 1
   if run.is_late(now) { @tally.late += 1 } else { @tally.done += 1 }
 }
@@ -88,12 +100,13 @@ pub fn Ledger.refuse(
   reason: Reason,
   now: MonotonicTime,
 ) -> Refusal {
-  @journeys.call_answered(attempt.call.journey, none, now)
+  // An abandoned journey has ended by the time that its calls are refused.
+  if reason is not :abandoned { @journeys.call_answered(attempt.call.journey, none, now) }
   match reason {
     :shed(_) => @tally.shed += 1
     :deadline => @tally.deadline += 1
     :shutdown => @tally.shutdown += 1
-    :withdrawn => @tally.withdrawn += 1
+    :withdrawn | :abandoned => @tally.withdrawn += 1
   }
 
   Refusal { attempt, reason }
@@ -124,8 +137,9 @@ pub fn Ledger.refuse_all(
 }
 
 // Returns the work that was done for the journey.
-pub fn Ledger.end_journey(edit self, name: Name, ending: Ending) -> Duration fails NotEnded {
-  @journeys.end(name, ending)
+pub fn Ledger.end_journey(edit self, name: Name, ending: Ending, called_off: Size) -> Duration
+    fails NotEnded {
+  @journeys.end(name, ending, called_off)
 }
 
 pub fn Ledger.abandon_timed_out(edit self, now: MonotonicTime) { @journeys.abandon_timed_out(now) }

@@ -373,6 +373,36 @@ test "too many plans close the door before any call is shed, until they've passe
   })
 }
 
+test "a call that's running when its journey is abandoned isn't refused, and its work is wasted"
+    with scenarios {
+  with_server(() => {
+    expect ask("team", ["call 1 a high 5000 cart 300", "call 2 a high 5000 pay 10"], 1, 50ms) == []
+    expect ask("team", ["abandon a", "finish a"], 3)
+      == ["refused 2 abandoned", "abandoned a work_ms=0", "unknown a"]
+    expect reported(["running", "open", "broken", "turned_away", "wasted_ms"])
+      == "running=1 open=0 broken=1 turned_away=0 wasted_ms=0"
+    expect ask("team", [], 1) == ["done 1 waited_ms=0 ran_ms=300"]
+    expect reported(["running", "done", "withdrawn", "open", "broken", "open_ms", "wasted_ms"])
+      == "running=0 done=1 withdrawn=1 open=0 broken=1 open_ms=0 wasted_ms=300"
+  })
+}
+
+test "a call that outlives its journey is no part of the next one of that name" with scenarios {
+  with_server(() => {
+    expect ask("team", ["call 1 a high 5000 cart 300"], 1, 50ms) == []
+    expect ask("team", ["abandon a", "begin a high cart", "finish a"], 4) == [
+      "abandoned a work_ms=0",
+      "begun a",
+      "unfinished a left=1",
+      "done 1 waited_ms=0 ran_ms=300",
+    ]
+    expect reply_to("finish a") == "unfinished a left=1"
+    expect reply_to("call 1 a high 5000 cart 20") == "done 1 waited_ms=0 ran_ms=20"
+    expect reply_to("finish a") == "finished a work_ms=20"
+    expect reported(["useful_ms", "wasted_ms"]) == "useful_ms=20 wasted_ms=300"
+  })
+}
+
 test "a malformed plan is a bad line, and opens nothing" with scenarios {
   with_server(() => {
     plans = ["", " low", " low mail high", " urgent mail", " low k".repeat(33)[..]]

@@ -199,7 +199,7 @@ fn Shop.leave(edit self, name: Name, has_finished: Bool = false) {
   }
 
   if crowd.keeps_journey {
-    _ = @shedder.end_journey(name, if has_finished { :finished } else { :abandoned })
+    _ = @shedder.end_journey(name, if has_finished { :finished } else { :abandoned }, @now)
   }
 
   if has_finished {

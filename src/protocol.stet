@@ -101,6 +101,7 @@ pub fn refusal_line(refusal: Refusal) -> Text {
     :deadline => "refused {id} deadline\n"
     :shutdown => "refused {id} shutdown\n"
     :withdrawn => "refused {id} withdrawn\n"
+    :abandoned => "refused {id} abandoned\n"
   }
 }
 

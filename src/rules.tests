@@ -1,7 +1,7 @@
 // Takes a Shedder through generated histories, and checks NOTES.md's rules from the outside: by
 // what it returns and reports, against a plain record of what was sent.
 import random
-import ./calls { Call, ClientId, Importance, Name, Refusal, Run }
+import ./calls { Call, ClientId, Importance, Name, Reason, Refusal, Run }
 import ./journeys { Ending, Totals }
 import ./ledger { Tally }
 import ./plans
@@ -30,7 +30,7 @@ type Step =
   | disconnect(Client)
 
 data Sent { client: ClientId, call: Call, number: Int, deadline: MonotonicTime }
-data Running { run: Run, sent: Sent, started: MonotonicTime }
+data Running { run: Run, sent: Sent, started: MonotonicTime, is_abandoned: Bool = false }
 
 data OpenJourney {
   work: Duration = 0s,
@@ -64,6 +64,8 @@ type History {
   declined: Int = 0,
   unfinished: Int = 0,
   plans_finished: Int = 0,
+  called_off: Int = 0,
+  outlived: Int = 0,  // runs that ended after their journey's name had been opened again
   is_shut_down: Bool = false,
 }
 
@@ -139,7 +141,12 @@ fn History.follow_plan(edit self, client: ClientId, who: Who) {
   }
 }
 
-fn History.check_refusals(edit self, refusals: [Refusal], gone: ClientId? = none) {
+fn History.check_refusals(
+  edit self,
+  refusals: [Refusal],
+  gone: ClientId? = none,
+  abandoned: Name? = none,
+) {
   for refusal in refusals {
     sent = @waiting.swap_remove(refusal.attempt.call.id) else panic("it wasn't waiting")
     expect refusal.attempt.client == sent.client and refusal.attempt.rank == rank_of(sent.call)
@@ -161,6 +168,11 @@ fn History.check_refusals(edit self, refusals: [Refusal], gone: ClientId? = none
       :withdrawn => {
         expect gone == sent.client
         @tally.withdrawn += 1
+      }
+      :abandoned => {
+        expect abandoned == sent.call.journey
+        @tally.withdrawn += 1
+        @called_off += 1
       }
     }
   }
@@ -200,6 +212,18 @@ fn History.complete(edit self, is_oldest: Bool) {
 
   call = ended.sent.call
   took = @now - ended.started
+  @timings[call.kind] = Timings {
+    shortest: min(took, @timings.get(call.kind)?.shortest else took),
+    longest: max(took, @timings.get(call.kind)?.longest else took),
+    last_ended: @now,
+  }
+
+  if ended.is_abandoned {
+    @totals.wasted_work += took
+    if @open.has(call.journey) { @outlived += 1 }
+    return
+  }
+
   work = @open[call.journey].work + took
   @open[call.journey] = OpenJourney {
     ..@open[call.journey],
@@ -210,12 +234,6 @@ fn History.complete(edit self, is_oldest: Bool) {
 
   if @now <= ended.sent.deadline {
     @open[call.journey].done.push(plans.Step { importance: call.importance, kind: call.kind })
-  }
-
-  @timings[call.kind] = Timings {
-    shortest: min(took, @timings.get(call.kind)?.shortest else took),
-    longest: max(took, @timings.get(call.kind)?.longest else took),
-    last_ended: @now,
   }
 }
 
@@ -244,21 +262,42 @@ fn History.shut_down(edit self) {
 
 fn History.is_busy(self, journey: Name) -> Bool {
   @waiting.any((_, sent) => sent.call.journey == journey)
-    or @running.any(running => running.sent.call.journey == journey)
+    or @running.any(running => running.sent.call.journey == journey and not running.is_abandoned)
 }
 
 fn History.end(edit self, journey: Name, ending: Ending) {
-  if @is_busy(journey) {
-    expect @shedder.end_journey(journey, ending) fails :busy
+  if ending is :abandoned and @open.has(journey) {
+    @abandon(journey)
+  } else if @is_busy(journey) {
+    expect @shedder.end_journey(journey, ending, @now) fails :busy
   } else if ending is :finished and @open.get(journey)?.steps_left() is some(left) and left > 0 {
-    expect @shedder.end_journey(journey, ending) fails :unfinished(said) and said == left
+    expect @shedder.end_journey(journey, ending, @now) fails :unfinished(said) and said == left
     @unfinished += 1
   } else if @open.has(journey) {
-    expect @shedder.end_journey(journey, ending) == @open[journey].work
+    expect @shedder.end_journey(journey, ending, @now) == (@open[journey].work, [])
     @book(journey, ending)
   } else {
-    expect @shedder.end_journey(journey, ending) fails :unknown
+    expect @shedder.end_journey(journey, ending, @now) fails :unknown
   }
+}
+
+// Its waiting calls are refused in the order that they were sent, and its running ones carry on.
+fn History.abandon(edit self, journey: Name) {
+  waiting = @waiting.values().filter(sent => sent.call.journey == journey)
+  (work, refusals) = @shedder.end_journey(journey, :abandoned, @now)
+  expect work == @open[journey].work
+  expect refusals.map(refusal => (refusal.attempt.call.id, refusal.reason))
+    == waiting.sorted_by(sent => sent.number).map(sent => (sent.call.id, Reason.abandoned))
+  @check_refusals(refusals, abandoned: journey)
+
+  for edit running in @running {
+    if running.sent.call.journey == journey and not running.is_abandoned {
+      running.is_abandoned = true
+      @open[journey].has_run = true
+    }
+  }
+
+  @book(journey, :abandoned)
 }
 
 fn History.book(edit self, name: Name, ending: Ending) {
@@ -337,4 +376,5 @@ test "the rules hold through a long history, which reaches every outcome" {
   expect tally.shutdown > 0 and tally.withdrawn > 0
   expect totals.finished > 0 and totals.broken > 0 and totals.turned_away > 0
   expect history.declined > 0 and history.unfinished > 0 and history.plans_finished > 0
+  expect history.called_off > 0 and history.outlived > 0
 }

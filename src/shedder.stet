@@ -77,9 +77,15 @@ pub type Shedder {
 
   // Each call that has arrived is in exactly one of a report's counts.
   claim @next_ticket == @line.size() + @ledger.tally.total()
-  claim every pub method except [submit, start_next, complete, tick, shut_down, withdraw] {
-    @ledger.tally == old @ledger.tally
-  }
+  claim every pub method except [
+    submit,
+    start_next,
+    complete,
+    tick,
+    shut_down,
+    withdraw,
+    end_journey,
+  ] { @ledger.tally == old @ledger.tally }
 
   // The work in a report only grows when a run ends, and only a client can make it useful.
   claim every pub method except [complete] {
@@ -103,7 +109,7 @@ pub type Shedder {
   }
 
   // Calls only join or leave the line in the methods that return what became of them.
-  claim every pub method except [submit, start_next, tick, shut_down, withdraw] {
+  claim every pub method except [submit, start_next, tick, shut_down, withdraw, end_journey] {
     @next_ticket == old @next_ticket
       and every ticket: Ticket { @line.get(ticket) == (old @line).get(ticket) }
   }
@@ -133,14 +139,15 @@ spec fn Shedder.is_out_of_time(self, attempt: Attempt, now: MonotonicTime) -> Bo
     or (@costs.trusted(attempt.call.kind, now) is some(typical) and typical > deadline - now)
 }
 
-// The reason that a refusal gives is true. Only `withdraw` may say that the client has gone.
+// The reason that a refusal gives is true. Only `withdraw` may say that the client has gone, and
+// only `end_journey` that the journey was abandoned.
 spec fn Shedder.may_refuse(self, refusal: Refusal, now: MonotonicTime) -> Bool {
   match refusal.reason {
     :shed(threshold) =>
       threshold == @gate.threshold and @rank_for(refusal.attempt.call) >= threshold
     :deadline => @is_out_of_time(refusal.attempt, now)
     :shutdown => @is_shutting_down
-    :withdrawn => false
+    :withdrawn | :abandoned => false
   }
 }
 
@@ -223,7 +230,7 @@ pub fn Shedder.begin(edit self, journey: Name, take plan: Plan, now: MonotonicTi
     return :declined(rank, @door.limit())
   }
 
-  @ledger.begin(journey, plan, now)
+  @ledger.begin(journey, plan, @next_ticket, now)
   :begun
 }
 
@@ -279,7 +286,7 @@ pub fn Shedder.submit(
 
   claim @ledger.tally.has_counted(result, 0, old @ledger.tally)
 
-  @ledger.arrive(call, now)
+  @ledger.arrive(call, @next_ticket, now)
   rank = ranks.rank_of(@settings.seed, call.journey, call.importance)
   attempt = Attempt { ticket: @next_ticket, client, call, rank, arrived: now }
   @next_ticket += 1
@@ -369,7 +376,8 @@ pub fn Shedder.complete(edit self, run: Run, now: MonotonicTime) {
 
   // It ticks off a step of its own journey's plan if it ended by its deadline, and nothing if not.
   claim @ledger.journeys.keeps_plans(old @ledger.journeys, changed: run.attempt.call.journey)
-  claim if now > run.attempt.arrived + run.attempt.call.time_allowed {
+  claim if now > run.attempt.arrived + run.attempt.call.time_allowed
+      or not (old @ledger.journeys).is_open_for(run.attempt) {
     @ledger.journeys.keeps_plans(old @ledger.journeys, changed: none)
   } else if @ledger.journeys.is_open(run.attempt.call.journey) {
     @ledger.journeys.has_ticked_off(run.attempt.call, old @ledger.journeys)
@@ -455,11 +463,17 @@ pub fn Shedder.withdraw(edit self, client: ClientId, now: MonotonicTime) -> List
   @ledger.refuse_all(@line.remove_where(attempt => attempt.client == client), :withdrawn, now)
 }
 
-// Returns the work that was done for the journey.
-pub fn Shedder.end_journey(edit self, name: Name, ending: Ending) -> Duration fails NotEnded {
+// Returns the work that was done for the journey, and the waiting calls that abandoning it called
+// off. A call that's running can't be refused, since a refusal says that nothing ran.
+pub fn Shedder.end_journey(
+  edit self,
+  name: Name,
+  ending: Ending,
+  now: MonotonicTime,
+) -> (Duration, List<Refusal>) fails NotEnded {
   claim if succeeds {
-    @ledger.journeys.has_booked(name, ending, old @ledger.journeys)
-      and (old @ledger.journeys).work_of(name) == result
+    @ledger.journeys.has_booked(name, ending, result.1.size, old @ledger.journeys)
+      and (old @ledger.journeys).work_of(name) == result.0
   }
 
   // No work becomes useful while a step of its journey's plan is left.
@@ -469,10 +483,17 @@ pub fn Shedder.end_journey(edit self, name: Name, ending: Ending) -> Duration fa
 
   claim if fails { identical(self, old self) }
 
+  // The line may be long, so it's only searched for a journey that could have a call in it.
+  var called_off = List<Attempt>()
+  if ending is :abandoned and @ledger.journeys.is_busy(name) {
+    called_off = @line.remove_where(attempt => attempt.call.journey == name)
+  }
+
+  // The journey ends first. If the refusals left it quiet, it could push out another quiet one.
   unsent = cost_of(@ledger.journeys.steps_left(name), @costs)
-  work = @ledger.end_journey(name, ending)
+  work = @ledger.end_journey(name, ending, called_off.size)
   @door.release(unsent)
-  work
+  (work, @ledger.refuse_all(called_off, :abandoned, now))
 }
 
 // How many calls are running or in line.

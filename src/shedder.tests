@@ -99,10 +99,10 @@ test "a plan is declined by its least important step, as soon as that would be s
   door = ranks.rank_of(0, "a", :normal)
   expect shedder.begin("b", plan_of([:high, :low, :critical]), now)
     == :declined(ranks.rank_of(0, "b", :low), door)
-  expect shedder.end_journey("b", :abandoned) fails :unknown
+  expect shedder.end_journey("b", :abandoned, now) fails :unknown
 
   // The door is shut to a plan of just its own rank.
-  _ = shedder.end_journey("a", :abandoned)
+  _ = shedder.end_journey("a", :abandoned, now)
   expect shedder.begin("a", plan_of([:normal]), now) == :declined(door, door)
   expect shedder.begin("b", plan_of([:high, :critical]), now) == :begun
   expect shedder.begin("b", plan_of([:low]), now) == :already
@@ -133,7 +133,7 @@ test "steps that haven't been sent close the door, unless their journeys are aba
   is_abandoned = each(false, true)
   for n in 0..10 {
     expect shedder.begin("j{n}", plan_of([:low, :low, :low]), now) == :begun
-    if is_abandoned { _ = shedder.end_journey("j{n}", :abandoned) }
+    if is_abandoned { _ = shedder.end_journey("j{n}", :abandoned, now) }
   }
 
   _ = shedder.tick(now + 50ms)
@@ -153,4 +153,17 @@ test "the door counts a call once, as a step of its plan or else by itself" {
   _ = shedder.tick(now + 50ms)
   report = shedder.report(now + 50ms)
   expect report.threshold == 1024 and (report.door == 1024) == (importance is :low)
+}
+
+test "a call that's called off isn't a missed deadline, even if it has run out of time" {
+  now = Clock.monotonic()
+  var shedder = idle_shedder(now)
+  for _ in 0..100 { _ = shedder.submit(team, call_in("gone", :high, 20ms), now) }
+  _ = shedder.submit(team, call_in("stays", :low), now)
+  (_, refusals) = shedder.end_journey("gone", :abandoned, now + 25ms)
+  expect refusals.map(refusal => refusal.reason) == List.filled(100, calls.Reason.abandoned)
+
+  // A missed deadline would have brought the threshold down to fit all that demand.
+  expect shedder.tick(now + 50ms) == []
+  expect shedder.report(now + 50ms).threshold == 1024
 }

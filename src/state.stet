@@ -88,13 +88,13 @@ pub fn State.obey(edit self, edit tx: Tx, client: ClientId, command: Command, no
   }
 
   // A journey ends as its client said, since that decides whether its work was wasted.
-  claim before Shedder.end_journey(_, journey, ending) { command == :end(journey, ending) }
+  claim before Shedder.end_journey(_, journey, ending, _) { command == :end(journey, ending) }
 
   match command {
     :begin(journey, plan) =>
       @tell(client, protocol.verdict_line(journey, @shedder.begin(journey, plan, now)))
     :call(call) => @submit(edit tx, client, call, now)
-    :end(journey, ending) => @tell(client, @end_journey(journey, ending))
+    :end(journey, ending) => @tell(client, @end_journey(edit tx, journey, ending, now))
     :report => @tell(client, protocol.report_line(@shedder.report(now)))
     :costs => @tell(client, protocol.costs_line(@shedder.costs.list()))
   }
@@ -117,11 +117,18 @@ fn State.submit(edit self, edit tx: Tx, client: ClientId, call: Call, now: Monot
   tx.wake_all(call_admitted)
 }
 
-fn State.end_journey(edit self, journey: Name, ending: Ending) -> Text {
-  work = @shedder.end_journey(journey, ending) catch why {
+fn State.end_journey(
+  edit self,
+  edit tx: Tx,
+  journey: Name,
+  ending: Ending,
+  now: MonotonicTime,
+) -> Text {
+  (work, refusals) = @shedder.end_journey(journey, ending, now) catch why {
     return protocol.not_ended_line(journey, why)
   }
 
+  @refuse(edit tx, refusals)
   protocol.ended_line(journey, ending, work)
 }
 
