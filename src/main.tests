@@ -373,6 +373,96 @@ test "too many plans close the door before any call is shed, until they've passe
   })
 }
 
+// Keeps a server's one worker busy for the next 950 ms.
+fn hold_worker() {
+  expect ask("team", ["call h x high 5000 hold 1000"], 1, 50ms) == []
+}
+
+const hold_done = "done h waited_ms=0 ran_ms=1000"
+
+test "abandon calls off a journey's waiting calls, whichever connections sent them" with scenarios {
+  with_server(target_delay: "10s", () => {
+    hold_worker()
+    calls = [
+      "call 1 a low 5000 mail 10",
+      "call 2 a critical 5000 pay 10",
+      "call 3 b normal 5000 pay 10",
+    ]
+    expect ask("team", calls + ["finish a"], 1) == ["busy a"]
+    expect ask("team", ["abandon a"], 3)
+      == ["refused 1 abandoned", "refused 2 abandoned", "abandoned a work_ms=0"]
+    expect ask("team", [], 2) is [held, other]
+      and held == hold_done
+      and other.starts_with("done 3 ")
+    expect reply_to("report").contains(
+      " calls=4 waiting=0 running=0 done=2 late=0 shed=0 deadline=0 shutdown=0 withdrawn=2"
+        + " open=2 finished=0 broken=0 turned_away=1 "
+    )
+
+    // The work that was done for it is wasted, and its plan ends with it.
+    expect reply_to("begin c high cart low mail") == "begun c"
+    expect reply_to("call 4 c high 5000 cart 20").starts_with("done 4 ")
+    hold_worker()
+    expect ask("team", ["call 5 c low 5000 mail 10", "abandon c"], 2)
+      == ["refused 5 abandoned", "abandoned c work_ms=20"]
+    expect ask("team", ["finish c", "abandon c"], 2) == ["unknown c", "unknown c"]
+    expect reported(["withdrawn", "broken", "wasted_ms"]) == "withdrawn=3 broken=1 wasted_ms=20"
+    expect ask("team", [], 1) == [hold_done]
+
+    // Another connection is told at once, without having to send anything.
+    hold_worker()
+    expect ask("second", ["call 1 d normal 5000 pay 10", "call 2 e normal 5000 pay 10"], 1, 50ms)
+      == []
+    expect ask("team", ["abandon d"], 2, 5ms) == ["abandoned d work_ms=0"]
+    expect ask("second", [], 2, 5ms) == ["refused 1 abandoned"]
+    expect ask("team", [], 1) == [hold_done]
+    expect ask("second", [], 1) is [answer] and answer.starts_with("done 2 ")
+
+    // The id and the journey's name are free again at once.
+    hold_worker()
+    lines = [
+      "call 6 f low 5000 mail 10",
+      "abandon f",
+      "begin f low mail",
+      "call 6 f low 5000 mail 30",
+    ]
+    replies = ask("team", lines, 6, 2s)
+    expect replies[..4] == ["refused 6 abandoned", "abandoned f work_ms=0", "begun f", hold_done]
+    expect replies[4..] is [only] and only.starts_with("done 6 ") and only.ends_with(" ran_ms=30")
+    expect reply_to("finish f") == "finished f work_ms=30"
+  })
+}
+
+test "clients that call for a journey and abandon it at once each get one answer to each call"
+    with scenarios {
+  with_server(workers: 2, () => {
+    lines = [
+      "call a shared low 9000 k 100",
+      "call b other low 9000 k 7",
+      "call c shared high 9000 k 100",
+      "abandon shared",
+    ]
+    replies = simulate(only: [], () => tasks.map_index(3, i => ask("client-{i}", lines, 4)))
+    for answers in replies {
+      subjects = answers.map(line => copy line.words().list()[1])
+      expect subjects.sorted() == ["a", "b", "c", "shared"]
+      expect answers.any(line => line.starts_with("done b "))
+    }
+
+    // No refused call ran, and each of the journey's that did run is wasted.
+    refused = replies.sum(answers => answers.count(line => line.ends_with(" abandoned")))
+    ran = replies.flat_map(answers => answers.filter(line => line.starts_with("done ")))
+    kept = ran.filter(line => line.starts_with("done b ")).sum(line => number_in(line, "ran_ms"))
+    wasted = ran.sum(line => number_in(line, "ran_ms")) - kept
+    wait(1s)
+    for i in 0..3 { expect ask("client-{i}", [], 1, 1ms) == [] }
+    expect refused > 0 and ran.size == 9 - refused
+    expect reported(["waiting", "running", "done", "withdrawn"])
+      == "waiting=0 running=0 done={ran.size} withdrawn={refused}"
+    expect reported(["open", "open_ms", "wasted_ms"]) == "open=1 open_ms={kept} wasted_ms={wasted}"
+  })
+}
+
 test "a call that's running when its journey is abandoned isn't refused, and its work is wasted"
     with scenarios {
   with_server(() => {
