@@ -14,6 +14,7 @@ const no_memory = "error the server is out of memory"
 fn main() {
   with_server(workers: 8, port => check_filling_and_emptying(port))
   with_server(workers: 8, port => check_plans(port))
+  with_server(workers: 8, port => check_calling_off(port))
   with_server(workers: 8, port => check_too_many_connections(port))
 
   // The line runs out of time during the workers' first calls, their second or their fourth.
@@ -88,6 +89,30 @@ fn check_plans(port: net.Port) {
   answered = flood(port, "p", deadline_ms: 1000)
   if answered < 500 { panic("calls were turned away too soon") }
   check_all_answered(port, answered)
+}
+
+// Fills memory with one journey's calls, and then calls them all off from another connection.
+fn check_calling_off(port: net.Port) {
+  journey = name_of("j", 0)
+  (replies, ended) = tasks.all(
+    () => talk(port, flood_size, n => {
+      "call {name_of("c", n)} {journey} high 60000 {name_of("k", n)} 3000"
+    }),
+    () => {
+      _ = tasks.sleep(1500ms)
+      talk(port, 1, _ => "abandon {journey}")
+    },
+  )
+
+  if ended != ["abandoned {journey} work_ms=0"] { panic("abandon got: {ended}") }
+
+  // The first eight had workers.
+  taken = replies.size - 1
+  if taken < 1000 { panic("calls were turned away too soon") }
+  refusals = List.filled_by(taken - 8, n => "refused {name_of("c", n + 8)} abandoned")
+  if replies[..taken - 7] != [no_memory] + refusals { panic("a call wasn't called off") }
+  if not replies[taken - 7..].all(line => line.starts_with("done ")) { panic("a run was lost") }
+  check_all_answered(port, taken)
 }
 
 // Every call that was taken is answered, and the report agrees.

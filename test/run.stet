@@ -8,14 +8,20 @@ import streams
 import tasks
 
 fn main() {
-  with_server(client => check_flood(client))
-  with_server(client => check_checkouts(client))
+  with_server([], client => check_flood(client))
+  with_server([], client => check_checkouts(client))
+
+  one_worker: List<Text> = ["--workers", "1", "--target-delay", "1h"]
+  with_server(one_worker, client => check_calling_off(client, 9000))
+  with_server(one_worker, client => check_calling_off(client, most_waiting))
+  with_server(one_worker, client => check_abandoning_quiet_journeys(client))
 }
 
-fn with_server(scenario: fn(net.Conn) fails error.Error) {
+fn with_server(options: [Text], scenario: fn(net.Conn) fails error.Error) {
   program = Env.get("PROGRAM") else panic("PROGRAM isn't set")
   port = settings.port("PORT") else panic("PORT isn't set")
-  command = exec.any_program(program, ["--listen", "127.0.0.1:{port}", "--journey-timeout", "1h"])
+  usual: List<Text> = ["--listen", "127.0.0.1:{port}", "--journey-timeout", "1h"]
+  command = exec.any_program(program, usual + options)
   :started(server) = exec.start(command, exec.Start { output: :pipe, error: :inherit })
     else panic("the server didn't start")
   if Exec.stream(server, :output)?.next() is none { panic("the server didn't start") }
@@ -117,4 +123,70 @@ fn next_command(outcome: Str, id: Str) -> Text {
   step = suffix?.to_int() else panic("unexpected reply: {outcome} {id}")
   if outcome != "done" { return "abandon {journey}\n" }
   if step == checkout_steps { "finish {journey}\n" } else { step_line(journey, step + 1) }
+}
+
+const most_waiting = 10_000
+
+// Sends the lines, and returns the next `count` replies. No more than that may be on their way.
+fn ask(client: net.Conn, lines: [Text], count: Int) -> List<Text> {
+  text = lines.map(line => "{line}\n").join("")
+  tasks.all(() => client.add(text.bytes), () => read_replies(client, count)).1
+}
+
+fn read_replies(client: net.Conn, count: Int) -> List<Text> {
+  var replies = List<Text>(), lines = streams.LineReader.new_fail_fast(1000)
+  while replies.size < count {
+    if not client.next_line(edit lines) { panic("the server closed the connection") }
+    replies.push(lines.line().utf8_lossy())
+  }
+
+  replies
+}
+
+fn hold_worker(client: net.Conn, cost: Duration) {
+  client.add("call h x high 60000 hold {cost.ms()}\n".bytes)
+  _ = tasks.sleep(50ms)
+}
+
+// One abandon refuses a whole line of calls in order, while the worker is still held.
+fn check_calling_off(client: net.Conn, count: Int) {
+  hold_worker(client, 5s)
+  calls = List.filled_by(count, n => "call {n + 1} g normal 60000 k 1")
+  refusals = List.filled_by(count, n => "refused {n + 1} abandoned")
+  if ask(client, calls + ["abandon g"], count + 1) != refusals + ["abandoned g work_ms=0"] {
+    panic("the calls weren't refused in order")
+  }
+
+  report = ask(client, ["report"], 1)[0]
+  counts = ["waiting", "running", "withdrawn", "threshold"].map(name => number_in(report, name))
+  if counts != [0, 1, count, 1024] { panic("{report}") }
+}
+
+// A search of the full line would make these about 40 times as slow.
+fn check_abandoning_quiet_journeys(client: net.Conn) {
+  hold_worker(client, 60s)
+  with_no_line = time_to_abandon(client)
+  calls = List.filled_by(most_waiting, n => "call {n} waits-{n} normal 60000 k 1")
+  report = ask(client, calls + ["report"], 1)[0]
+  if number_in(report, "waiting") != most_waiting { panic("{report}") }
+
+  with_full_line = time_to_abandon(client)
+  if with_full_line > with_no_line * 5 { panic("it took {with_full_line}, not {with_no_line}") }
+}
+
+// The best of three tries at beginning and abandoning many journeys that send no calls.
+fn time_to_abandon(client: net.Conn) -> Duration {
+  lines =
+    List.filled_by(40_000, n => if n % 2 == 0 { "begin q{n} low k" } else { "abandon q{n - 1}" })
+  var best = 1h
+  for _ in 0..3 {
+    start = Clock.monotonic()
+    replies = ask(client, lines, lines.size)
+    best = min(best, Clock.monotonic() - start)
+    if replies.count(line => line.starts_with("abandoned ")) != lines.size / 2 {
+      panic("a journey didn't end")
+    }
+  }
+
+  best
 }
