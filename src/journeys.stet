@@ -72,6 +72,9 @@ pub type Journeys {
   claim every pub method except [begin, tick_off] { @keeps_plans(old self, changed: none) }
   claim every pub method except [begin, call_arrived] { @has_opened_none(old self) }
 
+  // A journey's first ticket is set as it opens, and never changes.
+  claim every pub method except [begin, call_arrived] { @keeps_first_tickets(old self, 0) }
+
 // The work done for a journey, if it's open.
 pub spec fn Journeys.work_of(self, name: Name) -> Duration? {
   if @open.get(name) is some(journey) { some(journey.work) } else { none }
@@ -93,6 +96,16 @@ pub spec fn Journeys.keeps_work(self, earlier: Journeys, changed: Name?) -> Bool
 pub spec fn Journeys.keeps_plans(self, earlier: Journeys, changed: Name?) -> Bool {
   every name: Name {
     if name != changed and @is_open(name) { @steps_left(name) == earlier.steps_left(name) }
+  }
+}
+
+pub spec fn Journeys.first_ticket(self, name: Name) -> Ticket? { @open.get(name)?.first_ticket }
+
+// Every journey that's open has the first ticket that it had in `earlier`, or `next_ticket` if it
+// has opened since then.
+pub spec fn Journeys.keeps_first_tickets(self, earlier: Journeys, next_ticket: Ticket) -> Bool {
+  every name: Name {
+    if @first_ticket(name) is some(first) { first == (earlier.first_ticket(name) else next_ticket) }
   }
 }
 
@@ -156,6 +169,7 @@ pub fn Journeys.begin(
   now: MonotonicTime,
 ) {
   require not @is_open(name)
+  claim @keeps_first_tickets(old self, next_ticket)
   claim @keeps_plans(old self, changed: name)
   claim if @is_open(name) { @steps_left(name) == old plan }
   claim @ever_opened() == (old self).ever_opened() + 1
@@ -170,6 +184,7 @@ pub fn Journeys.begin(
 pub fn Journeys.call_arrived(edit self, name: Name, ticket: Ticket, now: MonotonicTime) {
   claim @totals == old @totals and @keeps_work(old self, changed: name)
   claim @work_of(name) == ((old self).work_of(name) else 0s)
+  claim @keeps_first_tickets(old self, ticket)
   claim @open.size() == (old @open).size() + if (old @open).has(name) { 0 } else { 1 }
 
   @open.get_or_insert(name, Journey { first_ticket: ticket, last_answered: now }).unanswered += 1
@@ -213,7 +228,11 @@ pub fn Journeys.call_answered(edit self, name: Name, work: Duration?, now: Monot
 }
 
 // Books a run that ended after its journey was abandoned.
-pub fn Journeys.add_waste(edit self, work: Duration) { @totals.wasted_work += work }
+pub fn Journeys.add_waste(edit self, work: Duration) {
+  claim @totals.wasted_work.micros() == (old @totals).wasted_work.micros() + work.micros()
+
+  @totals.wasted_work += work
+}
 
 fn Journeys.limit_quiet(edit self) {
   if @quiet.size() > @max_quiet and @quiet.first() is some(quietest) {

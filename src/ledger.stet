@@ -54,6 +54,7 @@ pub type Ledger { pub readonly tally: Tally = Tally {}, pub readonly journeys: J
   }
 
   claim every pub method except [begin, arrive] { @journeys.has_opened_none(old @journeys) }
+  claim every pub method except [begin, arrive] { @journeys.keeps_first_tickets(old @journeys, 0) }
 
 pub fn Ledger.new(journey_timeout: Duration) -> Ledger {
   Ledger { journeys: Journeys(journey_timeout) }
@@ -125,10 +126,12 @@ pub fn Ledger.refuse_all(
 
   claim @tally.has_counted(result, 0, old @tally)
   claim @tally.total() == (old @tally).total() + attempts.size
+  claim if reason is :abandoned { identical(@journeys, old @journeys) }
 
   var refusals = List<Refusal>()
   for at, attempt in attempts {
     invariant @tally.total() == (old @tally).total() + at
+    invariant if reason is :abandoned { identical(@journeys, old @journeys) }
 
     refusals.push(@refuse(attempt, reason, now))
   }

@@ -102,6 +102,7 @@ pub fn Line.remove_where(edit self, matches: pure fn(Attempt) -> Bool) -> List<A
   claim @size() == (old self).size() - result.size
   claim @is_part_of(old self)
   claim every attempt in result { matches(attempt) and @has_lost(attempt, old self) }
+  claim every at in 1..result.size { result[at - 1].ticket <= result[at].ticket }
 
   // No call that matches stays behind, and each one that leaves is returned once.
   claim every ticket: Ticket {

@@ -69,6 +69,21 @@ pub type Shedder {
     @ledger.journeys.keeps_plans(old @ledger.journeys, changed: none)
   }
 
+  // A journey's calls are those that arrive while it's open, and none from before that.
+  claim every pub method {
+    @ledger.journeys.keeps_first_tickets(old @ledger.journeys, old @next_ticket)
+      and every attempt: Attempt {
+        if @ledger.journeys.is_open(attempt.call.journey) {
+          @ledger.journeys.is_open_for(attempt)
+            == (attempt.ticket >= old @next_ticket or (old @ledger.journeys).is_open_for(attempt))
+        }
+      }
+  }
+
+  claim every name: Name {
+    if @ledger.journeys.first_ticket(name) is some(first) { first <= @next_ticket }
+  }
+
   // No call is left waiting for a server that's stopping.
   claim if @is_shutting_down {
     every ticket: Ticket { @line.get(ticket) is none }
@@ -374,6 +389,13 @@ pub fn Shedder.complete(edit self, run: Run, now: MonotonicTime) {
   claim @totals().all_work() == (old self).totals().all_work() + (now - run.started).micros()
   claim @ledger.journeys.keeps_work(old @ledger.journeys, changed: run.attempt.call.journey)
 
+  // If that journey has been abandoned, the time is wasted, and no open journey changes.
+  claim if not (old @ledger.journeys).is_open_for(run.attempt) {
+    @totals().wasted_work.micros()
+        == (old self).totals().wasted_work.micros() + (now - run.started).micros()
+      and @ledger.journeys.keeps_work(old @ledger.journeys, changed: none)
+  }
+
   // It ticks off a step of its own journey's plan if it ended by its deadline, and nothing if not.
   claim @ledger.journeys.keeps_plans(old @ledger.journeys, changed: run.attempt.call.journey)
   claim if now > run.attempt.arrived + run.attempt.call.time_allowed
@@ -482,6 +504,32 @@ pub fn Shedder.end_journey(
   }
 
   claim if fails { identical(self, old self) }
+
+  // An open journey can always be abandoned. That refuses its waiting calls, in order of arrival.
+  claim if ending is :abandoned { succeeds == (old @ledger.journeys).is_open(name) }
+  claim if succeeds {
+    @accounts_for(result.1, old self)
+      and result.1.all(refusal => refusal.reason is :abandoned and ending is :abandoned)
+      and every at in 1..result.1.size {
+        result.1[at - 1].attempt.ticket <= result.1[at].attempt.ticket
+      }
+  }
+
+  claim if ending is :abandoned and (old @ledger.journeys).is_busy(name) {
+    every ticket: Ticket {
+      if @line.get(ticket) is some(attempt) { attempt.call.journey != name }
+    }
+  }
+
+  // Other journeys lose no call, now or through a lower threshold.
+  claim every ticket: Ticket {
+    if (old @line).get(ticket) is some(attempt) and attempt.call.journey != name {
+      @line.get(ticket) == attempt
+    }
+  }
+
+  claim identical(@gate, old @gate)
+  claim if not (old @ledger.journeys).is_busy(name) { Line.remove_where never called }
 
   // The line may be long, so it's only searched for a journey that could have a call in it.
   var called_off = List<Attempt>()

@@ -124,6 +124,9 @@ fn State.end_journey(
   ending: Ending,
   now: MonotonicTime,
 ) -> Text {
+  claim State.refuse.calls.size <= 1
+  claim after Shedder.end_journey returned ended { State.refuse(refusals: ended.1) called }
+
   (work, refusals) = @shedder.end_journey(journey, ending, now) catch why {
     return protocol.not_ended_line(journey, why)
   }
