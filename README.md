@@ -56,6 +56,7 @@ KIND typically costs by timing its runs. The answer is one of these.
 | `refused ID shed rank=… threshold=…` | Its rank wasn't below the threshold. Nothing ran |
 | `refused ID deadline` | It expired, or had less time left than its kind typically takes. Nothing ran |
 | `refused ID shutdown` | The server is stopping. Nothing ran |
+| `refused ID abandoned` | Its journey was abandoned while it waited. Nothing ran |
 
 A journey may start by listing the 1 to 32 steps that it can't finish without. Steps may repeat.
 
@@ -81,17 +82,25 @@ journey was begun, declined or neither. A plan ends with its journey.
 | `costs` | `costs KIND=MS …`, the typical costs learned so far |
 | `report` | `report NAME=NUMBER …`, with the fields below |
 
-`finish` and `abandon` reply `busy JOURNEY` if one of its calls is unanswered, and `unknown JOURNEY`
-if it isn't open. Otherwise, while steps of its plan remain, `finish` replies
-`unfinished JOURNEY left=N` and changes nothing. A bad line gets `error WHY`. The server then reads
-no more, answers the earlier calls and closes the connection.
+`finish` and `abandon` reply `unknown JOURNEY` if it isn't open. `finish` replies `busy JOURNEY` if
+one of its calls is unanswered. Otherwise, while steps of its plan remain, it replies
+`unfinished JOURNEY left=N` and changes nothing.
+
+`abandon` ends the journey at once, and calls off its waiting calls, whichever connections sent them.
+Each gets `refused ID abandoned` on its own connection, in the order that they were sent, and its id
+is free again. On the connection that sent `abandon`, those come before the reply. A call that's
+already running isn't refused: it gets `done` or `late` when it ends. Its time isn't in `work_ms`,
+and is added to `wasted_ms` then.
+
+A bad line gets `error WHY`. The server then reads no more, answers the earlier calls and closes the
+connection.
 
 | Fields of a report | Meaning |
 |-|-|
 | `threshold`, `delay_ms` | The threshold now, and how long the calls in line have waited on average |
-| `calls` | All calls so far. Each is also in one of `waiting`, `running`, `done`, `late`, `shed`, `deadline`, `shutdown` and `withdrawn` (its client had gone) |
+| `calls` | All calls so far. Each is also in one of `waiting`, `running`, `done`, `late`, `shed`, `deadline`, `shutdown` and `withdrawn` (its client had gone, or `abandon` called it off) |
 | `open`, `finished` | Journeys that are under way, and that finished |
-| `broken`, `turned_away` | Journeys that were abandoned after some work, and with none |
+| `broken`, `turned_away` | Journeys that were abandoned after some work had started, and with none |
 | `open_ms`, `useful_ms`, `wasted_ms` | The work done for open, finished and abandoned journeys |
 | `door`, `declined` | The door now, and how many `declined` replies there have been |
 
@@ -112,6 +121,11 @@ are in no plan count too. It aims to fill 90% of the capacity, so it closes befo
 to, and journeys that are under way can finish. Declined plans never join that line, so repeating
 them doesn't hold the door shut.
 
+The door has a limit: it believes a plan until it's abandoned, so a client should send `abandon` when
+its shopper leaves. With checkouts arriving at twice capacity and 70% of shoppers leaving after the
+first step, 50% of capacity was useful when they sent it, 27% when they just went quiet, and 63% with
+no plans at all.
+
 ## What's proved, and what's tested
 **The decisions** (src/shedder.stet) are proved for any calls in any order:
 - A call whose rank isn't below the threshold is shed, on arrival or when the threshold drops past
@@ -128,6 +142,10 @@ them doesn't hold the door shut.
   threshold and in time gets into a line that has room, unless the server is stopping.
 - A tick leaves no call in line that's out of time, a shutdown leaves none at all, and a client's
   leaving removes its own calls and no others.
+- An open journey can always be abandoned. That leaves other journeys' calls in line, and running
+  calls running. It doesn't move the threshold, or count as a missed deadline.
+- If the journey is on record as having an unanswered call, `abandon` refuses all of its waiting
+  calls, in order of arrival. If it isn't, the line isn't searched. That record is only tested.
 
 **Plans** (src/shedder.stet too) are proved for any commands in any order:
 - The door is never above the threshold, and a plan is only begun if each of its steps would be
@@ -137,7 +155,8 @@ them doesn't hold the door shut.
   journey changes, and no count but `declined`.
 - A journey's work never becomes useful while a step of its plan is left. While it's open, its plan
   only loses a step when one of its own calls, of that importance and kind, ends by its deadline.
-  Each such call takes off just one. A name that's opened again has nothing of its old plan.
+  Each such call takes off just one. A name that's opened again has nothing of its old plan, and
+  a call that's still running for the old journey ticks off nothing.
 - While no call is running or in line, a door that isn't fully open starts to rise within 64
   adjustments, whatever plans are sent.
 
@@ -146,14 +165,15 @@ them doesn't hold the door shut.
 - `open_ms`, `useful_ms` and `wasted_ms` add up to the time of all the runs that have ended, and
   `open_ms` is the sum of the open journeys' work. Each is rounded down when it's printed.
 - Ending a journey moves just its own work, to useful if the client finished it and otherwise to
-  wasted. Each journey that was opened is in exactly one of the four counts.
+  wasted. A run that ends after its journey is wasted too, even if the name has been opened again.
+- Each journey that was opened is in exactly one of the four counts.
 
 **Passing decisions on** is proved one step at a time (src/talk.stet, state.stet and workers.stet):
 - The shedder gets the call that was parsed, and its arrival and start are timed by the latest
   reading of the clock, as each tick is. A `finish` or an `abandon` is never passed on as the other,
   or for another journey, and a `begin` is passed on with the journey and plan that were parsed.
-- Each refusal, other than a withdrawal, and each ended run makes one reply. It's given to the client
-  that made the call, if that's still connected, and to no other.
+- Each refusal, unless it's because the client has gone, and each ended run makes one reply. It's
+  given to the client that made the call, if that's still connected, and to no other.
 - A worker that has waited out a call's cost reports that same call as ended.
 
 The proofs stop at the worker pool, at each client's queue of replies and at the text of a line. They
@@ -164,6 +184,8 @@ don't say that anything happens in time, or that nothing panics. So these are on
 - That lines are parsed and printed correctly.
 - That the best rank runs first, and no worker idles while a call waits.
 - When a quiet journey is abandoned, and whether one counts as `broken` or `turned_away`.
+- That `abandon`'s refusals come before its reply and free their ids, and that a full line doesn't
+  slow it for a journey with no unanswered call.
 - That a `begin` is answered with its verdict, that a begun journey stays open until it ends or times
   out, and that `left` is the right number.
 - How well the door is placed, and how soon it reopens (src/overload.tests).
