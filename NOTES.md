@@ -42,7 +42,7 @@ The rest:
 - The door counts a call that's outside its journey's plan as it does one of a journey with no plan.
 - Until the first `begin` is weighed, the door just follows the threshold.
 - The door moves once each target delay, so a burst of plans within that time meets one door.
-- `abandon` takes a plan's remaining steps off the work that the door expects.
+- `abandon` takes a plan's remaining steps off the work that the door expects, even one that's running.
 - A call that `abandon` calls off ticks off no step, and isn't a missed deadline, even if it has just
   run out of time. It still counts as demand, as any refused call that came in time does.
 - Work that has started runs to its end, even if it's late, its client has gone or its journey has
@@ -51,7 +51,7 @@ The rest:
 - When over 10,000 calls are waiting, the threshold drops at once, to shed at least the worse half.
 - A typical cost stops refusing calls 10 s after its kind last ran, so that a bad estimate can heal.
 - Costs are kept for the 1,000 kinds that ran last.
-- Past 1,000,000 quiet journeys, the quietest is abandoned early. That many take up to about 420 MB,
+- Past 1,000,000 quiet journeys, the quietest is abandoned early. That many take up to about 430 MB,
   or 3.5 GB if each has the largest plan.
 - A call for a journey that has ended opens a new one of that name, at the same rank. A call
   that's still running for the old one is no part of the new one, its work or its plan.
