@@ -127,6 +127,9 @@ first step, 50% of capacity was useful when they sent it, 27% when they just wen
 no plans at all.
 
 ## What's proved, and what's tested
+Below, a *tick* is the server's check of the line every 10 ms. An *adjustment* is when it moves the
+threshold and the door, once each target delay.
+
 **The decisions** (src/shedder.stet) are proved for any calls in any order:
 - A call whose rank isn't below the threshold is shed, on arrival or when the threshold drops past
   it, and no other call is. Rank comes from the journey and importance alone, so a call is never shed
@@ -134,18 +137,19 @@ no plans at all.
 - A retry with the same journey and importance gets the same rank, whatever has happened since the
   first try. A more important call always has the better rank, whatever the journeys.
 - While no call is running or in line, each adjustment raises the threshold, until nothing is shed.
+  Nothing is proved of how soon it rises while half of the workers or more are busy.
 - No call is handed to a worker at or after its deadline. That counts from its arrival, and can't
   change while it waits.
 - Each call is still in line, or has come back exactly once, as a run or as a refusal. So one that's
   refused hasn't been handed to a worker, and never will be.
 - A refusal's reason is true, going by the costs that have been learned. A call that's under the
   threshold and in time gets into a line that has room, unless the server is stopping.
-- A tick leaves no call in line that's out of time, a shutdown leaves none at all, and a client's
-  leaving removes its own calls and no others.
+- A tick leaves no call in line that's out of time, and a shutdown leaves none at all. Withdrawing a
+  client that has gone removes its own waiting calls, and no others.
 - An open journey can always be abandoned. That leaves other journeys' calls in line, and running
   calls running. It doesn't move the threshold, or count as a missed deadline.
-- If the journey is on record as having an unanswered call, `abandon` refuses all of its waiting
-  calls, in order of arrival. If it isn't, the line isn't searched. That record is only tested.
+- `abandon` refuses all of a journey's waiting calls, in order of arrival, and doesn't search the
+  line if it has no unanswered call. Both rely on a count of those calls, which is only tested.
 
 **Plans** (src/shedder.stet too) are proved for any commands in any order:
 - The door is never above the threshold, and a plan is only begun if each of its steps would be
@@ -155,8 +159,9 @@ no plans at all.
   journey changes, and no count but `declined`.
 - A journey's work never becomes useful while a step of its plan is left. While it's open, its plan
   only loses a step when one of its own calls, of that importance and kind, ends by its deadline.
-  Each such call takes off just one. A name that's opened again has nothing of its old plan, and
-  a call that's still running for the old journey ticks off nothing.
+  Each such call takes off just one.
+- A name that's opened again has nothing of its old plan, so after a timeout it can finish without
+  those steps. A call that's still running for the old journey ticks off nothing.
 - While no call is running or in line, a door that isn't fully open starts to rise within 64
   adjustments, whatever plans are sent.
 
@@ -164,32 +169,37 @@ no plans at all.
 - Each call is in exactly one of the counts, and a refusal or an ended run is counted as what it was.
 - `open_ms`, `useful_ms` and `wasted_ms` add up to the time of all the runs that have ended, and
   `open_ms` is the sum of the open journeys' work. Each is rounded down when it's printed.
+- A run's time never goes to another journey. That it's added to its own open journey, and not
+  straight to `wasted_ms`, is only tested.
 - Ending a journey moves just its own work, to useful if the client finished it and otherwise to
   wasted. A run that ends after its journey is wasted too, even if the name has been opened again.
 - Each journey that was opened is in exactly one of the four counts.
 
 **Passing decisions on** is proved one step at a time (src/talk.stet, state.stet and workers.stet):
-- The shedder gets the call that was parsed, and its arrival and start are timed by the latest
-  reading of the clock, as each tick is. A `finish` or an `abandon` is never passed on as the other,
-  or for another journey, and a `begin` is passed on with the journey and plan that were parsed.
+- A call, `begin`, `finish` or `abandon` that reaches the shedder is just as it was parsed.
+- Arrivals, starts and ticks are timed by the latest reading of the clock.
 - Each refusal, unless it's because the client has gone, and each ended run makes one reply. It's
   given to the client that made the call, if that's still connected, and to no other.
 - A worker that has waited out a call's cost reports that same call as ended.
 
 The proofs stop at the worker pool, at each client's queue of replies and at the text of a line. They
 don't say that anything happens in time, or that nothing panics. So these are only tested:
-- That the pool runs each started call once and at once, that a tick comes every 10 ms, and that
-  each reply reaches the socket. So "exactly one answer" is tested from end to end, with generated
-  calls from several clients at once and with a flood of 1.1 million.
+- That each command reaches the shedder, that the pool runs each started call once and at once, and
+  that each reply reaches the socket. So "exactly one answer" is tested from end to end, with
+  generated calls from several clients at once and with a flood of 1.1 million.
+- That ticks and adjustments come on time, and that the shedder is told of a shutdown or of a client
+  that has gone.
 - That lines are parsed and printed correctly.
 - That the best rank runs first, and no worker idles while a call waits.
-- When a quiet journey is abandoned, and whether one counts as `broken` or `turned_away`.
+- When a journey is `busy`, when a quiet one is abandoned, and whether one counts as `broken` or
+  `turned_away`.
 - That `abandon`'s refusals come before its reply and free their ids, and that a full line doesn't
   slow it for a journey with no unanswered call.
 - That a `begin` is answered with its verdict, that a begun journey stays open until it ends or times
   out, and that `left` is the right number.
 - How well the door is placed, and how soon it reopens (src/overload.tests).
-- The learned costs, how well the threshold is placed, and how soon it recovers from retries.
+- The learned costs, how well the threshold is placed, and how soon it recovers from retries when
+  there's no other work. Beside other work, that can take minutes (REVIEWS.md).
 - That a server which is nearly out of memory turns calls and plans away, and still answers the
   calls that it took. Also that it turns a connection away when there are too many.
 
