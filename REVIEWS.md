@@ -64,3 +64,76 @@ these jobs as only tested.
 - A run's time is booked as wasted although its journey is open, so no work ever becomes useful.
 - A call is parsed, and then dropped before it reaches the shedder.
 - The waiting calls of a client that has gone aren't withdrawn.
+
+## 2027-01-07, at c83b32a
+This looked where the review above didn't: at the learned costs, and at the door beside slow calls.
+It found two bugs, on the built server and over real sockets. These were tried too, and were fine:
+- README.md's figures for checkouts at five times capacity, and at three with and without plans.
+- Plans at light load, on 1, 2 and 8 workers.
+- Critical plans under a flood of low ones, and floods of 1.5 million calls on 8 and 1,000 workers.
+- Abandoning 9,900 waiting journeys one by one (0.4 s), 24,000 short connections and 1,500 kinds.
+- Options at and past their limits, and a restart on the same port, with the same seed and another.
+
+A *checkout* below is `search` 5, `cart` 5, `ship` 10, `pay` 20 and `mail` 10 ms, with deadlines of
+300 ms and 100 ms between steps. It ends with `finish`, or with `abandon` at the first call that isn't
+`done`. Checkouts are evenly spaced, and the options are the defaults, unless it says otherwise.
+
+### Bug 1: a rare slow call makes an idle server refuse every quick call of its kind, without end
+**Input.** For two minutes, on one connection:
+1. Every 10 ms, send `call N jN critical 300 pay 5`.
+2. Every 8 s, also send `call sN sN low 60000 pay 3000`.
+
+**The right answer.** Every call is `done`, as they all are if the slow ones have another kind. This
+is 11% of capacity, and 800 of every 801 `pay` calls take 5 ms. README.md only refuses a call that has
+"less time left than its kind typically takes", and NOTES.md says that a bad estimate can heal.
+
+**What it did.** The first slow call ended at 11 s, and no critical call ran after that. All 10,899
+got `refused N deadline`, at `threshold=1024` and with seven or eight workers idle, while all 14 low
+calls ran. `costs` ended at `pay=2530.0`.
+
+One slow call is enough for an outage. After 1,000 runs of 5 ms and one of 3 s, `costs` went from
+`pay=5.1` to `pay=379.4`, and the idle server refused every such critical call for 10 s. NOTES.md
+gives those 10 s, but they add up. With 80 checkouts a second (half of capacity) and one `pay` in 500
+costing 3 s, five slow calls in 90 s got 3,664 of the 7,199 checkouts refused, and `wasted_ms=89107`.
+With no slow calls, all of them finished.
+
+### Bug 2: while slow calls hold some workers, the door begins plans that can't finish
+**Input.**
+1. For N from 0 to 3, send `call bN bN critical 3600000 export 600000`, which leaves four workers free.
+2. For 40 s, start 240 checkouts a second, which is three times what those four can do. Each sends
+   `begin sN high search high cart normal ship critical pay low mail`, and leaves if it's declined.
+
+**The right answer.** About 70% are declined, and nearly all of the rest finish. README.md says that
+the door closes so that "journeys that are under way can finish", and that at three times capacity
+about 90% goes to checkouts that do. The same crowd on `--workers 4` gets that.
+
+**What it did.** It began 9,397 of the 9,599 plans, and 81 finished. The others were refused for a
+deadline, nearly all after some of their work was done. It ended with `useful_ms=4075 wasted_ms=158420`.
+Most reports had `threshold=1024 door=1024`, with `delay_ms` near 130.
+
+One slow call does harm too, and so do shorter ones whose cost has been learned. In each row, the
+checkouts come at three times what the free workers can do:
+
+| Other work | Free workers | Their time that was useful | Wasted |
+|-|-|-|-|
+| none, with `--workers` 4, 6 or 7 | all | 88% or 89% | 1% or 2% |
+| four callers who repeat a call of 20 ms | 4 | 85% | 0% |
+| one call of 10 minutes | 7 | 65% | 35% |
+| two of them | 6 | 30% | 70% |
+| four of them | 4 | 3% | 98% |
+| four callers who repeat a call of 5 s | 4 | 1% | 78% |
+
+README.md advises a target delay of a few times a typical call's cost, and the checkouts, which are
+over 99% of the calls in the last four rows, meet that. No checkout retries here, so it isn't the
+bug in the review above.
+
+### For the owner to decide
+- **Should one slow call shut the door on an idle server?** Once a plan has been sent and `export` is
+  known to take 5 s, `call e e critical 60000 export 5000` took the door to 52. Plans of one `high`
+  step of 5 ms were then declined for half a second, with seven workers idle. Beside one caller who
+  repeated that call, 169 of 1,600 planned checkouts were declined, at 38% of capacity in all.
+- **Should the server shed early when slow calls hold most of its workers?** With six held, and
+  checkouts without plans at three times what the other two can do, nothing was shed. The 2,977 that
+  were refused got `deadline`, though 91% of the free time was useful. With 180 calls a second of
+  20 ms and deadlines of a minute, it did shed, but `delay_ms` stayed between 4,000 and 8,000 against
+  a target of 50, and a call waited 29 s.
