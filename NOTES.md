@@ -1,11 +1,7 @@
 # Notes
 
 ## Open questions about the spec
-- **What should `abandon` do with a call that's already running?** The ticket has each outstanding
-  call refused, but SPEC.md and rule 3 say that a refusal means nothing ran. The rule is kept: that
-  call runs to its end, and gets `done` or `late`. The rest is as the ticket says, so the waiting
-  calls are refused, and the journey ends at once, as `broken`. The reply's `work_ms` can't include
-  that run, whose time is added to `wasted_ms` when it ends.
+None.
 
 ## Rules that must always hold
 1. At any one threshold, calls from the same journey and importance get the same admission decision.
@@ -21,9 +17,14 @@
 10. A planned journey's work never counts as useful unless every step of its plan was done.
 11. Abandoning a journey never touches another journey's calls.
 12. Abandoning a journey that has no outstanding call takes no longer when the line is long.
+13. No decision looks at a call's COST. The server knows only what it has timed.
+14. One slow run among many quick ones of its kind never gets a call refused that has ample time for
+    a quick run.
+15. The rules for slow calls and steady work cost a crowd that has neither beside it no more than
+    three points of capacity in useful work.
 
 ## Other rules that a user would notice
-The owner has decided these eight:
+The owner has decided these thirteen:
 - A call or plan that's sent again with other importances is new, not a retry, and has its own rank.
 - A refusal for a deadline isn't an admission decision. Admission is the threshold's decision alone,
   and is made first. An admitted call can still run out of time, and the refusal says which happened.
@@ -37,6 +38,13 @@ The owner has decided these eight:
 - A `begin` may have 2,438 bytes, since 32 steps with the longest names take that many.
 - A server with no call running or in line believes plans for 64 target delays (3.2 s). So shoppers
   who all wait longer than that for their first step get in.
+- `abandon` doesn't refuse a call that's already running.
+- A plan ends when its journey times out. A later call opens a new journey, which has no plan.
+- A threshold that a full line has lowered stays down until the next adjustment.
+- A client that stops partway through a line gets its answers, and may be closed right after them if
+  a minute has passed since its last byte.
+- A client that has gone is only noticed when a write fails, so a few of its waiting calls may still
+  run.
 
 The rest:
 - The door counts a call that's outside its journey's plan as it does one of a journey with no plan.
@@ -61,8 +69,8 @@ The rest:
 - Memory is nearly out at 70% of the limit (`STET_MEMORY`), less what's kept back for answering the
   calls that were taken: 8 KB for each that has a worker, and 3 KB for each in line. Commands other
   than those two still work then.
-- A client that closes its sending side still gets its answers. One that has gone is noticed when a
-  write fails, and its waiting calls are then withdrawn.
+- A client that closes its sending side still gets its answers. Once one that has gone is noticed,
+  its waiting calls are withdrawn.
 - A connection with no unanswered call is closed after a minute of silence. Any connection is closed
   if its replies have backed up and it reads none for a minute.
 - At SIGTERM, running calls get about 3 s to end. One that doesn't gets no answer, since it did start.
