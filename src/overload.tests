@@ -29,12 +29,17 @@ fn checkout_at(importance: Importance) -> List<Step> {
   checkout_with(List.filled(checkout.size, importance))
 }
 
+fn one_call(importance: Importance, kind: Name, ms: Int) -> List<Step> {
+  [Step { importance, kind, least_ms: ms, most_ms: ms }]
+}
+
 const checkout_cost_ms = 50
 const think_time = 100ms
 
 // Shoppers who each go through `steps`, and give up at the first step that fails for good.
 data Crowd {
-  percent_of_capacity: Int,
+  percent_of_capacity: Int = 0,  // how many arrive at random times, if each brings a checkout
+  spacing: Duration? = none,     // the time between those who arrive evenly
   steps: List<Step> = checkout_at(:normal),
   gives_plan: Bool = false,
   time_between_steps: Duration = think_time,
@@ -102,6 +107,18 @@ fn Shop.let_in(edit self, crowd: Int) {
   for _ in 0..@workers {
     if @rng.below(100 * checkout_cost_ms) < @crowds[crowd].percent_of_capacity { @arrive(crowd) }
   }
+
+  spacing = (@crowds[crowd].spacing else return).micros()
+  served = @ms_served * 1000
+  for _ in served.ceil_div(spacing)..(served + 1000).ceil_div(spacing) { @arrive(crowd) }
+}
+
+// Lets in `count` shoppers at once, and returns where their crowd is in `outcomes`.
+fn Shop.add(edit self, crowd: Crowd, count: Int) -> Int {
+  at = @crowds.size
+  _ = @serve([crowd], 0s)
+  for _ in 0..count { @arrive(at) }
+  at
 }
 
 fn Shop.arrive(edit self, crowd: Int) {
@@ -373,8 +390,7 @@ test "a sudden flood of less important plans doesn't cost an important one" {
 test "plans that are sent again and again get through a rush" {
   var shop = each(Shop(), warm_shop())
   steps = [Step { importance: :normal, kind: "k", least_ms: 20, most_ms: 20 }]
-  rush = shop.crowds.size
-  _ = shop.serve([Crowd { percent_of_capacity: 0, steps, gives_plan: true, retry_after: 20ms }], 0s)
+  rush = shop.add(Crowd { steps, gives_plan: true, retry_after: 20ms }, 0)
 
   // They come at once, or over a second.
   start = shop.now
@@ -400,4 +416,49 @@ test "slow shoppers hold the door while the workers are still mostly idle" {
   outcome = shop.follow([crowd], 10s)[0]
   expect percent_of_capacity(outcome.useful, 10s) >= 80
   expect percent_of_capacity(outcome.wasted, 10s) <= 12
+}
+
+// A checkout of mixed importances, whose steps always cost the same.
+fn exact_checkout() -> List<Step> {
+  List.filled_by(checkout.size, at => one_call(mixed[at], checkout[at].0, checkout[at].1)[0])
+}
+
+test "a rare slow call doesn't get the quick calls of its kind refused" {
+  var shop = Shop()
+  quick = Crowd { spacing: 10ms, steps: one_call(:critical, "pay", 5) }
+  slow = Crowd { spacing: 8s, steps: one_call(:low, "pay", 3000), time_allowed: 1m }
+  _ = shop.serve([quick, slow], 40s)
+  shop.keep_coming([])
+  expect shop.outcomes.map(outcome => outcome.finished) == [4000, 5]
+}
+
+test "a rare slow payment doesn't break the other checkouts" {
+  var shop = Shop(), steps = exact_checkout()
+  quick = shop.add(Crowd { steps }, 0)
+  steps[3] = one_call(:critical, "pay", 3000)[0]
+  slow = shop.add(Crowd { steps }, 0)
+  for n in 1..=3200 {
+    shop.arrive(if n % 500 == 0 { slow } else { quick })
+    _ = shop.serve([], 12ms + n % 2 * 1ms)
+  }
+
+  shop.keep_coming([])
+  expect shop.outcomes[quick].finished * 100 >= 3200 * 95
+}
+
+// Sends one payment, and returns whether it was done.
+fn Shop.pay(edit self, cost_ms: Int, time_allowed: Duration) -> Bool {
+  payer = @add(Crowd { steps: one_call(:critical, "pay", cost_ms), time_allowed }, 1)
+  @keep_coming([])
+  @outcomes[payer].finished == 1
+}
+
+test "a kind that really turns slow is learned, and tried again after a silence" {
+  var shop = Shop()
+  for _ in 0..100 { expect shop.pay(5, 300ms) }
+  for _ in 0..16 { expect shop.pay(500, 1m) }
+  expect not shop.pay(500, 300ms)
+  expect shop.shedder.report(shop.now).tally.deadline == 1
+  _ = shop.serve([], 11s)
+  for _ in 0..3 { expect shop.pay(5, 300ms) }
 }
