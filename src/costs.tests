@@ -37,3 +37,29 @@ test "with too many kinds, the one that ran longest ago is forgotten" {
   expect costs.list().size == max_kinds
   expect costs.trusted("kind-0", now) == 1ms and costs.trusted("kind-1", now) is none
 }
+
+type QuickMillis = Int where 0 <= it <= 100
+type SlowMillis = Int where 100 <= it <= 3_600_000
+type QuickRuns = Int where 1 <= it <= 40
+type PauseSeconds = Int where 0 <= it <= 20
+
+// Some quick runs and then a slow one, with a silence before each of the two.
+data Round { pauses: [PauseSeconds; 2], quick_runs: QuickRuns, slow_ms: SlowMillis }
+
+test "wherever lone slow runs come, a call that has time for a quick run is never refused" (
+  quick_ms: QuickMillis,
+  rounds: List<Round>,
+) {
+  var costs = Costs(), now = Clock.monotonic()
+  for round in rounds {
+    now += round.pauses[0] * 1s
+    for _ in 0..round.quick_runs {
+      costs.learn("pay", quick_ms * 1ms, now)
+      expect costs.trusted("pay", now) == quick_ms * 1ms
+    }
+
+    now += round.pauses[1] * 1s
+    costs.learn("pay", round.slow_ms * 1ms, now)
+    expect costs.trusted("pay", now) == quick_ms * 1ms
+  }
+}
