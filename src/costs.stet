@@ -1,12 +1,16 @@
 // Learns what each kind of call typically costs, from the time that its runs took.
+//
+// A call is refused by its kind's median, which a rare slow run can't move. Demand is a sum, so it
+// goes by an average.
 import shared_state { KeyQueue, Table, Visitor }
 import ./calls { Name }
 
 const max_kinds = 1000
 const samples_averaged = 8
+const runs_kept = 16
 
 // An estimate that's too high gets its calls refused, and then no run would ever correct it. So one
-// that's this old no longer refuses anything, and the next run replaces it.
+// that's this old no longer refuses anything, and comes down to the next run if that's quicker.
 const trusted_for = 10s
 
 // The plain mean of the first few samples, and a moving average after that.
@@ -17,9 +21,34 @@ fn Average.add(edit self, sample: Duration) {
   @value += (sample - @value) / @samples
 }
 
-type Estimate { average: Average, measured: MonotonicTime }
+// Of two in the middle, it takes the shorter.
+fn median(runs: [Duration]) -> Duration {
+  require not runs.is_empty()
+
+  runs.sorted()[(runs.size - 1) / 2]
+}
+
+type Estimate {
+  runs: List<Duration> = [],  // the latest ones, oldest first
+  typical: Duration = 0s,     // their median
+  average: Average = Average {},
+  measured: MonotonicTime,
+}
 
 fn Estimate.is_trusted(self, now: MonotonicTime) -> Bool { now - @measured < trusted_for }
+
+fn Estimate.add(edit self, took: Duration, now: MonotonicTime) {
+  if not @is_trusted(now) {
+    for edit run in @runs { run = min(run, took) }
+    @average.value = min(@average.value, took)
+  }
+
+  if @runs.size == runs_kept { _ = @runs.remove(0) }
+  @runs.push(took)
+  @typical = median(@runs)
+  @average.add(took)
+  @measured = now
+}
 
 pub type Costs {
   estimates: Table<Name, Estimate> = Table(),
@@ -35,10 +64,7 @@ pub fn Costs.visit_tables(edit self, edit visitor: Visitor) {
 }
 
 pub fn Costs.learn(edit self, kind: Name, took: Duration, now: MonotonicTime) {
-  var average = Average {}
-  if @estimates.get(kind) is some(known) and known.is_trusted(now) { average = known.average }
-  average.add(took)
-  @estimates.put(kind, Estimate { average, measured: now })
+  @estimates.get_or_insert(kind, Estimate { measured: now }).add(took, now)
   @all_kinds.add(took)
 
   @oldest_first.remove(kind)
@@ -51,7 +77,7 @@ pub fn Costs.learn(edit self, kind: Name, took: Duration, now: MonotonicTime) {
 // The typical cost of a kind, if it's recent enough to refuse a call by.
 pub fn Costs.trusted(self, kind: Name, now: MonotonicTime) -> Duration? {
   estimate = try @estimates.get(kind)
-  if estimate.is_trusted(now) { estimate.average.value } else { none }
+  if estimate.is_trusted(now) { estimate.typical } else { none }
 }
 
 // The best guess at a call's cost. A kind that hasn't run is taken to be like the others.
@@ -61,5 +87,5 @@ pub fn Costs.expected(self, kind: Name) -> Duration {
 
 // Every kind with its typical cost, in order of name.
 pub fn Costs.list(self) -> List<(Name, Duration)> {
-  @estimates.keys().sorted().map(kind => (kind, @estimates.at(kind).average.value))
+  @estimates.keys().sorted().map(kind => (kind, @estimates.at(kind).typical))
 }

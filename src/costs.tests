@@ -1,4 +1,4 @@
-test "each kind's estimate starts as the mean of its runs" {
+test "each kind's estimate comes from its own runs" {
   var costs = Costs()
   now = Clock.monotonic()
   for took in [10ms, 30ms, 20ms] { costs.learn("search", took, now) }
@@ -13,19 +13,29 @@ test "an estimate follows a lasting change, and is only nudged by one odd run" {
   now = Clock.monotonic()
   for _ in 0..100 { costs.learn("pay", 10ms, now) }
   costs.learn("pay", 90ms, now)
-  expect costs.trusted("pay", now) == 20ms
+  expect costs.trusted("pay", now) == 10ms and costs.expected("pay") == 20ms
   for _ in 0..40 { costs.learn("pay", 90ms, now) }
-  expect costs.trusted("pay", now) is some(cost) and 89ms <= cost <= 90ms
+  expect costs.trusted("pay", now) == 90ms and 89ms <= costs.expected("pay") <= 90ms
 }
 
-test "an old estimate isn't trusted, and the next run replaces it" {
+test "a kind has turned slow once 9 of its last 16 runs were" {
+  var costs = Costs()
+  now = Clock.monotonic()
+  for _ in 0..100 { costs.learn("pay", 5ms, now) }
+  for _ in 0..8 { costs.learn("pay", 500ms, now) }
+  expect costs.list() == [("pay", 5ms)]
+  costs.learn("pay", 500ms, now)
+  expect costs.list() == [("pay", 500ms)]
+}
+
+test "an old estimate isn't trusted, and a quicker run replaces it" {
   var costs = Costs()
   now = Clock.monotonic()
   costs.learn("pay", 1h, now)
   expect costs.trusted("pay", now + 9999ms) == 1h
   expect costs.trusted("pay", now + 10s) is none
   costs.learn("pay", 5ms, now + 10s)
-  expect costs.trusted("pay", now + 10s) == 5ms
+  expect costs.trusted("pay", now + 10s) == 5ms and costs.expected("pay") == 5ms
 }
 
 test "with too many kinds, the one that ran longest ago is forgotten" {
