@@ -46,6 +46,13 @@ data Crowd {
   time_allowed: Duration = 300ms,
   keeps_journey: Bool = true,  // If not, each call draws its own rank, so calls are shed at random.
   retry_after: Duration? = none,  // how soon a step or a plan that failed is sent again, if it is
+  repeats: Bool = false,  // If so, a shopper starts over as soon as it's done, and never leaves.
+}
+
+// Callers who each keep a worker busy.
+fn repeating(kind: Name, cost_ms: Int, importance: Importance = :critical) -> Crowd {
+  steps = one_call(importance, kind, cost_ms)
+  Crowd { steps, time_allowed: 1h, retry_after: 1ms, repeats: true }
 }
 
 type Shopper { crowd: Int, has_begun: Bool = false, steps_done: Size = 0, work: Duration = 0s }
@@ -186,10 +193,13 @@ fn Shop.end_runs(edit self) {
 
     shopper.steps_done += 1
     crowd = @crowds[shopper.crowd]
-    if shopper.steps_done == crowd.steps.size {
-      @leave(name, has_finished: true)
-    } else {
+    if shopper.steps_done < crowd.steps.size {
       @thinking.push_back((@now + crowd.time_between_steps, name))
+    } else if crowd.repeats {
+      shopper.steps_done = 0
+      @call(name)
+    } else {
+      @leave(name, has_finished: true)
     }
   }
 }
@@ -323,10 +333,14 @@ fn Shop.follow(edit self, crowds: [Crowd], time: Duration) -> List<Outcome> {
   copy @outcomes[first..first + crowds.size]
 }
 
-// Lets these crowds arrive until everyone who's in the shop now has left.
+// Lets these crowds arrive until everyone who's in the shop now has left, but for those who repeat.
 fn Shop.keep_coming(edit self, crowds: [Crowd]) {
   first = @crowds.size
-  while @shoppers.any((_, shopper) => shopper.crowd < first) { _ = @serve(crowds, 100ms) }
+  while @shoppers.any(
+    (_, shopper) => shopper.crowd < first and not @crowds[shopper.crowd].repeats
+  ) {
+    _ = @serve(crowds, 100ms)
+  }
 }
 
 test "with room for everyone, hardly any plan is declined" {
@@ -461,4 +475,43 @@ test "a kind that really turns slow is learned, and tried again after a silence"
   expect shop.shedder.report(shop.now).tally.deadline == 1
   _ = shop.serve([], 11s)
   for _ in 0..3 { expect shop.pay(5, 300ms) }
+}
+
+// 60% of what eight workers can do.
+fn steady_calls() -> Crowd {
+  Crowd { spacing: 1s / 240, steps: one_call(:critical, "bg", 20), time_allowed: 1s }
+}
+
+fn retrying_shoppers() -> Crowd {
+  Crowd { steps: one_call(:normal, "k", 20), time_allowed: 1m, retry_after: 100ms }
+}
+
+test "shoppers who retry get through a rush while four callers keep four workers busy" {
+  var shop = Shop()
+  _ = shop.add(retrying_shoppers(), 1)
+  _ = shop.add(repeating("bg", 20), 4)
+  _ = shop.serve([], 1s)
+  rush = shop.add(retrying_shoppers(), 2000)
+  _ = shop.serve([], 20s)
+  expect shop.outcomes[rush].finished == 2000
+}
+
+test "shoppers who retry get through a rush beside evenly spaced calls" {
+  var shop = Shop()
+  _ = shop.add(retrying_shoppers(), 1)
+  _ = shop.serve([steady_calls()], 1s)
+  rush = shop.add(retrying_shoppers(), 2000)
+  _ = shop.serve([steady_calls()], 25s)
+  expect shop.outcomes[rush].finished == 2000
+}
+
+test "plans that are sent again get through a rush beside evenly spaced calls" {
+  var shop = Shop()
+  _ = shop.add(retrying_shoppers(), 1)
+  _ = shop.serve([steady_calls()], 1s)
+  rush = shop.crowds.size
+  planners = Crowd { ..retrying_shoppers(), spacing: 2ms, gives_plan: true }
+  _ = shop.serve([planners, steady_calls()], 2s)
+  _ = shop.serve([steady_calls()], 10.5s)
+  expect shop.outcomes[rush].finished == 1000
 }
