@@ -76,8 +76,8 @@ pub fn Gate.adjust(edit self, delay: Duration, calls_held: Int, now: MonotonicTi
   claim if delay <= @target and not old @has_missed_deadline { @threshold >= old @threshold }
   claim if delay > @target { @threshold <= old @threshold }
 
-  // It always eases when most of the workers have nothing to do.
-  claim if delay <= @target and 2 * calls_held < @workers {
+  // It always eases when a worker has nothing to do.
+  claim if delay <= @target and calls_held < @workers {
     @threshold > old @threshold or @threshold == rank_count
   }
 

@@ -515,3 +515,23 @@ test "plans that are sent again get through a rush beside evenly spaced calls" {
   _ = shop.serve([steady_calls()], 10.5s)
   expect shop.outcomes[rush].finished == 1000
 }
+
+type Callers = Int where 0 <= it <= 6
+
+test "whatever share steady callers take, a rush is over in twice the time that its work takes" (
+  callers: Callers,
+  pause_ms: PauseMillis,
+  gives_plan: Bool,
+) {
+  var shop = warm_shop()
+  _ = shop.add(repeating("bg", 20), callers)
+  _ = shop.serve([], 1s)
+
+  // This is two seconds of work for the other workers.
+  rush = shop.crowds.size
+  spacing = 5ms / (default_workers - callers)
+  crowd = Crowd { ..retrying_shoppers(), spacing, gives_plan, retry_after: pause_ms * 1ms }
+  _ = shop.serve([crowd], 500ms)
+  _ = shop.serve([], 3.5s + pause_ms * 1ms)
+  expect shop.shoppers.count((_, shopper) => shopper.crowd == rush) == 0
+}

@@ -60,6 +60,7 @@ pub type Shedder {
     if @line.get(ticket) is some(attempt) { attempt.rank < @gate.threshold }
   }
 
+  claim @gate.workers == @settings.workers
   claim @door.limit() <= @gate.threshold
   claim every pub method except [begin] { @declined == old @declined }
   claim every pub method except [tick] { @door.waited == old @door.waited }
@@ -419,8 +420,10 @@ pub fn Shedder.tick(edit self, now: MonotonicTime) -> List<Refusal> {
     if @line.get(ticket) is some(attempt) { not @is_out_of_time(attempt, now) }
   }
 
-  // A server with nothing to do always eases its shedding, whatever it has been sent.
-  claim if (old @gate).is_due(now) and (old @line).size() == 0 and old @ledger.tally.running == 0 {
+  // A server with a worker to spare always eases its shedding, whatever it has been sent.
+  claim if (old @gate).is_due(now)
+      and (old @line).size() == 0
+      and old @ledger.tally.running < @settings.workers {
     @gate.threshold > old @gate.threshold or @gate.threshold == ranks.rank_count
   }
 
