@@ -63,7 +63,7 @@ pub fn Door.adjust(edit self, threshold: Threshold, calls_held: Int, now: Monoto
 
   workers = @gate.workers
   capacity = (now - @gate.adjusted) * workers
-  is_idle = 2 * @promised <= capacity
+  is_idle = @promised < capacity
   @promised = min(max(@promised - capacity, 0s), @gate.target * longest_line * workers)
 
   is_waiting = calls_held == 0 and (@promised > 0s or @limit() < rank_count)

@@ -5,7 +5,7 @@
 // that it crosses, so demand is averaged over many adjustments.
 //
 // Demand can be far too high, since a shed call counts again each time that it's retried. So when
-// the workers are idle, the threshold rises whatever the demand.
+// a worker is idle, the threshold rises whatever the demand.
 import shared_state { Table, Visitor }
 import ./ranks { Rank, rank_count }
 
@@ -37,7 +37,7 @@ pub type Gate {
   capacity: Duration = 0s,  // the work that the workers could have done in the same time
   pub readonly adjusted: MonotonicTime,
   has_missed_deadline: Bool = false,  // whether a call has run out of time in line since then
-  stride: Stride = 1,  // how far the threshold has to rise, if the workers are found idle
+  stride: Stride = 1,  // how far the threshold has to rise, if a worker is found idle
 }
 
 pub fn Gate.new(
@@ -87,7 +87,7 @@ pub fn Gate.adjust(edit self, delay: Duration, calls_held: Int, now: MonotonicTi
   stride = replace(edit @stride, 1)
   if delay > @target {
     @threshold = min(@threshold, fitting)
-  } else if 2 * calls_held < @workers {
+  } else if calls_held < @workers {
     if @threshold < rank_count { @open_for_idle_workers(stride, fitting) }
   } else if @has_missed_deadline {
     // Deadlines that are shorter than the target keep the delay low, however great the overload.
@@ -95,13 +95,16 @@ pub fn Gate.adjust(edit self, delay: Duration, calls_held: Int, now: MonotonicTi
   } else {
     // The first rank that doesn't fit is let in too, or one large journey could idle the workers.
     @threshold = max(@threshold, min(fitting + 1, rank_count))
+
+    // Retries come in waves, so a busy moment doesn't show that the last step was long enough.
+    @stride = stride
   }
 
   @has_missed_deadline = false
   @fade()
 }
 
-// One idle moment may be chance, so the steps start small, and double while the idling lasts.
+// One idle moment may be chance, so the steps start small. They double until calls wait too long.
 fn Gate.open_for_idle_workers(edit self, stride: Stride, fitting: Threshold) {
   @threshold = min(max(@threshold + stride, fitting + 1), rank_count)
   @stride = min(2 * stride, rank_count)

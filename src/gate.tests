@@ -44,7 +44,7 @@ test "the gate opens fully once the overload is over, and forgets it" {
   expect gate.threshold == rank_count and gate.demand.is_empty()
 }
 
-test "idle workers raise the threshold in steps that double, until they're busy again" {
+test "idle workers raise the threshold in steps that double, until calls wait too long" {
   var gate = gate_with_demand(0)
   for rank in 0..rank_count { gate.note_demand(rank, 1h) }
   expect gate.next_threshold(1s) == 0
@@ -56,5 +56,17 @@ test "idle workers raise the threshold in steps that double, until they're busy 
   expect gate.next_threshold(1s) == 7
   expect gate.next_threshold(0s, calls_held: 0) == 8
   for _ in 0..9 { _ = gate.next_threshold(0s, calls_held: 0) }
+  expect gate.threshold == rank_count
+}
+
+test "a busy moment between two idle ones doesn't shorten the steps" {
+  var gate = gate_with_demand(0)
+  for rank in 0..rank_count { gate.note_demand(rank, 1h) }
+  expect gate.next_threshold(1s) == 0
+  for _ in 0..10 {
+    _ = gate.next_threshold(0s, calls_held: 0)
+    _ = gate.next_threshold(0s)
+  }
+
   expect gate.threshold == rank_count
 }
