@@ -63,6 +63,7 @@ data Outcome {
   declined: Int = 0,
   useful: Duration = 0s,
   wasted: Duration = 0s,
+  longest_wait: Duration = 0s,  // of any call that ran
 }
 
 type Shop {
@@ -186,6 +187,8 @@ fn Shop.end_runs(edit self) {
     name = run.attempt.call.id
     edit shopper = @shoppers[name]
     shopper.work += run.attempt.call.cost
+    edit longest_wait = @outcomes[shopper.crowd].longest_wait
+    longest_wait = max(longest_wait, run.started - run.attempt.arrived)
     if run.is_late(@now) {
       @retry_or_leave(name)
       continue
@@ -534,4 +537,35 @@ test "whatever share steady callers take, a rush is over in twice the time that 
   _ = shop.serve([crowd], 500ms)
   _ = shop.serve([], 3.5s + pause_ms * 1ms)
   expect shop.shoppers.count((_, shopper) => shopper.crowd == rush) == 0
+}
+
+// A fresh shop, in which this many workers run one export after another.
+fn shop_with_exports(
+  count: Int,
+  cost_ms: Int = 600_000,
+  importance: Importance = :critical,
+) -> Shop {
+  var shop = Shop()
+  _ = shop.add(repeating("export", cost_ms, importance), count)
+  shop.start_runs()
+  shop
+}
+
+fn patient_calls(per_second: Int) -> Crowd {
+  Crowd { spacing: 1s / per_second, steps: one_call(:normal, "k", 20), time_allowed: 1m }
+}
+
+test "while slow calls hold six workers, what the other two can't do is shed early" {
+  var shop = shop_with_exports(6), total_delay = 0s
+  _ = shop.serve([patient_calls(300)], 5s)
+  for _ in 0..25 {
+    total_delay += shop.shedder.report(shop.now).delay
+    _ = shop.serve([patient_calls(300)], 1s)
+  }
+
+  shop.keep_coming([])
+  tally = shop.shedder.report(shop.now).tally
+  expect tally.done >= 2600 and tally.deadline == 0 and tally.late == 0
+  expect total_delay / 25 < 250ms
+  expect shop.outcomes.all(outcome => outcome.longest_wait <= 2s)
 }
