@@ -569,3 +569,23 @@ test "while slow calls hold six workers, what the other two can't do is shed ear
   expect total_delay / 25 < 250ms
   expect shop.outcomes.all(outcome => outcome.longest_wait <= 2s)
 }
+
+type Held = Int where 1 <= it <= default_workers
+type SlowSeconds = Int where 1 <= it <= 3600
+type Overload = Int where 2 <= it <= 5
+
+test "however many workers are held, and by whatever calls, the line never grows old" (
+  held: Held,
+  seconds: SlowSeconds,
+  importance: Importance,
+  overload: Overload,
+) {
+  var shop = shop_with_exports(held, seconds * 1000, importance)
+  crowd = patient_calls(overload * 50 * max(default_workers - held, 1))
+  for _ in 0..60 {
+    _ = shop.serve([crowd], 100ms)
+    expect shop.shedder.report(shop.now).delay < 1s
+  }
+
+  expect shop.outcomes.all(outcome => outcome.longest_wait <= 2s)
+}
