@@ -69,9 +69,9 @@ pub fn Door.adjust(edit self, threshold: Threshold, calls_held: Int, now: Monoto
   is_waiting = calls_held == 0 and (@promised > 0s or @limit() < rank_count)
   @waited = if is_waiting { @waited + 1 } else { 0 }
   if is_idle or @waited >= patience {
-    @gate.adjust(delay: 0s, calls_held: 0, now)
+    @gate.adjust(delay: 0s, calls_held: 0, workers, now)
   } else {
-    @gate.adjust(delay: @promised / workers / slack, calls_held: workers, now)
+    @gate.adjust(delay: @promised / workers / slack, calls_held: workers, workers, now)
   }
 
   @close_to(threshold)

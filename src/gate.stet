@@ -34,7 +34,7 @@ pub type Gate {
   pub readonly workers: WorkerCount,
   memory: Memory,
   demand: Table<Rank, Duration> = Table(),  // the work recently offered, whether or not it was shed
-  capacity: Duration = 0s,  // the work that the workers could have done in the same time
+  capacity: Duration = 0s,  // the work that the free workers could have done in the same time
   pub readonly adjusted: MonotonicTime,
   has_missed_deadline: Bool = false,  // whether a call has run out of time in line since then
   stride: Stride = 1,  // how far the threshold has to rise, if a worker is found idle
@@ -70,8 +70,15 @@ pub fn Gate.close_to(edit self, limit: Threshold) { @threshold = min(@threshold,
 
 pub fn Gate.is_due(self, now: MonotonicTime) -> Bool { now - @adjusted >= @target }
 
-// `calls_held` is how many calls are running or in line.
-pub fn Gate.adjust(edit self, delay: Duration, calls_held: Int, now: MonotonicTime) {
+// `calls_held` is how many calls are running or in line. `free_workers` is how many workers aren't
+// held by a slow run, and only their time is capacity.
+pub fn Gate.adjust(
+  edit self,
+  delay: Duration,
+  calls_held: Int,
+  free_workers: Size,
+  now: MonotonicTime,
+) {
   // Shedding never grows while calls are served promptly, and never eases while they aren't.
   claim if delay <= @target and not old @has_missed_deadline { @threshold >= old @threshold }
   claim if delay > @target { @threshold <= old @threshold }
@@ -81,7 +88,7 @@ pub fn Gate.adjust(edit self, delay: Duration, calls_held: Int, now: MonotonicTi
     @threshold > old @threshold or @threshold == rank_count
   }
 
-  @capacity += (now - @adjusted) * @workers
+  @capacity += (now - @adjusted) * free_workers
   @adjusted = now
   fitting = @ranks_within(@budget(delay))
   stride = replace(edit @stride, 1)

@@ -7,7 +7,7 @@ fn gate_with_demand(ranks: Rank) -> Gate {
 }
 
 fn Gate.next_threshold(edit self, delay: Duration, calls_held: Int = 1) -> Threshold {
-  @adjust(delay, calls_held, @adjusted + 100ms)
+  @adjust(delay, calls_held, free_workers: 1, @adjusted + 100ms)
   @threshold
 }
 

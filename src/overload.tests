@@ -570,22 +570,37 @@ test "while slow calls hold six workers, what the other two can't do is shed ear
   expect shop.outcomes.all(outcome => outcome.longest_wait <= 2s)
 }
 
-type Held = Int where 1 <= it <= default_workers
+type Held = Int where 1 <= it < default_workers
 type SlowSeconds = Int where 1 <= it <= 3600
 type Overload = Int where 2 <= it <= 5
 
-test "however many workers are held, and by whatever calls, the line never grows old" (
+test "however few workers are free, and whatever holds the rest, the line never grows old" (
   held: Held,
   seconds: SlowSeconds,
   importance: Importance,
   overload: Overload,
 ) {
   var shop = shop_with_exports(held, seconds * 1000, importance)
-  crowd = patient_calls(overload * 50 * max(default_workers - held, 1))
+  crowd = patient_calls(overload * 50 * (default_workers - held))
   for _ in 0..60 {
     _ = shop.serve([crowd], 100ms)
     expect shop.shedder.report(shop.now).delay < 1s
   }
 
   expect shop.outcomes.all(outcome => outcome.longest_wait <= 2s)
+}
+
+test "when every worker is held, a few calls outwait a short stall, and none waits for long" {
+  var shop = each(Shop(), warm_shop())
+  shop.keep_coming([])
+  _ = shop.add(repeating("export", 600_000), default_workers)
+  early = shop.add(Crowd { steps: one_call(:normal, "k", 20), time_allowed: 1m }, 3)
+  _ = shop.serve([], 1s)
+  expect shop.outcomes[early].abandoned == 0
+
+  crowd = patient_calls(each(1, 300))
+  for _ in 0..200 {
+    _ = shop.serve([crowd], 100ms)
+    expect shop.shedder.report(shop.now).delay < 5s
+  }
 }

@@ -1,5 +1,5 @@
 // Decides what runs and when. It never waits or reads a clock, so a test can drive it directly.
-import shared_state { Visitor }
+import shared_state { Table, Visitor }
 import ./calls { Attempt, Call, ClientId, Name, Refusal, Run, Ticket, times_refused }
 import ./costs { Costs }
 import ./door { Door }
@@ -21,6 +21,10 @@ pub data Settings {
   journey_timeout: Duration = 30s,
 }
 
+// A run that has lasted this long is slow. There's no knowing when it will end, so until it does,
+// its worker is left out of the capacity.
+fn Settings.slow_after(self) -> Duration { 4 * @target_delay }
+
 pub data Report {
   threshold: Threshold,
   delay: Duration,
@@ -38,6 +42,7 @@ pub type Shedder {
   gate: Gate,
   door: Door,
   line: Line = Line(),
+  running_since: Table<Ticket, MonotonicTime> = Table(),
   pub readonly costs: Costs = Costs(),
   ledger: Ledger,
   next_ticket: Ticket = 0,
@@ -205,6 +210,7 @@ pub fn Shedder.visit_tables(edit self, edit visitor: Visitor) {
   @gate.visit_tables(edit visitor)
   @door.visit_tables(edit visitor)
   @line.visit_tables(edit visitor)
+  @running_since.visit(edit visitor)
   @costs.visit_tables(edit visitor)
   @ledger.visit_tables(edit visitor)
 }
@@ -370,7 +376,11 @@ pub fn Shedder.start_next(edit self, now: MonotonicTime) -> (Run?, List<Refusal>
     invariant every refusal in refusals { @may_refuse(refusal, now) }
     invariant @accounts_for(refusals, old self)
 
-    if has_time(attempt, @costs, now) { return (@ledger.start(attempt, now), refusals) }
+    if has_time(attempt, @costs, now) {
+      @running_since.put(attempt.ticket, now)
+      return (@ledger.start(attempt, now), refusals)
+    }
+
     @gate.note_missed_deadline()
     refusals.push(@ledger.refuse(attempt, :deadline, now))
   }
@@ -406,6 +416,7 @@ pub fn Shedder.complete(edit self, run: Run, now: MonotonicTime) {
     @ledger.journeys.has_ticked_off(run.attempt.call, old @ledger.journeys)
   }
 
+  @running_since.remove(run.attempt.ticket)
   @costs.learn(run.attempt.call.kind, now - run.started, now)
   @ledger.complete(run, now)
 }
@@ -443,12 +454,20 @@ pub fn Shedder.tick(edit self, now: MonotonicTime) -> List<Refusal> {
   refusals = @ledger.refuse_all(out_of_time, :deadline, now)
   if not @gate.is_due(now) { return refusals }
 
-  backlog = @line.work_by_rank(attempt => @costs.expected(attempt.call.kind))
+  // If the first calls hold every worker, no cost is ever learned. The line must still be shed.
+  backlog = @line.work_by_rank(attempt => max(@costs.expected(attempt.call.kind), 1ms))
   for rank, work in backlog { @gate.note_backlog(rank, work) }
   calls_held = @calls_held()
-  @gate.adjust(@line.delay(now), calls_held, now)
+  free_workers = @free_workers(now)
+  @gate.adjust(@line.delay(now), calls_held, free_workers, now)
   @door.adjust(@gate.threshold, calls_held, now)
   refusals + shed_waiting(edit @line, edit @ledger, @gate, now)
+}
+
+// How many workers aren't held by a slow run. They may be busy with quick ones.
+fn Shedder.free_workers(self, now: MonotonicTime) -> Size {
+  slow_runs = @running_since.count((_, started) => now - started >= @settings.slow_after())
+  max(@settings.workers - slow_runs, 0)
 }
 
 // The threshold applies to the line too, or a burst's worst calls would use up the capacity that
