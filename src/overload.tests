@@ -604,3 +604,22 @@ test "when every worker is held, a few calls outwait a short stall, and none wai
     expect shop.shedder.report(shop.now).delay < 5s
   }
 }
+
+fn planned_checkouts(per_second: Int) -> Crowd {
+  Crowd { spacing: 1s / per_second, steps: exact_checkout(), gives_plan: true }
+}
+
+// Sends three times the checkouts that the free workers can do.
+fn Shop.check_plans_finish(edit self, free_workers: Int, time: Duration) {
+  crowd = @crowds.size
+  _ = @serve([planned_checkouts(60 * free_workers)], time)
+  @keep_coming([])
+  expect @outcomes[crowd].useful >= time * free_workers * 75 / 100
+  expect @outcomes[crowd].wasted <= time * free_workers * 10 / 100
+}
+
+test "while slow calls hold some workers, the others' time goes to plans that finish" {
+  held = each(4, 1)
+  var shop = shop_with_exports(held)
+  shop.check_plans_finish(default_workers - held, 30s)
+}
