@@ -623,3 +623,16 @@ test "while slow calls hold some workers, the others' time goes to plans that fi
   var shop = shop_with_exports(held)
   shop.check_plans_finish(default_workers - held, 30s)
 }
+
+type SomeHeld = Int where 1 <= it <= 6
+
+test "whenever workers come to be held, and by whatever calls, the plans that are begun finish" (
+  held: SomeHeld,
+  importance: Importance,
+  is_warm: Bool,
+) {
+  var shop = if is_warm { warm_shop() } else { Shop() }
+  _ = shop.add(repeating("export", 3_000_000, importance), held)
+  _ = shop.serve([], 100ms)
+  shop.check_plans_finish(default_workers - held, 20s)
+}
