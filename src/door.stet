@@ -53,25 +53,33 @@ pub fn Door.release(edit self, work: Duration) { @promised = max(@promised - pad
 fn padded(work: Duration) -> Duration { work * 100 / percent_to_fill }
 
 // Call this whenever the threshold has been adjusted. `calls_held` is how many real calls are
-// running or in line.
-pub fn Door.adjust(edit self, threshold: Threshold, calls_held: Int, now: MonotonicTime) {
+// running or in line, and `free_workers` is how many workers aren't held by a slow run.
+pub fn Door.adjust(
+  edit self,
+  threshold: Threshold,
+  calls_held: Int,
+  free_workers: Size,
+  now: MonotonicTime,
+) {
   claim @limit() <= threshold
 
   // Whatever plans are sent, a server that has no calls waits only so long before it eases.
   claim if calls_held == 0 and (old self).limit() < rank_count { @waited == old @waited + 1 }
   claim if @waited >= patience { @limit() > (old self).limit() or @limit() == threshold }
 
-  workers = @gate.workers
-  capacity = (now - @gate.adjusted) * workers
+  capacity = (now - @gate.adjusted) * free_workers
   is_idle = @promised < capacity
+
+  // If every worker is held, the line is for the first that comes free.
+  workers = max(free_workers, 1)
   @promised = min(max(@promised - capacity, 0s), @gate.target * longest_line * workers)
 
   is_waiting = calls_held == 0 and (@promised > 0s or @limit() < rank_count)
   @waited = if is_waiting { @waited + 1 } else { 0 }
   if is_idle or @waited >= patience {
-    @gate.adjust(delay: 0s, calls_held: 0, workers, now)
+    @gate.adjust(delay: 0s, calls_held: 0, free_workers, now)
   } else {
-    @gate.adjust(delay: @promised / workers / slack, calls_held: workers, workers, now)
+    @gate.adjust(delay: @promised / workers / slack, calls_held: @gate.workers, free_workers, now)
   }
 
   @close_to(threshold)

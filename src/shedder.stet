@@ -460,7 +460,7 @@ pub fn Shedder.tick(edit self, now: MonotonicTime) -> List<Refusal> {
   calls_held = @calls_held()
   free_workers = @free_workers(now)
   @gate.adjust(@line.delay(now), calls_held, free_workers, now)
-  @door.adjust(@gate.threshold, calls_held, now)
+  @door.adjust(@gate.threshold, calls_held, free_workers, now)
   refusals + shed_waiting(edit @line, edit @ledger, @gate, now)
 }
 
