@@ -636,3 +636,14 @@ test "whenever workers come to be held, and by whatever calls, the plans that ar
   _ = shop.serve([], 100ms)
   shop.check_plans_finish(default_workers - held, 20s)
 }
+
+test "one caller who repeats a slow call doesn't shut the door" {
+  var shop = shop_with_exports(1, 5000)
+  outcome = shop.follow([planned_checkouts(40)], 40s)[0]
+  expect outcome.finished * 100 >= 1600 * 99
+}
+
+test "while four callers repeat a slow call, the other workers' time goes to plans that finish" {
+  var shop = shop_with_exports(4, 5000)
+  shop.check_plans_finish(4, 30s)
+}
