@@ -647,3 +647,22 @@ test "while four callers repeat a slow call, the other workers' time goes to pla
   var shop = shop_with_exports(4, 5000)
   shop.check_plans_finish(4, 30s)
 }
+
+type FewHeld = Int where 1 <= it <= 4
+type ExportMillis = Int where 100 <= it <= 6000
+
+test "slow calls, in plans or not, get no plan declined that the other workers have room for" (
+  held: FewHeld,
+  cost_ms: ExportMillis,
+  importance: Importance,
+  gives_plan: Bool,
+) {
+  var shop = Shop()
+  exporters = Crowd { steps: one_call(importance, "export", cost_ms), gives_plan, time_allowed: 1m }
+  for _ in 0..3 {
+    _ = shop.add(exporters, held)
+    _ = shop.serve([planned_checkouts(5 * (default_workers - held))], cost_ms * 1ms + 100ms)
+  }
+
+  expect shop.outcomes.all(outcome => outcome.declined == 0 and outcome.abandoned == 0)
+}
