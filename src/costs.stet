@@ -1,7 +1,8 @@
 // Learns what each kind of call typically costs, from the time that its runs took.
 //
 // A call is refused by its kind's median, which a rare slow run can't move. Demand is a sum, so it
-// goes by an average.
+// goes by an average. A slow run is only demand until it counts as slow, since from then on its
+// worker is left out of the capacity.
 import shared_state { KeyQueue, Table, Visitor }
 import ./calls { Name }
 
@@ -37,7 +38,7 @@ type Estimate {
 
 fn Estimate.is_trusted(self, now: MonotonicTime) -> Bool { now - @measured < trusted_for }
 
-fn Estimate.add(edit self, took: Duration, now: MonotonicTime) {
+fn Estimate.add(edit self, took: Duration, slow_after: Duration, now: MonotonicTime) {
   if not @is_trusted(now) {
     for edit run in @runs { run = min(run, took) }
     @average.value = min(@average.value, took)
@@ -46,17 +47,18 @@ fn Estimate.add(edit self, took: Duration, now: MonotonicTime) {
   if @runs.size == runs_kept { _ = @runs.remove(0) }
   @runs.push(took)
   @typical = median(@runs)
-  @average.add(took)
+  @average.add(min(took, slow_after))
   @measured = now
 }
 
 pub type Costs {
+  slow_after: Duration,
   estimates: Table<Name, Estimate> = Table(),
   oldest_first: KeyQueue<Name> = KeyQueue(),
   all_kinds: Average = Average {},
 }
 
-pub fn Costs.new() -> Costs { Costs {} }
+pub fn Costs.new(slow_after: Duration) -> Costs { Costs { slow_after } }
 
 pub fn Costs.visit_tables(edit self, edit visitor: Visitor) {
   @estimates.visit(edit visitor)
@@ -64,8 +66,8 @@ pub fn Costs.visit_tables(edit self, edit visitor: Visitor) {
 }
 
 pub fn Costs.learn(edit self, kind: Name, took: Duration, now: MonotonicTime) {
-  @estimates.get_or_insert(kind, Estimate { measured: now }).add(took, now)
-  @all_kinds.add(took)
+  @estimates.get_or_insert(kind, Estimate { measured: now }).add(took, @slow_after, now)
+  @all_kinds.add(min(took, @slow_after))
 
   @oldest_first.remove(kind)
   @oldest_first.push_back(kind)
@@ -80,9 +82,15 @@ pub fn Costs.trusted(self, kind: Name, now: MonotonicTime) -> Duration? {
   if estimate.is_trusted(now) { estimate.typical } else { none }
 }
 
-// The best guess at a call's cost. A kind that hasn't run is taken to be like the others.
+// The best guess at a call's demand. A kind that hasn't run is taken to be like the others.
 pub fn Costs.expected(self, kind: Name) -> Duration {
   @estimates.get(kind)?.average.value else @all_kinds.value
+}
+
+// How long a call of this kind typically goes on running once it counts as slow.
+pub fn Costs.slow_part(self, kind: Name) -> Duration {
+  estimate = @estimates.get(kind) else return 0s
+  max(estimate.typical - @slow_after, 0s)
 }
 
 // Every kind with its typical cost, in order of name.

@@ -1,5 +1,5 @@
 test "each kind's estimate comes from its own runs" {
-  var costs = Costs()
+  var costs = Costs(slow_after: 200ms)
   now = Clock.monotonic()
   for took in [10ms, 30ms, 20ms] { costs.learn("search", took, now) }
   costs.learn("pay", 100ms, now)
@@ -9,7 +9,7 @@ test "each kind's estimate comes from its own runs" {
 }
 
 test "an estimate follows a lasting change, and is only nudged by one odd run" {
-  var costs = Costs()
+  var costs = Costs(slow_after: 200ms)
   now = Clock.monotonic()
   for _ in 0..100 { costs.learn("pay", 10ms, now) }
   costs.learn("pay", 90ms, now)
@@ -19,7 +19,7 @@ test "an estimate follows a lasting change, and is only nudged by one odd run" {
 }
 
 test "a kind has turned slow once 9 of its last 16 runs were" {
-  var costs = Costs()
+  var costs = Costs(slow_after: 200ms)
   now = Clock.monotonic()
   for _ in 0..100 { costs.learn("pay", 5ms, now) }
   for _ in 0..8 { costs.learn("pay", 500ms, now) }
@@ -29,7 +29,7 @@ test "a kind has turned slow once 9 of its last 16 runs were" {
 }
 
 test "an old estimate isn't trusted, and a quicker run replaces it" {
-  var costs = Costs()
+  var costs = Costs(slow_after: 200ms)
   now = Clock.monotonic()
   costs.learn("pay", 1h, now)
   expect costs.trusted("pay", now + 9999ms) == 1h
@@ -39,7 +39,7 @@ test "an old estimate isn't trusted, and a quicker run replaces it" {
 }
 
 test "with too many kinds, the one that ran longest ago is forgotten" {
-  var costs = Costs()
+  var costs = Costs(slow_after: 200ms)
   now = Clock.monotonic()
   for n in 0..max_kinds { costs.learn("kind-{n}", 1ms, now) }
   costs.learn("kind-0", 1ms, now)
@@ -60,7 +60,7 @@ test "wherever lone slow runs come, a call that has time for a quick run is neve
   quick_ms: QuickMillis,
   rounds: List<Round>,
 ) {
-  var costs = Costs(), now = Clock.monotonic()
+  var costs = Costs(slow_after: 200ms), now = Clock.monotonic()
   for round in rounds {
     now += round.pauses[0] * 1s
     for _ in 0..round.quick_runs {

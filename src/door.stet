@@ -6,7 +6,11 @@
 //
 // A declined plan counts as demand each time that it's sent, but never joins the line. So repeats
 // leave the imaginary workers idle, and then the gate opens whatever the demand.
-import shared_state { Visitor }
+//
+// A slow step can only use one worker, however long it is. So just its start joins the line, and
+// for the rest of its time, its plan holds one of the imaginary workers.
+import shared_state { Table, Visitor }
+import ./calls { Name }
 import ./gate { Gate, TargetDelay, Threshold, WorkerCount }
 import ./ranks { Rank, rank_count }
 
@@ -21,9 +25,13 @@ const longest_line = 32
 // After this many adjustments with no real call, the promised work is taken not to be coming.
 pub const patience = 64
 
+// The time for which a plan's slow steps hold an imaginary worker.
+type Hold { from: MonotonicTime, until: MonotonicTime }
+
 pub type Door {
   gate: Gate,
-  promised: Duration = 0s,  // the work in the imaginary line
+  promised: Duration = 0s,             // the work in the imaginary line
+  holds: Table<Name, Hold> = Table(),  // by journey, and at most one for each worker
 
   // How many adjustments in a row have found no real call, while plans were expected or declined.
   pub readonly waited: Size = 0,
@@ -33,7 +41,10 @@ pub fn Door.new(workers: WorkerCount, target: TargetDelay, now: MonotonicTime) -
   Door { gate: Gate(workers, target, now, memory) }
 }
 
-pub fn Door.visit_tables(edit self, edit visitor: Visitor) { @gate.visit_tables(edit visitor) }
+pub fn Door.visit_tables(edit self, edit visitor: Visitor) {
+  @gate.visit_tables(edit visitor)
+  @holds.visit(edit visitor)
+}
 
 // Plans whose ranks are below this are begun.
 pub fn Door.limit(self) -> Threshold { @gate.threshold }
@@ -49,6 +60,15 @@ pub fn Door.note_demand(edit self, rank: Rank, work: Duration) {
 
 // Takes back work that was promised, and won't be sent.
 pub fn Door.release(edit self, work: Duration) { @promised = max(@promised - padded(work), 0s) }
+
+pub fn Door.hold_worker(edit self, journey: Name, from: MonotonicTime, time: Duration) {
+  if @holds.size() < @gate.workers { @holds.put(journey, Hold { from, until: from + time }) }
+}
+
+// Frees each imaginary worker whose time is up, or whose journey has ended.
+pub fn Door.release_workers(edit self, now: MonotonicTime, is_open: pure fn(Name) -> Bool) {
+  @holds.retain((journey, hold) => now < hold.until and is_open(journey))
+}
 
 fn padded(work: Duration) -> Duration { work * 100 / percent_to_fill }
 
@@ -67,19 +87,21 @@ pub fn Door.adjust(
   claim if calls_held == 0 and (old self).limit() < rank_count { @waited == old @waited + 1 }
   claim if @waited >= patience { @limit() > (old self).limit() or @limit() == threshold }
 
-  capacity = (now - @gate.adjusted) * free_workers
+  // The two counts overlap, once a plan's slow step is running.
+  free = min(free_workers, @gate.workers - @holds.count((_, hold) => hold.from <= now))
+  capacity = (now - @gate.adjusted) * free
   is_idle = @promised < capacity
 
   // If every worker is held, the line is for the first that comes free.
-  workers = max(free_workers, 1)
+  workers = max(free, 1)
   @promised = min(max(@promised - capacity, 0s), @gate.target * longest_line * workers)
 
   is_waiting = calls_held == 0 and (@promised > 0s or @limit() < rank_count)
   @waited = if is_waiting { @waited + 1 } else { 0 }
   if is_idle or @waited >= patience {
-    @gate.adjust(delay: 0s, calls_held: 0, free_workers, now)
+    @gate.adjust(delay: 0s, calls_held: 0, free, now)
   } else {
-    @gate.adjust(delay: @promised / workers / slack, calls_held: @gate.workers, free_workers, now)
+    @gate.adjust(delay: @promised / workers / slack, calls_held: @gate.workers, free, now)
   }
 
   @close_to(threshold)

@@ -666,3 +666,15 @@ test "slow calls, in plans or not, get no plan declined that the other workers h
 
   expect shop.outcomes.all(outcome => outcome.declined == 0 and outcome.abandoned == 0)
 }
+
+test "under overload, the capacity goes to plans that finish, though each has a slow step" {
+  var shop = Shop(), steps = exact_checkout()
+  pay_ms = each(300, 1000)
+  steps[3] = one_call(:critical, "pay", pay_ms)[0]
+  spacing = pay_ms * 1ms / (3 * default_workers)
+  crowd = Crowd { spacing, steps, gives_plan: true, time_allowed: 3s }
+  _ = shop.serve([crowd], 5s)
+  outcome = shop.follow([crowd], 30s)[0]
+  expect percent_of_capacity(outcome.useful, 30s) >= 75
+  expect percent_of_capacity(outcome.wasted, 30s) <= 5
+}

@@ -43,7 +43,7 @@ pub type Shedder {
   door: Door,
   line: Line = Line(),
   running_since: Table<Ticket, MonotonicTime> = Table(),
-  pub readonly costs: Costs = Costs(),
+  pub readonly costs: Costs,
   ledger: Ledger,
   next_ticket: Ticket = 0,
   declined: Int = 0,
@@ -202,6 +202,7 @@ pub fn Shedder.new(settings: Settings, now: MonotonicTime) -> Shedder {
     settings,
     gate: Gate(settings.workers, settings.target_delay, now),
     door: Door(settings.workers, settings.target_delay, now),
+    costs: Costs(settings.slow_after()),
     ledger: Ledger(settings.journey_timeout),
   }
 }
@@ -246,12 +247,15 @@ pub fn Shedder.begin(edit self, journey: Name, take plan: Plan, now: MonotonicTi
 
   rank = plans.rank_of(@settings.seed, journey, plan)
   @has_weighed_plan = true
-  @door.note_demand(rank, cost_of(plan, @costs))
+  work = cost_of(plan, @costs)
+  @door.note_demand(rank, work)
   if not @door.admits(rank) {
     @declined += 1
     return :declined(rank, @door.limit())
   }
 
+  slow_part = slow_part_of(plan, @costs)
+  if slow_part > 0s { @door.hold_worker(journey, from: now + work, slow_part) }
   @ledger.begin(journey, plan, @next_ticket, now)
   :begun
 }
@@ -259,6 +263,12 @@ pub fn Shedder.begin(edit self, journey: Name, take plan: Plan, now: MonotonicTi
 fn cost_of(steps: [Step], costs: Costs) -> Duration {
   var total = 0s
   for step in steps { total += costs.expected(step.kind) }
+  total
+}
+
+fn slow_part_of(steps: [Step], costs: Costs) -> Duration {
+  var total = 0s
+  for step in steps { total += costs.slow_part(step.kind) }
   total
 }
 
@@ -460,6 +470,7 @@ pub fn Shedder.tick(edit self, now: MonotonicTime) -> List<Refusal> {
   calls_held = @calls_held()
   free_workers = @free_workers(now)
   @gate.adjust(@line.delay(now), calls_held, free_workers, now)
+  @door.release_workers(now, journey => @ledger.journeys.is_open(journey))
   @door.adjust(@gate.threshold, calls_held, free_workers, now)
   refusals + shed_waiting(edit @line, edit @ledger, @gate, now)
 }

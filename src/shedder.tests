@@ -167,3 +167,28 @@ test "a call that's called off isn't a missed deadline, even if it has run out o
   expect shedder.tick(now + 50ms) == []
   expect shedder.report(now + 50ms).threshold == 1024
 }
+
+// Sends a plan of 10 ms before each of these adjustments, and returns the door after the last.
+fn Shedder.door_after(edit self, adjustments: Int, from: MonotonicTime) -> Threshold {
+  for n in 1..=adjustments {
+    _ = @begin("quick-{n}-of-{adjustments}", plan_of([:low]), from + n * 50ms)
+    _ = @tick(from + n * 50ms)
+  }
+
+  @door.limit()
+}
+
+test "a plan with a slow step holds a worker at the door, until its journey ends" {
+  now = Clock.monotonic()
+  (is_abandoned, journey_timeout, is_held) =
+    each((false, 1h, true), (true, 1h, false), (false, 1s, false))
+  var shedder = Shedder(Settings { journey_timeout }, now)
+  shedder.costs.learn("k", 10ms, now)
+  shedder.costs.learn("export", 1h, now)
+  expect shedder.begin("j", [plans.Step { importance: :low, kind: "export" }], now) == :begun
+  if is_abandoned { _ = shedder.end_journey("j", :abandoned, now) }
+  expect (shedder.door_after(40, from: now) < 1024) == is_held
+
+  // An idle server stops believing it.
+  expect shedder.door_after(50, from: now + 2s) == 1024
+}
