@@ -678,3 +678,20 @@ test "under overload, the capacity goes to plans that finish, though each has a 
   expect percent_of_capacity(outcome.useful, 30s) >= 75
   expect percent_of_capacity(outcome.wasted, 30s) <= 5
 }
+
+type QuickRuns = Int where 0 <= it <= 20
+type SlowMillis = Int where 50 <= it <= 12_000
+
+test "one slow run doesn't get a later burst of its kind shed" (
+  slow_ms: SlowMillis,
+  quick_runs_since: QuickRuns,
+) {
+  var shop = Shop()
+  for _ in 0..400 { expect shop.pay(5, 300ms) }
+  expect shop.pay(slow_ms, 1m)
+  for _ in 0..quick_runs_since { expect shop.pay(5, 300ms) }
+
+  burst = shop.add(Crowd { steps: one_call(:critical, "pay", 5), time_allowed: 1s }, 400)
+  shop.keep_coming([])
+  expect shop.outcomes[burst].finished == 400
+}
