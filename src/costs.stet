@@ -7,19 +7,19 @@ import shared_state { KeyQueue, Table, Visitor }
 import ./calls { Name }
 
 const max_kinds = 1000
-const samples_averaged = 8
 const runs_kept = 16
+const usual_spread = 4  // A usual run takes up to this many times the median.
 
 // An estimate that's too high gets its calls refused, and then no run would ever correct it. So one
 // that's this old no longer refuses anything, and comes down to the next run if that's quicker.
 const trusted_for = 10s
 
-// The plain mean of the first few samples, and a moving average after that.
-type Average { value: Duration = 0s, samples: Size = 0 }
+// The plain mean of the first `span` samples, and a moving average after that.
+type Average { span: Size, value: Duration = 0s, samples: Size = 0 }
 
 fn Average.add(edit self, sample: Duration) {
-  @samples = min(@samples + 1, samples_averaged)
-  @value += (sample - @value) / @samples
+  @samples = min(@samples + 1, @span)
+  @value = (@value * (@samples - 1) + sample) / @samples
 }
 
 // Of two in the middle, it takes the shorter.
@@ -32,8 +32,12 @@ fn median(runs: [Duration]) -> Duration {
 type Estimate {
   runs: List<Duration> = [],  // the latest ones, oldest first
   typical: Duration = 0s,     // their median
-  average: Average = Average {},
   measured: MonotonicTime,
+
+  // The average is in two parts. What a run takes beyond a usual one is spread over many more runs,
+  // so that one of them doesn't make the next burst look several times its size.
+  usual: Average = Average { span: 8 },
+  excess: Average = Average { span: 128 },
 }
 
 fn Estimate.is_trusted(self, now: MonotonicTime) -> Bool { now - @measured < trusted_for }
@@ -41,21 +45,28 @@ fn Estimate.is_trusted(self, now: MonotonicTime) -> Bool { now - @measured < tru
 fn Estimate.add(edit self, took: Duration, slow_after: Duration, now: MonotonicTime) {
   if not @is_trusted(now) {
     for edit run in @runs { run = min(run, took) }
-    @average.value = min(@average.value, took)
+    @usual.value = min(@usual.value, took)
+    @excess.value = 0s
   }
 
   if @runs.size == runs_kept { _ = @runs.remove(0) }
   @runs.push(took)
   @typical = median(@runs)
-  @average.add(min(took, slow_after))
   @measured = now
+
+  demand = min(took, slow_after)
+  usual = min(demand, usual_spread * @typical)
+  @usual.add(usual)
+  @excess.add(demand - usual)
 }
+
+fn Estimate.average(self) -> Duration { @usual.value + @excess.value }
 
 pub type Costs {
   slow_after: Duration,
   estimates: Table<Name, Estimate> = Table(),
   oldest_first: KeyQueue<Name> = KeyQueue(),
-  all_kinds: Average = Average {},
+  all_kinds: Average = Average { span: 8 },
 }
 
 pub fn Costs.new(slow_after: Duration) -> Costs { Costs { slow_after } }
@@ -84,7 +95,7 @@ pub fn Costs.trusted(self, kind: Name, now: MonotonicTime) -> Duration? {
 
 // The best guess at a call's demand. A kind that hasn't run is taken to be like the others.
 pub fn Costs.expected(self, kind: Name) -> Duration {
-  @estimates.get(kind)?.average.value else @all_kinds.value
+  @estimates.get(kind)?.average() else @all_kinds.value
 }
 
 // How long a call of this kind typically goes on running once it counts as slow.

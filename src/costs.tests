@@ -13,9 +13,13 @@ test "an estimate follows a lasting change, and is only nudged by one odd run" {
   now = Clock.monotonic()
   for _ in 0..100 { costs.learn("pay", 10ms, now) }
   costs.learn("pay", 90ms, now)
-  expect costs.trusted("pay", now) == 10ms and costs.expected("pay") == 20ms
+  expect costs.trusted("pay", now) == 10ms and 14ms <= costs.expected("pay") <= 15ms
   for _ in 0..40 { costs.learn("pay", 90ms, now) }
-  expect costs.trusted("pay", now) == 90ms and 89ms <= costs.expected("pay") <= 90ms
+  expect costs.trusted("pay", now) == 90ms and 89ms <= costs.expected("pay") <= 93ms
+
+  // The first runs after the change looked odd, and their excess fades slowly.
+  for _ in 0..500 { costs.learn("pay", 90ms, now) }
+  expect 89ms <= costs.expected("pay") <= 90ms
 }
 
 test "a kind has turned slow once 9 of its last 16 runs were" {
