@@ -1,14 +1,14 @@
 // Learns what each kind of call typically costs, from the time that its runs took.
 //
-// A call is refused by its kind's median, which a rare slow run can't move. Demand is a sum, so it
-// goes by an average. A slow run is only demand until it counts as slow, since from then on its
-// worker is left out of the capacity.
+// A call is refused by its kind's typical cost, which ignores rare runs. Demand is a sum, so it
+// goes by an average of them all. A slow run is only demand until it counts as slow, since from
+// then on its worker is left out of the capacity.
 import shared_state { KeyQueue, Table, Visitor }
 import ./calls { Name }
 
 const max_kinds = 1000
 const runs_kept = 16
-const usual_spread = 4  // A usual run takes up to this many times the median.
+const usual_spread = 4  // A usual run takes up to this many times the typical cost.
 
 // An estimate that's too high gets its calls refused, and then no run would ever correct it. So one
 // that's this old no longer refuses anything, and comes down to the next run if that's quicker.
@@ -22,16 +22,23 @@ fn Average.add(edit self, sample: Duration) {
   @value = (@value * (@samples - 1) + sample) / @samples
 }
 
-// Of two in the middle, it takes the shorter.
-fn median(runs: [Duration]) -> Duration {
+// The median or the mean, whichever is less. A rare slow run can't move the median, and a chance
+// majority of longer ones doesn't move the mean far.
+fn typical_of(runs: [Duration]) -> Duration {
   require not runs.is_empty()
 
-  runs.sorted()[(runs.size - 1) / 2]
+  // A call is only refused if most of the runs wouldn't have fitted in its time.
+  claim 2 * runs.count(run => run >= result) > runs.size
+
+  median = runs.sorted()[(runs.size - 1) / 2]
+  var total = 0s
+  for run in runs { total += run }
+  min(median, total / runs.size)
 }
 
 type Estimate {
   runs: List<Duration> = [],  // the latest ones, oldest first
-  typical: Duration = 0s,     // their median
+  typical: Duration = 0s,
   measured: MonotonicTime,
 
   // The average is in two parts. What a run takes beyond a usual one is spread over many more runs,
@@ -51,7 +58,7 @@ fn Estimate.add(edit self, took: Duration, slow_after: Duration, now: MonotonicT
 
   if @runs.size == runs_kept { _ = @runs.remove(0) }
   @runs.push(took)
-  @typical = median(@runs)
+  @typical = typical_of(@runs)
   @measured = now
 
   demand = min(took, slow_after)

@@ -1,3 +1,5 @@
+import random
+
 test "each kind's estimate comes from its own runs" {
   var costs = Costs(slow_after: 200ms)
   now = Clock.monotonic()
@@ -29,7 +31,19 @@ test "a kind has turned slow once 9 of its last 16 runs were" {
   for _ in 0..8 { costs.learn("pay", 500ms, now) }
   expect costs.list() == [("pay", 5ms)]
   costs.learn("pay", 500ms, now)
+  expect costs.list() == [("pay", (9 * 500ms + 7 * 5ms) / 16)]
+  for _ in 0..7 { costs.learn("pay", 500ms, now) }
   expect costs.list() == [("pay", 500ms)]
+}
+
+test "a kind that's mostly quick isn't shut out by a chance streak of longer runs" {
+  var costs = Costs(slow_after: 200ms), rng = random.new(1)
+  now = Clock.monotonic()
+  costs.learn("pay", 4ms, now)
+  for _ in 0..5000 {
+    costs.learn("pay", if rng.below(4) == 0 { 68ms } else { 4ms }, now)
+    expect costs.trusted("pay", now) is some(cost) and cost < 60ms
+  }
 }
 
 test "an old estimate isn't trusted, and a quicker run replaces it" {
