@@ -695,3 +695,24 @@ test "one slow run doesn't get a later burst of its kind shed" (
   shop.keep_coming([])
   expect shop.outcomes[burst].finished == 400
 }
+
+test "with no slow calls or other work, useful work is within three points of its benchmark" {
+  // Each benchmark is in thousandths of capacity, as measured with no rules for either of those.
+  (workers, gives_plan, time_allowed, benchmark) = each(
+    (1, false, 300ms, 842),
+    (1, true, 300ms, 781),
+    (3, false, 60ms, 783),
+    (3, true, 60ms, 704),
+    (8, false, 300ms, 927),
+    (8, true, 300ms, 849),
+  )
+  steps = if gives_plan { checkout_with(mixed) } else { checkout_at(:normal) }
+  crowd = Crowd { percent_of_capacity: 300, steps, gives_plan, time_allowed }
+  var useful = 0s
+  for seed in 0..6 {
+    var shop = Shop(workers, u64(seed))
+    useful += shop.serve([crowd], 20s)[0].useful
+  }
+
+  expect useful * 1000 / (6 * 20s * workers) >= benchmark - 30
+}

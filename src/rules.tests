@@ -53,6 +53,7 @@ data Timings { shortest: Duration, longest: Duration, last_ended: MonotonicTime 
 type History {
   shedder: Shedder,
   now: MonotonicTime,
+  stated_cost: Duration = 0s,
   sent_count: Int = 0,
   waiting: Map<Name, Sent> = Map(),
   running: List<Running> = [],
@@ -126,7 +127,15 @@ fn History.submit(
 ) {
   @sent_count += 1
   id: Name = "c{@sent_count}"
-  call = Call { id, journey: who.name, importance, time_allowed, kind: kind.name, cost: 0s }
+  call = Call {
+    id,
+    journey: who.name,
+    importance,
+    time_allowed,
+    kind: kind.name,
+    cost: @stated_cost,
+  }
+
   @waiting[id] = Sent { client, call, number: @sent_count, deadline: @now + time_allowed }
   _ = @open.get_or_insert(who.name, OpenJourney { last_answered: @now })
   @check_refusals(@shedder.submit(client, call, @now))
@@ -377,4 +386,15 @@ test "the rules hold through a long history, which reaches every outcome" {
   expect totals.finished > 0 and totals.broken > 0 and totals.turned_away > 0
   expect history.declined > 0 and history.unfinished > 0 and history.plans_finished > 0
   expect history.called_off > 0 and history.outlived > 0
+}
+
+test "no decision depends on the cost that a call states" {
+  var cheap = History(), dear = History(), rng = random.new(1)
+  dear.stated_cost = 1h
+  for _ in 0..20_000 {
+    step = draw_step(edit rng)
+    cheap.take_step(step)
+    dear.take_step(step)
+    expect cheap.shedder.report(cheap.now) == dear.shedder.report(dear.now)
+  }
 }
