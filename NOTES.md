@@ -1,7 +1,16 @@
 # Notes
 
 ## Open questions about the spec
-None.
+- **Should a kind that's known only by slow runs be given a trial now and then?** If its first run is
+  slow, quick calls with short deadlines are refused, as README.md's example requires. If slow runs
+  then end less than 10 s apart, that never heals. A trial would heal it, but would also run calls of
+  a really slow kind that are sure to be late. For now there's none.
+- **Should slow calls be kept from taking every worker?** A flood of slow `low` calls can hold them
+  all, and more important calls are then shed, since they'd wait far past the target. For now no
+  worker is kept back.
+- **Should the door fill more than 90% beside heavy steady work?** At 80% or more, a rush of repeated
+  plans takes over twice the time of its work. Filling more sped it up, but broke most checkouts beside
+  calls that came at random times. For now the margin stays.
 
 ## Rules that must always hold
 1. At any one threshold, calls from the same journey and importance get the same admission decision.
@@ -58,6 +67,8 @@ The rest:
 - A call that runs out of time in line is refused at the next 10 ms tick, without waiting for a worker.
 - When over 10,000 calls are waiting, the threshold drops at once, to shed at least the worse half.
 - A typical cost stops refusing calls 10 s after its kind last ran, so that a bad estimate can heal.
+  The next run then replaces it if it's quicker, and otherwise counts as just one more run.
+- A call in line counts as at least 1 ms of work, so a line is shed even if no run has ever ended.
 - Costs are kept for the 1,000 kinds that ran last.
 - Past 1,000,000 quiet journeys, the quietest is abandoned early. That many take up to about 430 MB,
   or 3.5 GB if each has the largest plan.

@@ -113,7 +113,7 @@ The server keeps track of how much work each rank has been offering, by the cost
 learned. When queue delay passes its target, or calls run out of time in line, it moves the
 threshold to where the ranks below it fit the workers. Calls in line that it shuts out are shed too.
 It raises the threshold again as demand falls. Retries make demand look greater than it is, so the
-threshold also rises, in steps that double, whenever most of the workers are idle.
+threshold also rises, in steps that double, whenever a worker is idle.
 
 The door is a second limit, for plans, and is never above the threshold. It moves by the same rule,
 but for an imaginary line, which each plan joins whole as it's begun, at its learned cost. Calls that
@@ -126,6 +126,27 @@ its shopper leaves. With checkouts arriving at twice capacity and 70% of shopper
 first step, 50% of capacity was useful when they sent it, 27% when they just went quiet, and 63% with
 no plans at all.
 
+Steady work counts toward the door's 90% too. So beside steady work at 80% of capacity or more, a rush
+of repeated plans takes over twice the time that its work needs, and at 85%, three times.
+
+### Slow calls
+The server can't know whether a slow run is an exception or the start of a change. **So a kind's
+typical cost is the median of its last 16 runs,** or their mean if that's less. That's what `costs`
+shows, and what a call is refused by. The rule has two limits:
+- A kind that really turns slow takes up to 16 runs to be learned, and those may be late.
+- When most of the runs on record are slow, even if there's only one, quick calls with short deadlines
+  are refused too. That lasts until quick runs catch up, or the kind hasn't run for 10 s.
+
+Nor can it know how long a running call will last. **So a run that has lasted four target delays
+(200 ms) holds its worker,** which is left out of the capacity until that run ends. The threshold and
+the door fit the workers that are left, and no run counts as more than that much demand. A plan with
+a step that's typically slower holds one of the door's workers for the difference, or until its
+journey ends. This rule has two limits as well:
+- A slow run isn't noticed for those 200 ms, so a little too much is let in as each one starts.
+- A held worker is written off even if it's about to come free, whatever its call's importance. If
+  all are held, even `critical` calls are shed within a few seconds. In a simulation, a flood of `low`
+  calls of 1 to 3 s, at three times capacity, cost more important checkouts up to a third of their work.
+
 ## What's proved, and what's tested
 Below, a *tick* is the server's check of the line every 10 ms. An *adjustment* is when it moves the
 threshold and the door, once each target delay.
@@ -136,14 +157,16 @@ threshold and the door, once each target delay.
   while one that shares those stays in line, or while a less important one does.
 - A retry with the same journey and importance gets the same rank, whatever has happened since the
   first try. A more important call always has the better rank, whatever the journeys.
-- While no call is running or in line, each adjustment raises the threshold, until nothing is shed.
-  Nothing is proved of how soon it rises while half of the workers or more are busy.
+- While the line is empty and a worker is idle, each adjustment raises the threshold, until nothing
+  is shed. How far it rises is only tested.
 - No call is handed to a worker at or after its deadline. That counts from its arrival, and can't
   change while it waits.
 - Each call is still in line, or has come back exactly once, as a run or as a refusal. So one that's
   refused hasn't been handed to a worker, and never will be.
 - A refusal's reason is true, going by the costs that have been learned. A call that's under the
   threshold and in time gets into a line that has room, unless the server is stopping.
+- A typical cost is never longer than most of the runs that it's worked out from (src/costs.stet).
+  That those are its kind's last 16 is only tested.
 - A tick leaves no call in line that's out of time, and a shutdown leaves none at all. Withdrawing a
   client that has gone removes its own waiting calls, and no others.
 - An open journey can always be abandoned. That leaves other journeys' calls in line, and running
@@ -198,8 +221,9 @@ don't say that anything happens in time, or that nothing panics. So these are on
 - That a `begin` is answered with its verdict, that a begun journey stays open until it ends or times
   out, and that `left` is the right number.
 - How well the door is placed, and how soon it reopens (src/overload.tests).
-- The learned costs, how well the threshold is placed, and how soon it recovers from retries when
-  there's no other work. Beside other work, that can take minutes (REVIEWS.md).
+- The learned costs, that no decision looks at COST, and that one slow run gets no quick call refused.
+- How well the threshold is placed, and how soon it recovers from retries. It and the door are tested
+  alone, beside steady work and beside slow calls.
 - That a server which is nearly out of memory turns calls and plans away, and still answers the
   calls that it took. Also that it turns a connection away when there are too many.
 

@@ -1,5 +1,7 @@
 # Reviews
 
+The bugs below have since been fixed, and the questions fixed or decided (NOTES.md).
+
 ## 2027-01-07, at 3d401c0
 All of this was tried on the built server, over real sockets:
 - Odd lines, each length and time at its limit, CR LF, half lines, and names that look like HTTP.
