@@ -716,3 +716,21 @@ test "with no slow calls or other work, useful work is within three points of it
 
   expect useful * 1000 / (6 * 20s * workers) >= benchmark - 30
 }
+
+// A fresh shop that has timed one export, and nothing else.
+fn shop_that_knows_exports(
+  cost_ms: Int = 2000,
+  importance: Importance = :low,
+  workers: Size = default_workers,
+) -> Shop {
+  var shop = Shop(workers)
+  _ = shop.add(Crowd { steps: one_call(importance, "export", cost_ms), time_allowed: 1h }, 1)
+  shop.keep_coming([])
+  shop
+}
+
+test "a low export that has ended doesn't get the first critical plans declined" {
+  var shop = shop_that_knows_exports()
+  crowd = Crowd { spacing: 25ms, steps: checkout_at(:critical), gives_plan: true }
+  expect shop.follow([crowd], 2s)[0].declined == 0
+}
