@@ -734,3 +734,22 @@ test "a low export that has ended doesn't get the first critical plans declined"
   crowd = Crowd { spacing: 25ms, steps: checkout_at(:critical), gives_plan: true }
   expect shop.follow([crowd], 2s)[0].declined == 0
 }
+
+// The importance of some slow calls, and of the more important work beside them.
+type Pairing = (Importance, Importance) where Int(it.0) > Int(it.1)
+type KnownMillis = Int where 250 <= it <= 6000
+
+test "slow calls that have ended make no difference to more important work" (
+  pairing: Pairing,
+  cost_ms: KnownMillis,
+  overload: Overload,
+  gives_plan: Bool,
+) {
+  var timed = shop_that_knows_exports(cost_ms, pairing.0), fresh = Shop()
+  _ = timed.serve([], 20s - timed.ms_served * 1ms)
+  _ = fresh.serve([], 20s)
+  fresh.rng = timed.rng
+  fresh.shopper_count = timed.shopper_count
+  crowd = Crowd { percent_of_capacity: 50 * overload, steps: checkout_at(pairing.1), gives_plan }
+  expect timed.serve([crowd], 2s) == fresh.serve([crowd], 2s)
+}
