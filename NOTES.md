@@ -68,6 +68,8 @@ The rest:
 - When over 10,000 calls are waiting, the threshold drops at once, to shed at least the worse half.
 - A typical cost stops refusing calls 10 s after its kind last ran, so that a bad estimate can heal.
   The next run then replaces it if it's quicker, and otherwise counts as just one more run.
+- A kind that hasn't run is taken to be like the latest runs, but for slow ones that were less
+  important than the call.
 - A call in line counts as at least 1 ms of work, so a line is shed even if no run has ever ended.
 - Costs are kept for the 1,000 kinds that ran last.
 - Past 1,000,000 quiet journeys, the quietest is abandoned early. That many take up to about 430 MB,

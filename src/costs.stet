@@ -4,7 +4,7 @@
 // goes by an average of them all. A slow run is only demand until it counts as slow, since from
 // then on its worker is left out of the capacity.
 import shared_state { KeyQueue, Table, Visitor }
-import ./calls { Name }
+import ./calls { Importance, Name }
 
 const max_kinds = 1000
 const runs_kept = 16
@@ -73,7 +73,10 @@ pub type Costs {
   slow_after: Duration,
   estimates: Table<Name, Estimate> = Table(),
   oldest_first: KeyQueue<Name> = KeyQueue(),
-  all_kinds: Average = Average { span: 8 },
+
+  // The average of all kinds, for each importance. It leaves out less important runs that were
+  // slow.
+  all_kinds: [Average; 4] = [Average { span: 8 }; 4],
 }
 
 pub fn Costs.new(slow_after: Duration) -> Costs { Costs { slow_after } }
@@ -83,9 +86,17 @@ pub fn Costs.visit_tables(edit self, edit visitor: Visitor) {
   @oldest_first.visit(edit visitor)
 }
 
-pub fn Costs.learn(edit self, kind: Name, took: Duration, now: MonotonicTime) {
+pub fn Costs.learn(
+  edit self,
+  kind: Name,
+  importance: Importance,
+  took: Duration,
+  now: MonotonicTime,
+) {
   @estimates.get_or_insert(kind, Estimate { measured: now }).add(took, @slow_after, now)
-  @all_kinds.add(min(took, @slow_after))
+  for at, edit average in @all_kinds {
+    if took < @slow_after or Int(importance) <= at { average.add(min(took, @slow_after)) }
+  }
 
   @oldest_first.remove(kind)
   @oldest_first.push_back(kind)
@@ -101,8 +112,8 @@ pub fn Costs.trusted(self, kind: Name, now: MonotonicTime) -> Duration? {
 }
 
 // The best guess at a call's demand. A kind that hasn't run is taken to be like the others.
-pub fn Costs.expected(self, kind: Name) -> Duration {
-  @estimates.get(kind)?.average() else @all_kinds.value
+pub fn Costs.expected(self, kind: Name, importance: Importance) -> Duration {
+  @estimates.get(kind)?.average() else @all_kinds[Int(importance)].value
 }
 
 // How long a call of this kind typically goes on running once it counts as slow.

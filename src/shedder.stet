@@ -262,7 +262,7 @@ pub fn Shedder.begin(edit self, journey: Name, take plan: Plan, now: MonotonicTi
 
 fn cost_of(steps: [Step], costs: Costs) -> Duration {
   var total = 0s
-  for step in steps { total += costs.expected(step.kind) }
+  for step in steps { total += costs.expected(step.kind, step.importance) }
   total
 }
 
@@ -326,7 +326,7 @@ pub fn Shedder.submit(
   // A call that has no chance wouldn't take a worker at any threshold, so it isn't demand.
   is_in_time = has_time(attempt, @costs, now)
   if is_in_time {
-    work = @costs.expected(attempt.call.kind)
+    work = @costs.expected(attempt.call.kind, attempt.call.importance)
     @gate.note_demand(rank, work)
 
     // The door has already counted a plan's steps.
@@ -427,7 +427,7 @@ pub fn Shedder.complete(edit self, run: Run, now: MonotonicTime) {
   }
 
   @running_since.remove(run.attempt.ticket)
-  @costs.learn(run.attempt.call.kind, now - run.started, now)
+  @costs.learn(run.attempt.call.kind, run.attempt.call.importance, now - run.started, now)
   @ledger.complete(run, now)
 }
 
@@ -465,7 +465,9 @@ pub fn Shedder.tick(edit self, now: MonotonicTime) -> List<Refusal> {
   if not @gate.is_due(now) { return refusals }
 
   // If the first calls hold every worker, no cost is ever learned. The line must still be shed.
-  backlog = @line.work_by_rank(attempt => max(@costs.expected(attempt.call.kind), 1ms))
+  backlog = @line.work_by_rank(
+    attempt => max(@costs.expected(attempt.call.kind, attempt.call.importance), 1ms)
+  )
   for rank, work in backlog { @gate.note_backlog(rank, work) }
   calls_held = @calls_held()
   free_workers = @free_workers(now)

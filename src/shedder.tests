@@ -36,7 +36,7 @@ test "a tick refuses only the calls that have expired" {
 test "a waiting call is refused as soon as its typical cost no longer fits" {
   now = Clock.monotonic()
   var shedder = Shedder(Settings {}, now)
-  shedder.costs.learn("k", 30ms, now)
+  shedder.costs.learn("k", :normal, 30ms, now)
   _ = shedder.submit(team, call_in("a", time_allowed: 100ms), now)
   expect shedder.tick(now + 70ms) == []
   expect ids_of(shedder.tick(now + 71ms)) == ["a"]
@@ -67,7 +67,7 @@ test "a full line sheds its worse half, and later calls of those journeys too" {
 test "calls with no chance don't crowd out the rest" {
   now = Clock.monotonic()
   var shedder = Shedder(Settings {}, now)
-  shedder.costs.learn("k", 10ms, now)
+  shedder.costs.learn("k", :normal, 10ms, now)
   for _ in 0..1000 { _ = shedder.submit(team, call_in("hasty", :high, 1ms), now) }
   _ = shedder.submit(team, call_in("patient", :low), now)
   expect shedder.tick(now + 1s) == []
@@ -123,7 +123,7 @@ test "a plan that arrives during a shutdown is declined, unless its journey is o
 // A shedder whose one worker has nothing to do, and takes 10 ms for a call.
 fn idle_shedder(now: MonotonicTime) -> Shedder {
   var shedder = Shedder(Settings {}, now)
-  shedder.costs.learn("k", 10ms, now)
+  shedder.costs.learn("k", :normal, 10ms, now)
   shedder
 }
 
@@ -183,8 +183,8 @@ test "a plan with a slow step holds a worker at the door, until its journey ends
   (is_abandoned, journey_timeout, is_held) =
     each((false, 1h, true), (true, 1h, false), (false, 1s, false))
   var shedder = Shedder(Settings { journey_timeout }, now)
-  shedder.costs.learn("k", 10ms, now)
-  shedder.costs.learn("export", 1h, now)
+  shedder.costs.learn("k", :normal, 10ms, now)
+  shedder.costs.learn("export", :normal, 1h, now)
   expect shedder.begin("j", [plans.Step { importance: :low, kind: "export" }], now) == :begun
   if is_abandoned { _ = shedder.end_journey("j", :abandoned, now) }
   expect (shedder.door_after(40, from: now) < 1024) == is_held
