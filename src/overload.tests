@@ -753,3 +753,60 @@ test "slow calls that have ended make no difference to more important work" (
   crowd = Crowd { percent_of_capacity: 50 * overload, steps: checkout_at(pairing.1), gives_plan }
   expect timed.serve([crowd], 2s) == fresh.serve([crowd], 2s)
 }
+
+// Evenly spaced checkouts. As on a real server, a step may take a little longer than its cost.
+fn checkouts(importance: Importance, per_second: Int = 40, time_allowed: Duration = 5s) -> Crowd {
+  steps = checkout.map(((kind, ms)) => Step { importance, kind, least_ms: ms, most_ms: ms + 1 })
+  Crowd { spacing: 1s / per_second, steps, time_allowed }
+}
+
+fn exports(per_second: Int = 12, cost_ms: Int = 2000, importance: Importance = :low) -> Crowd {
+  steps = one_call(importance, "export", cost_ms)
+  Crowd { spacing: 1s / per_second, steps, time_allowed: 10s }
+}
+
+// Serves the shoppers for 30 s, and the flood for the last 27. Returns what became of each.
+fn Shop.serve_beside(edit self, shoppers: Crowd, flood: Crowd) -> (Outcome, Outcome) {
+  first = @crowds.size
+  _ = @serve([shoppers], 3s)
+  _ = @serve([shoppers, flood], 27s)
+  @keep_coming([])
+  (@outcomes[first].plus(@outcomes[first + 1]), @outcomes[first + 2])
+}
+
+fn Outcome.plus(self, other: Outcome) -> Outcome {
+  Outcome {
+    finished: @finished + other.finished,
+    abandoned: @abandoned + other.abandoned,
+    declined: @declined + other.declined,
+    useful: @useful + other.useful,
+    wasted: @wasted + other.wasted,
+    longest_wait: max(@longest_wait, other.longest_wait),
+  }
+}
+
+test "a flood of low exports gives way to more important checkouts, and gets what's left" {
+  (shoppers, cost_ms, per_second, least_finished, least_exported) = each(
+    (checkouts(:critical), 2000, 12, 1176, 65),
+    (Crowd { ..checkouts(:critical), gives_plan: true }, 2000, 12, 1130, 65),
+    (checkouts(:normal), 2000, 6, 1176, 65),
+    (checkouts(:high, time_allowed: 1m), 6000, 4, 1176, 22),
+    (checkouts(:high, time_allowed: 300ms), 2000, 12, 980, 65),
+    (checkouts(:high), 2000, 2, 1200, 54),
+  )
+  var shop = shop_that_knows_exports(cost_ms)
+  (bought, exported) = shop.serve_beside(shoppers, exports(per_second, cost_ms))
+  expect bought.finished >= least_finished and exported.finished >= least_exported
+}
+
+test "low exports take no capacity from checkouts that overload the server by themselves" {
+  (gives_plan, least_percent) = each((true, 75), (false, 90))
+  var shop = shop_that_knows_exports()
+  (bought, _) = shop.serve_beside(Crowd { ..checkouts(:high, 480), gives_plan }, exports())
+  expect percent_of_capacity(bought.useful, 30s) >= least_percent
+}
+
+test "exports that have never been timed give way once they have been" {
+  var shop = Shop()
+  expect shop.serve_beside(checkouts(:critical), exports()).0.finished >= 1100
+}
