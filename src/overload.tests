@@ -810,3 +810,31 @@ test "exports that have never been timed give way once they have been" {
   var shop = Shop()
   expect shop.serve_beside(checkouts(:critical), exports()).0.finished >= 1100
 }
+
+type EasyPercent = Int where 1 <= it <= 60
+
+// Slow calls that would fill the workers `overload` times over.
+fn flood_of(importance: Importance, cost_ms: Int, overload: Int, workers: Size) -> Crowd {
+  spacing = cost_ms * 1ms / (overload * workers)
+  Crowd { ..exports(1, cost_ms, importance), spacing, time_allowed: 1m }
+}
+
+test "whatever slow calls flood in, more important checkouts go on, and the flood gets the rest" (
+  pairing: Pairing,
+  cost_ms: KnownMillis,
+  overload: Overload,
+  percent: EasyPercent,
+  is_patient: Bool,
+  gives_plan: Bool,
+) {
+  var shop = shop_that_knows_exports(cost_ms, pairing.0)
+  time_allowed = if is_patient { 1m } else { 300ms }
+  shoppers = Crowd { ..checkouts(pairing.1, percent * 8 / 5, time_allowed), gives_plan }
+  (bought, exported) =
+    shop.serve_beside(shoppers, flood_of(pairing.0, cost_ms, overload, default_workers))
+  expect bought.abandoned == 0 and bought.declined == 0
+
+  // A margin may be kept for the checkouts, and workers only come whole.
+  left_over = 27s * default_workers * (100 - percent * 6 / 5) / 100 - 27s
+  expect exported.useful >= left_over * 85 / 100
+}
