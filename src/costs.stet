@@ -116,10 +116,15 @@ pub fn Costs.expected(self, kind: Name, importance: Importance) -> Duration {
   @estimates.get(kind)?.average() else @all_kinds[Int(importance)].value
 }
 
+// The typical cost of a kind, if it's known to be slow.
+pub fn Costs.slow_cost(self, kind: Name) -> Duration? {
+  estimate = try @estimates.get(kind)
+  if estimate.typical > @slow_after { estimate.typical } else { none }
+}
+
 // How long a call of this kind typically goes on running once it counts as slow.
 pub fn Costs.slow_part(self, kind: Name) -> Duration {
-  estimate = @estimates.get(kind) else return 0s
-  max(estimate.typical - @slow_after, 0s)
+  (@slow_cost(kind) else return 0s) - @slow_after
 }
 
 // Every kind with its typical cost, in order of name.

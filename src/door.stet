@@ -70,7 +70,7 @@ pub fn Door.release_workers(edit self, now: MonotonicTime, is_open: pure fn(Name
   @holds.retain((journey, hold) => now < hold.until and is_open(journey))
 }
 
-fn padded(work: Duration) -> Duration { work * 100 / percent_to_fill }
+pub fn padded(work: Duration) -> Duration { work * 100 / percent_to_fill }
 
 // Call this whenever the threshold has been adjusted. `calls_held` is how many real calls are
 // running or in line, and `free_workers` is how many workers aren't held by a slow run.

@@ -139,9 +139,11 @@ fn Gate.ranks_within(self, budget: Duration) -> Threshold {
 }
 
 fn Gate.fade(edit self) {
-  @capacity = @faded(@capacity)
-  for rank in @demand.keys() { @demand.put(rank, @faded(@demand.at(rank))) }
+  @capacity = faded(@capacity, @memory)
+  for rank in @demand.keys() { @demand.put(rank, faded(@demand.at(rank), @memory)) }
   @demand.retain((_, work) => work > 0s)
 }
 
-fn Gate.faded(self, work: Duration) -> Duration { work * (@memory - 1) / @memory }
+pub fn faded(work: Duration, memory: Memory = usual_memory) -> Duration {
+  work * (memory - 1) / memory
+}

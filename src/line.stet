@@ -1,6 +1,7 @@
 // The calls that are waiting for a worker. The best rank goes first, and then the earliest arrival.
 import shared_state { PriorityQueue, Table, Visitor }
 import ./calls { Attempt, Ticket }
+import ./gate { Threshold }
 import ./ranks { Rank }
 
 pub type Line {
@@ -8,6 +9,10 @@ pub type Line {
 
   // A call that leaves out of turn keeps its entry here, until that's reached or `compact` runs.
   order: PriorityQueue<(Rank, Ticket)> = PriorityQueue(),
+
+  // The entries of calls that were passed over. They're apart, so that each search needn't pass
+  // over them all again.
+  kept: PriorityQueue<(Rank, Ticket)> = PriorityQueue(),
 }
   claim every ticket: Ticket {
     if @get(ticket) is some(attempt) { attempt.ticket == ticket }
@@ -35,6 +40,7 @@ pub fn Line.new() -> Line { Line {} }
 pub fn Line.visit_tables(edit self, edit visitor: Visitor) {
   @attempts.visit(edit visitor)
   @order.visit(edit visitor)
+  @kept.visit(edit visitor)
 }
 
 pub fn Line.size(self) -> Size { @attempts.size() }
@@ -53,6 +59,16 @@ pub fn Line.work_by_rank(self, cost_of: fn(Attempt) -> Duration) -> Map<Rank, Du
   work
 }
 
+// The best rank of the calls that match, or one past the worst rank if none does.
+pub fn Line.best_rank_where(self, matches: fn(Attempt) -> Bool) -> Threshold {
+  var best: Threshold = ranks.rank_count
+  @attempts.each((_, attempt) => {
+    if attempt.rank < best and matches(attempt) { best = attempt.rank }
+  })
+
+  best
+}
+
 // At least half of the calls in line have this rank or a worse one.
 pub fn Line.median_rank(self) -> Rank {
   require @size() > 0
@@ -68,7 +84,7 @@ pub fn Line.add(edit self, take attempt: Attempt) {
       == if ticket == old attempt.ticket { some(old attempt) } else { (old self).get(ticket) }
   }
 
-  if @order.size() > 2 * @size() + 100 { @compact() }
+  if @order.size() + @kept.size() > 2 * @size() + 100 { @compact() }
   @order.push((attempt.rank, attempt.ticket))
   @attempts.put(attempt.ticket, attempt)
 }
@@ -77,9 +93,12 @@ fn Line.compact(edit self) {
   var order = PriorityQueue<(Rank, Ticket)>()
   @attempts.each((ticket, attempt) => order.push((attempt.rank, ticket)))
   @order = order
+  @kept = PriorityQueue()
 }
 
-pub fn Line.remove_next(edit self) -> Attempt? {
+// Removes the first call that may start. Those that it passes over keep their order, so while the
+// first of them may not start, the others aren't asked.
+pub fn Line.remove_next(edit self, may_start: pure fn(Attempt) -> Bool) -> Attempt? {
   claim @size() == (old self).size() - if result is none { 0 } else { 1 }
   claim @is_part_of(old self)
   claim if result is some(attempt) { @has_lost(attempt, old self) }
@@ -87,14 +106,23 @@ pub fn Line.remove_next(edit self) -> Attempt? {
     if result?.ticket != ticket { @get(ticket) == (old self).get(ticket) }
   }
 
-  while @order.pop() is some((_, ticket)) {
+  var has_kept = false
+  while @pop_entry(has_kept) is some((rank, ticket)) {
     invariant @size() == (old self).size()
     invariant every other: Ticket { @get(other) == (old self).get(other) }
 
-    if @remove(ticket) is some(attempt) { return attempt }
+    if may_start(@attempts.get(ticket) else continue) { return @remove(ticket) }
+    @kept.push((rank, ticket))
+    has_kept = true
   }
 
   none
+}
+
+fn Line.pop_entry(edit self, skips_kept: Bool) -> (Rank, Ticket)? {
+  if skips_kept { return @order.pop() }
+  kept = @kept.first() else return @order.pop()
+  if @order.first() is some(other) and other < kept { @order.pop() } else { @kept.pop() }
 }
 
 // Returns the calls that it removed, in order of arrival.

@@ -6,7 +6,12 @@ fn attempt_with(ticket: Ticket, rank: Rank) -> Attempt {
 }
 
 type FewRanks = Int where 0 <= it < 3
-type Step = add(FewRanks) | remove_next | remove_rank(FewRanks)
+type Step = add(FewRanks) | remove_next(best_kept: FewRanks?) | remove_rank(FewRanks)
+
+// Calls with odd tickets are slow, and those of the worse ranks may be kept from a worker.
+fn may_start(ticket: Ticket, rank: Int, best_kept: FewRanks?) -> Bool {
+  ticket % 2 == 0 or rank < (best_kept else return true)
+}
 
 test "a line agrees with a sorted list" (steps: List<Step>) {
   var line = Line(), model = List<(Int, Int)>()
@@ -17,9 +22,13 @@ test "a line agrees with a sorted list" (steps: List<Step>) {
         model.push((rank, ticket))
         model.sort()
       }
-      :remove_next => {
-        expect line.remove_next()?.ticket == model.first().map(entry => entry.1)
-        if not model.is_empty() { _ = model.remove(0) }
+      :remove_next(best_kept) => {
+        next =
+          model.first_where(entry => may_start(entry.1, entry.0, best_kept)).map(entry => entry.1)
+        expect line.remove_next(
+          attempt => may_start(attempt.ticket, attempt.rank, best_kept)
+        )?.ticket == next
+        model.retain(entry => entry.1 != next)
       }
       :remove_rank(rank) => {
         removed = line.remove_where(attempt => attempt.rank == rank).map(attempt => attempt.ticket)
@@ -42,7 +51,7 @@ test "calls that leave out of turn don't pile up, or disturb the rest" {
   }
 
   expect line.order.size() < 200
-  expect line.remove_next()?.ticket == 1
-  expect line.remove_next()?.ticket == 0
-  expect line.remove_next() is none
+  expect line.remove_next(_ => true)?.ticket == 1
+  expect line.remove_next(_ => true)?.ticket == 0
+  expect line.remove_next(_ => true) is none
 }

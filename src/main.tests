@@ -60,6 +60,35 @@ test "a free worker takes the most important call" with scenarios {
   })
 }
 
+test "a slow call is kept from the last worker until another is free, or it's no longer needed"
+    with scenarios {
+  with_server(workers: 2, target_delay: "1s", () => {
+    expect reply_to("call w w low 60000 export 5005") == "done w waited_ms=0 ran_ms=5005"
+    expect reply_to("call p p critical 300 pay 5") == "done p waited_ms=0 ran_ms=5"
+    wait(1s)
+
+    // A quick call passes the export that waits, which starts as soon as the first has ended.
+    calls = [
+      "call a j low 60000 export 5005",
+      "call b j low 60000 export 5005",
+      "call c j low 300 pay 5",
+    ]
+    expect ask("team", calls, 3, 20s) == [
+      "done c waited_ms=0 ran_ms=5",
+      "done a waited_ms=0 ran_ms=5005",
+      "done b waited_ms=5005 ran_ms=5005",
+    ]
+
+    // One that's kept for 16 target delays is shed.
+    calls_again = ["call d j low 3600000 export 600000", "call e j low 3600000 export 1"]
+    expect ask("team", calls_again, 1, 17s) == ["refused e shed rank=839 threshold=839"]
+
+    // This one starts when the payment is forgotten, though no call has come or ended.
+    wait(40s)
+    expect reply_to("call f j low 3600000 export 1") == "done f waited_ms=6896 ran_ms=1"
+  })
+}
+
 test "a call is refused when its deadline passes, even though no worker is free" with scenarios {
   with_server(() => {
     calls = ["call slow j high 9000 k 1000", "call b j high 400 k 500"]

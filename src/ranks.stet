@@ -15,6 +15,9 @@ pub fn rank_of(seed: Seed, journey: Str, importance: Importance) -> Rank {
   Int(importance) * lots + lot
 }
 
+// Whether calls of this rank are more important than that.
+pub fn is_above(rank: Rank, importance: Importance) -> Bool { rank < Int(importance) * lots }
+
 // No journey is lucky enough to outrank a more important call.
 pub proof fn importance_comes_first(seed: Seed, a: Str, b: Str, c: Str, d: Str) {
   claim rank_of(seed, a, :critical)

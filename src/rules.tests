@@ -10,6 +10,7 @@ import ./shedder { Settings, Shedder }
 
 const seed = 7
 const journey_timeout = 150ms  // Two waits can reach it, and one can't.
+const slow_after = 40ms        // four target delays
 
 type Who = ann | bob | cy
 type Client = Int where 0 <= it < 2  // Clients share journeys.
@@ -55,6 +56,7 @@ type History {
   now: MonotonicTime,
   stated_cost: Duration = 0s,
   sent_count: Int = 0,
+  best_rank: Int = 1024,  // of any call that has been sent, or plan that has been declined
   waiting: Map<Name, Sent> = Map(),
   running: List<Running> = [],
   open: Map<Name, OpenJourney> = Map(),
@@ -111,6 +113,7 @@ fn History.begin(edit self, journey: Name, needs: Needs) {
   } else if @is_shut_down or rank >= door {
     expect verdict == if @is_shut_down { :shutdown } else { :declined(rank, door) }
     @declined += 1
+    @best_rank = min(@best_rank, rank)
   } else {
     expect verdict == :begun and step_ranks.all(each => each < @threshold())
     @open[journey] = OpenJourney { last_answered: @now, planned }
@@ -136,6 +139,7 @@ fn History.submit(
     cost: @stated_cost,
   }
 
+  @best_rank = min(@best_rank, rank_of(call))
   @waiting[id] = Sent { client, call, number: @sent_count, deadline: @now + time_allowed }
   _ = @open.get_or_insert(who.name, OpenJourney { last_answered: @now })
   @check_refusals(@shedder.submit(client, call, @now))
@@ -196,18 +200,26 @@ fn History.has_a_chance(self, sent: Sent) -> Bool {
   @now < sent.deadline
 }
 
+// Its kind has been slow, and something more important has wanted a worker.
+fn History.may_be_kept(self, sent: Sent) -> Bool {
+  (@timings.get(sent.call.kind)?.longest else 0s) > slow_after
+    and @best_rank < 256 * Int(sent.call.importance)
+}
+
 fn History.start(edit self) {
   (picked, refusals) = @shedder.start_next(@now)
   @check_refusals(refusals)
   run = picked else {
-    expect @waiting.is_empty()
+    expect @waiting.all((_, sent) => @may_be_kept(sent))
     return
   }
 
   sent = @waiting.swap_remove(run.attempt.call.id) else panic("it wasn't waiting")
   expect @has_a_chance(sent)
   place = (rank_of(sent.call), sent.number)
-  expect @waiting.all((_, other) => (rank_of(other.call), other.number) > place)
+  expect @waiting.all(
+    (_, other) => (rank_of(other.call), other.number) > place or @may_be_kept(other)
+  )
   @running.push(Running { run, sent, started: @now })
   @tally.running += 1
 }

@@ -1,5 +1,5 @@
 // Decides what runs and when. It never waits or reads a clock, so a test can drive it directly.
-import shared_state { Table, Visitor }
+import shared_state { Visitor }
 import ./calls { Attempt, Call, ClientId, Name, Refusal, Run, Ticket, times_refused }
 import ./costs { Costs }
 import ./door { Door }
@@ -7,8 +7,10 @@ import ./gate { Gate, TargetDelay, Threshold, WorkerCount }
 import ./journeys { Ending, NotEnded }
 import ./ledger { Ledger, Tally }
 import ./line { Line }
+import ./needs { Needs }
 import ./plans { Plan, Step, Verdict }
 import ./ranks { Rank, Seed }
+import ./runs { Runs }
 
 pub const tick_interval = 10ms
 pub const most_waiting = 10_000
@@ -24,6 +26,9 @@ pub data Settings {
 // A run that has lasted this long is slow. There's no knowing when it will end, so until it does,
 // its worker is left out of the capacity.
 fn Settings.slow_after(self) -> Duration { 4 * @target_delay }
+
+// A slow call that's still kept from a worker after this long is shed.
+fn Settings.kept_for(self) -> Duration { 16 * @target_delay }
 
 pub data Report {
   threshold: Threshold,
@@ -42,7 +47,8 @@ pub type Shedder {
   gate: Gate,
   door: Door,
   line: Line = Line(),
-  running_since: Table<Ticket, MonotonicTime> = Table(),
+  runs: Runs,
+  needs: Needs,
   pub readonly costs: Costs,
   ledger: Ledger,
   next_ticket: Ticket = 0,
@@ -202,6 +208,8 @@ pub fn Shedder.new(settings: Settings, now: MonotonicTime) -> Shedder {
     settings,
     gate: Gate(settings.workers, settings.target_delay, now),
     door: Door(settings.workers, settings.target_delay, now),
+    runs: Runs(settings.slow_after()),
+    needs: Needs(settings.workers, settings.target_delay, now),
     costs: Costs(settings.slow_after()),
     ledger: Ledger(settings.journey_timeout),
   }
@@ -211,7 +219,7 @@ pub fn Shedder.visit_tables(edit self, edit visitor: Visitor) {
   @gate.visit_tables(edit visitor)
   @door.visit_tables(edit visitor)
   @line.visit_tables(edit visitor)
-  @running_since.visit(edit visitor)
+  @runs.visit_tables(edit visitor)
   @costs.visit_tables(edit visitor)
   @ledger.visit_tables(edit visitor)
 }
@@ -250,6 +258,8 @@ pub fn Shedder.begin(edit self, journey: Name, take plan: Plan, now: MonotonicTi
   work = cost_of(plan, @costs)
   @door.note_demand(rank, work)
   if not @door.admits(rank) {
+    // Its calls won't come to show that it needed the workers.
+    @needs.note_demand(rank, work)
     @declined += 1
     return :declined(rank, @door.limit())
   }
@@ -328,6 +338,8 @@ pub fn Shedder.submit(
   if is_in_time {
     work = @costs.expected(attempt.call.kind, attempt.call.importance)
     @gate.note_demand(rank, work)
+    @needs.note_demand(rank, work)
+    @needs.note_deadline(rank, attempt.call.time_allowed, now)
 
     // The door has already counted a plan's steps.
     if @has_weighed_plan and @ledger.journeys.step_for(attempt.call) is none {
@@ -358,7 +370,13 @@ fn has_time(attempt: Attempt, costs: Costs, now: MonotonicTime) -> Bool {
   typical <= time_left
 }
 
-// Picks the call for a worker that's free. It also returns the calls that it had to pass over.
+// A call that's known to be slow is kept from a worker that more important calls need.
+fn may_start(call: Call, costs: Costs, needs: Needs, runs: Runs, now: MonotonicTime) -> Bool {
+  cost = costs.slow_cost(call.kind) else return true
+  needs.can_spare_worker(call.importance, cost, runs.taken(call.importance, now))
+}
+
+// Picks the call for a worker that's free. It also returns those that it found to be out of time.
 pub fn Shedder.start_next(edit self, now: MonotonicTime) -> (Run?, List<Refusal>) {
   // Expired work is never started.
   claim if result.0 is some(run) {
@@ -380,15 +398,17 @@ pub fn Shedder.start_next(edit self, now: MonotonicTime) -> (Run?, List<Refusal>
   claim @ledger.tally.has_counted(result.1, if result.0 is none { 0 } else { 1 }, old @ledger.tally)
 
   var refusals = List<Refusal>()
-  while @line.remove_next() is some(attempt) {
+  while @line.remove_next(next => may_start(next.call, @costs, @needs, @runs, now))
+      is some(attempt) {
     invariant @next_ticket == @line.size() + @ledger.tally.total()
     invariant @line.is_part_of(old @line)
     invariant every refusal in refusals { @may_refuse(refusal, now) }
     invariant @accounts_for(refusals, old self)
 
     if has_time(attempt, @costs, now) {
-      @running_since.put(attempt.ticket, now)
-      return (@ledger.start(attempt, now), refusals)
+      run = @ledger.start(attempt, now)
+      @runs.start(run, @costs)
+      return (run, refusals)
     }
 
     @gate.note_missed_deadline()
@@ -426,7 +446,7 @@ pub fn Shedder.complete(edit self, run: Run, now: MonotonicTime) {
     @ledger.journeys.has_ticked_off(run.attempt.call, old @ledger.journeys)
   }
 
-  @running_since.remove(run.attempt.ticket)
+  @runs.end(run.attempt.ticket)
   @costs.learn(run.attempt.call.kind, run.attempt.call.importance, now - run.started, now)
   @ledger.complete(run, now)
 }
@@ -470,17 +490,21 @@ pub fn Shedder.tick(edit self, now: MonotonicTime) -> List<Refusal> {
   )
   for rank, work in backlog { @gate.note_backlog(rank, work) }
   calls_held = @calls_held()
-  free_workers = @free_workers(now)
+  free_workers = max(@settings.workers - @runs.held(now), 0)
+  @needs.adjust(now - @gate.adjusted)
   @gate.adjust(@line.delay(now), calls_held, free_workers, now)
+  @gate.close_to(@best_rank_kept_too_long(now))
   @door.release_workers(now, journey => @ledger.journeys.is_open(journey))
   @door.adjust(@gate.threshold, calls_held, free_workers, now)
   refusals + shed_waiting(edit @line, edit @ledger, @gate, now)
 }
 
-// How many workers aren't held by a slow run. They may be busy with quick ones.
-fn Shedder.free_workers(self, now: MonotonicTime) -> Size {
-  slow_runs = @running_since.count((_, started) => now - started >= @settings.slow_after())
-  max(@settings.workers - slow_runs, 0)
+// A few such calls are too little demand to move the threshold, and might wait for an hour.
+fn Shedder.best_rank_kept_too_long(self, now: MonotonicTime) -> Threshold {
+  @line.best_rank_where(attempt => {
+    now - attempt.arrived >= @settings.kept_for()
+      and not may_start(attempt.call, @costs, @needs, @runs, now)
+  })
 }
 
 // The threshold applies to the line too, or a burst's worst calls would use up the capacity that
@@ -581,6 +605,8 @@ pub fn Shedder.end_journey(
 
 // How many calls are running or in line.
 pub fn Shedder.calls_held(self) -> Int { @line.size() + @ledger.tally.running }
+
+pub fn Shedder.has_waiting_calls(self) -> Bool { @line.size() > 0 }
 
 pub fn Shedder.worker_count(self) -> WorkerCount { @settings.workers }
 

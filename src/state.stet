@@ -6,7 +6,7 @@ import ./journeys { Ending }
 import ./protocol { BadLine, Command }
 import ./shedder { Shedder }
 
-pub const call_admitted = tasks.Notify.new()
+pub const call_may_start = tasks.Notify.new()
 const reply_added = tasks.Notify.new()
 
 pub shared port Shared = SharedState<State>
@@ -114,7 +114,7 @@ fn State.submit(edit self, edit tx: Tx, client: ClientId, call: Call, now: Monot
   unanswered.push_back(call.id)
 
   @refuse(edit tx, @shedder.submit(client, call, now))
-  tx.wake_all(call_admitted)
+  tx.wake_all(call_may_start)
 }
 
 fn State.end_journey(
@@ -152,6 +152,7 @@ pub fn State.tick(edit self, edit tx: Tx, now: MonotonicTime) {
   claim after Shedder.tick returned refusals { State.refuse(refusals: refusals) called }
 
   @refuse(edit tx, @shedder.tick(now))
+  @offer_kept_calls(edit tx)
 }
 
 pub fn State.shut_down(edit self, edit tx: Tx, now: MonotonicTime) {
@@ -170,6 +171,12 @@ pub fn State.complete(edit self, edit tx: Tx, run: Run, now: MonotonicTime) {
 
   @shedder.complete(run, now)
   @answer(edit tx, run.attempt, protocol.result_line(run, now))
+  @offer_kept_calls(edit tx)
+}
+
+// A slow call that was kept from an idle worker may be able to start now.
+fn State.offer_kept_calls(self, edit tx: Tx) {
+  if @shedder.has_waiting_calls() { tx.wake_all(call_may_start) }
 }
 
 // It wakes nobody, which suits a reply to the command that the client's own task is running.

@@ -26,7 +26,7 @@ fn keep_time() {
 fn run_pool(count: Int) {
   tasks.workers(
     max_tasks: count,
-    () => state.call_admitted.wait_for_item(start_next),
+    () => state.call_may_start.wait_for_item(start_next),
     run => work(run),
   )
 }

@@ -1,0 +1,75 @@
+// How many workers have to be kept from slow calls, for the sake of more important ones.
+//
+// A run can't be stopped. So if a slow call took every worker that happened to be free, a flood of
+// them would soon hold them all, whatever its rank.
+import ./calls { Importance }
+import ./door
+import ./gate { TargetDelay, WorkerCount }
+import ./ranks { Rank }
+
+// Work that needs no more than this share of the workers is easily done.
+const easy_percent = 80
+
+// A short deadline is remembered for this many target delays.
+const deadline_memory = 128
+
+// What the calls that are more important than a given one have lately asked for.
+type Need {
+  work: Duration = 0s,
+  workers: Size = 0,  // enough for that work, with the door's margin
+  is_easy: Bool = true,
+  least_time_allowed: Duration = 1h,
+  least_time_seen: MonotonicTime,
+}
+
+pub type Needs {
+  workers: WorkerCount,
+  target: TargetDelay,
+  above: [Need; 4],     // by importance
+  span: Duration = 0s,  // the time over which the work was offered
+}
+
+pub fn Needs.new(workers: WorkerCount, target: TargetDelay, now: MonotonicTime) -> Needs {
+  Needs { workers, target, above: [Need { least_time_seen: now }; 4] }
+}
+
+// A call may be of a kind that has never had a worker, so it counts as at least 1 ms.
+pub fn Needs.note_demand(edit self, rank: Rank, work: Duration) {
+  for importance in Importance.all {
+    if ranks.is_above(rank, importance) { @above[Int(importance)].work += max(work, 1ms) }
+  }
+}
+
+pub fn Needs.note_deadline(edit self, rank: Rank, time_allowed: Duration, now: MonotonicTime) {
+  memory = @target * deadline_memory
+  for importance in Importance.all {
+    if not ranks.is_above(rank, importance) { continue }
+    edit need = @above[Int(importance)]
+    if time_allowed <= need.least_time_allowed or now - need.least_time_seen > memory {
+      need.least_time_allowed = time_allowed
+      need.least_time_seen = now
+    }
+  }
+}
+
+// Call this whenever the threshold is adjusted, with the time since it last was.
+pub fn Needs.adjust(edit self, elapsed: Duration) {
+  @span += elapsed
+  for edit need in @above {
+    need.workers = door.padded(need.work).micros().ceil_div(@span.micros())
+    need.is_easy = need.work <= @span * @workers * easy_percent / 100
+    need.work = gate.faded(need.work)
+  }
+
+  @span = gate.faded(@span)
+}
+
+// Whether a call that typically takes `cost` may have a worker, when `taken` others are already
+// lost to more important calls.
+pub fn Needs.can_spare_worker(self, importance: Importance, cost: Duration, taken: Size) -> Bool {
+  need = @above[Int(importance)]
+  if need.workers == 0 or need.workers < @workers - taken { return true }
+
+  // Workers only come whole, so a small server would otherwise never run a slow call.
+  taken == 0 and need.is_easy and cost < need.least_time_allowed
+}

@@ -1,0 +1,40 @@
+// The calls that are running, and the workers that slow ones hold.
+import shared_state { Table, Visitor }
+import ./calls { Importance, Run, Ticket }
+import ./costs { Costs }
+
+type Running { importance: Importance, is_of_slow_kind: Bool, started: MonotonicTime }
+
+pub type Runs { slow_after: Duration, running: Table<Ticket, Running> = Table() }
+
+pub fn Runs.new(slow_after: Duration) -> Runs { Runs { slow_after } }
+
+pub fn Runs.visit_tables(edit self, edit visitor: Visitor) { @running.visit(edit visitor) }
+
+pub fn Runs.start(edit self, run: Run, costs: Costs) {
+  call = run.attempt.call
+  @running.put(run.attempt.ticket, Running {
+    importance: call.importance,
+    is_of_slow_kind: costs.slow_cost(call.kind) is not none,
+    started: run.started,
+  })
+}
+
+pub fn Runs.end(edit self, ticket: Ticket) { @running.remove(ticket) }
+
+fn Runs.holds_worker(self, run: Running, now: MonotonicTime) -> Bool {
+  now - run.started >= @slow_after
+}
+
+// How many workers are held by a slow run.
+pub fn Runs.held(self, now: MonotonicTime) -> Size {
+  @running.count((_, run) => @holds_worker(run, now))
+}
+
+// How many workers the calls that are more important than this can't count on: those that are held,
+// and those that are about to be. The start of one of their own runs is part of their demand.
+pub fn Runs.taken(self, importance: Importance, now: MonotonicTime) -> Size {
+  @running.count((_, run) => {
+    @holds_worker(run, now) or (run.is_of_slow_kind and Int(run.importance) >= Int(importance))
+  })
+}
