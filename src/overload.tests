@@ -61,6 +61,7 @@ data Outcome {
   finished: Int = 0,
   abandoned: Int = 0,
   declined: Int = 0,
+  shed: Int = 0,  // calls, and not checkouts
   useful: Duration = 0s,
   wasted: Duration = 0s,
   longest_wait: Duration = 0s,  // of any call that ran
@@ -208,7 +209,11 @@ fn Shop.end_runs(edit self) {
 }
 
 fn Shop.handle_refusals(edit self, refusals: [Refusal]) {
-  for refusal in refusals { @retry_or_leave(refusal.attempt.call.id) }
+  for refusal in refusals {
+    name = refusal.attempt.call.id
+    if refusal.reason is :shed(_) { @outcomes[@shoppers[name].crowd].shed += 1 }
+    @retry_or_leave(name)
+  }
 }
 
 fn Shop.retry_or_leave(edit self, name: Name) {
@@ -779,6 +784,7 @@ fn Outcome.plus(self, other: Outcome) -> Outcome {
     finished: @finished + other.finished,
     abandoned: @abandoned + other.abandoned,
     declined: @declined + other.declined,
+    shed: @shed + other.shed,
     useful: @useful + other.useful,
     wasted: @wasted + other.wasted,
     longest_wait: max(@longest_wait, other.longest_wait),
@@ -837,4 +843,20 @@ test "whatever slow calls flood in, more important checkouts go on, and the floo
   // A margin may be kept for the checkouts, and workers only come whole.
   left_over = 27s * default_workers * (100 - percent * 6 / 5) / 100 - 27s
   expect exported.useful >= left_over * 85 / 100
+}
+
+// Lets the flood take every worker, and then the shoppers come too. Returns what became of them.
+fn Shop.serve_after(edit self, shoppers: Crowd, flood: Crowd, head_start: Duration) -> Outcome {
+  _ = @serve([flood], head_start)
+  at = @crowds.size
+  _ = @serve([shoppers, flood], 20s)
+  @keep_coming([])
+  @outcomes[at]
+}
+
+test "checkouts that find low exports on every worker wait for them, and aren't shed" {
+  (cost_ms, time_allowed) = each((2000, 5s), (6000, 1m), (20_000, 1m))
+  var shop = shop_that_knows_exports(cost_ms)
+  flood = Crowd { ..exports(12, cost_ms), time_allowed: 1m }
+  expect shop.serve_after(checkouts(:critical, 40, time_allowed), flood, 1s).finished == 800
 }
