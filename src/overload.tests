@@ -860,3 +860,28 @@ test "checkouts that find low exports on every worker wait for them, and aren't 
   flood = Crowd { ..exports(12, cost_ms), time_allowed: 1m }
   expect shop.serve_after(checkouts(:critical, 40, time_allowed), flood, 1s).finished == 800
 }
+
+type Workers = Int where 1 <= it <= 12
+type HeadStartMillis = Int where 0 <= it <= 7000
+
+test "however many workers a flood of slow calls has taken, it gets nothing more important shed" (
+  workers: Workers,
+  pairing: Pairing,
+  cost_ms: KnownMillis,
+  head_start_ms: HeadStartMillis,
+  percent: EasyPercent,
+  is_patient: Bool,
+  gives_plan: Bool,
+) {
+  var shop = shop_that_knows_exports(cost_ms, pairing.0, workers)
+  shoppers = Crowd {
+    ..checkouts(pairing.1, time_allowed: if is_patient { 1m } else { 300ms }),
+    spacing: checkout_cost_ms * 100ms / (percent * workers),
+    gives_plan,
+  }
+
+  flood = flood_of(pairing.0, cost_ms, 3, workers)
+  bought = shop.serve_after(shoppers, flood, head_start_ms * 1ms)
+  expect bought.shed == 0 and bought.declined == 0
+  if is_patient { expect bought.abandoned == 0 }
+}
