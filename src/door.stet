@@ -9,10 +9,12 @@
 //
 // A slow step can only use one worker, however long it is. So just its start joins the line, and
 // for the rest of its time, its plan holds one of the imaginary workers.
+import arrays
 import shared_state { Table, Visitor }
-import ./calls { Name }
+import ./calls { Importance, Name }
 import ./gate { Gate, TargetDelay, Threshold, WorkerCount }
 import ./ranks { Rank, rank_count }
+import ./shelter { Lent, Shelter }
 
 // These were tuned on the crowds in overload.tests.
 const percent_to_fill = 90  // Steps come unevenly, and the rest of the capacity absorbs that.
@@ -26,10 +28,11 @@ const longest_line = 32
 pub const patience = 64
 
 // The time for which a plan's slow steps hold an imaginary worker.
-type Hold { from: MonotonicTime, until: MonotonicTime }
+type Hold { rank: Rank, from: MonotonicTime, until: MonotonicTime }
 
 pub type Door {
   gate: Gate,
+  shelter: Shelter = Shelter(expects_rush: false),
   promised: Duration = 0s,             // the work in the imaginary line
   holds: Table<Name, Hold> = Table(),  // by journey, and at most one for each worker
 
@@ -55,14 +58,15 @@ pub fn Door.close_to(edit self, threshold: Threshold) { @gate.close_to(threshold
 
 pub fn Door.note_demand(edit self, rank: Rank, work: Duration) {
   @gate.note_demand(rank, padded(work))
+  @shelter.note_demand(rank, work)
   if @admits(rank) { @promised += padded(work) }
 }
 
 // Takes back work that was promised, and won't be sent.
 pub fn Door.release(edit self, work: Duration) { @promised = max(@promised - padded(work), 0s) }
 
-pub fn Door.hold_worker(edit self, journey: Name, from: MonotonicTime, time: Duration) {
-  if @holds.size() < @gate.workers { @holds.put(journey, Hold { from, until: from + time }) }
+pub fn Door.hold_worker(edit self, journey: Name, rank: Rank, from: MonotonicTime, time: Duration) {
+  if @holds.size() < @gate.workers { @holds.put(journey, Hold { rank, from, until: from + time }) }
 }
 
 // Frees each imaginary worker whose time is up, or whose journey has ended.
@@ -74,11 +78,13 @@ pub fn padded(work: Duration) -> Duration { work * 100 / percent_to_fill }
 
 // Call this whenever the threshold has been adjusted. `calls_held` is how many real calls are
 // running or in line, and `free_workers` is how many workers aren't held by a slow run.
+// `lent` is of real workers too.
 pub fn Door.adjust(
   edit self,
   threshold: Threshold,
   calls_held: Int,
   free_workers: Size,
+  lent: Lent,
   now: MonotonicTime,
 ) {
   claim @limit() <= threshold
@@ -96,13 +102,29 @@ pub fn Door.adjust(
   workers = max(free, 1)
   @promised = min(max(@promised - capacity, 0s), @gate.target * longest_line * workers)
 
+  // The imaginary line has no order, so either every rank is delayed in it or none is.
+  delay = @promised / workers / slack
+  best_delayed = if delay > @gate.target { 0 } else { rank_count }
+  lent_here = @lent(free, free_workers, lent, now)
+  sheltered = @shelter.adjust(now - @gate.adjusted, free, lent_here, best_delayed)
+
   is_waiting = calls_held == 0 and (@promised > 0s or @limit() < rank_count)
   @waited = if is_waiting { @waited + 1 } else { 0 }
   if is_idle or @waited >= patience {
     @gate.adjust(delay: 0s, calls_held: 0, free, now)
   } else {
-    @gate.adjust(delay: @promised / workers / slack, calls_held: @gate.workers, free, now)
+    @gate.adjust(delay, calls_held: @gate.workers, free, now)
   }
 
+  @gate.open_to(sheltered)
   @close_to(threshold)
+}
+
+// How many imaginary workers are lent. A less important plan's hold is only ever a loan, since its
+// slow step is kept from a real worker that's needed.
+fn Door.lent(self, free: Size, free_workers: Size, lent: Lent, now: MonotonicTime) -> Lent {
+  arrays.map(Importance.all, importance => {
+    held = @holds.count((_, hold) => hold.from <= now and ranks.is_above(hold.rank, importance))
+    min(free_workers + lent[Int(importance)], @gate.workers - held) - free
+  })
 }

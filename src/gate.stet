@@ -68,6 +68,8 @@ pub fn Gate.note_missed_deadline(edit self) { @has_missed_deadline = true }
 
 pub fn Gate.close_to(edit self, limit: Threshold) { @threshold = min(@threshold, limit) }
 
+pub fn Gate.open_to(edit self, limit: Threshold) { @threshold = max(@threshold, limit) }
+
 pub fn Gate.is_due(self, now: MonotonicTime) -> Bool { now - @adjusted >= @target }
 
 // `calls_held` is how many calls are running or in line. `free_workers` is how many workers aren't

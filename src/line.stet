@@ -45,12 +45,17 @@ pub fn Line.visit_tables(edit self, edit visitor: Visitor) {
 
 pub fn Line.size(self) -> Size { @attempts.size() }
 
-// The queue delay: how long the calls in line have waited so far, on average.
-pub fn Line.delay(self, now: MonotonicTime) -> Duration {
-  if @size() == 0 { return 0s }
-  var total = 0s
-  @attempts.each((_, attempt) => { total += now - attempt.arrived })
-  total / @size()
+// The queue delay: how long the calls that match have waited so far, on average.
+pub fn Line.delay(self, now: MonotonicTime, matches: fn(Attempt) -> Bool) -> Duration {
+  var total = 0s, count = 0
+  @attempts.each((_, attempt) => {
+    if matches(attempt) {
+      total += now - attempt.arrived
+      count += 1
+    }
+  })
+
+  if count == 0 { 0s } else { total / count }
 }
 
 pub fn Line.work_by_rank(self, cost_of: fn(Attempt) -> Duration) -> Map<Rank, Duration> {

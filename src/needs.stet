@@ -3,15 +3,20 @@
 // A run can't be stopped. So if a slow call took every worker that happened to be free, a flood of
 // them would soon hold them all, whatever its rank.
 import ./calls { Importance }
+import ./costs { least_work }
 import ./door
 import ./gate { TargetDelay, WorkerCount }
 import ./ranks { Rank }
 
 // Work that needs no more than this share of the workers is easily done.
-const easy_percent = 80
+pub const easy_percent = 80
 
 // A short deadline is remembered for this many target delays.
 const deadline_memory = 128
+
+// However short the deadlines, a worker that's due back within this many target delays is counted
+// on.
+const least_patience = 128
 
 // What the calls that are more important than a given one have lately asked for.
 type Need {
@@ -33,10 +38,9 @@ pub fn Needs.new(workers: WorkerCount, target: TargetDelay, now: MonotonicTime) 
   Needs { workers, target, above: [Need { least_time_seen: now }; 4] }
 }
 
-// A call may be of a kind that has never had a worker, so it counts as at least 1 ms.
 pub fn Needs.note_demand(edit self, rank: Rank, work: Duration) {
   for importance in Importance.all {
-    if ranks.is_above(rank, importance) { @above[Int(importance)].work += max(work, 1ms) }
+    if ranks.is_above(rank, importance) { @above[Int(importance)].work += max(work, least_work) }
   }
 }
 
@@ -62,6 +66,11 @@ pub fn Needs.adjust(edit self, elapsed: Duration) {
   }
 
   @span = gate.faded(@span)
+}
+
+// How soon a worker has to be due back, for the calls above this importance to count on it.
+pub fn Needs.patience(self, importance: Importance) -> Duration {
+  max(@above[Int(importance)].least_time_allowed, @target * least_patience)
 }
 
 // Whether a call that typically takes `cost` may have a worker, when `taken` others are already

@@ -15,8 +15,10 @@ pub fn rank_of(seed: Seed, journey: Str, importance: Importance) -> Rank {
   Int(importance) * lots + lot
 }
 
+pub fn best_of(importance: Importance) -> Rank { Int(importance) * lots }
+
 // Whether calls of this rank are more important than that.
-pub fn is_above(rank: Rank, importance: Importance) -> Bool { rank < Int(importance) * lots }
+pub fn is_above(rank: Rank, importance: Importance) -> Bool { rank < best_of(importance) }
 
 // No journey is lucky enough to outrank a more important call.
 pub proof fn importance_comes_first(seed: Seed, a: Str, b: Str, c: Str, d: Str) {

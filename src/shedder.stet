@@ -1,7 +1,8 @@
 // Decides what runs and when. It never waits or reads a clock, so a test can drive it directly.
+import arrays
 import shared_state { Visitor }
-import ./calls { Attempt, Call, ClientId, Name, Refusal, Run, Ticket, times_refused }
-import ./costs { Costs }
+import ./calls { Attempt, Call, ClientId, Importance, Name, Refusal, Run, Ticket, times_refused }
+import ./costs { Costs, least_work }
 import ./door { Door }
 import ./gate { Gate, TargetDelay, Threshold, WorkerCount }
 import ./journeys { Ending, NotEnded }
@@ -11,6 +12,7 @@ import ./needs { Needs }
 import ./plans { Plan, Step, Verdict }
 import ./ranks { Rank, Seed }
 import ./runs { Runs }
+import ./shelter { Shelter }
 
 pub const tick_interval = 10ms
 pub const most_waiting = 10_000
@@ -45,6 +47,7 @@ pub data Report {
 pub type Shedder {
   settings: Settings,
   gate: Gate,
+  shelter: Shelter = Shelter(expects_rush: true),
   door: Door,
   line: Line = Line(),
   runs: Runs,
@@ -265,7 +268,10 @@ pub fn Shedder.begin(edit self, journey: Name, take plan: Plan, now: MonotonicTi
   }
 
   slow_part = slow_part_of(plan, @costs)
-  if slow_part > 0s { @door.hold_worker(journey, from: now + work, slow_part) }
+  if slow_part > 0s {
+    @door.hold_worker(journey, rank, from: now + work, slow_part)
+  }
+
   @ledger.begin(journey, plan, @next_ticket, now)
   :begun
 }
@@ -338,6 +344,7 @@ pub fn Shedder.submit(
   if is_in_time {
     work = @costs.expected(attempt.call.kind, attempt.call.importance)
     @gate.note_demand(rank, work)
+    @shelter.note_demand(rank, work)
     @needs.note_demand(rank, work)
     @needs.note_deadline(rank, attempt.call.time_allowed, now)
 
@@ -371,9 +378,9 @@ fn has_time(attempt: Attempt, costs: Costs, now: MonotonicTime) -> Bool {
 }
 
 // A call that's known to be slow is kept from a worker that more important calls need.
-fn may_start(call: Call, costs: Costs, needs: Needs, runs: Runs, now: MonotonicTime) -> Bool {
+fn may_start(call: Call, costs: Costs, needs: Needs, taken: pure fn() -> Size) -> Bool {
   cost = costs.slow_cost(call.kind) else return true
-  needs.can_spare_worker(call.importance, cost, runs.taken(call.importance, now))
+  needs.can_spare_worker(call.importance, cost, taken())
 }
 
 // Picks the call for a worker that's free. It also returns those that it found to be out of time.
@@ -398,8 +405,9 @@ pub fn Shedder.start_next(edit self, now: MonotonicTime) -> (Run?, List<Refusal>
   claim @ledger.tally.has_counted(result.1, if result.0 is none { 0 } else { 1 }, old @ledger.tally)
 
   var refusals = List<Refusal>()
-  while @line.remove_next(next => may_start(next.call, @costs, @needs, @runs, now))
-      is some(attempt) {
+  while @line.remove_next(
+    next => may_start(next.call, @costs, @needs, () => @runs.taken(next.call.importance, now))
+  ) is some(attempt) {
     invariant @next_ticket == @line.size() + @ledger.tally.total()
     invariant @line.is_part_of(old @line)
     invariant every refusal in refusals { @may_refuse(refusal, now) }
@@ -486,25 +494,49 @@ pub fn Shedder.tick(edit self, now: MonotonicTime) -> List<Refusal> {
 
   // If the first calls hold every worker, no cost is ever learned. The line must still be shed.
   backlog = @line.work_by_rank(
-    attempt => max(@costs.expected(attempt.call.kind, attempt.call.importance), 1ms)
+    attempt => max(@costs.expected(attempt.call.kind, attempt.call.importance), least_work)
   )
   for rank, work in backlog { @gate.note_backlog(rank, work) }
   calls_held = @calls_held()
   free_workers = max(@settings.workers - @runs.held(now), 0)
-  @needs.adjust(now - @gate.adjusted)
-  @gate.adjust(@line.delay(now), calls_held, free_workers, now)
-  @gate.close_to(@best_rank_kept_too_long(now))
+  lent = arrays.map(Importance.all, importance => {
+    @runs.lent(importance, @needs.patience(importance), @costs, now)
+  })
+
+  waits = @waits(now)
+  elapsed = now - @gate.adjusted
+  @needs.adjust(elapsed)
+  sheltered = @shelter.adjust(elapsed, free_workers, lent, waits.best_delayed)
+  @gate.adjust(waits.delay, calls_held, free_workers, now)
+  @gate.close_to(waits.best_kept_too_long)
+  @gate.open_to(sheltered)
   @door.release_workers(now, journey => @ledger.journeys.is_open(journey))
-  @door.adjust(@gate.threshold, calls_held, free_workers, now)
+  @door.adjust(@gate.threshold, calls_held, free_workers, lent, now)
   refusals + shed_waiting(edit @line, edit @ledger, @gate, now)
 }
 
-// A few such calls are too little demand to move the threshold, and might wait for an hour.
-fn Shedder.best_rank_kept_too_long(self, now: MonotonicTime) -> Threshold {
-  @line.best_rank_where(attempt => {
-    now - attempt.arrived >= @settings.kept_for()
-      and not may_start(attempt.call, @costs, @needs, @runs, now)
-  })
+// A call that's kept from a worker is no sign of an overload, so its wait is judged apart.
+data Waits {
+  delay: Duration,          // of the calls that aren't kept
+  best_delayed: Threshold,  // the best rank of those that have waited past the target
+  best_kept_too_long: Threshold,
+}
+
+fn Shedder.waits(self, now: MonotonicTime) -> Waits {
+  taken = arrays.map(Importance.all, importance => @runs.taken(importance, now))
+  Waits {
+    delay: @line.delay(now, attempt => not @is_kept(attempt.call, taken)),
+    best_delayed: @line.best_rank_where(attempt => {
+      now - attempt.arrived > @settings.target_delay and not @is_kept(attempt.call, taken)
+    }),
+    best_kept_too_long: @line.best_rank_where(attempt => {
+      now - attempt.arrived >= @settings.kept_for() and @is_kept(attempt.call, taken)
+    }),
+  }
+}
+
+fn Shedder.is_kept(self, call: Call, taken: [Size; 4]) -> Bool {
+  not may_start(call, @costs, @needs, () => taken[Int(call.importance)])
 }
 
 // The threshold applies to the line too, or a burst's worst calls would use up the capacity that
@@ -618,7 +650,7 @@ pub fn Shedder.report(self, now: MonotonicTime) -> Report {
 
   Report {
     threshold: @gate.threshold,
-    delay: @line.delay(now),
+    delay: @line.delay(now, _ => true),
     calls: @next_ticket,
     waiting: @line.size(),
     tally: @ledger.tally,
