@@ -561,7 +561,7 @@ fn patient_calls(per_second: Int) -> Crowd {
 }
 
 test "while slow calls hold six workers, what the other two can't do is shed early" {
-  var shop = shop_with_exports(6), total_delay = 0s
+  var shop = shop_with_exports(6, importance: each(Importance.critical, :low)), total_delay = 0s
   _ = shop.serve([patient_calls(300)], 5s)
   for _ in 0..25 {
     total_delay += shop.shedder.report(shop.now).delay
@@ -625,7 +625,7 @@ fn Shop.check_plans_finish(edit self, free_workers: Int, time: Duration) {
 
 test "while slow calls hold some workers, the others' time goes to plans that finish" {
   held = each(4, 1)
-  var shop = shop_with_exports(held)
+  var shop = shop_with_exports(held, importance: each(Importance.critical, :low))
   shop.check_plans_finish(default_workers - held, 30s)
 }
 
@@ -884,4 +884,44 @@ test "however many workers a flood of slow calls has taken, it gets nothing more
   bought = shop.serve_after(shoppers, flood, head_start_ms * 1ms)
   expect bought.shed == 0 and bought.declined == 0
   if is_patient { expect bought.abandoned == 0 }
+}
+
+test "calls are still shed early behind exports that aren't due back in time, or are overdue" {
+  (known_ms, time_allowed) = each((2000, 1m), (60_000, 5s))
+  var shop = shop_that_knows_exports(known_ms)
+  _ = shop.add(repeating("export", 600_000, :low), 6)
+  crowd = Crowd { ..patient_calls(200), time_allowed }
+  _ = shop.serve([crowd], 5s)
+  for _ in 0..20 {
+    expect shop.serve([crowd], 1s)[0].shed > 0
+    expect shop.shedder.report(shop.now).delay < 1s
+  }
+}
+
+test "slow calls get every worker when nothing more important wants one" {
+  var shop = shop_that_knows_exports(importance: :normal)
+  (_, exported) = shop.serve_beside(checkouts(:low), exports(importance: :normal))
+  expect percent_of_capacity(exported.useful, 27s) >= 95
+}
+
+test "one worker is shared between slow calls and checkouts that can outwait them" {
+  var shop = shop_that_knows_exports(workers: 1)
+  (bought, exported) = shop.serve_beside(checkouts(:critical, 5), exports(2))
+  expect bought.finished == 150 and exported.useful >= 27s * 60 / 100
+}
+
+test "a flood gives way to more important calls that are slow too, and gets what's left" {
+  report_ms = each(250, 1000, 3000)
+  steps = one_call(:high, "report", report_ms)
+  reports = Crowd { spacing: report_ms * 1ms / 2, steps, time_allowed: 10s }
+  var shop = shop_that_knows_exports()
+  (reported, exported) = shop.serve_beside(reports, exports())
+  expect reported.abandoned == 0 and exported.useful >= 27s * 4
+}
+
+test "a flood of planned exports gets no more important plan declined" {
+  var shop = shop_that_knows_exports()
+  shoppers = Crowd { ..checkouts(:high, each(40, 90)), gives_plan: true }
+  flood = Crowd { ..exports(), gives_plan: true }
+  expect shop.serve_after(shoppers, flood, each(0s, 3s)).declined == 0
 }
