@@ -517,12 +517,15 @@ pub fn Shedder.tick(edit self, now: MonotonicTime) -> List<Refusal> {
 
 // A call that's kept from a worker is no sign of an overload, so its wait is judged apart.
 data Waits {
-  delay: Duration,          // of the calls that aren't kept
-  best_delayed: Threshold,  // the best rank of those that have waited past the target
-  best_kept_too_long: Threshold,
+  delay: Duration = 0s,                        // of the calls that aren't kept
+  best_delayed: Threshold = ranks.rank_count,  // the best rank of those that are past the target
+  best_kept_too_long: Threshold = ranks.rank_count,
 }
 
 fn Shedder.waits(self, now: MonotonicTime) -> Waits {
+  claim if @line.size() == 0 { result == Waits {} }
+
+  if @line.size() == 0 { return Waits {} }
   taken = arrays.map(Importance.all, importance => @runs.taken(importance, now))
   Waits {
     delay: @line.delay(now, attempt => not @is_kept(attempt.call, taken)),
