@@ -1,16 +1,13 @@
 # Notes
 
 ## Open questions about the spec
-- **Should a kind that's known only by slow runs be given a trial now and then?** If its first run is
-  slow, quick calls with short deadlines are refused, as README.md's example requires. If slow runs
-  then end less than 10 s apart, that never heals. A trial would heal it, but would also run calls of
-  a really slow kind that are sure to be late. For now there's none.
-- **Should slow calls be kept from taking every worker?** A flood of slow `low` calls can hold them
-  all, and more important calls are then shed, since they'd wait far past the target. For now no
-  worker is kept back.
-- **Should the door fill more than 90% beside heavy steady work?** At 80% or more, a rush of repeated
-  plans takes over twice the time of its work. Filling more sped it up, but broke most checkouts beside
-  calls that came at random times. For now the margin stays.
+- **Should an important call wait long for a slow call that has already started, or be shed early?**
+  Rule 16 says to wait, and the fix for calls that waited far past the target says to shed. For now
+  it waits if the slow call is due to end within its deadline, and the important work needs at most
+  80% of the workers. So behind known exports of 20 s, a call with a minute to spare may wait 20 s.
+- **Should a very small server run a slow call that more important calls can't outwait?** With one
+  worker, rule 17 would start an export of 2 s, and checkouts with deadlines of 300 ms would then
+  fail. For now the checkouts win, and no export runs while they keep coming.
 
 ## Rules that must always hold
 1. At any one threshold, calls from the same journey and importance get the same admission decision.
@@ -31,9 +28,12 @@
     a quick run.
 15. The rules for slow calls and steady work cost a crowd that has neither beside it no more than
     three points of capacity in useful work.
+16. A flood of calls that are known to be slow doesn't get more important journeys shed or declined,
+    when the workers could easily do all of those.
+17. Slow calls still get the capacity that more important work leaves over.
 
 ## Other rules that a user would notice
-The owner has decided these thirteen:
+The owner has decided these sixteen:
 - A call or plan that's sent again with other importances is new, not a retry, and has its own rank.
 - A refusal for a deadline isn't an admission decision. Admission is the threshold's decision alone,
   and is made first. An admitted call can still run out of time, and the refusal says which happened.
@@ -54,6 +54,9 @@ The owner has decided these thirteen:
   a minute has passed since its last byte.
 - A client that has gone is only noticed when a write fails, so a few of its waiting calls may still
   run.
+- A slow call may be kept from a free worker that more important work needs.
+- A kind that's known only by slow runs gets no trial.
+- The door keeps its margin, and fills 90% of capacity.
 
 The rest:
 - The door counts a call that's outside its journey's plan as it does one of a journey with no plan.
@@ -67,7 +70,11 @@ The rest:
 - A call that runs out of time in line is refused at the next 10 ms tick, without waiting for a worker.
 - When over 10,000 calls are waiting, the threshold drops at once, to shed at least the worse half.
 - A typical cost stops refusing calls 10 s after its kind last ran, so that a bad estimate can heal.
-  The next run then replaces it if it's quicker, and otherwise counts as just one more run.
+  The next run then replaces it if it's quicker, and otherwise counts as just one more run. Until then, a
+  slow kind still gives way as one.
+- Workers are kept for the calls that came in time, even shed ones, and for plans that were declined.
+  They're given up gradually, within about 10 s of the last of those.
+- A slow call that's being kept counts in `delay_ms`, but not in the delay that moves the threshold.
 - A kind that hasn't run is taken to be like the latest runs, but for slow ones that were less
   important than the call.
 - A call in line counts as at least 1 ms of work, so a line is shed even if no run has ever ended.

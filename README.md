@@ -107,7 +107,7 @@ connection.
 ## How it decides
 Each importance has 256 ranks, from 0 for the best `critical` call to 1023 for the worst `low` one.
 A hash of the journey's name picks among them. A call is admitted if its rank is below the threshold,
-and the best rank in line runs first.
+and the best rank in line runs first, unless it's a slow call that has to give way (see below).
 
 The server keeps track of how much work each rank has been offering, by the costs that it has
 learned. When queue delay passes its target, or calls run out of time in line, it moves the
@@ -143,9 +143,36 @@ the door fit the workers that are left, and no run counts as more than that much
 a step that's typically slower holds one of the door's workers for the difference, or until its
 journey ends. This rule has two limits as well:
 - A slow run isn't noticed for those 200 ms, so a little too much is let in as each one starts.
-- A held worker is written off even if it's about to come free, whatever its call's importance. If
-  all are held, even `critical` calls are shed within a few seconds. In a simulation, a flood of `low`
-  calls of 1 to 3 s, at three times capacity, cost more important checkouts up to a third of their work.
+- A held worker is written off even if it's about to come free. If all are held, even `critical` calls
+  are shed within a few seconds, unless the next rules shelter them.
+
+### Slow calls give way
+A kind is *known to be slow* while its typical cost is over those 200 ms. **A call of such a kind is
+kept from a worker that more important calls need.** They get enough whole workers for their recent
+demand to fill 90% of them, and slow calls get the rest. Quick calls pass a kept call in line. If it's
+still kept after 16 target delays (0.8 s), the threshold drops to its rank, and it's shed. If no slow
+call is running, one may start anyway, provided that the more important work is easy (it needs at most
+80% of the workers) and its deadlines are longer than that call's typical cost.
+
+The slow calls may have come first, and a run can't be stopped. **So important work that's easy isn't
+shed or declined for workers that are only lent.** A worker is lent if it's held by a less important
+call that's known to be slow, and that's due to end within the important calls' shortest recent
+deadline, or within 128 target delays (6.4 s). The important calls wait for it, and are sheltered
+until they've caught up.
+
+Beside checkouts at a quarter of capacity and a flood of `low` exports of 2 s, every checkout
+finishes, and the exports get five of the eight workers. The limits are:
+- Neither rule covers a kind that hasn't been timed, or a run that's 200 ms past its kind's typical
+  cost. Its worker is written off, whatever its importance.
+- A call may wait as long as a slow run takes, and longer while the line catches up. One with a short
+  deadline may run out of time.
+- Slow calls lose up to one worker and the margin. On a very small server, that may be all they had.
+- Important work that needs over 80% of the workers still has them kept, but isn't sheltered. An
+  overload that starts behind lent workers can look easy, and so go unshed, for a few seconds.
+- Journeys that were held up together send their later steps together. If they pause for seconds
+  between steps, such a rush can come after their shelter has ended, and be partly shed.
+- A slow call doesn't give way to its own importance. So beside `low` exports, a `low` step can be
+  shed, and a plan that has one can be declined.
 
 ## What's proved, and what's tested
 Below, a *tick* is the server's check of the line every 10 ms. An *adjustment* is when it moves the
@@ -213,7 +240,9 @@ don't say that anything happens in time, or that nothing panics. So these are on
 - That ticks and adjustments come on time, and that the shedder is told of a shutdown or of a client
   that has gone.
 - That lines are parsed and printed correctly.
-- That the best rank runs first, and no worker idles while a call waits.
+- That the best rank runs first, and no worker idles while a call waits, unless that's a slow call
+  that's giving way.
+- Both rules by which slow calls give way, and that they still get the workers that are left.
 - When a journey is `busy`, when a quiet one is abandoned, and whether one counts as `broken` or
   `turned_away`.
 - That `abandon`'s refusals come before its reply and free their ids, and that a full line doesn't
