@@ -9,7 +9,6 @@
 //
 // A slow step can only use one worker, however long it is. So just its start joins the line, and
 // for the rest of its time, its plan holds one of the imaginary workers.
-import arrays
 import shared_state { Table, Visitor }
 import ./calls { Importance, Name }
 import ./gate { Gate, TargetDelay, Threshold, WorkerCount }
@@ -123,7 +122,7 @@ pub fn Door.adjust(
 // How many imaginary workers are lent. A less important plan's hold is only ever a loan, since its
 // slow step is kept from a real worker that's needed.
 fn Door.lent(self, free: Size, free_workers: Size, lent: Lent, now: MonotonicTime) -> Lent {
-  arrays.map(Importance.all, importance => {
+  Importance.all.map(importance => {
     held = @holds.count((_, hold) => hold.from <= now and ranks.is_above(hold.rank, importance))
     min(free_workers + lent[Int(importance)], @gate.workers - held) - free
   })

@@ -9,7 +9,7 @@ fn Door.next_limit(
   calls_held: Int = 1,
 ) -> Threshold {
   for rank in 0..1024 { @note_demand(rank, work) }
-  @adjust(threshold, calls_held, free_workers: 1, lent: [0; 4], @gate.adjusted + 100ms)
+  @adjust(threshold, calls_held, free_workers: 1, lent: [0, 0, 0, 0], @gate.adjusted + 100ms)
   @limit()
 }
 

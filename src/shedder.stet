@@ -1,5 +1,4 @@
 // Decides what runs and when. It never waits or reads a clock, so a test can drive it directly.
-import arrays
 import shared_state { Visitor }
 import ./calls { Attempt, Call, ClientId, Importance, Name, Refusal, Run, Ticket, times_refused }
 import ./costs { Costs, least_work }
@@ -499,7 +498,7 @@ pub fn Shedder.tick(edit self, now: MonotonicTime) -> List<Refusal> {
   for rank, work in backlog { @gate.note_backlog(rank, work) }
   calls_held = @calls_held()
   free_workers = max(@settings.workers - @runs.held(now), 0)
-  lent = arrays.map(Importance.all, importance => {
+  lent = Importance.all.map(importance => {
     @runs.lent(importance, @needs.patience(importance), @costs, now)
   })
 
@@ -526,7 +525,7 @@ fn Shedder.waits(self, now: MonotonicTime) -> Waits {
   claim if @line.size() == 0 { result == Waits {} }
 
   if @line.size() == 0 { return Waits {} }
-  taken = arrays.map(Importance.all, importance => @runs.taken(importance, now))
+  taken = Importance.all.map(importance => @runs.taken(importance, now))
   Waits {
     delay: @line.delay(now, attempt => not @is_kept(attempt.call, taken)),
     best_delayed: @line.best_rank_where(attempt => {
@@ -538,7 +537,7 @@ fn Shedder.waits(self, now: MonotonicTime) -> Waits {
   }
 }
 
-fn Shedder.is_kept(self, call: Call, taken: [Size; 4]) -> Bool {
+fn Shedder.is_kept(self, call: Call, taken: [Size]) -> Bool {
   not may_start(call, @costs, @needs, () => taken[Int(call.importance)])
 }
 

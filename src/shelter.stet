@@ -13,7 +13,7 @@ import ./ranks { Rank }
 const grace = 16
 
 // For each importance, how many workers are lent as the calls above it see things.
-pub type Lent = [Size; 4]
+pub type Lent = List<Size>
 
 // How the calls that are more important than a given one are doing.
 type Account {

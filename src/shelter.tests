@@ -53,5 +53,5 @@ test "where no rush is expected, slack isn't saved up" {
 test "a shelter ends at once if no worker is free or due back" {
   var shelter = Shelter(expects_rush: true)
   _ = shelter.after(100, 10ms, lent: 8, is_delayed: true)
-  expect shelter.adjust(100ms, free: 0, [0; 4], best_delayed: 300) == 0
+  expect shelter.adjust(100ms, free: 0, [0, 0, 0, 0], best_delayed: 300) == 0
 }
