@@ -925,3 +925,22 @@ test "a flood of planned exports gets no more important plan declined" {
   flood = Crowd { ..exports(), gives_plan: true }
   expect shop.serve_after(shoppers, flood, each(0s, 3s)).declined == 0
 }
+
+test "very long exports don't take the workers of checkouts that come at random times" {
+  (gives_plan, most_percent_lost) = each((false, 1), (true, 3))
+  var total = Outcome {}
+  for percent in 20..=60 by 5 {
+    var shop = shop_that_knows_exports(20_000)
+    shoppers = Crowd {
+      percent_of_capacity: percent,
+      steps: checkout_at(:high),
+      time_allowed: 5s,
+      gives_plan,
+    }
+
+    total =
+      total.plus(shop.serve_beside(shoppers, Crowd { ..exports(2, 20_000), time_allowed: 1m }).0)
+  }
+
+  expect (total.abandoned + total.declined) * 100 <= total.finished * most_percent_lost
+}
