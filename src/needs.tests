@@ -48,3 +48,19 @@ test "a short deadline is remembered among long ones, but not forever" {
   needs.note_deadline(0, 1m, Clock.monotonic() + 13s)
   expect needs.room(:low) == 1
 }
+
+type WorkMillis = Int where 1 <= it <= 800
+type Lull = Int where 0 <= it <= 32
+type LongSeconds = Int where 13 <= it <= 3600
+type Taken = Int where 0 <= it < 8
+
+test "a lull never gives away a worker that's needed, if it wouldn't be back in time" (
+  work_ms: WorkMillis,
+  lull: Lull,
+  seconds: LongSeconds,
+  taken: Taken,
+) {
+  var needs = needs_of(8, work_ms * 1ms)
+  for _ in 0..lull { needs.adjust(100ms) }
+  if needs.can_spare_worker(:low, seconds * 1s, taken) { expect (7 - taken) * 100 >= work_ms }
+}
