@@ -8,6 +8,9 @@
 - **Should a very small server run a slow call that more important calls can't outwait?** With one
   worker, rule 17 would start an export of 2 s, and checkouts with deadlines of 300 ms would then
   fail. For now the checkouts win, and no export runs while they keep coming.
+- **Should more workers be kept from very long calls?** Beside exports that outlast their deadlines,
+  checkouts that come at random times still have about 2% of their plans declined, against rule 16. A
+  wider margin would cost the exports another worker, against rule 17. For now it's the door's 90%.
 
 ## Rules that must always hold
 1. At any one threshold, calls from the same journey and importance get the same admission decision.

@@ -147,23 +147,28 @@ journey ends. This rule has two limits as well:
   are shed within a few seconds, unless the next rules shelter them.
 
 ### Slow calls give way
-A kind is *known to be slow* while its typical cost is over those 200 ms. **A call of such a kind is
-kept from a worker that more important calls need.** They get enough whole workers for their recent
-demand to fill 90% of them, and slow calls get the rest. Quick calls pass a kept call in line. If it's
-still kept after 16 target delays (0.8 s), the threshold drops to its rank, and it's shed. If no slow
-call is running, one may start anyway, provided that the more important work is easy (it needs at most
-80% of the workers) and its deadlines are longer than that call's typical cost.
+A kind is *known to be slow* while its typical cost is over those 200 ms. Work is *easy* if it needs at
+most 80% of the workers. A worker is *back in time* if that's within the important calls' shortest
+recent deadline, or within 128 target delays (6.4 s).
+
+**A call that's known to be slow is kept from a worker that more important calls need.** They get enough
+whole workers for their recent demand to fill 90% of them, and slow calls get the rest. If the worker
+wouldn't be back in time, that goes by the peak of their demand, which fades over about half a minute.
+Quick calls pass a kept call in line. If it's still kept after 16 target delays (0.8 s), the threshold
+drops to its rank, and it's shed. If no slow call is running, one may start anyway, provided that the
+more important work is easy, and its deadlines are longer than that call's typical cost.
 
 The slow calls may have come first, and a run can't be stopped. **So important work that's easy isn't
 shed or declined for workers that are only lent.** A worker is lent if it's held by a less important
-call that's known to be slow, and that's due to end within the important calls' shortest recent
-deadline, or within 128 target delays (6.4 s). The important calls wait for it, and are sheltered
-until they've caught up.
+call that's known to be slow, and is due to be back in time. The important calls wait for it, and are
+sheltered until they've caught up.
 
 Beside checkouts at a quarter of capacity and a flood of `low` exports of 2 s, every checkout
 finishes, and the exports get five of the eight workers. The limits are:
 - Neither rule covers a kind that hasn't been timed, or a run that's 200 ms past its kind's typical
   cost. Its worker is written off, whatever its importance.
+- A worker that won't be back in time is written off too. So beside exports of 20 s, checkouts that
+  came at random times, with deadlines of 5 s, still had about 2% of their plans declined.
 - A call may wait as long as a slow run takes, and longer while the line catches up. One with a short
   deadline may run out of time.
 - Slow calls lose up to one worker and the margin. On a very small server, that may be all they had.

@@ -11,8 +11,9 @@ import ./ranks { Rank }
 // Work that needs no more than this share of the workers is easily done.
 pub const easy_percent = 80
 
-// A short deadline is remembered for this many target delays.
+// In target delays, how long a short deadline is remembered, and how slowly a peak of work fades.
 const deadline_memory = 128
+const peak_memory = 512
 
 // However short the deadlines, a worker that's due back within this many target delays is counted
 // on.
@@ -22,6 +23,8 @@ const least_patience = 128
 type Need {
   work: Duration = 0s,
   workers: Size = 0,  // enough for that work, with the door's margin
+  peak_work: Duration = 0s,
+  peak_workers: Size = 0,  // the same, for the most that the work has lately been
   is_easy: Bool = true,
   least_time_allowed: Duration = 1h,
   least_time_seen: MonotonicTime,
@@ -60,12 +63,18 @@ pub fn Needs.note_deadline(edit self, rank: Rank, time_allowed: Duration, now: M
 pub fn Needs.adjust(edit self, elapsed: Duration) {
   @span += elapsed
   for edit need in @above {
-    need.workers = door.padded(need.work).micros().ceil_div(@span.micros())
+    need.workers = workers_for(need.work, @span)
+    need.peak_work = max(gate.faded(need.peak_work, peak_memory), min(need.work, @span * @workers))
+    need.peak_workers = workers_for(need.peak_work, @span)
     need.is_easy = need.work <= @span * @workers * easy_percent / 100
     need.work = gate.faded(need.work)
   }
 
   @span = gate.faded(@span)
+}
+
+fn workers_for(work: Duration, span: Duration) -> Size {
+  door.padded(work).micros().ceil_div(span.micros())
 }
 
 // How soon a worker has to be due back, for the calls above this importance to count on it.
@@ -77,7 +86,11 @@ pub fn Needs.patience(self, importance: Importance) -> Duration {
 // lost to more important calls.
 pub fn Needs.can_spare_worker(self, importance: Importance, cost: Duration, taken: Size) -> Bool {
   need = @above[Int(importance)]
-  if need.workers == 0 or need.workers < @workers - taken { return true }
+  if need.workers == 0 { return true }
+
+  // A worker that won't be back in time mustn't be given away in a lull.
+  kept = if cost > @patience(importance) { need.peak_workers } else { need.workers }
+  if kept < @workers - taken { return true }
 
   // Workers only come whole, so a small server would otherwise never run a slow call.
   taken == 0 and need.is_easy and cost < need.least_time_allowed
