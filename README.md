@@ -135,7 +135,11 @@ typical cost is the median of its last 16 runs,** or their mean if that's less. 
 shows, and what a call is refused by. The rule has two limits:
 - A kind that really turns slow takes up to 16 runs to be learned, and those may be late.
 - When most of the runs on record are slow, even if there's only one, quick calls with short deadlines
-  are refused too. That lasts until quick runs catch up, or the kind hasn't run for 10 s.
+  are refused too, and none is let through as a trial. That lasts until quick runs catch up, or the
+  kind hasn't run for 10 s.
+
+After those 10 s, a typical cost refuses no call, though a slow kind still gives way as one. The next
+run then replaces any on record that were longer, and otherwise counts as just one more run.
 
 Nor can it know how long a running call will last. **So a run that has lasted four target delays
 (200 ms) holds its worker,** which is left out of the capacity until that run ends. The threshold and
