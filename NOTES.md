@@ -1,6 +1,12 @@
 # Notes
 README.md explains the words that these rules use.
 
+## Open question about the spec
+**Should a kept call start as soon as its kind stops being slow?** README.md says that quick calls
+pass a kept call. But a call that was itself kept stays behind any kept call ahead of it, even once
+its own kind is quick and a worker is idle. One of 5 ms waited 600 ms that way. For now it does wait.
+The cause is in `Line.remove_next`, and src/rules.tests has the case.
+
 ## Rules that must always hold
 
 ### Admission

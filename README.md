@@ -180,6 +180,7 @@ finishes, and the exports get five of the eight workers. The limits are:
   overload that starts behind lent workers can look easy, and so go unshed, for a few seconds.
 - Journeys that were held up together send their later steps together. If they pause for seconds
   between steps, such a rush can come after their shelter has ended, and be partly shed.
+- A call that has been kept doesn't pass another kept call, even if its own kind has turned quick.
 - A slow call doesn't give way to its own importance. So beside `low` exports, a `low` step can be
   shed, and a plan that has one can be declined.
 

@@ -17,10 +17,10 @@ type Client = Int where 0 <= it < 2  // Clients share journeys.
 type Kind = search | pay | mail
 type Millis = Int where 0 <= it <= 120
 type Burst = Int where 1 <= it <= 4
-type Needs = List<(Importance, Kind)> where 1 <= it.size <= 3
+type Plan = List<(Importance, Kind)> where 1 <= it.size <= 3
 
 type Step =
-  | begin(Who, Needs)
+  | begin(Who, Plan)
   | submit(Client, Who, Importance, Kind, time_allowed: Millis, Burst)
   | follow_plan(Client, Who)
   | start
@@ -30,7 +30,18 @@ type Step =
   | end(Who, Ending)
   | disconnect(Client)
 
-data Sent { client: ClientId, call: Call, number: Int, deadline: MonotonicTime }
+data Sent {
+  client: ClientId,
+  call: Call,
+  number: Int,
+  deadline: MonotonicTime,
+  was_passed_over: Bool = false,
+}
+
+fn Sent.is_ahead_of(self, other: Sent) -> Bool {
+  (rank_of(@call), @number) < (rank_of(other.call), other.number)
+}
+
 data Running { run: Run, sent: Sent, started: MonotonicTime, is_abandoned: Bool = false }
 
 data OpenJourney {
@@ -49,7 +60,26 @@ fn OpenJourney.steps_left(self) -> Int {
 }
 
 // Any fair estimate of a kind's cost is between its shortest run and its longest.
-data Timings { shortest: Duration, longest: Duration, last_ended: MonotonicTime }
+data Timings {
+  shortest: Duration,
+  longest: Duration,
+  last_ended: MonotonicTime,
+  on_record: List<Duration> = [],  // the last 16 runs
+}
+
+fn Timings.add(edit self, took: Duration, now: MonotonicTime) {
+  if now - @last_ended >= 10s { @on_record = @on_record.map(run => min(run, took)) }
+  @on_record = @on_record.last_items(15) + [took]
+  @shortest = min(@shortest, took)
+  @longest = max(@longest, took)
+  @last_ended = now
+}
+
+// README.md's rule: both the median and the mean are over four target delays.
+fn Timings.is_slow(self) -> Bool {
+  2 * @on_record.count(run => run > slow_after) > @on_record.size
+    and @on_record.sum(run => run.ms()) > slow_after.ms() * @on_record.size
+}
 
 type History {
   shedder: Shedder,
@@ -68,6 +98,7 @@ type History {
   unfinished: Int = 0,
   plans_finished: Int = 0,
   called_off: Int = 0,
+  passed_over: Int = 0,
   outlived: Int = 0,  // runs that ended after their journey's name had been opened again
   is_shut_down: Bool = false,
 }
@@ -84,7 +115,7 @@ fn History.threshold(self) -> Int { @shedder.report(@now).threshold }
 
 fn History.take_step(edit self, step: Step) {
   match step {
-    :begin(who, needs) => @begin(who.name, needs)
+    :begin(who, plan) => @begin(who.name, plan)
     :submit(client, who, importance, kind, time_allowed, burst) => {
       for _ in 0..burst {
         @submit(ClientId(client), who, importance, kind, time_allowed * 1ms)
@@ -102,8 +133,12 @@ fn History.take_step(edit self, step: Step) {
   @check_report()
 }
 
-fn History.begin(edit self, journey: Name, needs: Needs) {
-  planned = needs.map(((importance, kind)) => plans.Step { importance, kind: kind.name })
+fn History.take_steps(edit self, steps: [Step]) {
+  for step in steps { @take_step(step) }
+}
+
+fn History.begin(edit self, journey: Name, plan: Plan) {
+  planned = plan.map(((importance, kind)) => plans.Step { importance, kind: kind.name })
   step_ranks = planned.map(step => ranks.rank_of(seed, journey, step.importance))
   rank = step_ranks.max() else panic("the plan is empty")
   door = @shedder.report(@now).door
@@ -200,28 +235,42 @@ fn History.has_a_chance(self, sent: Sent) -> Bool {
   @now < sent.deadline
 }
 
-// Its kind has been slow, and something more important has wanted a worker.
+// Its kind is slow now, and something more important has wanted a worker.
 fn History.may_be_kept(self, sent: Sent) -> Bool {
-  (@timings.get(sent.call.kind)?.longest else 0s) > slow_after
-    and @best_rank < 256 * Int(sent.call.importance)
+  timings = @timings.get(sent.call.kind) else return false
+  timings.is_slow() and @best_rank < 256 * Int(sent.call.importance)
+}
+
+// A call that has been kept doesn't pass another kept call, even if its own kind has turned quick
+// since. NOTES.md has this as an open question.
+fn History.may_be_passed_over(self, sent: Sent) -> Bool {
+  if @may_be_kept(sent) { return true }
+  sent.was_passed_over
+    and @waiting.any((_, other) => other.is_ahead_of(sent) and @may_be_kept(other))
 }
 
 fn History.start(edit self) {
   (picked, refusals) = @shedder.start_next(@now)
   @check_refusals(refusals)
   run = picked else {
-    expect @waiting.all((_, sent) => @may_be_kept(sent))
+    @pass_over(@waiting.values())
     return
   }
 
   sent = @waiting.swap_remove(run.attempt.call.id) else panic("it wasn't waiting")
   expect @has_a_chance(sent)
-  place = (rank_of(sent.call), sent.number)
-  expect @waiting.all(
-    (_, other) => (rank_of(other.call), other.number) > place or @may_be_kept(other)
-  )
+  @pass_over(@waiting.values().filter(other => other.is_ahead_of(sent)))
   @running.push(Running { run, sent, started: @now })
   @tally.running += 1
+}
+
+// A free worker has left these calls in line, though their turn had come.
+fn History.pass_over(edit self, passed: [Sent]) {
+  for sent in passed {
+    expect @may_be_passed_over(sent)
+    @waiting[sent.call.id].was_passed_over = true
+    @passed_over += 1
+  }
 }
 
 fn History.complete(edit self, is_oldest: Bool) {
@@ -233,11 +282,8 @@ fn History.complete(edit self, is_oldest: Bool) {
 
   call = ended.sent.call
   took = @now - ended.started
-  @timings[call.kind] = Timings {
-    shortest: min(took, @timings.get(call.kind)?.shortest else took),
-    longest: max(took, @timings.get(call.kind)?.longest else took),
-    last_ended: @now,
-  }
+  first = Timings { shortest: took, longest: took, last_ended: @now }
+  @timings.get_or_insert(call.kind, first).add(took, @now)
 
   if ended.is_abandoned {
     @totals.wasted_work += took
@@ -348,7 +394,7 @@ fn History.check_report(self) {
 // Shuts down, takes some more steps, and lets everything end. Then nothing may be left open.
 fn History.wind_up(edit self, steps: [Step]) {
   @shut_down()
-  for step in steps { @take_step(step) }
+  @take_steps(steps)
   while not @running.is_empty() { @take_step(:complete(true)) }
   @now += journey_timeout
   @take_step(:tick)
@@ -357,11 +403,11 @@ fn History.wind_up(edit self, steps: [Step]) {
 
 test "the rules hold through any history" (steps: List<Step>, after_shutdown: List<Step>) {
   var history = History()
-  for step in steps { history.take_step(step) }
+  history.take_steps(steps)
   history.wind_up(after_shutdown)
 }
 
-fn draw_need(edit rng: random.Rng) -> (Importance, Kind) {
+fn draw_planned_step(edit rng: random.Rng) -> (Importance, Kind) {
   (Importance.all[rng.below(4)], Kind.all[rng.below(3)])
 }
 
@@ -378,7 +424,7 @@ fn draw_step(edit rng: random.Rng) -> Step {
     9..=11 => :wait(5 * rng.below(7))  // Round numbers land exactly on deadlines and timeouts.
     12..=13 => :tick
     14 => :end(who, Ending.all[rng.below(2)])
-    15 => :begin(who, List.filled_by(1 + rng.below(2), _ => draw_need(edit rng)))
+    15 => :begin(who, List.filled_by(1 + rng.below(2), _ => draw_planned_step(edit rng)))
     16 => :follow_plan(client, who)
     else => :disconnect(client)
   }
@@ -397,7 +443,26 @@ test "the rules hold through a long history, which reaches every outcome" {
   expect tally.shutdown > 0 and tally.withdrawn > 0
   expect totals.finished > 0 and totals.broken > 0 and totals.turned_away > 0
   expect history.declined > 0 and history.unfinished > 0 and history.plans_finished > 0
-  expect history.called_off > 0 and history.outlived > 0
+  expect history.called_off > 0 and history.outlived > 0 and history.passed_over > 0
+}
+
+test "a kept call whose kind turns quick starts, unless it's behind another kept call" {
+  var history = History()
+  is_behind_another = each(false, true)
+
+  // Both kinds are timed as slow, by calls that go on needing the only worker.
+  for kind in [Kind.pay, :mail] {
+    history.take_steps([:submit(0, :ann, :high, kind, 10, 1), :start, :wait(50), :complete(true)])
+  }
+
+  if is_behind_another { history.take_step(:submit(0, :bob, :low, :pay, 120, 1)) }
+  history.take_steps([:submit(0, :bob, :low, :mail, 120, 1), :tick, :start])
+  expect history.running.is_empty()
+
+  history.take_steps([:submit(0, :ann, :high, :mail, 120, 1), :start, :complete(true), :start])
+  expect not history.timings["mail"].is_slow()
+  expect history.waiting.size == if is_behind_another { 2 } else { 0 }
+  expect history.running.is_empty() == is_behind_another
 }
 
 test "no decision depends on the cost that a call states" {
