@@ -4,20 +4,24 @@ import server/scenarios { checkpoint, close, send_sigterm, wait, write_bytes, wr
 import ./calls { Importance }
 import ./ranks
 
-// This default target is so long that only the tests that set one see any shedding.
-fn with_server(workers: Int = 1, target_delay: Str = "1m", scenario: fn()) {
-  scenarios.run(
-    main,
-    settings: [
-      "--listen",
-      "127.0.0.1:8090",
-      "--workers",
-      "{workers}",
-      "--target-delay",
-      target_delay,
-    ],
-    scenario,
-  )
+const default_workers: Int? = none
+const default_delay: Duration? = none
+
+// An option that's none is left to the program's default. A target delay of a minute is so long
+// that only the tests that set another see any shedding.
+fn with_server(
+  workers: Int? = 1,
+  target_delay: Duration? = 1m,
+  journey_timeout: Duration? = none,
+  seed: Int? = none,
+  scenario: fn(),
+) {
+  var options = "--listen 127.0.0.1:8090"
+  if workers is some(count) { options += " --workers {count}" }
+  if target_delay is some(delay) { options += " --target-delay {delay}" }
+  if journey_timeout is some(timeout) { options += " --journey-timeout {timeout}" }
+  if seed is some(number) { options += " --seed {number}" }
+  scenarios.run(main, settings: options.words().list(), scenario)
 }
 
 // Sends lines on the named connection, which stays open, and waits for `count` lines in reply.
@@ -32,11 +36,27 @@ fn ask(connection: Str, lines: [Str], count: Int, timeout: Duration = 10s) -> Li
   reply.bytes().utf8_lossy().lines().map(line => copy line)
 }
 
-fn reply_to(line: Str) -> Text { ask("team", [line], 1)[0] }
+fn reply_to(line: Str, connection: Str = "team") -> Text { only_reply(ask(connection, [line], 1)) }
+
+// Waits for the reply to a line that has already been sent.
+fn next_reply(connection: Str = "team") -> Text { only_reply(ask(connection, [], 1)) }
+
+fn only_reply(replies: [Text]) -> Text {
+  expect replies.size == 1
+  replies[0]
+}
+
+// The call or the journey that a reply is about.
+fn subject_of(reply: Str) -> Text { reply.words().list()[1] }
+
+fn number_in(line: Str, name: Str) -> Int {
+  line.words().filter_map(word => word.strip_prefix("{name}=")?.to_int()).first()
+    else panic("no {name} in {line}")
+}
 
 // Asks for a report, and returns the named fields of it.
 fn reported(names: [Str]) -> Text {
-  report = ask("observer", ["report"], 1)[0]
+  report = reply_to("report", connection: "observer")
   report.words().filter(field => names.has(field.cut('=').0)).join(" ")
 }
 
@@ -55,14 +75,14 @@ test "a free worker takes the most important call" with scenarios {
   with_server(() => {
     _ = ask("team", ["call first j low 900 k 300"], 1, 5ms)
     calls = ["call c j low 900 k 1", "call b j high 900 k 1", "call a j critical 900 k 1"]
-    ids = ask("team", calls, 4).map(line => copy line.words().list()[1])
+    ids = ask("team", calls, 4).map(line => subject_of(line))
     expect ids == ["first", "a", "b", "c"]
   })
 }
 
 test "a slow call is kept from the last worker until another is free, or it's no longer needed"
     with scenarios {
-  with_server(workers: 2, target_delay: "1s", () => {
+  with_server(workers: 2, target_delay: 1s, () => {
     expect reply_to("call w w low 60000 export 5005") == "done w waited_ms=0 ran_ms=5005"
     expect reply_to("call p p critical 300 pay 5") == "done p waited_ms=0 ran_ms=5"
     wait(1s)
@@ -95,27 +115,27 @@ test "a call is refused when its deadline passes, even though no worker is free"
     expect ask("team", calls, 1, 420ms) == ["refused b deadline"]
 
     // If b had run, c would have had to wait for it.
-    expect ask("team", [], 1) == ["done slow waited_ms=0 ran_ms=1000"]
-    expect ask("team", ["call c j low 9000 k 1"], 1) == ["done c waited_ms=0 ran_ms=1"]
+    expect next_reply() == "done slow waited_ms=0 ran_ms=1000"
+    expect reply_to("call c j low 9000 k 1") == "done c waited_ms=0 ran_ms=1"
   })
 }
 
 test "work that overruns its deadline is late, and not refused" with scenarios {
   with_server(() => {
-    expect ask("team", ["call a j high 50 k 50"], 1) == ["done a waited_ms=0 ran_ms=50"]
-    expect ask("team", ["call b j high 50 other 51"], 1) == ["late b waited_ms=0 ran_ms=51"]
+    expect reply_to("call a j high 50 k 50") == "done a waited_ms=0 ran_ms=50"
+    expect reply_to("call b j high 50 other 51") == "late b waited_ms=0 ran_ms=51"
   })
 }
 
 test "a call that typically wouldn't meet its deadline is refused at once" with scenarios {
   with_server(() => {
-    expect ask("team", ["costs"], 1) == ["costs"]
+    expect reply_to("costs") == "costs"
     _ = ask("team", ["call a j high 900 pay 500", "call b j high 900 search 2"], 2)
-    expect ask("team", ["costs"], 1) == ["costs pay=500.0 search=2.0"]
+    expect reply_to("costs") == "costs pay=500.0 search=2.0"
 
     // The server goes by what it has learned, and can't see that this one would be quick.
     expect ask("team", ["call c j high 499 pay 1"], 1, 5ms) == ["refused c deadline"]
-    expect ask("team", ["call d j high 499 search 1"], 1) == ["done d waited_ms=0 ran_ms=1"]
+    expect reply_to("call d j high 499 search 1") == "done d waited_ms=0 ran_ms=1"
   })
 }
 
@@ -150,20 +170,20 @@ test "work on journeys that never finish is reported as wasted" with scenarios {
 }
 
 test "overload sheds a journey and its retries, until it has passed" with scenarios {
-  with_server(target_delay: "50ms", () => {
+  with_server(target_delay: 50ms, () => {
     flood = List.filled_by(300, n => "call f{n} flood-{n} high 60000 k 20")
     expect ask("team", flood.map(line => line[..]), 200).any(line => line.contains(" shed "))
 
     rank = ranks.rank_of(0, "ann", :low)
     retry = "call a ann low 9000 k 1"
     for _ in 0..3 {
-      expect ask("ann", [retry], 1)[0].starts_with("refused a shed rank={rank} threshold=")
+      expect reply_to(retry, connection: "ann").starts_with("refused a shed rank={rank} threshold=")
     }
 
-    expect ask("ann", ["call b ann critical 9000 k 1"], 1)[0].starts_with("done b ")
+    expect reply_to("call b ann critical 9000 k 1", connection: "ann").starts_with("done b ")
 
     wait(10s)
-    expect ask("ann", [retry], 1) == ["done a waited_ms=0 ran_ms=1"]
+    expect reply_to(retry, connection: "ann") == "done a waited_ms=0 ran_ms=1"
     expect reported(["threshold", "delay_ms", "deadline"]) == "threshold=1024 delay_ms=0 deadline=0"
   })
 }
@@ -182,7 +202,7 @@ test "the waiting calls of a client that has gone don't take a worker" with scen
     wait(1s)
     expect reported(["waiting", "running"]) == "waiting=0 running=0"
     expect reported(["withdrawn"]) != "withdrawn=0"
-    expect ask("team", ["call c j low 9000 k 1"], 1) == ["done c waited_ms=0 ran_ms=1"]
+    expect reply_to("call c j low 9000 k 1") == "done c waited_ms=0 ran_ms=1"
   })
 }
 
@@ -191,18 +211,16 @@ test "clients that call at once share the workers, and each gets its own reply" 
     start = checkpoint().at
     replies = simulate(
       only: [],
-      () => tasks.map_index(3, i => ask("client-{i}", ["call c{i} j normal 9000 k 100"], 1)),
+      () => tasks.map_index(3, i => reply_to("call c{i} j normal 9000 k 100", "client-{i}")),
     )
-    for i, lines in replies {
-      expect lines.size == 1 and lines[0].starts_with("done c{i} ")
-    }
+    for i, reply in replies { expect reply.starts_with("done c{i} ") }
 
     expect checkpoint().at - start >= 300
   })
 }
 
 test "clients that overload the server at once each get one answer to each call" with scenarios {
-  with_server(workers: 2, target_delay: "50ms", () => {
+  with_server(workers: 2, target_delay: 50ms, () => {
     ids = List.filled_by(20, n => "c{n}")
     calls = ids.map(id => "call {id} journey-{id} normal 200 k 20")
     replies = simulate(
@@ -210,7 +228,7 @@ test "clients that overload the server at once each get one answer to each call"
       () => tasks.map_index(3, i => ask("client-{i}", calls.map(line => line[..]), ids.size)),
     )
     for lines in replies {
-      expect lines.map(line => copy line.words().list()[1]).sorted() == ids.sorted()
+      expect lines.map(line => subject_of(line)).sorted() == ids.sorted()
     }
 
     // No refused call is among those that ran.
@@ -228,35 +246,30 @@ type Who = ann | bob | cy
 type Kind = search | pay
 type Deadline = Int where 0 <= it <= 150
 type Cost = Int where 0 <= it <= 60
-data Planned { who: Who, importance: Importance, deadline: Deadline, kind: Kind, cost: Cost }
-type Plan = List<Planned> where it.size <= 8
-
-fn number_in(line: Str, name: Str) -> Int {
-  line.words().filter_map(word => word.strip_prefix("{name}=")?.to_int()).first()
-    else panic("no {name} in {line}")
-}
+data DrawnCall { who: Who, importance: Importance, deadline: Deadline, kind: Kind, cost: Cost }
+type Batch = List<DrawnCall> where it.size <= 8
 
 // Sends the calls, and returns the answer to each, in the same order. Every client uses the same
 // ids.
-fn answers_to(connection: Str, plan: [Planned]) -> List<Text> {
-  calls = List.filled_by(plan.size, id => {
-    call = plan[id]
+fn answers_to(connection: Str, batch: [DrawnCall]) -> List<Text> {
+  calls = List.filled_by(batch.size, id => {
+    call = batch[id]
     "call {id} {call.who.name} {call.importance.name} {call.deadline} {call.kind.name} {call.cost}"
   })
 
-  answers = ask(connection, calls.map(line => line[..]), plan.size)
-    .sorted_by(line => line.words().list()[1].to_int() else panic("no id in {line}"))
-  expect answers.map(line => copy line.words().list()[1]) == List.filled_by(plan.size, id => "{id}")
+  answers = ask(connection, calls.map(line => line[..]), batch.size)
+    .sorted_by(line => subject_of(line).to_int() else panic("no id in {line}"))
+  expect answers.map(line => subject_of(line)) == List.filled_by(batch.size, id => "{id}")
   answers
 }
 
-test "whatever clients send at once, their answers agree with the report" (plans: [Plan; 3])
+test "whatever clients send at once, their answers agree with the report" (batches: [Batch; 3])
     with scenarios {
-  with_server(workers: 2, target_delay: "10ms", () => {
-    answers = tasks.map_index(3, i => answers_to("client-{i}", plans[i]))
+  with_server(workers: 2, target_delay: 10ms, () => {
+    answers = tasks.map_index(3, i => answers_to("client-{i}", batches[i]))
     var outcomes = Map<Text, Int>(), work = Map<Who, Int>()
-    for i, plan in plans {
-      for id, call in plan {
+    for i, batch in batches {
+      for id, call in batch {
         answer = answers[i][id]
         words = answer.words().list()
         ran = if words[0] == "refused" { 0 } else { number_in(answer, "ran_ms") }
@@ -273,8 +286,8 @@ test "whatever clients send at once, their answers agree with the report" (plans
     // No second answer follows, and no work is done for a call that was refused.
     wait(1s)
     for i in 0..3 { expect ask("client-{i}", [], 1, 1ms) == [] }
-    report = ask("observer", ["report"], 1)[0]
-    expect number_in(report, "calls") == plans.sum(plan => plan.size)
+    report = reply_to("report", connection: "observer")
+    expect number_in(report, "calls") == batches.sum(batch => batch.size)
     for name in [
       "waiting", "running", "done", "late", "shed", "deadline", "shutdown", "withdrawn",
     ] {
@@ -283,7 +296,8 @@ test "whatever clients send at once, their answers agree with the report" (plans
 
     expect number_in(report, "open_ms") == work.values().sum()
     for who, ms in work {
-      expect ask("observer", ["finish {who.name}"], 1) == ["finished {who.name} work_ms={ms}"]
+      expect reply_to("finish {who.name}", connection: "observer")
+        == "finished {who.name} work_ms={ms}"
     }
   })
 }
@@ -295,21 +309,18 @@ test "a client that leaves takes only its own calls, and its running one is stil
     _ = ask("gone", calls.map(line => line[..]), 1, 5ms)
     _ = ask("team", ["call c3 kept low 9000 k 7"], 1, 5ms)
     close("gone")
-    expect ask("team", [], 1)[0].starts_with("done c3 ")
+    expect next_reply().starts_with("done c3 ")
     expect reported(["calls", "done", "withdrawn", "open_ms"])
       == "calls=5 done=4 withdrawn=1 open_ms=607"
   })
 }
 
 test "the seed and the journey timeout are taken from the options" with scenarios {
-  options = [
-    "--listen", "127.0.0.1:8090", "--workers", "1", "--seed", "5", "--journey-timeout", "2s",
-  ]
-  scenarios.run(main, settings: options, () => {
+  with_server(target_delay: default_delay, journey_timeout: 2s, seed: 5, () => {
     journeys = List.filled_by(8, n => "j{n}")
     _ = ask("team", ["call first first low 900 k 300"], 1, 5ms)
     calls = journeys.map(name => "call {name} {name} low 900 k 1")
-    ids = ask("team", calls.map(line => line[..]), 9).map(line => copy line.words().list()[1])
+    ids = ask("team", calls.map(line => line[..]), 9).map(line => subject_of(line))
     expect ids[1..] == journeys.sorted_by(name => ranks.rank_of(5, name, :low))
 
     wait(1500ms)
@@ -320,7 +331,7 @@ test "the seed and the journey timeout are taken from the options" with scenario
 }
 
 test "a journey with a plan only finishes once each step is done" with scenarios {
-  with_server(workers: 8, target_delay: "50ms", () => {
+  with_server(workers: 8, target_delay: 50ms, () => {
     expect reply_to("begin a high cart low mail") == "begun a"
     expect reply_to("begin a critical pay") == "already a"
     expect reported(["calls", "open"]) == "calls=0 open=1"
@@ -359,7 +370,7 @@ test "a journey with a plan only finishes once each step is done" with scenarios
 }
 
 test "neither an early finish nor a second begin keeps a journey from timing out" with scenarios {
-  scenarios.run(main, settings: ["--listen", "127.0.0.1:8090", "--journey-timeout", "1s"], () => {
+  with_server(default_workers, default_delay, journey_timeout: 1s, () => {
     expect reply_to("begin e low mail") == "begun e"
     wait(600ms)
     expect reply_to("finish e") == "unfinished e left=1"
@@ -374,7 +385,7 @@ test "of clients that begin one journey at once, just one has its plan taken" wi
   with_server(() => {
     replies = simulate(
       only: [],
-      () => tasks.map_index(3, i => ask("client-{i}", ["begin j{" low k".repeat(i + 1)}"], 1)[0]),
+      () => tasks.map_index(3, i => reply_to("begin j{" low k".repeat(i + 1)}", "client-{i}")),
     )
     expect replies.sorted() == ["already j", "already j", "begun j"]
     winner = replies.find("begun j") else panic("nobody began it")
@@ -383,7 +394,7 @@ test "of clients that begin one journey at once, just one has its plan taken" wi
 }
 
 test "too many plans close the door before any call is shed, until they've passed" with scenarios {
-  with_server(target_delay: "50ms", () => {
+  with_server(target_delay: 50ms, () => {
     expect reply_to("call a j high 900 k 20").starts_with("done a ")
     flood = List.filled_by(100, n => "begin flood-{n} normal k")
     _ = ask("flood", flood.map(line => line[..]), flood.size)
@@ -410,7 +421,7 @@ fn hold_worker() {
 const hold_done = "done h waited_ms=0 ran_ms=1000"
 
 test "abandon calls off a journey's waiting calls, whichever connections sent them" with scenarios {
-  with_server(target_delay: "10s", () => {
+  with_server(target_delay: 10s, () => {
     hold_worker()
     calls = [
       "call 1 a low 5000 mail 10",
@@ -436,7 +447,7 @@ test "abandon calls off a journey's waiting calls, whichever connections sent th
       == ["refused 5 abandoned", "abandoned c work_ms=20"]
     expect ask("team", ["finish c", "abandon c"], 2) == ["unknown c", "unknown c"]
     expect reported(["withdrawn", "broken", "wasted_ms"]) == "withdrawn=3 broken=1 wasted_ms=20"
-    expect ask("team", [], 1) == [hold_done]
+    expect next_reply() == hold_done
 
     // Another connection is told at once, without having to send anything.
     hold_worker()
@@ -444,8 +455,8 @@ test "abandon calls off a journey's waiting calls, whichever connections sent th
       == []
     expect ask("team", ["abandon d"], 2, 5ms) == ["abandoned d work_ms=0"]
     expect ask("second", [], 2, 5ms) == ["refused 1 abandoned"]
-    expect ask("team", [], 1) == [hold_done]
-    expect ask("second", [], 1) is [answer] and answer.starts_with("done 2 ")
+    expect next_reply() == hold_done
+    expect next_reply("second").starts_with("done 2 ")
 
     // The id and the journey's name are free again at once.
     hold_worker()
@@ -473,7 +484,7 @@ test "clients that call for a journey and abandon it at once each get one answer
     ]
     replies = simulate(only: [], () => tasks.map_index(3, i => ask("client-{i}", lines, 4)))
     for answers in replies {
-      subjects = answers.map(line => copy line.words().list()[1])
+      subjects = answers.map(line => subject_of(line))
       expect subjects.sorted() == ["a", "b", "c", "shared"]
       expect answers.any(line => line.starts_with("done b "))
     }
@@ -500,7 +511,7 @@ test "a call that's running when its journey is abandoned isn't refused, and its
       == ["refused 2 abandoned", "abandoned a work_ms=0", "unknown a"]
     expect reported(["running", "open", "broken", "turned_away", "wasted_ms"])
       == "running=1 open=0 broken=1 turned_away=0 wasted_ms=0"
-    expect ask("team", [], 1) == ["done 1 waited_ms=0 ran_ms=300"]
+    expect next_reply() == "done 1 waited_ms=0 ran_ms=300"
     expect reported(["running", "done", "withdrawn", "open", "broken", "open_ms", "wasted_ms"])
       == "running=0 done=1 withdrawn=1 open=0 broken=1 open_ms=0 wasted_ms=300"
   })
@@ -545,14 +556,14 @@ test "the longest plan fits in a line, however it's split, and doesn't hold up a
     cut = each(3, 512, 513, 600, longest_begin.size)
     expect write_bytes("team", "call a j normal 900 k 500\n{longest_begin[..cut]}", 1s).bytes()
       == "done a waited_ms=0 ran_ms=500\n"
-    expect ask("team", ["{longest_begin[cut..]}{each("", "\r")}"], 1) == ["begun {longest_name}"]
+    expect reply_to("{longest_begin[cut..]}{each("", "\r")}") == "begun {longest_name}"
     expect reply_to("finish {longest_name}") == "unfinished {longest_name} left=32"
   })
 }
 
 test "only a begin may be over 512 bytes, and it has a limit too" with scenarios {
   with_server(() => {
-    expect ask("one", ["{longest_begin} "], 1) == ["error a begin is at most 2438 bytes"]
+    expect reply_to("{longest_begin} ", connection: "one") == "error a begin is at most 2438 bytes"
     expect ask("two", [longest_begin, "report".pad_end(513)], 2)
       == ["begun {longest_name}", "error a line is at most 512 bytes"]
   })
@@ -587,7 +598,7 @@ test "half of a line doesn't hold up an answer" with scenarios {
   with_server(() => {
     expect write_bytes("team", "call a j normal 900 k 500\ncall b j", 1s).bytes()
       == "done a waited_ms=0 ran_ms=500\n"
-    expect ask("team", [" normal 900 k 1"], 1) == ["done b waited_ms=0 ran_ms=1"]
+    expect reply_to(" normal 900 k 1") == "done b waited_ms=0 ran_ms=1"
   })
 }
 
@@ -596,7 +607,8 @@ test "half of a line doesn't cost a client the answer to a long call" with scena
     expect write_bytes("team", "call a j normal 900000 k 100000\ncall b j", 101s).bytes()
       == "done a waited_ms=0 ran_ms=100000\n"
 
-    // Once it's owed nothing, it's dropped like any other silent client.
+    // Only the simulated server gives it this further minute. The built one counts the silence
+    // from the client's last byte, and so closes the connection right after the answer.
     expect not write_bytes("team", "", 58s).is_closed()
     expect write_bytes("team", "", 3s).is_closed()
   })
@@ -626,7 +638,7 @@ test "a client that's owed an answer may pause at any byte, for any time" (
 test "an id can be used again, but only once it has been answered" with scenarios {
   with_server(() => {
     call = "call a j normal 900 k 10"
-    expect ask("team", [call], 1) == ["done a waited_ms=0 ran_ms=10"]
+    expect reply_to(call) == "done a waited_ms=0 ran_ms=10"
     expect ask("team", [call, call], 2)
       == ["error a call with that id hasn't been answered yet", "done a waited_ms=0 ran_ms=10"]
   })
@@ -634,7 +646,7 @@ test "an id can be used again, but only once it has been answered" with scenario
 
 test "a shutdown doesn't wait for an idle client" with scenarios {
   with_server(() => {
-    expect ask("team", ["call a j normal 900 k 10"], 1).size == 1
+    expect reply_to("call a j normal 900 k 10").starts_with("done a ")
     since = checkpoint()
     send_sigterm()
     expect since.exit_codes() == [0]
