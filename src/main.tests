@@ -60,6 +60,8 @@ fn reported(names: [Str]) -> Text {
   report.words().filter(field => names.has(field.cut('=').0)).join(" ")
 }
 
+const journey_counts: [Str] = ["open", "finished", "broken", "turned_away"]
+
 test "one connection carries many calls, and each is answered when it ends" with scenarios {
   with_server(workers: 2, () => {
     calls = ["call a j normal 900 k 300", "call b j normal 900 k 100", "call c j normal 900 k 50"]
@@ -158,7 +160,6 @@ test "work on journeys that never finish is reported as wasted" with scenarios {
       "unknown ann",
     ]
     expect reported(["calls", "done", "deadline"]) == "calls=6 done=4 deadline=2"
-    journey_counts = ["open", "finished", "broken", "turned_away"]
     work = ["open_ms", "useful_ms", "wasted_ms"]
     expect reported(journey_counts) == "open=1 finished=1 broken=1 turned_away=1"
     expect reported(work) == "open_ms=80 useful_ms=30 wasted_ms=40"
@@ -341,8 +342,12 @@ test "a journey with a plan only finishes once each step is done" with scenarios
     expect reply_to("finish a") == "unfinished a left=1"
     expect reply_to("call 2 a high 500 cart 10").starts_with("done 2 ")
     expect reply_to("finish a") == "finished a work_ms=20"
+    expect reported(journey_counts) == "open=0 finished=1 broken=0 turned_away=0"
+  })
+}
 
-    // Only a call that's done, with the step's importance and kind, ticks it off.
+test "only a call that's done, with a step's importance and kind, ticks it off" with scenarios {
+  with_server(workers: 8, target_delay: 50ms, () => {
     expect reply_to("begin b normal pay normal pay") == "begun b"
     expect reply_to("call 3 b normal 0 pay 5") == "refused 3 deadline"
     expect reply_to("call 4 b normal 50 pay 100").starts_with("late 4 ")
@@ -352,20 +357,41 @@ test "a journey with a plan only finishes once each step is done" with scenarios
     expect reply_to("call 7 b normal 500 pay 5").starts_with("done 7 ")
     expect reply_to("finish b") == "unfinished b left=1"
 
-    // The plan ends with its journey, and one that's already open can't be given another.
+    // They all count as its work.
     expect reply_to("abandon b") == "abandoned b work_ms=115"
-    expect reply_to("call 8 b low 500 ads 5").starts_with("done 8 ")
+  })
+}
+
+test "a plan ends with its journey, and one that's already open can't be given another"
+    with scenarios {
+  with_server(workers: 8, target_delay: 50ms, () => {
+    expect reply_to("begin b normal pay normal pay") == "begun b"
+    expect reply_to("call 1 b normal 500 pay 10").starts_with("done 1 ")
+    expect reply_to("abandon b") == "abandoned b work_ms=10"
+    expect reply_to("call 2 b low 500 ads 5").starts_with("done 2 ")
     expect reply_to("begin b low ads") == "already b"
     expect reply_to("finish b") == "finished b work_ms=5"
+    expect reported(journey_counts) == "open=0 finished=1 broken=1 turned_away=0"
+  })
+}
 
+test "a journey whose last step is running is busy, and not unfinished" with scenarios {
+  with_server(workers: 8, target_delay: 50ms, () => {
     expect reply_to("begin c low mail") == "begun c"
-    expect ask("team", ["call 9 c low 900 mail 300", "finish c"], 2)
-      == ["busy c", "done 9 waited_ms=0 ran_ms=300"]
+    expect ask("team", ["call 1 c low 900 mail 300", "finish c"], 2)
+      == ["busy c", "done 1 waited_ms=0 ran_ms=300"]
+    expect reply_to("finish c") == "finished c work_ms=300"
+  })
+}
+
+test "a finished journey can be begun again, and has none of its old work" with scenarios {
+  with_server(workers: 8, target_delay: 50ms, () => {
+    expect reply_to("begin c low mail") == "begun c"
+    expect reply_to("call 1 c low 900 mail 300").starts_with("done 1 ")
     expect reply_to("finish c") == "finished c work_ms=300"
     expect reply_to("begin c low mail") == "begun c"
     expect reply_to("abandon c") == "abandoned c work_ms=0"
-    expect reported(["open", "finished", "broken", "turned_away"])
-      == "open=0 finished=3 broken=1 turned_away=1"
+    expect reported(journey_counts) == "open=0 finished=1 broken=0 turned_away=1"
   })
 }
 
@@ -414,15 +440,15 @@ test "too many plans close the door before any call is shed, until they've passe
 }
 
 // Keeps a server's one worker busy for the next 950 ms.
-fn hold_worker() {
+fn occupy_worker() {
   expect ask("team", ["call h x high 5000 hold 1000"], 1, 50ms) == []
 }
 
-const hold_done = "done h waited_ms=0 ran_ms=1000"
+const occupier_done = "done h waited_ms=0 ran_ms=1000"
 
-test "abandon calls off a journey's waiting calls, whichever connections sent them" with scenarios {
+test "abandon calls off a journey's waiting calls in order, and no others" with scenarios {
   with_server(target_delay: 10s, () => {
-    hold_worker()
+    occupy_worker()
     calls = [
       "call 1 a low 5000 mail 10",
       "call 2 a critical 5000 pay 10",
@@ -431,44 +457,54 @@ test "abandon calls off a journey's waiting calls, whichever connections sent th
     expect ask("team", calls + ["finish a"], 1) == ["busy a"]
     expect ask("team", ["abandon a"], 3)
       == ["refused 1 abandoned", "refused 2 abandoned", "abandoned a work_ms=0"]
-    expect ask("team", [], 2) is [held, other]
-      and held == hold_done
+    expect ask("team", [], 2) is [first, other]
+      and first == occupier_done
       and other.starts_with("done 3 ")
     expect reply_to("report").contains(
       " calls=4 waiting=0 running=0 done=2 late=0 shed=0 deadline=0 shutdown=0 withdrawn=2"
         + " open=2 finished=0 broken=0 turned_away=1 "
     )
+  })
+}
 
-    // The work that was done for it is wasted, and its plan ends with it.
+test "abandoning a journey with a call in line wastes its work, and ends its plan" with scenarios {
+  with_server(target_delay: 10s, () => {
     expect reply_to("begin c high cart low mail") == "begun c"
-    expect reply_to("call 4 c high 5000 cart 20").starts_with("done 4 ")
-    hold_worker()
-    expect ask("team", ["call 5 c low 5000 mail 10", "abandon c"], 2)
-      == ["refused 5 abandoned", "abandoned c work_ms=20"]
+    expect reply_to("call 1 c high 5000 cart 20").starts_with("done 1 ")
+    occupy_worker()
+    expect ask("team", ["call 2 c low 5000 mail 10", "abandon c"], 2)
+      == ["refused 2 abandoned", "abandoned c work_ms=20"]
     expect ask("team", ["finish c", "abandon c"], 2) == ["unknown c", "unknown c"]
-    expect reported(["withdrawn", "broken", "wasted_ms"]) == "withdrawn=3 broken=1 wasted_ms=20"
-    expect next_reply() == hold_done
+    expect reported(["withdrawn", "broken", "wasted_ms"]) == "withdrawn=1 broken=1 wasted_ms=20"
+    expect next_reply() == occupier_done
+  })
+}
 
-    // Another connection is told at once, without having to send anything.
-    hold_worker()
+test "another connection is told at once that its call was called off" with scenarios {
+  with_server(target_delay: 10s, () => {
+    occupy_worker()
     expect ask("second", ["call 1 d normal 5000 pay 10", "call 2 e normal 5000 pay 10"], 1, 50ms)
       == []
     expect ask("team", ["abandon d"], 2, 5ms) == ["abandoned d work_ms=0"]
     expect ask("second", [], 2, 5ms) == ["refused 1 abandoned"]
-    expect next_reply() == hold_done
+    expect next_reply() == occupier_done
     expect next_reply("second").starts_with("done 2 ")
+  })
+}
 
-    // The id and the journey's name are free again at once.
-    hold_worker()
+test "the id and the journey of a call that was called off are free again at once" with scenarios {
+  with_server(target_delay: 10s, () => {
+    occupy_worker()
     lines = [
-      "call 6 f low 5000 mail 10",
+      "call 1 f low 5000 mail 10",
       "abandon f",
       "begin f low mail",
-      "call 6 f low 5000 mail 30",
+      "call 1 f low 5000 mail 30",
     ]
     replies = ask("team", lines, 6, 2s)
-    expect replies[..4] == ["refused 6 abandoned", "abandoned f work_ms=0", "begun f", hold_done]
-    expect replies[4..] is [only] and only.starts_with("done 6 ") and only.ends_with(" ran_ms=30")
+    expect replies[..4]
+      == ["refused 1 abandoned", "abandoned f work_ms=0", "begun f", occupier_done]
+    expect replies[4..] is [only] and only.starts_with("done 1 ") and only.ends_with(" ran_ms=30")
     expect reply_to("finish f") == "finished f work_ms=30"
   })
 }
