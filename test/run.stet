@@ -1,33 +1,16 @@
-// Checks the built server on real sockets and a real clock. It's started with the program's path in
-// PROGRAM and a free port in PORT.
-import error
-import exec
+// Checks the built server on real sockets and a real clock.
 import net
-import settings
-import streams
 import tasks
+import ./harness { Replies, ask, connect, reply_to, with_server }
 
 fn main() {
-  with_server([], client => check_flood(client))
-  with_server([], client => check_checkouts(client))
+  with_server([], () => check_flood(connect()))
+  with_server([], () => check_checkouts(connect()))
 
   one_worker: List<Text> = ["--workers", "1", "--target-delay", "1h"]
-  with_server(one_worker, client => check_calling_off(client, 9000))
-  with_server(one_worker, client => check_calling_off(client, most_waiting))
-  with_server(one_worker, client => check_abandoning_quiet_journeys(client))
-}
-
-fn with_server(options: [Text], scenario: fn(net.Conn) fails error.Error) {
-  program = Env.get("PROGRAM") else panic("PROGRAM isn't set")
-  port = settings.port("PORT") else panic("PORT isn't set")
-  usual: List<Text> = ["--listen", "127.0.0.1:{port}", "--journey-timeout", "1h"]
-  command = exec.any_program(program, usual + options)
-  :started(server) = exec.start(command, exec.Start { output: :pipe, error: :inherit })
-    else panic("the server didn't start")
-  if Exec.stream(server, :output)?.next() is none { panic("the server didn't start") }
-
-  scenario(net.connect("127.0.0.1", port))
-  if exec.stop(server, :term, 10s) is not :exited(0) { panic("the server didn't stop cleanly") }
+  with_server(one_worker, () => check_calling_off(connect(), 9000))
+  with_server(one_worker, () => check_calling_off(connect(), most_waiting))
+  with_server(one_worker, () => check_abandoning_quiet_journeys(connect()))
 }
 
 fn number_in(line: Str, name: Str) -> Int {
@@ -60,9 +43,8 @@ fn send_flood(client: net.Conn, call_count: Int) {
 }
 
 fn count_answers(client: net.Conn, call_count: Int) -> List<Int> {
-  var counts = List.filled(call_count, 0), lines = streams.LineReader.new_fail_fast(1000)
-  while client.next_line(edit lines) {
-    line = lines.line().utf8_lossy()
+  var counts = List.filled(call_count, 0), replies = Replies()
+  while replies.next(client) is some(line) {
     id = match line.words().list() {
       ["done", id, _, _] => id
       ["refused", id, "shed", _, _] if number_in(line, "rank") >= number_in(line, "threshold") => id
@@ -101,9 +83,8 @@ fn start_checkouts(client: net.Conn) {
 
 // Takes each checkout to its end, and returns the server's report.
 fn follow_checkouts(client: net.Conn) -> Text {
-  var ended = 0, lines = streams.LineReader.new_fail_fast(1000)
-  while client.next_line(edit lines) {
-    line = lines.line().utf8_lossy()
+  var ended = 0, replies = Replies()
+  while replies.next(client) is some(line) {
     match line.words().list() {
       ["report", ..] => return line
       ["finished" | "abandoned", ..] => {
@@ -127,44 +108,28 @@ fn next_command(outcome: Str, id: Str) -> Text {
 
 const most_waiting = 10_000
 
-// Sends the lines, and returns the next `count` replies. No more than that may be on their way.
-fn ask(client: net.Conn, lines: [Text], count: Int) -> List<Text> {
-  text = lines.map(line => "{line}\n").join("")
-  tasks.all(() => client.add(text.bytes), () => read_replies(client, count)).1
-}
-
-fn read_replies(client: net.Conn, count: Int) -> List<Text> {
-  var replies = List<Text>(), lines = streams.LineReader.new_fail_fast(1000)
-  while replies.size < count {
-    if not client.next_line(edit lines) { panic("the server closed the connection") }
-    replies.push(lines.line().utf8_lossy())
-  }
-
-  replies
-}
-
-fn hold_worker(client: net.Conn, cost: Duration) {
+fn occupy_worker(client: net.Conn, cost: Duration) {
   client.add("call h x high 60000 hold {cost.ms()}\n".bytes)
   _ = tasks.sleep(50ms)
 }
 
-// One abandon refuses a whole line of calls in order, while the worker is still held.
+// One abandon refuses a whole line of calls in order, while the worker is still busy.
 fn check_calling_off(client: net.Conn, count: Int) {
-  hold_worker(client, 5s)
+  occupy_worker(client, 5s)
   calls = List.filled_by(count, n => "call {n + 1} g normal 60000 k 1")
   refusals = List.filled_by(count, n => "refused {n + 1} abandoned")
   if ask(client, calls + ["abandon g"], count + 1) != refusals + ["abandoned g work_ms=0"] {
     panic("the calls weren't refused in order")
   }
 
-  report = ask(client, ["report"], 1)[0]
+  report = reply_to(client, "report")
   counts = ["waiting", "running", "withdrawn", "threshold"].map(name => number_in(report, name))
   if counts != [0, 1, count, 1024] { panic("{report}") }
 }
 
 // A search of the full line would make these about 40 times as slow.
 fn check_abandoning_quiet_journeys(client: net.Conn) {
-  hold_worker(client, 60s)
+  occupy_worker(client, 60s)
   with_no_line = time_to_abandon(client)
   calls = List.filled_by(most_waiting, n => "call {n} waits-{n} normal 60000 k 1")
   report = ask(client, calls + ["report"], 1)[0]
