@@ -4,6 +4,7 @@ import server/scenarios { checkpoint, close, send_sigterm, wait, write_bytes, wr
 import ./calls { Importance }
 import ./ranks
 
+const listen = "--listen 127.0.0.1:8090"
 const default_workers: Int? = none
 const default_delay: Duration? = none
 
@@ -16,7 +17,7 @@ fn with_server(
   seed: Int? = none,
   scenario: fn(),
 ) {
-  var options = "--listen 127.0.0.1:8090"
+  var options: Text = listen
   if workers is some(count) { options += " --workers {count}" }
   if target_delay is some(delay) { options += " --target-delay {delay}" }
   if journey_timeout is some(timeout) { options += " --journey-timeout {timeout}" }
@@ -55,8 +56,8 @@ fn number_in(line: Str, name: Str) -> Int {
 }
 
 // Asks for a report, and returns the named fields of it.
-fn reported(names: [Str]) -> Text {
-  report = reply_to("report", connection: "observer")
+fn reported(names: [Str], connection: Str = "observer") -> Text {
+  report = reply_to("report", connection)
   report.words().filter(field => names.has(field.cut('=').0)).join(" ")
 }
 
@@ -108,6 +109,54 @@ test "a slow call is kept from the last worker until another is free, or it's no
     // This one starts when the payment is forgotten, though no call has come or ended.
     wait(40s)
     expect reply_to("call f j low 3600000 export 1") == "done f waited_ms=6896 ran_ms=1"
+  })
+}
+
+// Times one slow export, and then this many quick ones. After a critical payment, it starts export
+// `a` on one of the two workers, and sends export `b`.
+fn send_two_exports(quick_runs: Int = 0, b_deadline_ms: Int = 60_000) {
+  expect reply_to("call w w low 60000 export 1000").starts_with("done w ")
+  for _ in 0..quick_runs {
+    expect reply_to("call q q low 60000 export 5").starts_with("done q ")
+  }
+
+  expect reply_to("call p p critical 100 pay 5").starts_with("done p ")
+  wait(100ms)
+  expect ask("team", ["call a a low 60000 export 1000"], 1, 5ms) == []
+  expect reported(["running"]) == "running=1"
+  expect ask("team", ["call b b low {b_deadline_ms} export 1000"], 1, 5ms) == []
+}
+
+test "a kept call shows in the delay, doesn't move the threshold, and can be called off"
+    with scenarios {
+  with_server(workers: 2, default_delay, () => {
+    send_two_exports()
+    wait(100ms)
+    expect reported(["threshold", "waiting", "running"]) == "threshold=1024 waiting=1 running=1"
+    expect number_in(reply_to("report"), "delay_ms") > 50
+    expect ask("team", ["abandon b"], 2) == ["refused b abandoned", "abandoned b work_ms=0"]
+    expect next_reply().starts_with("done a ")
+    expect reported(["waiting", "running", "done", "withdrawn", "turned_away"])
+      == "waiting=0 running=0 done=3 withdrawn=1 turned_away=1"
+  })
+}
+
+test "a kept call runs out of time while a worker is idle" with scenarios {
+  with_server(workers: 2, default_delay, () => {
+    send_two_exports(b_deadline_ms: 1300)
+    expect ask("team", [], 1, 280ms) == []
+    expect ask("team", [], 1, 40ms) == ["refused b deadline"]
+    expect reported(["running"]) == "running=1"
+    expect next_reply().starts_with("done a ")
+    expect reported(["done", "shed", "deadline"]) == "done=3 shed=0 deadline=1"
+  })
+}
+
+test "a kind that's no longer slow doesn't give way" with scenarios {
+  with_server(workers: 2, default_delay, () => {
+    send_two_exports(quick_runs: 2)
+    expect ask("team", [], 2)
+      == ["done a waited_ms=0 ran_ms=1000", "done b waited_ms=0 ran_ms=1000"]
   })
 }
 
@@ -331,6 +380,19 @@ test "the seed and the journey timeout are taken from the options" with scenario
   })
 }
 
+test "an option that's out of range is named, and the program exits with 2" with scenarios {
+  (option, value) = each(
+    ("--workers", "0"),
+    ("--workers", "1001"),
+    ("--target-delay", "9ms"),
+    ("--journey-timeout", "0s"),
+  )
+  scenarios.run(main, autostart: false, () => {
+    ended = scenarios.run_command("{listen} {option} {value}")
+    expect ended.exit_code == 2 and ended.stdout == "" and ended.stderr.lines()[0].contains(option)
+  })
+}
+
 test "a journey with a plan only finishes once each step is done" with scenarios {
   with_server(workers: 8, target_delay: 50ms, () => {
     expect reply_to("begin a high cart low mail") == "begun a"
@@ -404,6 +466,17 @@ test "neither an early finish nor a second begin keeps a journey from timing out
     wait(600ms)
     expect reply_to("finish e") == "unknown e"
     expect reported(["turned_away"]) == "turned_away=1"
+  })
+}
+
+test "after a journey times out, its name can finish without the old plan" with scenarios {
+  with_server(default_workers, default_delay, journey_timeout: 300ms, () => {
+    expect reply_to("begin j high cart critical pay low mail") == "begun j"
+    expect reply_to("call 1 j high 500 cart 5").starts_with("done 1 ")
+    wait(500ms)
+    expect reply_to("call 2 j low 500 mail 10") == "done 2 waited_ms=0 ran_ms=10"
+    expect reply_to("finish j") == "finished j work_ms=10"
+    expect reported(journey_counts) == "open=0 finished=1 broken=1 turned_away=0"
   })
 }
 
@@ -696,6 +769,26 @@ test "a shutdown refuses what's waiting, and lets what's running finish" with sc
     since = checkpoint()
     send_sigterm()
     expect ask("team", [], 2) == ["refused b shutdown", "done a waited_ms=0 ran_ms=1000"]
+    expect since.exit_codes() == [0]
+  })
+}
+
+test "a client that's owed an answer can still send commands during a shutdown" with scenarios {
+  with_server(target_delay: default_delay, () => {
+    expect reply_to("begin a high pay") == "begun a"
+    expect ask("team", ["call 1 a high 9000 pay 2000"], 1, 100ms) == []
+    since = checkpoint()
+
+    // Sending the signal only returns once the server has exited.
+    _ = tasks.all(send_sigterm, () => {
+      wait(200ms)
+      expect reply_to("begin b critical pay") == "declined b shutdown"
+      expect reply_to("begin a high pay") == "already a"
+      expect reply_to("finish b") == "unknown b"
+      expect reported(["shutdown", "open", "declined"], "team") == "shutdown=0 open=1 declined=1"
+      expect next_reply() == "done 1 waited_ms=0 ran_ms=2000"
+    })
+
     expect since.exit_codes() == [0]
   })
 }

@@ -1,11 +1,12 @@
 // Checks the built server on real sockets and a real clock.
 import net
 import tasks
-import ./harness { Replies, ask, connect, reply_to, with_server }
+import ./harness { Replies, ask, connect, read_replies, reply_to, send_and_close, with_server }
 
 fn main() {
   with_server([], () => check_flood(connect()))
   with_server([], () => check_checkouts(connect()))
+  with_server([], () => check_last_line_without_newline(connect()))
 
   one_worker: List<Text> = ["--workers", "1", "--target-delay", "1h"]
   with_server(one_worker, () => check_calling_off(connect(), 9000))
@@ -104,6 +105,16 @@ fn next_command(outcome: Str, id: Str) -> Text {
   step = suffix?.to_int() else panic("unexpected reply: {outcome} {id}")
   if outcome != "done" { return "abandon {journey}\n" }
   if step == checkout_steps { "finish {journey}\n" } else { step_line(journey, step + 1) }
+}
+
+// A simulated client can't close just its sending side.
+fn check_last_line_without_newline(client: net.Conn) {
+  send_and_close(client, "call 1 a high 5000 pay 100\ncall 2 b high 5000 pay 10")
+  replies = read_replies(client)
+  if replies.size != 1 or not replies[0].starts_with("done 1 ") { panic("it got: {replies}") }
+
+  report = reply_to(connect(), "report")
+  if number_in(report, "calls") != 1 or number_in(report, "open") != 1 { panic("{report}") }
 }
 
 const most_waiting = 10_000
