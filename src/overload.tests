@@ -55,7 +55,8 @@ fn repeating(kind: Name, cost_ms: Int, importance: Importance = :critical) -> Cr
   Crowd { steps, time_allowed: 1h, retry_after: 1ms, repeats: true }
 }
 
-type Shopper { crowd: Int, has_begun: Bool = false, steps_done: Size = 0, work: Duration = 0s }
+type CrowdId = distinct Int
+type Shopper { crowd: CrowdId, has_begun: Bool = false, steps_done: Size = 0, work: Duration = 0s }
 
 data Outcome {
   finished: Int = 0,
@@ -73,8 +74,8 @@ type Shop {
   now: MonotonicTime,
   ms_served: Int = 0,
   rng: random.Rng,
-  crowds: List<Crowd> = [],
-  outcomes: List<Outcome> = [],
+  crowds: List<Crowd> = [],      // by id
+  outcomes: List<Outcome> = [],  // by id too
   shoppers: Map<Name, Shopper> = Map(),
   shopper_count: Int = 0,
   thinking: Deque<(MonotonicTime, Name)> = Deque(),
@@ -88,58 +89,71 @@ fn Shop.new(workers: Size = default_workers, seed: u64 = 1) -> Shop {
   Shop { workers, shedder: Shedder(Settings { workers }, now), now, rng: random.new(seed) }
 }
 
-// Returns what became of each crowd's checkouts in that time. Earlier shoppers carry on.
-fn Shop.serve(edit self, crowds: [Crowd], time: Duration) -> List<Outcome> {
-  first = @crowds.size
-  @crowds.extend(crowds)
-  @outcomes.grow_by(crowds.size, Outcome {})
+// Adds a crowd with an outcome of its own, and lets in this many of its shoppers at once.
+fn Shop.add(edit self, take crowd: Crowd, at_once: Int = 0) -> CrowdId {
+  id = CrowdId(@crowds.size)
+  @crowds.push(crowd)
+  @outcomes.push(Outcome {})
+  for _ in 0..at_once { @arrive(id) }
+  id
+}
+
+// What has become of a crowd's shoppers so far.
+fn Shop.outcome(self, id: CrowdId) -> Outcome { @outcomes[Int(id)] }
+
+// Lets time pass, while these crowds arrive at their rates. Earlier shoppers carry on.
+fn Shop.serve(edit self, arriving: [CrowdId], time: Duration) {
   for _ in 0..time.ms() {
     @now += 1ms
     @end_runs()
-    for crowd in first..@crowds.size { @let_in(crowd) }
+    for id in arriving { @let_in(id) }
     while pop_due(edit @thinking, @now) is some(name) { @call(name) }
     while pop_due(edit @retrying, @now) is some(name) { @go_on(name) }
     if @ms_served % shedder.tick_interval.ms() == 0 { @handle_refusals(@shedder.tick(@now)) }
     @ms_served += 1
     @start_runs()
   }
-
-  copy @outcomes[first..]
 }
+
+// Serves until everyone who's in the shop now has left, but for those who repeat. To keep up the
+// load meanwhile, shoppers like those of `more_like` go on arriving, in crowds of their own.
+fn Shop.drain(edit self, more_like: [CrowdId] = []) {
+  var latecomers = List<CrowdId>()
+  for id in more_like { latecomers.push(@add(@crowds[Int(id)])) }
+  while @shoppers.any(
+    (_, shopper) => not latecomers.has(shopper.crowd) and not @crowds[Int(shopper.crowd)].repeats
+  ) {
+    @serve(latecomers, 100ms)
+  }
+}
+
+fn Shop.report(self) -> shedder.Report { @shedder.report(@now) }
 
 fn pop_due(edit shoppers: Deque<(MonotonicTime, Name)>, now: MonotonicTime) -> Name? {
   if (try shoppers.first()).0 > now { return none }
   (try shoppers.pop_front()).1
 }
 
-fn Shop.let_in(edit self, crowd: Int) {
+fn Shop.let_in(edit self, id: CrowdId) {
   for _ in 0..@workers {
-    if @rng.below(100 * checkout_cost_ms) < @crowds[crowd].percent_of_capacity { @arrive(crowd) }
+    if @rng.below(100 * checkout_cost_ms) < @crowds[Int(id)].percent_of_capacity { @arrive(id) }
   }
 
-  spacing = (@crowds[crowd].spacing else return).micros()
+  spacing = (@crowds[Int(id)].spacing else return).micros()
   served = @ms_served * 1000
-  for _ in served.ceil_div(spacing)..(served + 1000).ceil_div(spacing) { @arrive(crowd) }
+  for _ in served.ceil_div(spacing)..(served + 1000).ceil_div(spacing) { @arrive(id) }
 }
 
-// Lets in `count` shoppers at once, and returns where their crowd is in `outcomes`.
-fn Shop.add(edit self, crowd: Crowd, count: Int) -> Int {
-  at = @crowds.size
-  _ = @serve([crowd], 0s)
-  for _ in 0..count { @arrive(at) }
-  at
-}
-
-fn Shop.arrive(edit self, crowd: Int) {
+fn Shop.arrive(edit self, id: CrowdId) {
   name: Name = "shopper-{@shopper_count}"
   @shopper_count += 1
-  @shoppers[name] = Shopper { crowd }
+  @shoppers[name] = Shopper { crowd: id }
   @go_on(name)
 }
 
 // Sends the shopper's next step, after its plan if it has one that hasn't been begun.
 fn Shop.go_on(edit self, name: Name) {
-  crowd = @crowds[@shoppers[name].crowd]
+  crowd = @crowds[Int(@shoppers[name].crowd)]
   if crowd.gives_plan and not @shoppers[name].has_begun {
     plan = crowd.steps.map(step => plans.Step { importance: step.importance, kind: step.kind })
     match @shedder.begin(name, plan, @now) {
@@ -158,7 +172,7 @@ fn Shop.go_on(edit self, name: Name) {
 
 fn Shop.call(edit self, name: Name) {
   shopper = @shoppers[name]
-  crowd = @crowds[shopper.crowd]
+  crowd = @crowds[Int(shopper.crowd)]
   step = crowd.steps[shopper.steps_done]
   call = Call {
     id: name,
@@ -188,7 +202,7 @@ fn Shop.end_runs(edit self) {
     name = run.attempt.call.id
     edit shopper = @shoppers[name]
     shopper.work += run.attempt.call.cost
-    edit longest_wait = @outcomes[shopper.crowd].longest_wait
+    edit longest_wait = @outcomes[Int(shopper.crowd)].longest_wait
     longest_wait = max(longest_wait, run.started - run.attempt.arrived)
     if run.is_late(@now) {
       @retry_or_leave(name)
@@ -196,7 +210,7 @@ fn Shop.end_runs(edit self) {
     }
 
     shopper.steps_done += 1
-    crowd = @crowds[shopper.crowd]
+    crowd = @crowds[Int(shopper.crowd)]
     if shopper.steps_done < crowd.steps.size {
       @thinking.push_back((@now + crowd.time_between_steps, name))
     } else if crowd.repeats {
@@ -211,13 +225,13 @@ fn Shop.end_runs(edit self) {
 fn Shop.handle_refusals(edit self, refusals: [Refusal]) {
   for refusal in refusals {
     name = refusal.attempt.call.id
-    if refusal.reason is :shed(_) { @outcomes[@shoppers[name].crowd].shed += 1 }
+    if refusal.reason is :shed(_) { @outcomes[Int(@shoppers[name].crowd)].shed += 1 }
     @retry_or_leave(name)
   }
 }
 
 fn Shop.retry_or_leave(edit self, name: Name) {
-  if @crowds[@shoppers[name].crowd].retry_after is some(pause) {
+  if @crowds[Int(@shoppers[name].crowd)].retry_after is some(pause) {
     @retrying.push_back((@now + pause, name))
   } else {
     @leave(name, has_finished: false)
@@ -226,8 +240,8 @@ fn Shop.retry_or_leave(edit self, name: Name) {
 
 fn Shop.leave(edit self, name: Name, has_finished: Bool = false) {
   shopper = @shoppers.swap_remove(name) else panic("a call was answered twice")
-  crowd = @crowds[shopper.crowd]
-  edit outcome = @outcomes[shopper.crowd]
+  crowd = @crowds[Int(shopper.crowd)]
+  edit outcome = @outcomes[Int(shopper.crowd)]
   if crowd.gives_plan and not shopper.has_begun {
     outcome.declined += 1
     return
@@ -253,15 +267,17 @@ fn percent_of_capacity(work: Duration, time: Duration) -> Int {
 // A shop that has been running at half of its capacity, and so knows its costs.
 fn warm_shop(workers: Size = default_workers) -> Shop {
   var shop = Shop(workers)
-  _ = shop.serve([Crowd { percent_of_capacity: 50 }], 2s)
+  shop.serve([shop.add(Crowd { percent_of_capacity: 50 })], 2s)
   shop
 }
 
 // What a crowd achieves in ten seconds, once the threshold has had three to settle.
 fn settled_outcome(crowd: Crowd) -> Outcome {
   var shop = warm_shop()
-  _ = shop.serve([crowd], 3s)
-  shop.serve([crowd], 10s)[0]
+  shop.serve([shop.add(crowd)], 3s)
+  settled = shop.add(crowd)
+  shop.serve([settled], 10s)
+  shop.outcome(settled)
 }
 
 test "every checkout finishes while there's room" {
@@ -287,26 +303,31 @@ test "deadlines that are shorter than the target delay still move the threshold"
 
 test "a sudden flood of less important work doesn't cost an important checkout" {
   var shop = warm_shop()
-  important = Crowd { percent_of_capacity: 40, steps: checkout_at(:high) }
-  outcomes =
-    shop.serve([important, Crowd { percent_of_capacity: 1000, steps: checkout_at(:low) }], 5s)
-  expect outcomes[0].finished > 250 and outcomes[0].abandoned == 0
-  expect outcomes[1].finished > 250
+  important = shop.add(Crowd { percent_of_capacity: 40, steps: checkout_at(:high) })
+  flood = shop.add(Crowd { percent_of_capacity: 1000, steps: checkout_at(:low) })
+  shop.serve([important, flood], 5s)
+  expect shop.outcome(important).finished > 250 and shop.outcome(important).abandoned == 0
+  expect shop.outcome(flood).finished > 250
 }
 
 test "shedding stops soon after the overload does" {
   var shop = warm_shop()
-  _ = shop.serve([Crowd { percent_of_capacity: 1000 }], 5s)
-  _ = shop.serve([Crowd { percent_of_capacity: 50 }], 2s)
-  expect shop.serve([Crowd { percent_of_capacity: 50 }], 3s)[0].abandoned == 0
+  shop.serve([shop.add(Crowd { percent_of_capacity: 1000 })], 5s)
+  shop.serve([shop.add(Crowd { percent_of_capacity: 50 })], 2s)
+  later = shop.add(Crowd { percent_of_capacity: 50 })
+  shop.serve([later], 3s)
+  expect shop.outcome(later).abandoned == 0
 }
 
 test "shoppers who retry get through a rush about as fast as the workers allow" {
   var shop = warm_shop()
 
   // This is two seconds of work.
-  _ = shop.serve([Crowd { percent_of_capacity: 2000, time_allowed: 1m, retry_after: 5ms }], 100ms)
-  _ = shop.serve([], 5s)
+  shop.serve(
+    [shop.add(Crowd { percent_of_capacity: 2000, time_allowed: 1m, retry_after: 5ms })],
+    100ms,
+  )
+  shop.serve([], 5s)
   expect shop.shoppers.size == 0
 }
 
@@ -323,46 +344,34 @@ test "however soon shoppers retry, a rush is over in twice the time that its wor
   var shop = warm_shop(workers)
   time_allowed = if is_patient { 1m } else { 100ms }
   crowd = Crowd { percent_of_capacity: 2000, time_allowed, retry_after: pause_ms * 1ms }
-  _ = shop.serve([crowd], rush_ms * 1ms)
+  shop.serve([shop.add(crowd)], rush_ms * 1ms)
   work = shop.shoppers.size * checkout_cost_ms * 1ms / workers
 
   // The last shopper also has to think, and may pause before each step.
-  _ = shop.serve([], 2 * work + checkout.size * (think_time + pause_ms * 1ms))
+  shop.serve([], 2 * work + checkout.size * (think_time + pause_ms * 1ms))
   expect shop.shoppers.size == 0
 }
 
 const mixed: [Importance] = [:high, :high, :normal, :critical, :low]
 
-// What became of the shoppers who arrive in the next `time`. Others keep coming until they've left.
-fn Shop.follow(edit self, crowds: [Crowd], time: Duration) -> List<Outcome> {
-  first = @crowds.size
-  _ = @serve(crowds, time)
-  @keep_coming(crowds)
-  copy @outcomes[first..first + crowds.size]
-}
-
-// Lets these crowds arrive until everyone who's in the shop now has left, but for those who repeat.
-fn Shop.keep_coming(edit self, crowds: [Crowd]) {
-  first = @crowds.size
-  while @shoppers.any(
-    (_, shopper) => shopper.crowd < first and not @crowds[shopper.crowd].repeats
-  ) {
-    _ = @serve(crowds, 100ms)
-  }
-}
-
 test "with room for everyone, hardly any plan is declined" {
   var shop = Shop()
   crowd = Crowd { percent_of_capacity: 70, steps: checkout_with(mixed), gives_plan: true }
-  outcome = shop.follow([crowd], 18s)[0]
+  shoppers = shop.add(crowd)
+  shop.serve([shoppers], 18s)
+  shop.drain(more_like: [shoppers])
+  outcome = shop.outcome(shoppers)
   expect outcome.declined * 100 < outcome.finished and outcome.abandoned == 0
 }
 
 test "under overload, the capacity goes to plans that finish, though their importances are mixed" {
   var shop = Shop(seed: each(1, 2, 3))
   crowd = Crowd { percent_of_capacity: 300, steps: checkout_with(mixed), gives_plan: true }
-  _ = shop.serve([crowd], 4s)
-  outcome = shop.follow([crowd], 14s)[0]
+  shop.serve([shop.add(crowd)], 4s)
+  shoppers = shop.add(crowd)
+  shop.serve([shoppers], 14s)
+  shop.drain(more_like: [shoppers])
+  outcome = shop.outcome(shoppers)
   expect percent_of_capacity(outcome.useful, 14s) >= 80
   expect outcome.wasted * 100 <= 14s * default_workers * 8
 
@@ -374,12 +383,13 @@ test "under overload, the capacity goes to plans that finish, though their impor
 
 test "shoppers with and without plans share the capacity" {
   var shop = Shop()
-  crowds = [
-    Crowd { percent_of_capacity: 150, gives_plan: true },
-    Crowd { percent_of_capacity: 150 },
-  ]
-  _ = shop.serve(crowds, 4s)
-  outcomes = shop.follow(crowds, 14s)
+  crowd = Crowd { percent_of_capacity: 150 }
+  planners = Crowd { ..crowd, gives_plan: true }
+  shop.serve([shop.add(planners), shop.add(crowd)], 4s)
+  halves = [shop.add(planners), shop.add(crowd)]
+  shop.serve(halves, 14s)
+  shop.drain(more_like: halves)
+  outcomes = halves.map(half => shop.outcome(half))
   expect percent_of_capacity(outcomes[0].useful + outcomes[1].useful, 14s) >= 80
   expect outcomes.all(half => 3 * half.finished >= outcomes[0].finished + outcomes[1].finished)
 }
@@ -388,42 +398,47 @@ test "a spike doesn't displace the shoppers who are halfway through" {
   var shop = Shop(seed: each(1, 2, 3))
   steps = each(checkout_at(:normal), checkout_with(mixed))
   calm = Crowd { percent_of_capacity: 70, steps, gives_plan: true, time_between_steps: 3s }
-  _ = shop.serve([calm], 5s)
-  _ = shop.serve([calm], 10s)
-  during = shop.follow([Crowd { ..calm, percent_of_capacity: 500 }], 10s)[0]
-  before = shop.outcomes[1]
+  shop.serve([shop.add(calm)], 5s)
+  halfway = shop.add(calm)
+  shop.serve([halfway], 10s)
+  spike = shop.add(Crowd { ..calm, percent_of_capacity: 500 })
+  shop.serve([spike], 10s)
+  shop.drain(more_like: [spike])
+  (before, during) = (shop.outcome(halfway), shop.outcome(spike))
   expect percent_of_capacity(before.useful + during.useful, 20s) >= 65
   expect (before.wasted + during.wasted) * 100 <= 20s * default_workers * 12
 
-  shop.keep_coming([])
-  _ = shop.serve([], 5s)
-  expect shop.shedder.report(shop.now).door == 1024
+  shop.drain()
+  shop.serve([], 5s)
+  expect shop.report().door == 1024
 }
 
 test "a sudden flood of less important plans doesn't cost an important one" {
   var shop = warm_shop()
-  important = Crowd { percent_of_capacity: 40, steps: checkout_at(:high), gives_plan: true }
-  flood = Crowd { percent_of_capacity: 1000, steps: checkout_at(:low), gives_plan: true }
-  outcomes = shop.serve([important, flood], 5s)
-  expect outcomes[0].finished > 250 and outcomes[0].abandoned == 0 and outcomes[0].declined == 0
-  expect outcomes[1].finished > 250
+  important =
+    shop.add(Crowd { percent_of_capacity: 40, steps: checkout_at(:high), gives_plan: true })
+  flood = shop.add(Crowd { percent_of_capacity: 1000, steps: checkout_at(:low), gives_plan: true })
+  shop.serve([important, flood], 5s)
+  outcome = shop.outcome(important)
+  expect outcome.finished > 250 and outcome.abandoned == 0 and outcome.declined == 0
+  expect shop.outcome(flood).finished > 250
 }
 
 test "plans that are sent again and again get through a rush" {
   var shop = each(Shop(), warm_shop())
   steps = [Step { importance: :normal, kind: "k", least_ms: 20, most_ms: 20 }]
-  rush = shop.add(Crowd { steps, gives_plan: true, retry_after: 20ms }, 0)
+  rush = shop.add(Crowd { steps, gives_plan: true, retry_after: 20ms })
 
   // They come at once, or over a second.
   start = shop.now
   each_ms = each(1000, 1)
   for _ in 0..1000 / each_ms {
     for _ in 0..each_ms { shop.arrive(rush) }
-    _ = shop.serve([], 1ms)
+    shop.serve([], 1ms)
   }
 
-  _ = shop.serve([], start + 10s - shop.now)
-  expect shop.outcomes[rush].finished == 1000
+  shop.serve([], start + 10s - shop.now)
+  expect shop.outcome(rush).finished == 1000
 }
 
 test "slow shoppers hold the door while the workers are still mostly idle" {
@@ -435,7 +450,10 @@ test "slow shoppers hold the door while the workers are still mostly idle" {
     time_between_steps: 3s,
   }
 
-  outcome = shop.follow([crowd], 10s)[0]
+  shoppers = shop.add(crowd)
+  shop.serve([shoppers], 10s)
+  shop.drain(more_like: [shoppers])
+  outcome = shop.outcome(shoppers)
   expect percent_of_capacity(outcome.useful, 10s) >= 80
   expect percent_of_capacity(outcome.wasted, 10s) <= 12
 }
@@ -447,32 +465,32 @@ fn exact_checkout() -> List<Step> {
 
 test "a rare slow call doesn't get the quick calls of its kind refused" {
   var shop = Shop()
-  quick = Crowd { spacing: 10ms, steps: one_call(:critical, "pay", 5) }
-  slow = Crowd { spacing: 8s, steps: one_call(:low, "pay", 3000), time_allowed: 1m }
-  _ = shop.serve([quick, slow], 40s)
-  shop.keep_coming([])
-  expect shop.outcomes.map(outcome => outcome.finished) == [4000, 5]
+  quick = shop.add(Crowd { spacing: 10ms, steps: one_call(:critical, "pay", 5) })
+  slow = shop.add(Crowd { spacing: 8s, steps: one_call(:low, "pay", 3000), time_allowed: 1m })
+  shop.serve([quick, slow], 40s)
+  shop.drain()
+  expect shop.outcome(quick).finished == 4000 and shop.outcome(slow).finished == 5
 }
 
 test "a rare slow payment doesn't break the other checkouts" {
   var shop = Shop(), steps = exact_checkout()
-  quick = shop.add(Crowd { steps }, 0)
+  quick = shop.add(Crowd { steps })
   steps[3] = one_call(:critical, "pay", 3000)[0]
-  slow = shop.add(Crowd { steps }, 0)
+  slow = shop.add(Crowd { steps })
   for n in 1..=3200 {
     shop.arrive(if n % 500 == 0 { slow } else { quick })
-    _ = shop.serve([], 12ms + n % 2 * 1ms)
+    shop.serve([], 12ms + n % 2 * 1ms)
   }
 
-  shop.keep_coming([])
-  expect shop.outcomes[quick].finished * 100 >= 3200 * 95
+  shop.drain()
+  expect shop.outcome(quick).finished * 100 >= 3200 * 95
 }
 
 // Sends one payment, and returns whether it was done.
 fn Shop.pay(edit self, cost_ms: Int, time_allowed: Duration) -> Bool {
-  payer = @add(Crowd { steps: one_call(:critical, "pay", cost_ms), time_allowed }, 1)
-  @keep_coming([])
-  @outcomes[payer].finished == 1
+  payer = @add(Crowd { steps: one_call(:critical, "pay", cost_ms), time_allowed }, at_once: 1)
+  @drain()
+  @outcome(payer).finished == 1
 }
 
 test "a kind that really turns slow is learned, and tried again after a silence" {
@@ -480,8 +498,8 @@ test "a kind that really turns slow is learned, and tried again after a silence"
   for _ in 0..100 { expect shop.pay(5, 300ms) }
   for _ in 0..16 { expect shop.pay(500, 1m) }
   expect not shop.pay(500, 300ms)
-  expect shop.shedder.report(shop.now).tally.deadline == 1
-  _ = shop.serve([], 11s)
+  expect shop.report().tally.deadline == 1
+  shop.serve([], 11s)
   for _ in 0..3 { expect shop.pay(5, 300ms) }
 }
 
@@ -496,32 +514,33 @@ fn retrying_shoppers() -> Crowd {
 
 test "shoppers who retry get through a rush while four callers keep four workers busy" {
   var shop = Shop()
-  _ = shop.add(retrying_shoppers(), 1)
-  _ = shop.add(repeating("bg", 20), 4)
-  _ = shop.serve([], 1s)
-  rush = shop.add(retrying_shoppers(), 2000)
-  _ = shop.serve([], 20s)
-  expect shop.outcomes[rush].finished == 2000
+  _ = shop.add(retrying_shoppers(), at_once: 1)
+  _ = shop.add(repeating("bg", 20), at_once: 4)
+  shop.serve([], 1s)
+  rush = shop.add(retrying_shoppers(), at_once: 2000)
+  shop.serve([], 20s)
+  expect shop.outcome(rush).finished == 2000
 }
 
 test "shoppers who retry get through a rush beside evenly spaced calls" {
   var shop = Shop()
-  _ = shop.add(retrying_shoppers(), 1)
-  _ = shop.serve([steady_calls()], 1s)
-  rush = shop.add(retrying_shoppers(), 2000)
-  _ = shop.serve([steady_calls()], 25s)
-  expect shop.outcomes[rush].finished == 2000
+  _ = shop.add(retrying_shoppers(), at_once: 1)
+  steady = shop.add(steady_calls())
+  shop.serve([steady], 1s)
+  rush = shop.add(retrying_shoppers(), at_once: 2000)
+  shop.serve([steady], 25s)
+  expect shop.outcome(rush).finished == 2000
 }
 
 test "plans that are sent again get through a rush beside evenly spaced calls" {
   var shop = Shop()
-  _ = shop.add(retrying_shoppers(), 1)
-  _ = shop.serve([steady_calls()], 1s)
-  rush = shop.crowds.size
-  planners = Crowd { ..retrying_shoppers(), spacing: 2ms, gives_plan: true }
-  _ = shop.serve([planners, steady_calls()], 2s)
-  _ = shop.serve([steady_calls()], 10.5s)
-  expect shop.outcomes[rush].finished == 1000
+  _ = shop.add(retrying_shoppers(), at_once: 1)
+  steady = shop.add(steady_calls())
+  shop.serve([steady], 1s)
+  rush = shop.add(Crowd { ..retrying_shoppers(), spacing: 2ms, gives_plan: true })
+  shop.serve([rush, steady], 2s)
+  shop.serve([steady], 10.5s)
+  expect shop.outcome(rush).finished == 1000
 }
 
 type Callers = Int where 0 <= it <= 6
@@ -532,15 +551,14 @@ test "whatever share steady callers take, a rush is over in twice the time that 
   gives_plan: Bool,
 ) {
   var shop = warm_shop()
-  _ = shop.add(repeating("bg", 20), callers)
-  _ = shop.serve([], 1s)
+  _ = shop.add(repeating("bg", 20), at_once: callers)
+  shop.serve([], 1s)
 
   // This is two seconds of work for the other workers.
-  rush = shop.crowds.size
   spacing = 5ms / (default_workers - callers)
-  crowd = Crowd { ..retrying_shoppers(), spacing, gives_plan, retry_after: pause_ms * 1ms }
-  _ = shop.serve([crowd], 500ms)
-  _ = shop.serve([], 3.5s + pause_ms * 1ms)
+  rush = shop.add(Crowd { ..retrying_shoppers(), spacing, gives_plan, retry_after: pause_ms * 1ms })
+  shop.serve([rush], 500ms)
+  shop.serve([], 3.5s + pause_ms * 1ms)
   expect shop.shoppers.count((_, shopper) => shopper.crowd == rush) == 0
 }
 
@@ -551,7 +569,7 @@ fn shop_with_exports(
   importance: Importance = :critical,
 ) -> Shop {
   var shop = Shop()
-  _ = shop.add(repeating("export", cost_ms, importance), count)
+  _ = shop.add(repeating("export", cost_ms, importance), at_once: count)
   shop.start_runs()
   shop
 }
@@ -562,14 +580,15 @@ fn patient_calls(per_second: Int) -> Crowd {
 
 test "while slow calls hold six workers, what the other two can't do is shed early" {
   var shop = shop_with_exports(6, importance: each(Importance.critical, :low)), total_delay = 0s
-  _ = shop.serve([patient_calls(300)], 5s)
+  callers = shop.add(patient_calls(300))
+  shop.serve([callers], 5s)
   for _ in 0..25 {
-    total_delay += shop.shedder.report(shop.now).delay
-    _ = shop.serve([patient_calls(300)], 1s)
+    total_delay += shop.report().delay
+    shop.serve([callers], 1s)
   }
 
-  shop.keep_coming([])
-  tally = shop.shedder.report(shop.now).tally
+  shop.drain()
+  tally = shop.report().tally
   expect tally.done >= 2600 and tally.deadline == 0 and tally.late == 0
   expect total_delay / 25 < 250ms
   expect shop.outcomes.all(outcome => outcome.longest_wait <= 2s)
@@ -586,10 +605,10 @@ test "however few workers are free, and whatever holds the rest, the line never 
   overload: Overload,
 ) {
   var shop = shop_with_exports(held, seconds * 1000, importance)
-  crowd = patient_calls(overload * 50 * (default_workers - held))
+  callers = shop.add(patient_calls(overload * 50 * (default_workers - held)))
   for _ in 0..60 {
-    _ = shop.serve([crowd], 100ms)
-    expect shop.shedder.report(shop.now).delay < 1s
+    shop.serve([callers], 100ms)
+    expect shop.report().delay < 1s
   }
 
   expect shop.outcomes.all(outcome => outcome.longest_wait <= 2s)
@@ -597,16 +616,16 @@ test "however few workers are free, and whatever holds the rest, the line never 
 
 test "when every worker is held, a few calls outwait a short stall, and none waits for long" {
   var shop = each(Shop(), warm_shop())
-  shop.keep_coming([])
-  _ = shop.add(repeating("export", 600_000), default_workers)
-  early = shop.add(Crowd { steps: one_call(:normal, "k", 20), time_allowed: 1m }, 3)
-  _ = shop.serve([], 1s)
-  expect shop.outcomes[early].abandoned == 0
+  shop.drain()
+  _ = shop.add(repeating("export", 600_000), at_once: default_workers)
+  early = shop.add(Crowd { steps: one_call(:normal, "k", 20), time_allowed: 1m }, at_once: 3)
+  shop.serve([], 1s)
+  expect shop.outcome(early).abandoned == 0
 
-  crowd = patient_calls(each(1, 300))
+  callers = shop.add(patient_calls(each(1, 300)))
   for _ in 0..200 {
-    _ = shop.serve([crowd], 100ms)
-    expect shop.shedder.report(shop.now).delay < 5s
+    shop.serve([callers], 100ms)
+    expect shop.report().delay < 5s
   }
 }
 
@@ -616,11 +635,11 @@ fn planned_checkouts(per_second: Int) -> Crowd {
 
 // Sends three times the checkouts that the free workers can do.
 fn Shop.check_plans_finish(edit self, free_workers: Int, time: Duration) {
-  crowd = @crowds.size
-  _ = @serve([planned_checkouts(60 * free_workers)], time)
-  @keep_coming([])
-  expect @outcomes[crowd].useful >= time * free_workers * 75 / 100
-  expect @outcomes[crowd].wasted <= time * free_workers * 10 / 100
+  shoppers = @add(planned_checkouts(60 * free_workers))
+  @serve([shoppers], time)
+  @drain()
+  expect @outcome(shoppers).useful >= time * free_workers * 75 / 100
+  expect @outcome(shoppers).wasted <= time * free_workers * 10 / 100
 }
 
 test "while slow calls hold some workers, the others' time goes to plans that finish" {
@@ -637,14 +656,17 @@ test "whenever workers come to be held, and by whatever calls, the plans that ar
   is_warm: Bool,
 ) {
   var shop = if is_warm { warm_shop() } else { Shop() }
-  _ = shop.add(repeating("export", 3_000_000, importance), held)
-  _ = shop.serve([], 100ms)
+  _ = shop.add(repeating("export", 3_000_000, importance), at_once: held)
+  shop.serve([], 100ms)
   shop.check_plans_finish(default_workers - held, 20s)
 }
 
 test "one caller who repeats a slow call doesn't shut the door" {
   var shop = shop_with_exports(1, 5000)
-  outcome = shop.follow([planned_checkouts(40)], 40s)[0]
+  shoppers = shop.add(planned_checkouts(40))
+  shop.serve([shoppers], 40s)
+  shop.drain(more_like: [shoppers])
+  outcome = shop.outcome(shoppers)
   expect outcome.finished * 100 >= 1600 * 99
 }
 
@@ -665,8 +687,8 @@ test "slow calls, in plans or not, get no plan declined that the other workers h
   var shop = Shop()
   exporters = Crowd { steps: one_call(importance, "export", cost_ms), gives_plan, time_allowed: 1m }
   for _ in 0..3 {
-    _ = shop.add(exporters, held)
-    _ = shop.serve([planned_checkouts(5 * (default_workers - held))], cost_ms * 1ms + 100ms)
+    _ = shop.add(exporters, at_once: held)
+    shop.serve([shop.add(planned_checkouts(5 * (default_workers - held)))], cost_ms * 1ms + 100ms)
   }
 
   expect shop.outcomes.all(outcome => outcome.declined == 0 and outcome.abandoned == 0)
@@ -678,8 +700,11 @@ test "under overload, the capacity goes to plans that finish, though each has a 
   steps[3] = one_call(:critical, "pay", pay_ms)[0]
   spacing = pay_ms * 1ms / (3 * default_workers)
   crowd = Crowd { spacing, steps, gives_plan: true, time_allowed: 3s }
-  _ = shop.serve([crowd], 5s)
-  outcome = shop.follow([crowd], 30s)[0]
+  shop.serve([shop.add(crowd)], 5s)
+  shoppers = shop.add(crowd)
+  shop.serve([shoppers], 30s)
+  shop.drain(more_like: [shoppers])
+  outcome = shop.outcome(shoppers)
   expect percent_of_capacity(outcome.useful, 30s) >= 75
   expect percent_of_capacity(outcome.wasted, 30s) <= 5
 }
@@ -696,9 +721,9 @@ test "one slow run doesn't get a later burst of its kind shed" (
   expect shop.pay(slow_ms, 1m)
   for _ in 0..quick_runs_since { expect shop.pay(5, 300ms) }
 
-  burst = shop.add(Crowd { steps: one_call(:critical, "pay", 5), time_allowed: 1s }, 400)
-  shop.keep_coming([])
-  expect shop.outcomes[burst].finished == 400
+  burst = shop.add(Crowd { steps: one_call(:critical, "pay", 5), time_allowed: 1s }, at_once: 400)
+  shop.drain()
+  expect shop.outcome(burst).finished == 400
 }
 
 test "with no slow calls or other work, useful work is within three points of its benchmark" {
@@ -716,7 +741,9 @@ test "with no slow calls or other work, useful work is within three points of it
   var useful = 0s
   for seed in 0..6 {
     var shop = Shop(workers, u64(seed))
-    useful += shop.serve([crowd], 20s)[0].useful
+    shoppers = shop.add(crowd)
+    shop.serve([shoppers], 20s)
+    useful += shop.outcome(shoppers).useful
   }
 
   expect useful * 1000 / (6 * 20s * workers) >= benchmark - 30
@@ -729,15 +756,21 @@ fn shop_that_knows_exports(
   workers: Size = default_workers,
 ) -> Shop {
   var shop = Shop(workers)
-  _ = shop.add(Crowd { steps: one_call(importance, "export", cost_ms), time_allowed: 1h }, 1)
-  shop.keep_coming([])
+  _ = shop.add(
+    Crowd { steps: one_call(importance, "export", cost_ms), time_allowed: 1h },
+    at_once: 1,
+  )
+  shop.drain()
   shop
 }
 
 test "a low export that has ended doesn't get the first critical plans declined" {
   var shop = shop_that_knows_exports()
   crowd = Crowd { spacing: 25ms, steps: checkout_at(:critical), gives_plan: true }
-  expect shop.follow([crowd], 2s)[0].declined == 0
+  shoppers = shop.add(crowd)
+  shop.serve([shoppers], 2s)
+  shop.drain(more_like: [shoppers])
+  expect shop.outcome(shoppers).declined == 0
 }
 
 // The importance of some slow calls, and of the more important work beside them.
@@ -751,12 +784,15 @@ test "slow calls that have ended make no difference to more important work" (
   gives_plan: Bool,
 ) {
   var timed = shop_that_knows_exports(cost_ms, pairing.0), fresh = Shop()
-  _ = timed.serve([], 20s - timed.ms_served * 1ms)
-  _ = fresh.serve([], 20s)
+  timed.serve([], 20s - timed.ms_served * 1ms)
+  fresh.serve([], 20s)
   fresh.rng = timed.rng
   fresh.shopper_count = timed.shopper_count
   crowd = Crowd { percent_of_capacity: 50 * overload, steps: checkout_at(pairing.1), gives_plan }
-  expect timed.serve([crowd], 2s) == fresh.serve([crowd], 2s)
+  (in_timed, in_fresh) = (timed.add(crowd), fresh.add(crowd))
+  timed.serve([in_timed], 2s)
+  fresh.serve([in_fresh], 2s)
+  expect timed.outcome(in_timed) == fresh.outcome(in_fresh)
 }
 
 // Evenly spaced checkouts. As on a real server, a step may take a little longer than its cost.
@@ -770,25 +806,13 @@ fn exports(per_second: Int = 12, cost_ms: Int = 2000, importance: Importance = :
   Crowd { spacing: 1s / per_second, steps, time_allowed: 10s }
 }
 
-// Serves the shoppers for 30 s, and the flood for the last 27. Returns what became of each.
-fn Shop.serve_beside(edit self, shoppers: Crowd, flood: Crowd) -> (Outcome, Outcome) {
-  first = @crowds.size
-  _ = @serve([shoppers], 3s)
-  _ = @serve([shoppers, flood], 27s)
-  @keep_coming([])
-  (@outcomes[first].plus(@outcomes[first + 1]), @outcomes[first + 2])
-}
-
-fn Outcome.plus(self, other: Outcome) -> Outcome {
-  Outcome {
-    finished: @finished + other.finished,
-    abandoned: @abandoned + other.abandoned,
-    declined: @declined + other.declined,
-    shed: @shed + other.shed,
-    useful: @useful + other.useful,
-    wasted: @wasted + other.wasted,
-    longest_wait: max(@longest_wait, other.longest_wait),
-  }
+// The shoppers come for 30 s, and the flood for the last 27. Returns what became of each.
+fn Shop.run_flood(edit self, shoppers: Crowd, flood: Crowd) -> (Outcome, Outcome) {
+  (first, second) = (@add(shoppers), @add(flood))
+  @serve([first], 3s)
+  @serve([first, second], 27s)
+  @drain()
+  (@outcome(first), @outcome(second))
 }
 
 test "a flood of low exports gives way to more important checkouts, and gets what's left" {
@@ -801,20 +825,20 @@ test "a flood of low exports gives way to more important checkouts, and gets wha
     (checkouts(:high), 2000, 2, 1200, 54),
   )
   var shop = shop_that_knows_exports(cost_ms)
-  (bought, exported) = shop.serve_beside(shoppers, exports(per_second, cost_ms))
+  (bought, exported) = shop.run_flood(shoppers, exports(per_second, cost_ms))
   expect bought.finished >= least_finished and exported.finished >= least_exported
 }
 
 test "low exports take no capacity from checkouts that overload the server by themselves" {
   (gives_plan, least_percent) = each((true, 75), (false, 90))
   var shop = shop_that_knows_exports()
-  (bought, _) = shop.serve_beside(Crowd { ..checkouts(:high, 480), gives_plan }, exports())
+  (bought, _) = shop.run_flood(Crowd { ..checkouts(:high, 480), gives_plan }, exports())
   expect percent_of_capacity(bought.useful, 30s) >= least_percent
 }
 
 test "exports that have never been timed give way once they have been" {
   var shop = Shop()
-  expect shop.serve_beside(checkouts(:critical), exports()).0.finished >= 1100
+  expect shop.run_flood(checkouts(:critical), exports()).0.finished >= 1100
 }
 
 type EasyPercent = Int where 1 <= it <= 60
@@ -837,7 +861,7 @@ test "whatever slow calls flood in, more important checkouts go on, and the floo
   time_allowed = if is_patient { 1m } else { 300ms }
   shoppers = Crowd { ..checkouts(pairing.1, percent * 8 / 5, time_allowed), gives_plan }
   (bought, exported) =
-    shop.serve_beside(shoppers, flood_of(pairing.0, cost_ms, overload, default_workers))
+    shop.run_flood(shoppers, flood_of(pairing.0, cost_ms, overload, default_workers))
   expect bought.abandoned == 0 and bought.declined == 0
 
   // A margin may be kept for the checkouts, and workers only come whole.
@@ -845,20 +869,15 @@ test "whatever slow calls flood in, more important checkouts go on, and the floo
   expect exported.useful >= left_over * 85 / 100
 }
 
-// Lets the flood take every worker, and then the shoppers come too. Returns what became of them.
-fn Shop.serve_after(edit self, shoppers: Crowd, flood: Crowd, head_start: Duration) -> Outcome {
-  _ = @serve([flood], head_start)
-  at = @crowds.size
-  _ = @serve([shoppers, flood], 20s)
-  @keep_coming([])
-  @outcomes[at]
-}
-
 test "checkouts that find low exports on every worker wait for them, and aren't shed" {
   (cost_ms, time_allowed) = each((2000, 5s), (6000, 1m), (20_000, 1m))
   var shop = shop_that_knows_exports(cost_ms)
-  flood = Crowd { ..exports(12, cost_ms), time_allowed: 1m }
-  expect shop.serve_after(checkouts(:critical, 40, time_allowed), flood, 1s).finished == 800
+  flood = shop.add(Crowd { ..exports(12, cost_ms), time_allowed: 1m })
+  shoppers = shop.add(checkouts(:critical, 40, time_allowed))
+  shop.serve([flood], 1s)
+  shop.serve([shoppers, flood], 20s)
+  shop.drain()
+  expect shop.outcome(shoppers).finished == 800
 }
 
 type Workers = Int where 1 <= it <= 12
@@ -874,14 +893,17 @@ test "however many workers a flood of slow calls has taken, it gets nothing more
   gives_plan: Bool,
 ) {
   var shop = shop_that_knows_exports(cost_ms, pairing.0, workers)
-  shoppers = Crowd {
+  shoppers = shop.add(Crowd {
     ..checkouts(pairing.1, time_allowed: if is_patient { 1m } else { 300ms }),
     spacing: checkout_cost_ms * 100ms / (percent * workers),
     gives_plan,
-  }
+  })
 
-  flood = flood_of(pairing.0, cost_ms, 3, workers)
-  bought = shop.serve_after(shoppers, flood, head_start_ms * 1ms)
+  flood = shop.add(flood_of(pairing.0, cost_ms, 3, workers))
+  shop.serve([flood], head_start_ms * 1ms)
+  shop.serve([shoppers, flood], 20s)
+  shop.drain()
+  bought = shop.outcome(shoppers)
   expect bought.shed == 0 and bought.declined == 0
   if is_patient { expect bought.abandoned == 0 }
 }
@@ -889,24 +911,26 @@ test "however many workers a flood of slow calls has taken, it gets nothing more
 test "calls are still shed early behind exports that aren't due back in time, or are overdue" {
   (known_ms, time_allowed) = each((2000, 1m), (60_000, 5s))
   var shop = shop_that_knows_exports(known_ms)
-  _ = shop.add(repeating("export", 600_000, :low), 6)
+  _ = shop.add(repeating("export", 600_000, :low), at_once: 6)
   crowd = Crowd { ..patient_calls(200), time_allowed }
-  _ = shop.serve([crowd], 5s)
+  shop.serve([shop.add(crowd)], 5s)
   for _ in 0..20 {
-    expect shop.serve([crowd], 1s)[0].shed > 0
-    expect shop.shedder.report(shop.now).delay < 1s
+    newcomers = shop.add(crowd)
+    shop.serve([newcomers], 1s)
+    expect shop.outcome(newcomers).shed > 0
+    expect shop.report().delay < 1s
   }
 }
 
 test "slow calls get every worker when nothing more important wants one" {
   var shop = shop_that_knows_exports(importance: :normal)
-  (_, exported) = shop.serve_beside(checkouts(:low), exports(importance: :normal))
+  (_, exported) = shop.run_flood(checkouts(:low), exports(importance: :normal))
   expect percent_of_capacity(exported.useful, 27s) >= 95
 }
 
 test "one worker is shared between slow calls and checkouts that can outwait them" {
   var shop = shop_that_knows_exports(workers: 1)
-  (bought, exported) = shop.serve_beside(checkouts(:critical, 5), exports(2))
+  (bought, exported) = shop.run_flood(checkouts(:critical, 5), exports(2))
   expect bought.finished == 150 and exported.useful >= 27s * 60 / 100
 }
 
@@ -915,20 +939,23 @@ test "a flood gives way to more important calls that are slow too, and gets what
   steps = one_call(:high, "report", report_ms)
   reports = Crowd { spacing: report_ms * 1ms / 2, steps, time_allowed: 10s }
   var shop = shop_that_knows_exports()
-  (reported, exported) = shop.serve_beside(reports, exports())
+  (reported, exported) = shop.run_flood(reports, exports())
   expect reported.abandoned == 0 and exported.useful >= 27s * 4
 }
 
 test "a flood of planned exports gets no more important plan declined" {
   var shop = shop_that_knows_exports()
-  shoppers = Crowd { ..checkouts(:high, each(40, 90)), gives_plan: true }
-  flood = Crowd { ..exports(), gives_plan: true }
-  expect shop.serve_after(shoppers, flood, each(0s, 3s)).declined == 0
+  shoppers = shop.add(Crowd { ..checkouts(:high, each(40, 90)), gives_plan: true })
+  flood = shop.add(Crowd { ..exports(), gives_plan: true })
+  shop.serve([flood], each(0s, 3s))
+  shop.serve([shoppers, flood], 20s)
+  shop.drain()
+  expect shop.outcome(shoppers).declined == 0
 }
 
 test "very long exports don't take the workers of checkouts that come at random times" {
   (gives_plan, most_percent_lost) = each((false, 1), (true, 3))
-  var total = Outcome {}
+  var finished = 0, lost = 0
   for percent in 20..=60 by 5 {
     var shop = shop_that_knows_exports(20_000)
     shoppers = Crowd {
@@ -938,9 +965,10 @@ test "very long exports don't take the workers of checkouts that come at random 
       gives_plan,
     }
 
-    total =
-      total.plus(shop.serve_beside(shoppers, Crowd { ..exports(2, 20_000), time_allowed: 1m }).0)
+    (bought, _) = shop.run_flood(shoppers, Crowd { ..exports(2, 20_000), time_allowed: 1m })
+    finished += bought.finished
+    lost += bought.abandoned + bought.declined
   }
 
-  expect (total.abandoned + total.declined) * 100 <= total.finished * most_percent_lost
+  expect lost * 100 <= finished * most_percent_lost
 }
