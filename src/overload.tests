@@ -7,7 +7,8 @@ import ./shedder { Settings, Shedder }
 
 const default_workers = 8
 
-const checkout: [(Name, Int)] = [
+// Each step's kind, and its typical cost in milliseconds.
+const checkout_steps: [(Name, Int)] = [
   ("search", 5),
   ("cart", 5),
   ("ship", 10),
@@ -18,15 +19,27 @@ const checkout: [(Name, Int)] = [
 // Its cost is drawn evenly from this range.
 data Step { importance: Importance, kind: Name, least_ms: Int, most_ms: Int }
 
-fn checkout_with(importances: [Importance]) -> List<Step> {
-  List.filled_by(checkout.size, at => {
-    (kind, typical_ms) = checkout[at]
-    Step { importance: importances[at], kind, least_ms: 1, most_ms: 2 * typical_ms - 1 }
-  })
-}
+// How a step's runs compare with its typical cost.
+type Timing =
+  | exact
+  | slightly_over  // up to 1 ms longer, as on a real server
+  | scattered      // from 1 ms to nearly twice as long
 
-fn checkout_at(importance: Importance) -> List<Step> {
-  checkout_with(List.filled(checkout.size, importance))
+const mixed: [Importance] = [:high, :high, :normal, :critical, :low]
+
+fn all(importance: Importance) -> List<Importance> { List.filled(checkout_steps.size, importance) }
+
+fn checkout(importances: [Importance], timing: Timing) -> List<Step> {
+  List.filled_by(checkout_steps.size, at => {
+    (kind, ms) = checkout_steps[at]
+    (least_ms, most_ms) = match timing {
+      :exact => (ms, ms)
+      :slightly_over => (ms, ms + 1)
+      :scattered => (1, 2 * ms - 1)
+    }
+
+    Step { importance: importances[at], kind, least_ms, most_ms }
+  })
 }
 
 fn one_call(importance: Importance, kind: Name, ms: Int) -> List<Step> {
@@ -40,13 +53,22 @@ const think_time = 100ms
 data Crowd {
   percent_of_capacity: Int = 0,  // how many arrive at random times, if each brings a checkout
   spacing: Duration? = none,     // the time between those who arrive evenly
-  steps: List<Step> = checkout_at(:normal),
+  steps: List<Step> = checkout(all(:normal), :scattered),
   gives_plan: Bool = false,
   time_between_steps: Duration = think_time,
   time_allowed: Duration = 300ms,
   keeps_journey: Bool = true,  // If not, each call draws its own rank, so calls are shed at random.
   retry_after: Duration? = none,  // how soon a step or a plan that failed is sent again, if it is
   repeats: Bool = false,  // If so, a shopper starts over as soon as it's done, and never leaves.
+}
+
+fn evenly(
+  per_second: Int,
+  take steps: List<Step>,
+  time_allowed: Duration = 300ms,
+  gives_plan: Bool = false,
+) -> Crowd {
+  Crowd { spacing: 1s / per_second, steps, time_allowed, gives_plan }
 }
 
 // Callers who each keep a worker busy.
@@ -303,8 +325,8 @@ test "deadlines that are shorter than the target delay still move the threshold"
 
 test "a sudden flood of less important work doesn't cost an important checkout" {
   var shop = warm_shop()
-  important = shop.add(Crowd { percent_of_capacity: 40, steps: checkout_at(:high) })
-  flood = shop.add(Crowd { percent_of_capacity: 1000, steps: checkout_at(:low) })
+  important = shop.add(Crowd { percent_of_capacity: 40, steps: checkout(all(:high), :scattered) })
+  flood = shop.add(Crowd { percent_of_capacity: 1000, steps: checkout(all(:low), :scattered) })
   shop.serve([important, flood], 5s)
   expect shop.outcome(important).finished > 250 and shop.outcome(important).abandoned == 0
   expect shop.outcome(flood).finished > 250
@@ -348,15 +370,13 @@ test "however soon shoppers retry, a rush is over in twice the time that its wor
   work = shop.shoppers.size * checkout_cost_ms * 1ms / workers
 
   // The last shopper also has to think, and may pause before each step.
-  shop.serve([], 2 * work + checkout.size * (think_time + pause_ms * 1ms))
+  shop.serve([], 2 * work + checkout_steps.size * (think_time + pause_ms * 1ms))
   expect shop.shoppers.size == 0
 }
 
-const mixed: [Importance] = [:high, :high, :normal, :critical, :low]
-
 test "with room for everyone, hardly any plan is declined" {
   var shop = Shop()
-  crowd = Crowd { percent_of_capacity: 70, steps: checkout_with(mixed), gives_plan: true }
+  crowd = Crowd { percent_of_capacity: 70, steps: checkout(mixed, :scattered), gives_plan: true }
   shoppers = shop.add(crowd)
   shop.serve([shoppers], 18s)
   shop.drain(more_like: [shoppers])
@@ -366,7 +386,7 @@ test "with room for everyone, hardly any plan is declined" {
 
 test "under overload, the capacity goes to plans that finish, though their importances are mixed" {
   var shop = Shop(seed: each(1, 2, 3))
-  crowd = Crowd { percent_of_capacity: 300, steps: checkout_with(mixed), gives_plan: true }
+  crowd = Crowd { percent_of_capacity: 300, steps: checkout(mixed, :scattered), gives_plan: true }
   shop.serve([shop.add(crowd)], 4s)
   shoppers = shop.add(crowd)
   shop.serve([shoppers], 14s)
@@ -396,7 +416,7 @@ test "shoppers with and without plans share the capacity" {
 
 test "a spike doesn't displace the shoppers who are halfway through" {
   var shop = Shop(seed: each(1, 2, 3))
-  steps = each(checkout_at(:normal), checkout_with(mixed))
+  steps = each(checkout(all(:normal), :scattered), checkout(mixed, :scattered))
   calm = Crowd { percent_of_capacity: 70, steps, gives_plan: true, time_between_steps: 3s }
   shop.serve([shop.add(calm)], 5s)
   halfway = shop.add(calm)
@@ -415,9 +435,18 @@ test "a spike doesn't displace the shoppers who are halfway through" {
 
 test "a sudden flood of less important plans doesn't cost an important one" {
   var shop = warm_shop()
-  important =
-    shop.add(Crowd { percent_of_capacity: 40, steps: checkout_at(:high), gives_plan: true })
-  flood = shop.add(Crowd { percent_of_capacity: 1000, steps: checkout_at(:low), gives_plan: true })
+  important = shop.add(Crowd {
+    percent_of_capacity: 40,
+    steps: checkout(all(:high), :scattered),
+    gives_plan: true,
+  })
+
+  flood = shop.add(Crowd {
+    percent_of_capacity: 1000,
+    steps: checkout(all(:low), :scattered),
+    gives_plan: true,
+  })
+
   shop.serve([important, flood], 5s)
   outcome = shop.outcome(important)
   expect outcome.finished > 250 and outcome.abandoned == 0 and outcome.declined == 0
@@ -445,7 +474,7 @@ test "slow shoppers hold the door while the workers are still mostly idle" {
   var shop = warm_shop()
   crowd = Crowd {
     percent_of_capacity: 500,
-    steps: checkout_with(mixed),
+    steps: checkout(mixed, :scattered),
     gives_plan: true,
     time_between_steps: 3s,
   }
@@ -458,11 +487,6 @@ test "slow shoppers hold the door while the workers are still mostly idle" {
   expect percent_of_capacity(outcome.wasted, 10s) <= 12
 }
 
-// A checkout of mixed importances, whose steps always cost the same.
-fn exact_checkout() -> List<Step> {
-  List.filled_by(checkout.size, at => one_call(mixed[at], checkout[at].0, checkout[at].1)[0])
-}
-
 test "a rare slow call doesn't get the quick calls of its kind refused" {
   var shop = Shop()
   quick = shop.add(Crowd { spacing: 10ms, steps: one_call(:critical, "pay", 5) })
@@ -473,7 +497,7 @@ test "a rare slow call doesn't get the quick calls of its kind refused" {
 }
 
 test "a rare slow payment doesn't break the other checkouts" {
-  var shop = Shop(), steps = exact_checkout()
+  var shop = Shop(), steps = checkout(mixed, :exact)
   quick = shop.add(Crowd { steps })
   steps[3] = one_call(:critical, "pay", 3000)[0]
   slow = shop.add(Crowd { steps })
@@ -504,9 +528,7 @@ test "a kind that really turns slow is learned, and tried again after a silence"
 }
 
 // 60% of what eight workers can do.
-fn steady_calls() -> Crowd {
-  Crowd { spacing: 1s / 240, steps: one_call(:critical, "bg", 20), time_allowed: 1s }
-}
+fn steady_calls() -> Crowd { evenly(240, one_call(:critical, "bg", 20), 1s) }
 
 fn retrying_shoppers() -> Crowd {
   Crowd { steps: one_call(:normal, "k", 20), time_allowed: 1m, retry_after: 100ms }
@@ -574,9 +596,7 @@ fn shop_with_exports(
   shop
 }
 
-fn patient_calls(per_second: Int) -> Crowd {
-  Crowd { spacing: 1s / per_second, steps: one_call(:normal, "k", 20), time_allowed: 1m }
-}
+fn patient_calls(per_second: Int) -> Crowd { evenly(per_second, one_call(:normal, "k", 20), 1m) }
 
 test "while slow calls hold six workers, what the other two can't do is shed early" {
   var shop = shop_with_exports(6, importance: each(Importance.critical, :low)), total_delay = 0s
@@ -629,13 +649,9 @@ test "when every worker is held, a few calls outwait a short stall, and none wai
   }
 }
 
-fn planned_checkouts(per_second: Int) -> Crowd {
-  Crowd { spacing: 1s / per_second, steps: exact_checkout(), gives_plan: true }
-}
-
 // Sends three times the checkouts that the free workers can do.
 fn Shop.check_plans_finish(edit self, free_workers: Int, time: Duration) {
-  shoppers = @add(planned_checkouts(60 * free_workers))
+  shoppers = @add(evenly(60 * free_workers, checkout(mixed, :exact), gives_plan: true))
   @serve([shoppers], time)
   @drain()
   expect @outcome(shoppers).useful >= time * free_workers * 75 / 100
@@ -663,7 +679,7 @@ test "whenever workers come to be held, and by whatever calls, the plans that ar
 
 test "one caller who repeats a slow call doesn't shut the door" {
   var shop = shop_with_exports(1, 5000)
-  shoppers = shop.add(planned_checkouts(40))
+  shoppers = shop.add(evenly(40, checkout(mixed, :exact), gives_plan: true))
   shop.serve([shoppers], 40s)
   shop.drain(more_like: [shoppers])
   outcome = shop.outcome(shoppers)
@@ -686,16 +702,18 @@ test "slow calls, in plans or not, get no plan declined that the other workers h
 ) {
   var shop = Shop()
   exporters = Crowd { steps: one_call(importance, "export", cost_ms), gives_plan, time_allowed: 1m }
+  shoppers =
+    shop.add(evenly(5 * (default_workers - held), checkout(mixed, :exact), gives_plan: true))
   for _ in 0..3 {
     _ = shop.add(exporters, at_once: held)
-    shop.serve([shop.add(planned_checkouts(5 * (default_workers - held)))], cost_ms * 1ms + 100ms)
+    shop.serve([shoppers], cost_ms * 1ms + 100ms)
   }
 
   expect shop.outcomes.all(outcome => outcome.declined == 0 and outcome.abandoned == 0)
 }
 
 test "under overload, the capacity goes to plans that finish, though each has a slow step" {
-  var shop = Shop(), steps = exact_checkout()
+  var shop = Shop(), steps = checkout(mixed, :exact)
   pay_ms = each(300, 1000)
   steps[3] = one_call(:critical, "pay", pay_ms)[0]
   spacing = pay_ms * 1ms / (3 * default_workers)
@@ -736,7 +754,7 @@ test "with no slow calls or other work, useful work is within three points of it
     (8, false, 300ms, 927),
     (8, true, 300ms, 849),
   )
-  steps = if gives_plan { checkout_with(mixed) } else { checkout_at(:normal) }
+  steps = if gives_plan { checkout(mixed, :scattered) } else { checkout(all(:normal), :scattered) }
   crowd = Crowd { percent_of_capacity: 300, steps, gives_plan, time_allowed }
   var useful = 0s
   for seed in 0..6 {
@@ -766,7 +784,7 @@ fn shop_that_knows_exports(
 
 test "a low export that has ended doesn't get the first critical plans declined" {
   var shop = shop_that_knows_exports()
-  crowd = Crowd { spacing: 25ms, steps: checkout_at(:critical), gives_plan: true }
+  crowd = Crowd { spacing: 25ms, steps: checkout(all(:critical), :scattered), gives_plan: true }
   shoppers = shop.add(crowd)
   shop.serve([shoppers], 2s)
   shop.drain(more_like: [shoppers])
@@ -788,22 +806,20 @@ test "slow calls that have ended make no difference to more important work" (
   fresh.serve([], 20s)
   fresh.rng = timed.rng
   fresh.shopper_count = timed.shopper_count
-  crowd = Crowd { percent_of_capacity: 50 * overload, steps: checkout_at(pairing.1), gives_plan }
+  crowd = Crowd {
+    percent_of_capacity: 50 * overload,
+    steps: checkout(all(pairing.1), :scattered),
+    gives_plan,
+  }
+
   (in_timed, in_fresh) = (timed.add(crowd), fresh.add(crowd))
   timed.serve([in_timed], 2s)
   fresh.serve([in_fresh], 2s)
   expect timed.outcome(in_timed) == fresh.outcome(in_fresh)
 }
 
-// Evenly spaced checkouts. As on a real server, a step may take a little longer than its cost.
-fn checkouts(importance: Importance, per_second: Int = 40, time_allowed: Duration = 5s) -> Crowd {
-  steps = checkout.map(((kind, ms)) => Step { importance, kind, least_ms: ms, most_ms: ms + 1 })
-  Crowd { spacing: 1s / per_second, steps, time_allowed }
-}
-
 fn exports(per_second: Int = 12, cost_ms: Int = 2000, importance: Importance = :low) -> Crowd {
-  steps = one_call(importance, "export", cost_ms)
-  Crowd { spacing: 1s / per_second, steps, time_allowed: 10s }
+  evenly(per_second, one_call(importance, "export", cost_ms), 10s)
 }
 
 // The shoppers come for 30 s, and the flood for the last 27. Returns what became of each.
@@ -816,14 +832,16 @@ fn Shop.run_flood(edit self, shoppers: Crowd, flood: Crowd) -> (Outcome, Outcome
 }
 
 test "a flood of low exports gives way to more important checkouts, and gets what's left" {
-  (shoppers, cost_ms, per_second, least_finished, least_exported) = each(
-    (checkouts(:critical), 2000, 12, 1176, 65),
-    (Crowd { ..checkouts(:critical), gives_plan: true }, 2000, 12, 1130, 65),
-    (checkouts(:normal), 2000, 6, 1176, 65),
-    (checkouts(:high, time_allowed: 1m), 6000, 4, 1176, 22),
-    (checkouts(:high, time_allowed: 300ms), 2000, 12, 980, 65),
-    (checkouts(:high), 2000, 2, 1200, 54),
-  )
+  (importance, time_allowed, gives_plan, cost_ms, per_second, least_finished, least_exported) =
+    each(
+      (Importance.critical, 5s, false, 2000, 12, 1176, 65),
+      (Importance.critical, 5s, true, 2000, 12, 1130, 65),
+      (Importance.normal, 5s, false, 2000, 6, 1176, 65),
+      (Importance.high, 1m, false, 6000, 4, 1176, 22),
+      (Importance.high, 300ms, false, 2000, 12, 980, 65),
+      (Importance.high, 5s, false, 2000, 2, 1200, 54),
+    )
+  shoppers = evenly(40, checkout(all(importance), :slightly_over), time_allowed, gives_plan)
   var shop = shop_that_knows_exports(cost_ms)
   (bought, exported) = shop.run_flood(shoppers, exports(per_second, cost_ms))
   expect bought.finished >= least_finished and exported.finished >= least_exported
@@ -832,13 +850,15 @@ test "a flood of low exports gives way to more important checkouts, and gets wha
 test "low exports take no capacity from checkouts that overload the server by themselves" {
   (gives_plan, least_percent) = each((true, 75), (false, 90))
   var shop = shop_that_knows_exports()
-  (bought, _) = shop.run_flood(Crowd { ..checkouts(:high, 480), gives_plan }, exports())
+  shoppers = evenly(480, checkout(all(:high), :slightly_over), 5s, gives_plan)
+  (bought, _) = shop.run_flood(shoppers, exports())
   expect percent_of_capacity(bought.useful, 30s) >= least_percent
 }
 
 test "exports that have never been timed give way once they have been" {
   var shop = Shop()
-  expect shop.run_flood(checkouts(:critical), exports()).0.finished >= 1100
+  shoppers = evenly(40, checkout(all(:critical), :slightly_over), 5s)
+  expect shop.run_flood(shoppers, exports()).0.finished >= 1100
 }
 
 type EasyPercent = Int where 1 <= it <= 60
@@ -859,7 +879,8 @@ test "whatever slow calls flood in, more important checkouts go on, and the floo
 ) {
   var shop = shop_that_knows_exports(cost_ms, pairing.0)
   time_allowed = if is_patient { 1m } else { 300ms }
-  shoppers = Crowd { ..checkouts(pairing.1, percent * 8 / 5, time_allowed), gives_plan }
+  shoppers =
+    evenly(percent * 8 / 5, checkout(all(pairing.1), :slightly_over), time_allowed, gives_plan)
   (bought, exported) =
     shop.run_flood(shoppers, flood_of(pairing.0, cost_ms, overload, default_workers))
   expect bought.abandoned == 0 and bought.declined == 0
@@ -873,7 +894,7 @@ test "checkouts that find low exports on every worker wait for them, and aren't 
   (cost_ms, time_allowed) = each((2000, 5s), (6000, 1m), (20_000, 1m))
   var shop = shop_that_knows_exports(cost_ms)
   flood = shop.add(Crowd { ..exports(12, cost_ms), time_allowed: 1m })
-  shoppers = shop.add(checkouts(:critical, 40, time_allowed))
+  shoppers = shop.add(evenly(40, checkout(all(:critical), :slightly_over), time_allowed))
   shop.serve([flood], 1s)
   shop.serve([shoppers, flood], 20s)
   shop.drain()
@@ -894,7 +915,8 @@ test "however many workers a flood of slow calls has taken, it gets nothing more
 ) {
   var shop = shop_that_knows_exports(cost_ms, pairing.0, workers)
   shoppers = shop.add(Crowd {
-    ..checkouts(pairing.1, time_allowed: if is_patient { 1m } else { 300ms }),
+    steps: checkout(all(pairing.1), :slightly_over),
+    time_allowed: if is_patient { 1m } else { 300ms },
     spacing: checkout_cost_ms * 100ms / (percent * workers),
     gives_plan,
   })
@@ -924,13 +946,15 @@ test "calls are still shed early behind exports that aren't due back in time, or
 
 test "slow calls get every worker when nothing more important wants one" {
   var shop = shop_that_knows_exports(importance: :normal)
-  (_, exported) = shop.run_flood(checkouts(:low), exports(importance: :normal))
+  shoppers = evenly(40, checkout(all(:low), :slightly_over), 5s)
+  (_, exported) = shop.run_flood(shoppers, exports(importance: :normal))
   expect percent_of_capacity(exported.useful, 27s) >= 95
 }
 
 test "one worker is shared between slow calls and checkouts that can outwait them" {
   var shop = shop_that_knows_exports(workers: 1)
-  (bought, exported) = shop.run_flood(checkouts(:critical, 5), exports(2))
+  shoppers = evenly(5, checkout(all(:critical), :slightly_over), 5s)
+  (bought, exported) = shop.run_flood(shoppers, exports(2))
   expect bought.finished == 150 and exported.useful >= 27s * 60 / 100
 }
 
@@ -945,7 +969,8 @@ test "a flood gives way to more important calls that are slow too, and gets what
 
 test "a flood of planned exports gets no more important plan declined" {
   var shop = shop_that_knows_exports()
-  shoppers = shop.add(Crowd { ..checkouts(:high, each(40, 90)), gives_plan: true })
+  steps = checkout(all(:high), :slightly_over)
+  shoppers = shop.add(evenly(each(40, 90), steps, 5s, gives_plan: true))
   flood = shop.add(Crowd { ..exports(), gives_plan: true })
   shop.serve([flood], each(0s, 3s))
   shop.serve([shoppers, flood], 20s)
@@ -960,7 +985,7 @@ test "very long exports don't take the workers of checkouts that come at random 
     var shop = shop_that_knows_exports(20_000)
     shoppers = Crowd {
       percent_of_capacity: percent,
-      steps: checkout_at(:high),
+      steps: checkout(all(:high), :scattered),
       time_allowed: 5s,
       gives_plan,
     }
