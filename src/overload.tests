@@ -1,297 +1,11 @@
-// Drives a Shedder with crowds of shoppers, a millisecond at a time, to see what it achieves.
-import random
-import ./calls { Call, ClientId, Importance, Name, Refusal, Run }
+// What a Shedder achieves for crowds of shoppers.
+import ./calls { Importance }
 import ./plans
-import ./ranks
-import ./shedder { Settings, Shedder }
-
-const default_workers = 8
-
-// Each step's kind, and its typical cost in milliseconds.
-const checkout_steps: [(Name, Int)] = [
-  ("search", 5),
-  ("cart", 5),
-  ("ship", 10),
-  ("pay", 20),
-  ("mail", 10),
-]
-
-// Its cost is drawn evenly from this range.
-data Step { importance: Importance, kind: Name, least_ms: Int, most_ms: Int }
-
-// How a step's runs compare with its typical cost.
-type Timing =
-  | exact
-  | slightly_over  // up to 1 ms longer, as on a real server
-  | scattered      // from 1 ms to nearly twice as long
-
-const mixed: [Importance] = [:high, :high, :normal, :critical, :low]
-
-fn all(importance: Importance) -> List<Importance> { List.filled(checkout_steps.size, importance) }
-
-fn checkout(importances: [Importance], timing: Timing) -> List<Step> {
-  List.filled_by(checkout_steps.size, at => {
-    (kind, ms) = checkout_steps[at]
-    (least_ms, most_ms) = match timing {
-      :exact => (ms, ms)
-      :slightly_over => (ms, ms + 1)
-      :scattered => (1, 2 * ms - 1)
-    }
-
-    Step { importance: importances[at], kind, least_ms, most_ms }
-  })
+import ./overload/crowds {
+  Crowd, Step, all, checkout, checkout_cost_ms, checkout_steps, evenly, mixed, one_call,
+  patient_calls, repeating, think_time,
 }
-
-fn one_call(importance: Importance, kind: Name, ms: Int) -> List<Step> {
-  [Step { importance, kind, least_ms: ms, most_ms: ms }]
-}
-
-const checkout_cost_ms = 50
-const think_time = 100ms
-
-// Shoppers who each go through `steps`, and give up at the first step that fails for good.
-data Crowd {
-  percent_of_capacity: Int = 0,  // how many arrive at random times, if each brings a checkout
-  spacing: Duration? = none,     // the time between those who arrive evenly
-  steps: List<Step> = checkout(all(:normal), :scattered),
-  gives_plan: Bool = false,
-  time_between_steps: Duration = think_time,
-  time_allowed: Duration = 300ms,
-  keeps_journey: Bool = true,  // If not, each call draws its own rank, so calls are shed at random.
-  retry_after: Duration? = none,  // how soon a step or a plan that failed is sent again, if it is
-  repeats: Bool = false,  // If so, a shopper starts over as soon as it's done, and never leaves.
-}
-
-fn evenly(
-  per_second: Int,
-  take steps: List<Step>,
-  time_allowed: Duration = 300ms,
-  gives_plan: Bool = false,
-) -> Crowd {
-  Crowd { spacing: 1s / per_second, steps, time_allowed, gives_plan }
-}
-
-// Callers who each keep a worker busy.
-fn repeating(kind: Name, cost_ms: Int, importance: Importance = :critical) -> Crowd {
-  steps = one_call(importance, kind, cost_ms)
-  Crowd { steps, time_allowed: 1h, retry_after: 1ms, repeats: true }
-}
-
-type CrowdId = distinct Int
-type Shopper { crowd: CrowdId, has_begun: Bool = false, steps_done: Size = 0, work: Duration = 0s }
-
-data Outcome {
-  finished: Int = 0,
-  abandoned: Int = 0,
-  declined: Int = 0,
-  shed: Int = 0,  // calls, and not checkouts
-  useful: Duration = 0s,
-  wasted: Duration = 0s,
-  longest_wait: Duration = 0s,  // of any call that ran
-}
-
-type Shop {
-  workers: Size,
-  shedder: Shedder,
-  now: MonotonicTime,
-  ms_served: Int = 0,
-  rng: random.Rng,
-  crowds: List<Crowd> = [],      // by id
-  outcomes: List<Outcome> = [],  // by id too
-  shoppers: Map<Name, Shopper> = Map(),
-  shopper_count: Int = 0,
-  thinking: Deque<(MonotonicTime, Name)> = Deque(),
-  retrying: Deque<(MonotonicTime, Name)> = Deque(),
-  running: List<Run> = [],
-  lowest_door: Int = ranks.rank_count,
-}
-
-fn Shop.new(workers: Size = default_workers, seed: u64 = 1) -> Shop {
-  now = Clock.monotonic()
-  Shop { workers, shedder: Shedder(Settings { workers }, now), now, rng: random.new(seed) }
-}
-
-// Adds a crowd with an outcome of its own, and lets in this many of its shoppers at once.
-fn Shop.add(edit self, take crowd: Crowd, at_once: Int = 0) -> CrowdId {
-  id = CrowdId(@crowds.size)
-  @crowds.push(crowd)
-  @outcomes.push(Outcome {})
-  for _ in 0..at_once { @arrive(id) }
-  id
-}
-
-// What has become of a crowd's shoppers so far.
-fn Shop.outcome(self, id: CrowdId) -> Outcome { @outcomes[Int(id)] }
-
-// Lets time pass, while these crowds arrive at their rates. Earlier shoppers carry on.
-fn Shop.serve(edit self, arriving: [CrowdId], time: Duration) {
-  for _ in 0..time.ms() {
-    @now += 1ms
-    @end_runs()
-    for id in arriving { @let_in(id) }
-    while pop_due(edit @thinking, @now) is some(name) { @call(name) }
-    while pop_due(edit @retrying, @now) is some(name) { @go_on(name) }
-    if @ms_served % shedder.tick_interval.ms() == 0 { @handle_refusals(@shedder.tick(@now)) }
-    @ms_served += 1
-    @start_runs()
-  }
-}
-
-// Serves until everyone who's in the shop now has left, but for those who repeat. To keep up the
-// load meanwhile, shoppers like those of `more_like` go on arriving, in crowds of their own.
-fn Shop.drain(edit self, more_like: [CrowdId] = []) {
-  var latecomers = List<CrowdId>()
-  for id in more_like { latecomers.push(@add(@crowds[Int(id)])) }
-  while @shoppers.any(
-    (_, shopper) => not latecomers.has(shopper.crowd) and not @crowds[Int(shopper.crowd)].repeats
-  ) {
-    @serve(latecomers, 100ms)
-  }
-}
-
-fn Shop.report(self) -> shedder.Report { @shedder.report(@now) }
-
-fn pop_due(edit shoppers: Deque<(MonotonicTime, Name)>, now: MonotonicTime) -> Name? {
-  if (try shoppers.first()).0 > now { return none }
-  (try shoppers.pop_front()).1
-}
-
-fn Shop.let_in(edit self, id: CrowdId) {
-  for _ in 0..@workers {
-    if @rng.below(100 * checkout_cost_ms) < @crowds[Int(id)].percent_of_capacity { @arrive(id) }
-  }
-
-  spacing = (@crowds[Int(id)].spacing else return).micros()
-  served = @ms_served * 1000
-  for _ in served.ceil_div(spacing)..(served + 1000).ceil_div(spacing) { @arrive(id) }
-}
-
-fn Shop.arrive(edit self, id: CrowdId) {
-  name: Name = "shopper-{@shopper_count}"
-  @shopper_count += 1
-  @shoppers[name] = Shopper { crowd: id }
-  @go_on(name)
-}
-
-// Sends the shopper's next step, after its plan if it has one that hasn't been begun.
-fn Shop.go_on(edit self, name: Name) {
-  crowd = @crowds[Int(@shoppers[name].crowd)]
-  if crowd.gives_plan and not @shoppers[name].has_begun {
-    plan = crowd.steps.map(step => plans.Step { importance: step.importance, kind: step.kind })
-    match @shedder.begin(name, plan, @now) {
-      :begun => @shoppers[name].has_begun = true
-      :declined(_, door) => {
-        @lowest_door = min(@lowest_door, door)
-        @retry_or_leave(name)
-        return
-      }
-      :already | :shutdown => panic("the plan wasn't weighed")
-    }
-  }
-
-  @call(name)
-}
-
-fn Shop.call(edit self, name: Name) {
-  shopper = @shoppers[name]
-  crowd = @crowds[Int(shopper.crowd)]
-  step = crowd.steps[shopper.steps_done]
-  call = Call {
-    id: name,
-    journey: if crowd.keeps_journey { name } else { "{name}-{step.kind}" },
-    importance: step.importance,
-    time_allowed: crowd.time_allowed,
-    kind: step.kind,
-    cost: (step.least_ms + @rng.below(step.most_ms - step.least_ms + 1)) * 1ms,
-  }
-
-  @handle_refusals(@shedder.submit(ClientId(0), call, @now))
-}
-
-fn Shop.start_runs(edit self) {
-  while @running.size < @workers {
-    (run, refusals) = @shedder.start_next(@now)
-    @handle_refusals(refusals)
-    @running.push(run else return)
-  }
-}
-
-fn Shop.end_runs(edit self) {
-  ended = @running.filter(run => run.started + run.attempt.call.cost <= @now)
-  @running.retain(run => run.started + run.attempt.call.cost > @now)
-  for run in ended {
-    @shedder.complete(run, @now)
-    name = run.attempt.call.id
-    edit shopper = @shoppers[name]
-    shopper.work += run.attempt.call.cost
-    edit longest_wait = @outcomes[Int(shopper.crowd)].longest_wait
-    longest_wait = max(longest_wait, run.started - run.attempt.arrived)
-    if run.is_late(@now) {
-      @retry_or_leave(name)
-      continue
-    }
-
-    shopper.steps_done += 1
-    crowd = @crowds[Int(shopper.crowd)]
-    if shopper.steps_done < crowd.steps.size {
-      @thinking.push_back((@now + crowd.time_between_steps, name))
-    } else if crowd.repeats {
-      shopper.steps_done = 0
-      @call(name)
-    } else {
-      @leave(name, has_finished: true)
-    }
-  }
-}
-
-fn Shop.handle_refusals(edit self, refusals: [Refusal]) {
-  for refusal in refusals {
-    name = refusal.attempt.call.id
-    if refusal.reason is :shed(_) { @outcomes[Int(@shoppers[name].crowd)].shed += 1 }
-    @retry_or_leave(name)
-  }
-}
-
-fn Shop.retry_or_leave(edit self, name: Name) {
-  if @crowds[Int(@shoppers[name].crowd)].retry_after is some(pause) {
-    @retrying.push_back((@now + pause, name))
-  } else {
-    @leave(name, has_finished: false)
-  }
-}
-
-fn Shop.leave(edit self, name: Name, has_finished: Bool = false) {
-  shopper = @shoppers.swap_remove(name) else panic("a call was answered twice")
-  crowd = @crowds[Int(shopper.crowd)]
-  edit outcome = @outcomes[Int(shopper.crowd)]
-  if crowd.gives_plan and not shopper.has_begun {
-    outcome.declined += 1
-    return
-  }
-
-  if crowd.keeps_journey {
-    _ = @shedder.end_journey(name, if has_finished { :finished } else { :abandoned }, @now)
-  }
-
-  if has_finished {
-    outcome.finished += 1
-    outcome.useful += shopper.work
-  } else {
-    outcome.abandoned += 1
-    outcome.wasted += shopper.work
-  }
-}
-
-fn percent_of_capacity(work: Duration, time: Duration) -> Int {
-  work * 100 / (time * default_workers)
-}
-
-// A shop that has been running at half of its capacity, and so knows its costs.
-fn warm_shop(workers: Size = default_workers) -> Shop {
-  var shop = Shop(workers)
-  shop.serve([shop.add(Crowd { percent_of_capacity: 50 })], 2s)
-  shop
-}
+import ./overload/shops { Outcome, Shop, default_workers, percent_of_capacity, warm_shop }
 
 // What a crowd achieves in ten seconds, once the threshold has had three to settle.
 fn settled_outcome(crowd: Crowd) -> Outcome {
@@ -350,7 +64,7 @@ test "shoppers who retry get through a rush about as fast as the workers allow" 
     100ms,
   )
   shop.serve([], 5s)
-  expect shop.shoppers.size == 0
+  expect shop.still_here() == 0
 }
 
 type FewWorkers = Int where 1 <= it <= 3
@@ -367,11 +81,11 @@ test "however soon shoppers retry, a rush is over in twice the time that its wor
   time_allowed = if is_patient { 1m } else { 100ms }
   crowd = Crowd { percent_of_capacity: 2000, time_allowed, retry_after: pause_ms * 1ms }
   shop.serve([shop.add(crowd)], rush_ms * 1ms)
-  work = shop.shoppers.size * checkout_cost_ms * 1ms / workers
+  work = shop.still_here() * checkout_cost_ms * 1ms / workers
 
   // The last shopper also has to think, and may pause before each step.
   shop.serve([], 2 * work + checkout_steps.size * (think_time + pause_ms * 1ms))
-  expect shop.shoppers.size == 0
+  expect shop.still_here() == 0
 }
 
 test "with room for everyone, hardly any plan is declined" {
@@ -581,7 +295,7 @@ test "whatever share steady callers take, a rush is over in twice the time that 
   rush = shop.add(Crowd { ..retrying_shoppers(), spacing, gives_plan, retry_after: pause_ms * 1ms })
   shop.serve([rush], 500ms)
   shop.serve([], 3.5s + pause_ms * 1ms)
-  expect shop.shoppers.count((_, shopper) => shopper.crowd == rush) == 0
+  expect shop.still_here(rush) == 0
 }
 
 // A fresh shop, in which this many workers run one export after another.
@@ -595,8 +309,6 @@ fn shop_with_exports(
   shop.start_runs()
   shop
 }
-
-fn patient_calls(per_second: Int) -> Crowd { evenly(per_second, one_call(:normal, "k", 20), 1m) }
 
 test "while slow calls hold six workers, what the other two can't do is shed early" {
   var shop = shop_with_exports(6, importance: each(Importance.critical, :low)), total_delay = 0s
@@ -804,8 +516,7 @@ test "slow calls that have ended make no difference to more important work" (
   var timed = shop_that_knows_exports(cost_ms, pairing.0), fresh = Shop()
   timed.serve([], 20s - timed.ms_served * 1ms)
   fresh.serve([], 20s)
-  fresh.rng = timed.rng
-  fresh.shopper_count = timed.shopper_count
+  fresh.draw_like(timed)
   crowd = Crowd {
     percent_of_capacity: 50 * overload,
     steps: checkout(all(pairing.1), :scattered),
