@@ -5,7 +5,7 @@ importance and deadline. When there are too many, it sheds whole journeys, least
 that its capacity goes to journeys that can finish. It reports the work wasted on those that didn't.
 
 With five-step checkouts at five times its capacity, about 90% of that capacity goes to checkouts
-that finish. With the same calls shed at random, about a third does (src/overload.tests). To see
+that finish. With the same calls shed at random, about a third does (src/overload/). To see
 that difference yourself, give each call a journey of its own.
 
 A journey can also give its plan first, and be turned away before any work is done for it. With
@@ -259,7 +259,7 @@ don't say that anything happens in time, or that nothing panics. So these are on
   slow it for a journey with no unanswered call.
 - That a `begin` is answered with its verdict, that a begun journey stays open until it ends or times
   out, and that `left` is the right number.
-- How well the door is placed, and how soon it reopens (src/overload.tests).
+- How well the door is placed, and how soon it reopens (src/overload/).
 - The learned costs, that no decision looks at COST, and that one slow run gets no quick call refused.
 - How well the threshold is placed, and how soon it recovers from retries. It and the door are tested
   alone, beside steady work and beside slow calls.

@@ -15,7 +15,7 @@ import ./gate { Gate, TargetDelay, Threshold, WorkerCount }
 import ./ranks { Rank, rank_count }
 import ./shelter { Lent, Shelter }
 
-// These were tuned on the crowds in overload.tests.
+// These were tuned on the crowds in src/overload/.
 const percent_to_fill = 90  // Steps come unevenly, and the rest of the capacity absorbs that.
 const slack = 2  // The imaginary line may be this many times as long as the real one.
 const memory = 3  // A door that swings breaks no journey, so it can follow a spike closely.

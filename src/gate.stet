@@ -16,7 +16,7 @@ pub type Threshold = Int where 0 <= it <= rank_count
 // fits the gate to slower or faster calls.
 pub type TargetDelay = Duration where 10ms <= it <= 1h
 
-// These two were tuned on the crowds in overload.tests.
+// These two were tuned on the crowds in src/overload/.
 const usual_memory = 16
 const drain_targets = 32  // Excess delay is worked off over this many target delays.
 

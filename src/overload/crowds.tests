@@ -77,3 +77,6 @@ pub fn repeating(kind: Name, cost_ms: Int, importance: Importance = :critical) -
 pub fn patient_calls(per_second: Int) -> Crowd {
   evenly(per_second, one_call(:normal, "k", 20), 1m)
 }
+
+// How many times over a crowd would fill the workers that it can have.
+pub type Overload = Int where 2 <= it <= 5
