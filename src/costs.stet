@@ -7,7 +7,7 @@ import shared_state { KeyQueue, Table, Visitor }
 import ./calls { Importance, Name }
 
 const max_kinds = 1000
-const runs_kept = 16
+const runs_on_record = 16
 const usual_spread = 4  // A usual run takes up to this many times the typical cost.
 
 // If slow calls hold every worker, no cost is learned. So work that has to show counts as this
@@ -60,7 +60,7 @@ fn Estimate.add(edit self, took: Duration, slow_after: Duration, now: MonotonicT
     @excess.value = 0s
   }
 
-  if @runs.size == runs_kept { _ = @runs.remove(0) }
+  if @runs.size == runs_on_record { _ = @runs.remove(0) }
   @runs.push(took)
   @typical = typical_of(@runs)
   @measured = now

@@ -8,7 +8,7 @@
 // leave the imaginary workers idle, and then the gate opens whatever the demand.
 //
 // A slow step can only use one worker, however long it is. So just its start joins the line, and
-// for the rest of its time, its plan holds one of the imaginary workers.
+// for the rest of its time, its plan reserves one of the imaginary workers.
 import shared_state { Table, Visitor }
 import ./calls { Importance, Name }
 import ./gate { Gate, TargetDelay, Threshold, WorkerCount }
@@ -17,26 +17,26 @@ import ./shelter { Lent, Shelter }
 
 // These were tuned on the crowds in src/overload/.
 const percent_to_fill = 90  // Steps come unevenly, and the rest of the capacity absorbs that.
-const slack = 2  // The imaginary line may be this many times as long as the real one.
+const line_stretch = 2  // The imaginary line may be this many times as long as the real one.
 const memory = 3  // A door that swings breaks no journey, so it can follow a spike closely.
 
-// However much work one burst promises, it holds the door for only this many target delays.
+// However much work one burst promises, it shuts the door for only this many target delays.
 const longest_line = 32
 
 // After this many adjustments with no real call, the promised work is taken not to be coming.
-pub const patience = 64
+pub const most_empty_adjustments = 64
 
-// The time for which a plan's slow steps hold an imaginary worker.
-type Hold { rank: Rank, from: MonotonicTime, until: MonotonicTime }
+// The time for which a plan's slow steps reserve an imaginary worker.
+type Reservation { rank: Rank, from: MonotonicTime, until: MonotonicTime }
 
 pub type Door {
   gate: Gate,
   shelter: Shelter = Shelter(expects_rush: false),
-  promised: Duration = 0s,             // the work in the imaginary line
-  holds: Table<Name, Hold> = Table(),  // by journey, and at most one for each worker
+  promised: Duration = 0s,                           // the work in the imaginary line
+  reservations: Table<Name, Reservation> = Table(),  // by journey, up to one for each worker
 
   // How many adjustments in a row have found no real call, while plans were expected or declined.
-  pub readonly waited: Size = 0,
+  pub readonly empty_adjustments: Size = 0,
 }
 
 pub fn Door.new(workers: WorkerCount, target: TargetDelay, now: MonotonicTime) -> Door {
@@ -45,7 +45,7 @@ pub fn Door.new(workers: WorkerCount, target: TargetDelay, now: MonotonicTime) -
 
 pub fn Door.visit_tables(edit self, edit visitor: Visitor) {
   @gate.visit_tables(edit visitor)
-  @holds.visit(edit visitor)
+  @reservations.visit(edit visitor)
 }
 
 // Plans whose ranks are below this are begun.
@@ -64,24 +64,32 @@ pub fn Door.note_demand(edit self, rank: Rank, work: Duration) {
 // Takes back work that was promised, and won't be sent.
 pub fn Door.release(edit self, work: Duration) { @promised = max(@promised - padded(work), 0s) }
 
-pub fn Door.hold_worker(edit self, journey: Name, rank: Rank, from: MonotonicTime, time: Duration) {
-  if @holds.size() < @gate.workers { @holds.put(journey, Hold { rank, from, until: from + time }) }
+pub fn Door.reserve_worker(
+  edit self,
+  journey: Name,
+  rank: Rank,
+  from: MonotonicTime,
+  time: Duration,
+) {
+  if @reservations.size() < @gate.workers {
+    @reservations.put(journey, Reservation { rank, from, until: from + time })
+  }
 }
 
 // Frees each imaginary worker whose time is up, or whose journey has ended.
-pub fn Door.release_workers(edit self, now: MonotonicTime, is_open: pure fn(Name) -> Bool) {
-  @holds.retain((journey, hold) => now < hold.until and is_open(journey))
+pub fn Door.end_reservations(edit self, now: MonotonicTime, is_open: pure fn(Name) -> Bool) {
+  @reservations.retain((journey, reservation) => now < reservation.until and is_open(journey))
 }
 
 pub fn padded(work: Duration) -> Duration { work * 100 / percent_to_fill }
 
-// Call this whenever the threshold has been adjusted. `calls_held` is how many real calls are
+// Call this whenever the threshold has been adjusted. `unanswered_calls` is how many real calls are
 // running or in line, and `free_workers` is how many workers aren't held by a slow run.
 // `lent` is of real workers too.
 pub fn Door.adjust(
   edit self,
   threshold: Threshold,
-  calls_held: Int,
+  unanswered_calls: Int,
   free_workers: Size,
   lent: Lent,
   now: MonotonicTime,
@@ -89,11 +97,19 @@ pub fn Door.adjust(
   claim @limit() <= threshold
 
   // Whatever plans are sent, a server that has no calls waits only so long before it eases.
-  claim if calls_held == 0 and (old self).limit() < rank_count { @waited == old @waited + 1 }
-  claim if @waited >= patience { @limit() > (old self).limit() or @limit() == threshold }
+  claim if unanswered_calls == 0 and (old self).limit() < rank_count {
+    @empty_adjustments == old @empty_adjustments + 1
+  }
+
+  claim if @empty_adjustments >= most_empty_adjustments {
+    @limit() > (old self).limit() or @limit() == threshold
+  }
 
   // The two counts overlap, once a plan's slow step is running.
-  free = min(free_workers, @gate.workers - @holds.count((_, hold) => hold.from <= now))
+  free = min(
+    free_workers,
+    @gate.workers - @reservations.count((_, reservation) => reservation.from <= now),
+  )
   capacity = (now - @gate.adjusted) * free
   is_idle = @promised < capacity
 
@@ -102,28 +118,30 @@ pub fn Door.adjust(
   @promised = min(max(@promised - capacity, 0s), @gate.target * longest_line * workers)
 
   // The imaginary line has no order, so either every rank is delayed in it or none is.
-  delay = @promised / workers / slack
+  delay = @promised / workers / line_stretch
   best_delayed = if delay > @gate.target { 0 } else { rank_count }
   lent_here = @lent(free, free_workers, lent, now)
   sheltered = @shelter.adjust(now - @gate.adjusted, free, lent_here, best_delayed)
 
-  is_waiting = calls_held == 0 and (@promised > 0s or @limit() < rank_count)
-  @waited = if is_waiting { @waited + 1 } else { 0 }
-  if is_idle or @waited >= patience {
-    @gate.adjust(delay: 0s, calls_held: 0, free, now)
+  is_waiting = unanswered_calls == 0 and (@promised > 0s or @limit() < rank_count)
+  @empty_adjustments = if is_waiting { @empty_adjustments + 1 } else { 0 }
+  if is_idle or @empty_adjustments >= most_empty_adjustments {
+    @gate.adjust(delay: 0s, unanswered_calls: 0, free, now)
   } else {
-    @gate.adjust(delay, calls_held: @gate.workers, free, now)
+    @gate.adjust(delay, unanswered_calls: @gate.workers, free, now)
   }
 
   @gate.open_to(sheltered)
   @close_to(threshold)
 }
 
-// How many imaginary workers are lent. A less important plan's hold is only ever a loan, since its
-// slow step is kept from a real worker that's needed.
+// How many imaginary workers are lent. A less important plan's reservation is only ever a loan,
+// since its slow step is kept from a real worker that's needed.
 fn Door.lent(self, free: Size, free_workers: Size, lent: Lent, now: MonotonicTime) -> Lent {
   Importance.all.map(importance => {
-    held = @holds.count((_, hold) => hold.from <= now and ranks.is_above(hold.rank, importance))
-    min(free_workers + lent[Int(importance)], @gate.workers - held) - free
+    reserved = @reservations.count(
+      (_, reservation) => reservation.from <= now and ranks.is_above(reservation.rank, importance)
+    )
+    min(free_workers + lent[Int(importance)], @gate.workers - reserved) - free
   })
 }

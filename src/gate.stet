@@ -72,12 +72,12 @@ pub fn Gate.open_to(edit self, limit: Threshold) { @threshold = max(@threshold, 
 
 pub fn Gate.is_due(self, now: MonotonicTime) -> Bool { now - @adjusted >= @target }
 
-// `calls_held` is how many calls are running or in line. `free_workers` is how many workers aren't
-// held by a slow run, and only their time is capacity.
+// `unanswered_calls` is how many calls are running or in line. `free_workers` is how many workers
+// aren't held by a slow run, and only their time is capacity.
 pub fn Gate.adjust(
   edit self,
   delay: Duration,
-  calls_held: Int,
+  unanswered_calls: Int,
   free_workers: Size,
   now: MonotonicTime,
 ) {
@@ -86,7 +86,7 @@ pub fn Gate.adjust(
   claim if delay > @target { @threshold <= old @threshold }
 
   // It always eases when a worker has nothing to do.
-  claim if delay <= @target and calls_held < @workers {
+  claim if delay <= @target and unanswered_calls < @workers {
     @threshold > old @threshold or @threshold == rank_count
   }
 
@@ -96,7 +96,7 @@ pub fn Gate.adjust(
   stride = replace(edit @stride, 1)
   if delay > @target {
     @threshold = min(@threshold, fitting)
-  } else if calls_held < @workers {
+  } else if unanswered_calls < @workers {
     if @threshold < rank_count { @open_for_idle_workers(stride, fitting) }
   } else if @has_missed_deadline {
     // Deadlines that are shorter than the target keep the delay low, however great the overload.

@@ -601,14 +601,14 @@ test "clients that call for a journey and abandon it at once each get one answer
     // No refused call ran, and each of the journey's that did run is wasted.
     refused = replies.sum(answers => answers.count(line => line.ends_with(" abandoned")))
     ran = replies.flat_map(answers => answers.filter(line => line.starts_with("done ")))
-    kept = ran.filter(line => line.starts_with("done b ")).sum(line => number_in(line, "ran_ms"))
-    wasted = ran.sum(line => number_in(line, "ran_ms")) - kept
+    open = ran.filter(line => line.starts_with("done b ")).sum(line => number_in(line, "ran_ms"))
+    wasted = ran.sum(line => number_in(line, "ran_ms")) - open
     wait(1s)
     for i in 0..3 { expect ask("client-{i}", [], 1, 1ms) == [] }
     expect refused > 0 and ran.size == 9 - refused
     expect reported(["waiting", "running", "done", "withdrawn"])
       == "waiting=0 running=0 done={ran.size} withdrawn={refused}"
-    expect reported(["open", "open_ms", "wasted_ms"]) == "open=1 open_ms={kept} wasted_ms={wasted}"
+    expect reported(["open", "open_ms", "wasted_ms"]) == "open=1 open_ms={open} wasted_ms={wasted}"
   })
 }
 

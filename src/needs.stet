@@ -1,4 +1,4 @@
-// How many workers have to be kept from slow calls, for the sake of more important ones.
+// How many workers the more important calls need. A slow call is kept in line if it would take one.
 //
 // A run can't be stopped. So if a slow call took every worker that happened to be free, a flood of
 // them would soon hold them all, whatever its rank.
@@ -89,8 +89,8 @@ pub fn Needs.can_spare_worker(self, importance: Importance, cost: Duration, take
   if need.workers == 0 { return true }
 
   // A worker that won't be back in time mustn't be given away in a lull.
-  kept = if cost > @patience(importance) { need.peak_workers } else { need.workers }
-  if kept < @workers - taken { return true }
+  needed = if cost > @patience(importance) { need.peak_workers } else { need.workers }
+  if needed < @workers - taken { return true }
 
   // Workers only come whole, so a small server would otherwise never run a slow call.
   taken == 0 and need.is_easy and cost < need.least_time_allowed

@@ -19,17 +19,17 @@ fn Needs.room(self, importance: Importance) -> Int {
   taken
 }
 
-test "workers are only kept from calls that are less important than the work" {
+test "only calls that are less important than the work are kept" {
   needs = needs_of(8, 200ms)
   expect Importance.all.map(importance => needs.room(importance)) == [8, 8, 5, 5]
 }
 
-test "enough whole workers are kept for the work to fill 90% of them" {
+test "enough whole workers are left for the work to fill 90% of them" {
   expect [0ms, 89ms, 91ms, 620ms, 700ms, 1h].map(work => needs_of(8, work).room(:low))
     == [7, 7, 6, 1, 0, 0]
 }
 
-test "no worker is kept once the work has stopped for a while" {
+test "no call is kept once the work has stopped for a while" {
   var needs = needs_of(8, 800ms)
   for _ in 0..256 { needs.adjust(100ms) }
   expect needs.room(:low) == 8

@@ -76,7 +76,7 @@ pub type Shedder {
   claim @gate.workers == @settings.workers
   claim @door.limit() <= @gate.threshold
   claim every pub method except [begin] { @declined == old @declined }
-  claim every pub method except [tick] { @door.waited == old @door.waited }
+  claim every pub method except [tick] { @door.empty_adjustments == old @door.empty_adjustments }
 
   // A plan is only set as its journey begins, and only shortened by a run that has ended.
   claim every pub method except [begin, complete] {
@@ -190,15 +190,20 @@ spec fn Shedder.accounts_for(self, refusals: [Refusal], earlier: Shedder) -> Boo
     }
 }
 
-// The harm that shedding must never do: a call is shed while a less important one is kept, or one
-// of its own journey and importance.
-pub proof fn shedding_is_fair(shedder: Shedder, shed: Refusal, kept: Attempt, now: MonotonicTime) {
+// The harm that shedding must never do: a call is shed while a less important one stays in line,
+// or one of its own journey and importance.
+pub proof fn shedding_is_fair(
+  shedder: Shedder,
+  shed: Refusal,
+  waiting: Attempt,
+  now: MonotonicTime,
+) {
   require shed.reason is :shed(_) and shedder.may_refuse(shed, now)
-  require shedder.line.get(kept.ticket) == kept
+  require shedder.line.get(waiting.ticket) == waiting
 
-  claim Int(kept.call.importance) <= Int(shed.attempt.call.importance)
-  claim kept.call.journey != shed.attempt.call.journey
-    or kept.call.importance != shed.attempt.call.importance
+  claim Int(waiting.call.importance) <= Int(shed.attempt.call.importance)
+  claim waiting.call.journey != shed.attempt.call.journey
+    or waiting.call.importance != shed.attempt.call.importance
 }
 
 pub fn Shedder.new(settings: Settings, now: MonotonicTime) -> Shedder {
@@ -268,7 +273,7 @@ pub fn Shedder.begin(edit self, journey: Name, take plan: Plan, now: MonotonicTi
 
   slow_part = slow_part_of(plan, @costs)
   if slow_part > 0s {
-    @door.hold_worker(journey, rank, from: now + work, slow_part)
+    @door.reserve_worker(journey, rank, from: now + work, slow_part)
   }
 
   @ledger.begin(journey, plan, @next_ticket, now)
@@ -481,8 +486,9 @@ pub fn Shedder.tick(edit self, now: MonotonicTime) -> List<Refusal> {
       and (old @line).size() == 0
       and old @ledger.tally.running == 0
       and (old @door).limit() < ranks.rank_count {
-    @door.waited == old @door.waited + 1
-      and (@door.waited < door.patience or @door.limit() > (old @door).limit())
+    @door.empty_adjustments == old @door.empty_adjustments + 1
+      and (@door.empty_adjustments < door.most_empty_adjustments
+        or @door.limit() > (old @door).limit())
   }
 
   @ledger.abandon_timed_out(now)
@@ -496,7 +502,7 @@ pub fn Shedder.tick(edit self, now: MonotonicTime) -> List<Refusal> {
     attempt => max(@costs.expected(attempt.call.kind, attempt.call.importance), least_work)
   )
   for rank, work in backlog { @gate.note_backlog(rank, work) }
-  calls_held = @calls_held()
+  unanswered_calls = @unanswered_calls()
   free_workers = max(@settings.workers - @runs.held(now), 0)
   lent = Importance.all.map(importance => {
     @runs.lent(importance, @needs.patience(importance), @costs, now)
@@ -506,11 +512,11 @@ pub fn Shedder.tick(edit self, now: MonotonicTime) -> List<Refusal> {
   elapsed = now - @gate.adjusted
   @needs.adjust(elapsed)
   sheltered = @shelter.adjust(elapsed, free_workers, lent, waits.best_delayed)
-  @gate.adjust(waits.delay, calls_held, free_workers, now)
+  @gate.adjust(waits.delay, unanswered_calls, free_workers, now)
   @gate.close_to(waits.best_kept_too_long)
   @gate.open_to(sheltered)
-  @door.release_workers(now, journey => @ledger.journeys.is_open(journey))
-  @door.adjust(@gate.threshold, calls_held, free_workers, lent, now)
+  @door.end_reservations(now, journey => @ledger.journeys.is_open(journey))
+  @door.adjust(@gate.threshold, unanswered_calls, free_workers, lent, now)
   refusals + shed_waiting(edit @line, edit @ledger, @gate, now)
 }
 
@@ -638,7 +644,7 @@ pub fn Shedder.end_journey(
 }
 
 // How many calls are running or in line.
-pub fn Shedder.calls_held(self) -> Int { @line.size() + @ledger.tally.running }
+pub fn Shedder.unanswered_calls(self) -> Int { @line.size() + @ledger.tally.running }
 
 pub fn Shedder.has_waiting_calls(self) -> Bool { @line.size() > 0 }
 

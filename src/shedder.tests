@@ -178,16 +178,16 @@ fn Shedder.door_after(edit self, adjustments: Int, from: MonotonicTime) -> Thres
   @door.limit()
 }
 
-test "a plan with a slow step holds a worker at the door, until its journey ends" {
+test "a plan with a slow step reserves a worker at the door, until its journey ends" {
   now = Clock.monotonic()
-  (is_abandoned, journey_timeout, is_held) =
+  (is_abandoned, journey_timeout, is_reserved) =
     each((false, 1h, true), (true, 1h, false), (false, 1s, false))
   var shedder = Shedder(Settings { journey_timeout }, now)
   shedder.costs.learn("k", :normal, 10ms, now)
   shedder.costs.learn("export", :normal, 1h, now)
   expect shedder.begin("j", [plans.Step { importance: :low, kind: "export" }], now) == :begun
   if is_abandoned { _ = shedder.end_journey("j", :abandoned, now) }
-  expect (shedder.door_after(40, from: now) < 1024) == is_held
+  expect (shedder.door_after(40, from: now) < 1024) == is_reserved
 
   // An idle server stops believing it.
   expect shedder.door_after(50, from: now + 2s) == 1024

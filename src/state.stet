@@ -56,9 +56,9 @@ pub fn State.leave(edit self, client: ClientId, now: MonotonicTime) {
 
 // How many of the unanswered calls there's a worker for, and how many more there are.
 pub fn State.load(self) -> (Int, Int) {
-  held = @shedder.calls_held()
-  running = min(held, @shedder.worker_count())
-  (running, held - running)
+  unanswered = @shedder.unanswered_calls()
+  running = min(unanswered, @shedder.worker_count())
+  (running, unanswered - running)
 }
 
 pub fn State.has_replies(self, client: ClientId) -> Bool {
