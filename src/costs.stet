@@ -10,10 +10,6 @@ const max_kinds = 1000
 const runs_on_record = 16
 const usual_spread = 4  // A usual run takes up to this many times the typical cost.
 
-// If slow calls hold every worker, no cost is learned. So work that has to show counts as this
-// much.
-pub const least_work = 1ms
-
 // An estimate that's too high gets its calls refused, and then no run would ever correct it. So one
 // that's this old no longer refuses anything, and comes down to the next run if that's quicker.
 const trusted_for = 10s

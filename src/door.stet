@@ -11,14 +11,14 @@
 // for the rest of its time, its plan reserves one of the imaginary workers.
 import shared_state { Table, Visitor }
 import ./calls { Importance, Name }
+import ./demand { with_margin }
 import ./gate { Gate, TargetDelay, Threshold, WorkerCount }
 import ./ranks { Rank, rank_count }
 import ./shelter { Lent, Shelter }
 
 // These were tuned on the crowds in src/overload/.
-const percent_to_fill = 90  // Steps come unevenly, and the rest of the capacity absorbs that.
 const line_stretch = 2  // The imaginary line may be this many times as long as the real one.
-const memory = 3  // A door that swings breaks no journey, so it can follow a spike closely.
+const memory = 3        // A door that swings breaks no journey, so it can follow a spike closely.
 
 // However much work one burst promises, it shuts the door for only this many target delays.
 const longest_line = 32
@@ -56,13 +56,15 @@ pub fn Door.admits(self, rank: Rank) -> Bool { @gate.admits(rank) }
 pub fn Door.close_to(edit self, threshold: Threshold) { @gate.close_to(threshold) }
 
 pub fn Door.note_demand(edit self, rank: Rank, work: Duration) {
-  @gate.note_demand(rank, padded(work))
+  @gate.note_demand(rank, with_margin(work))
   @shelter.note_demand(rank, work)
-  if @admits(rank) { @promised += padded(work) }
+  if @admits(rank) { @promised += with_margin(work) }
 }
 
 // Takes back work that was promised, and won't be sent.
-pub fn Door.release(edit self, work: Duration) { @promised = max(@promised - padded(work), 0s) }
+pub fn Door.release(edit self, work: Duration) {
+  @promised = max(@promised - with_margin(work), 0s)
+}
 
 pub fn Door.reserve_worker(
   edit self,
@@ -80,8 +82,6 @@ pub fn Door.reserve_worker(
 pub fn Door.end_reservations(edit self, now: MonotonicTime, is_open: pure fn(Name) -> Bool) {
   @reservations.retain((journey, reservation) => now < reservation.until and is_open(journey))
 }
-
-pub fn padded(work: Duration) -> Duration { work * 100 / percent_to_fill }
 
 // Call this whenever the threshold has been adjusted. `unanswered_calls` is how many real calls are
 // running or in line, and `free_workers` is how many workers aren't held by a slow run.

@@ -7,6 +7,7 @@
 // Demand can be far too high, since a shed call counts again each time that it's retried. So when
 // a worker is idle, the threshold rises whatever the demand.
 import shared_state { Table, Visitor }
+import ./demand { Memory, faded, usual_memory }
 import ./ranks { Rank, rank_count }
 
 // Ranks below the threshold are admitted.
@@ -16,12 +17,9 @@ pub type Threshold = Int where 0 <= it <= rank_count
 // fits the gate to slower or faster calls.
 pub type TargetDelay = Duration where 10ms <= it <= 1h
 
-// These two were tuned on the crowds in src/overload/.
-const usual_memory = 16
-const drain_targets = 32  // Excess delay is worked off over this many target delays.
-
-// Each adjustment forgets one part in this many of the past.
-type Memory = Int where it >= 1
+// Excess delay is worked off over this many target delays. It was tuned on the crowds in
+// src/overload/.
+const drain_targets = 32
 
 pub const most_workers = 1000
 
@@ -144,8 +142,4 @@ fn Gate.fade(edit self) {
   @capacity = faded(@capacity, @memory)
   for rank in @demand.keys() { @demand.put(rank, faded(@demand.at(rank), @memory)) }
   @demand.retain((_, work) => work > 0s)
-}
-
-pub fn faded(work: Duration, memory: Memory = usual_memory) -> Duration {
-  work * (memory - 1) / memory
 }

@@ -3,13 +3,9 @@
 // A run can't be stopped. So if a slow call took every worker that happened to be free, a flood of
 // them would soon hold them all, whatever its rank.
 import ./calls { Importance }
-import ./costs { least_work }
-import ./door
+import ./demand { easy_share, faded, least_work, with_margin }
 import ./gate { TargetDelay, WorkerCount }
 import ./ranks { Rank }
-
-// Work that needs no more than this share of the workers is easily done.
-pub const easy_percent = 80
 
 // In target delays, how long a short deadline is remembered, and how slowly a peak of work fades.
 const deadline_memory = 128
@@ -22,7 +18,7 @@ const least_patience = 128
 // What the calls that are more important than a given one have lately asked for.
 type Need {
   work: Duration = 0s,
-  workers: Size = 0,  // enough for that work, with the door's margin
+  workers: Size = 0,  // enough for that work, with its margin
   peak_work: Duration = 0s,
   peak_workers: Size = 0,  // the same, for the most that the work has lately been
   is_easy: Bool = true,
@@ -64,17 +60,17 @@ pub fn Needs.adjust(edit self, elapsed: Duration) {
   @span += elapsed
   for edit need in @above {
     need.workers = workers_for(need.work, @span)
-    need.peak_work = max(gate.faded(need.peak_work, peak_memory), min(need.work, @span * @workers))
+    need.peak_work = max(faded(need.peak_work, peak_memory), min(need.work, @span * @workers))
     need.peak_workers = workers_for(need.peak_work, @span)
-    need.is_easy = need.work <= @span * @workers * easy_percent / 100
-    need.work = gate.faded(need.work)
+    need.is_easy = need.work <= easy_share(@span * @workers)
+    need.work = faded(need.work)
   }
 
-  @span = gate.faded(@span)
+  @span = faded(@span)
 }
 
 fn workers_for(work: Duration, span: Duration) -> Size {
-  door.padded(work).micros().ceil_div(span.micros())
+  with_margin(work).micros().ceil_div(span.micros())
 }
 
 // How soon a worker has to be due back, for the calls above this importance to count on it.

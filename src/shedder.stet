@@ -1,7 +1,8 @@
 // Decides what runs and when. It never waits or reads a clock, so a test can drive it directly.
 import shared_state { Visitor }
 import ./calls { Attempt, Call, ClientId, Importance, Name, Refusal, Run, Ticket, times_refused }
-import ./costs { Costs, least_work }
+import ./costs { Costs }
+import ./demand { least_work }
 import ./door { Door }
 import ./gate { Gate, TargetDelay, Threshold, WorkerCount }
 import ./journeys { Ending, NotEnded }

@@ -4,9 +4,8 @@
 // gate writes that worker off, and sees an overload. But the work is sheltered from the gate for as
 // long as it would easily fit, if the lent workers were counted too.
 import ./calls { Importance }
-import ./costs { least_work }
+import ./demand { easy_share, faded, least_work }
 import ./gate { Threshold }
-import ./needs { easy_percent }
 import ./ranks { Rank }
 
 // A shelter outlasts its cause by this many adjustments, since journeys pause between their steps.
@@ -52,7 +51,7 @@ pub fn Shelter.adjust(
     best = ranks.best_of(importance)
     is_catching_up = account.adjustments_left > 0 and best_delayed < best
     account.adjust(elapsed, free, lent[Int(importance)], is_catching_up)
-    if not (is_catching_up and @expects_rush) { account.slack = gate.faded(account.slack) }
+    if not (is_catching_up and @expects_rush) { account.slack = faded(account.slack) }
     if account.adjustments_left > 0 { limit = best }
   }
 
@@ -61,7 +60,7 @@ pub fn Shelter.adjust(
 
 fn Account.adjust(edit self, elapsed: Duration, free: Size, lent: Size, is_catching_up: Bool) {
   workers = free + lent
-  @slack += elapsed * easy_percent / 100 - replace(edit @offered, 0s) / max(workers, 1)
+  @slack += easy_share(elapsed) - replace(edit @offered, 0s) / max(workers, 1)
   if @slack < 0s or workers == 0 {
     @adjustments_left = 0
   } else if lent > 0 or is_catching_up {
