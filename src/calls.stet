@@ -13,6 +13,9 @@ const name_bytes =
 // The most important comes first.
 pub type Importance = critical | high | normal | low
 
+// Whether this is the more important of the two.
+pub fn Importance.is_above(self, other: Importance) -> Bool { Int(self) < Int(other) }
+
 pub data Call {
   id: Name,
   journey: Name,

@@ -94,8 +94,9 @@ pub fn Costs.learn(
   now: MonotonicTime,
 ) {
   @estimates.get_or_insert(kind, Estimate { measured: now }).add(took, @slow_after, now)
-  for at, edit average in @all_kinds {
-    if took < @slow_after or Int(importance) <= at { average.add(min(took, @slow_after)) }
+  for other in Importance.all {
+    if took >= @slow_after and other.is_above(importance) { continue }
+    @all_kinds[Int(other)].add(min(took, @slow_after))
   }
 
   @oldest_first.remove(kind)

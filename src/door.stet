@@ -27,7 +27,7 @@ const longest_line = 32
 pub const most_empty_adjustments = 64
 
 // The time for which a plan's slow steps reserve an imaginary worker.
-type Reservation { rank: Rank, from: MonotonicTime, until: MonotonicTime }
+type Reservation { importance: Importance, from: MonotonicTime, until: MonotonicTime }
 
 pub type Door {
   gate: Gate,
@@ -57,7 +57,7 @@ pub fn Door.close_to(edit self, threshold: Threshold) { @gate.close_to(threshold
 
 pub fn Door.note_demand(edit self, rank: Rank, work: Duration) {
   @gate.note_demand(rank, with_margin(work))
-  @shelter.note_demand(rank, work)
+  @shelter.note_demand(ranks.importance_of(rank), work)
   if @admits(rank) { @promised += with_margin(work) }
 }
 
@@ -69,12 +69,12 @@ pub fn Door.release(edit self, work: Duration) {
 pub fn Door.reserve_worker(
   edit self,
   journey: Name,
-  rank: Rank,
+  importance: Importance,
   from: MonotonicTime,
   time: Duration,
 ) {
   if @reservations.size() < @gate.workers {
-    @reservations.put(journey, Reservation { rank, from, until: from + time })
+    @reservations.put(journey, Reservation { importance, from, until: from + time })
   }
 }
 
@@ -117,11 +117,11 @@ pub fn Door.adjust(
   workers = max(free, 1)
   @promised = min(max(@promised - capacity, 0s), @gate.target * longest_line * workers)
 
-  // The imaginary line has no order, so either every rank is delayed in it or none is.
+  // The imaginary line has no order, so either every importance is delayed in it or none is.
   delay = @promised / workers / line_stretch
-  best_delayed = if delay > @gate.target { 0 } else { rank_count }
+  delayed: Importance? = if delay > @gate.target { :critical } else { none }
   lent_here = @lent(free, free_workers, lent, now)
-  sheltered = @shelter.adjust(now - @gate.adjusted, free, lent_here, best_delayed)
+  sheltered = @shelter.adjust(now - @gate.adjusted, free, lent_here, delayed)
 
   is_waiting = unanswered_calls == 0 and (@promised > 0s or @limit() < rank_count)
   @empty_adjustments = if is_waiting { @empty_adjustments + 1 } else { 0 }
@@ -140,7 +140,7 @@ pub fn Door.adjust(
 fn Door.lent(self, free: Size, free_workers: Size, lent: Lent, now: MonotonicTime) -> Lent {
   Importance.all.map(importance => {
     reserved = @reservations.count(
-      (_, reservation) => reservation.from <= now and ranks.is_above(reservation.rank, importance)
+      (_, reservation) => reservation.from <= now and reservation.importance.is_above(importance)
     )
     min(free_workers + lent[Int(importance)], @gate.workers - reserved) - free
   })

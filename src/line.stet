@@ -1,7 +1,6 @@
 // The calls that are waiting for a worker. The best rank goes first, and then the earliest arrival.
 import shared_state { PriorityQueue, Table, Visitor }
 import ./calls { Attempt, Ticket }
-import ./gate { Threshold }
 import ./ranks { Rank }
 
 pub type Line {
@@ -64,14 +63,13 @@ pub fn Line.work_by_rank(self, cost_of: fn(Attempt) -> Duration) -> Map<Rank, Du
   work
 }
 
-// The best rank of the calls that match, or one past the worst rank if none does.
-pub fn Line.best_rank_where(self, matches: fn(Attempt) -> Bool) -> Threshold {
-  var best: Threshold = ranks.rank_count
+pub fn Line.best_rank_where(self, matches: fn(Attempt) -> Bool) -> Rank? {
+  var best = ranks.rank_count
   @attempts.each((_, attempt) => {
     if attempt.rank < best and matches(attempt) { best = attempt.rank }
   })
 
-  best
+  Rank.of(best)
 }
 
 // At least half of the calls in line have this rank or a worse one.

@@ -5,7 +5,6 @@
 import ./calls { Importance }
 import ./demand { easy_share, faded, least_work, with_margin }
 import ./gate { TargetDelay, WorkerCount }
-import ./ranks { Rank }
 
 // In target delays, how long a short deadline is remembered, and how slowly a peak of work fades.
 const deadline_memory = 128
@@ -37,17 +36,22 @@ pub fn Needs.new(workers: WorkerCount, target: TargetDelay, now: MonotonicTime) 
   Needs { workers, target, above: [Need { least_time_seen: now }; 4] }
 }
 
-pub fn Needs.note_demand(edit self, rank: Rank, work: Duration) {
-  for importance in Importance.all {
-    if ranks.is_above(rank, importance) { @above[Int(importance)].work += max(work, least_work) }
+pub fn Needs.note_demand(edit self, importance: Importance, work: Duration) {
+  for other in Importance.all {
+    if importance.is_above(other) { @above[Int(other)].work += max(work, least_work) }
   }
 }
 
-pub fn Needs.note_deadline(edit self, rank: Rank, time_allowed: Duration, now: MonotonicTime) {
+pub fn Needs.note_deadline(
+  edit self,
+  importance: Importance,
+  time_allowed: Duration,
+  now: MonotonicTime,
+) {
   memory = @target * deadline_memory
-  for importance in Importance.all {
-    if not ranks.is_above(rank, importance) { continue }
-    edit need = @above[Int(importance)]
+  for other in Importance.all {
+    if not importance.is_above(other) { continue }
+    edit need = @above[Int(other)]
     if time_allowed <= need.least_time_allowed or now - need.least_time_seen > memory {
       need.least_time_allowed = time_allowed
       need.least_time_seen = now

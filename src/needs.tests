@@ -2,10 +2,9 @@
 fn needs_of(workers: WorkerCount, work: Duration, time_allowed: Duration = 5s) -> Needs {
   now = Clock.monotonic()
   var needs = Needs(workers, 100ms, now)
-  rank = ranks.rank_of(0, "j", :high)
   for _ in 0..100 {
-    needs.note_demand(rank, work)
-    needs.note_deadline(rank, time_allowed, now)
+    needs.note_demand(:high, work)
+    needs.note_deadline(:high, time_allowed, now)
     needs.adjust(100ms)
   }
 
@@ -43,9 +42,9 @@ test "the only worker is spared if the work is easy, and has time to wait" {
 
 test "a short deadline is remembered among long ones, but not forever" {
   var needs = needs_of(1, 10ms, time_allowed: 300ms)
-  needs.note_deadline(0, 1m, Clock.monotonic() + 12s)
+  needs.note_deadline(:critical, 1m, Clock.monotonic() + 12s)
   expect needs.room(:low) == 0
-  needs.note_deadline(0, 1m, Clock.monotonic() + 13s)
+  needs.note_deadline(:critical, 1m, Clock.monotonic() + 13s)
   expect needs.room(:low) == 1
 }
 

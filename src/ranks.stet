@@ -15,10 +15,10 @@ pub fn rank_of(seed: Seed, journey: Str, importance: Importance) -> Rank {
   Int(importance) * lots + lot
 }
 
-pub fn best_of(importance: Importance) -> Rank { Int(importance) * lots }
+pub fn importance_of(rank: Rank) -> Importance { Importance.all[rank / lots] }
 
-// Whether calls of this rank are more important than that.
-pub fn is_above(rank: Rank, importance: Importance) -> Bool { rank < best_of(importance) }
+// As a threshold, this admits just the calls that are more important.
+pub fn first_of(importance: Importance) -> Rank { Int(importance) * lots }
 
 // No journey is lucky enough to outrank a more important call.
 pub proof fn importance_comes_first(seed: Seed, a: Str, b: Str, c: Str, d: Str) {
@@ -26,4 +26,10 @@ pub proof fn importance_comes_first(seed: Seed, a: Str, b: Str, c: Str, d: Str) 
     < rank_of(seed, b, :high)
     < rank_of(seed, c, :normal)
     < rank_of(seed, d, :low)
+}
+
+// Ranks and importances agree on what's more important, so either can be used to tell.
+pub proof fn rank_shows_importance(seed: Seed, journey: Str, one: Importance, other: Importance) {
+  claim importance_of(rank_of(seed, journey, one)) == one
+  claim one.is_above(other) == (rank_of(seed, journey, one) < first_of(other))
 }

@@ -42,7 +42,7 @@ pub fn Runs.lent(
   now: MonotonicTime,
 ) -> Size {
   @running.count((_, run) => {
-    if not @holds_worker(run, now) or Int(run.importance) < Int(importance) { return false }
+    if not @holds_worker(run, now) or run.importance.is_above(importance) { return false }
     due = run.started + (costs.slow_cost(run.kind) else return false)
     now - @slow_after < due <= now + patience
   })
@@ -52,6 +52,6 @@ pub fn Runs.lent(
 // and those that are about to be. The start of one of their own runs is part of their demand.
 pub fn Runs.taken(self, importance: Importance, now: MonotonicTime) -> Size {
   @running.count((_, run) => {
-    @holds_worker(run, now) or (run.is_of_slow_kind and Int(run.importance) >= Int(importance))
+    @holds_worker(run, now) or (run.is_of_slow_kind and not run.importance.is_above(importance))
   })
 }

@@ -262,19 +262,20 @@ pub fn Shedder.begin(edit self, journey: Name, take plan: Plan, now: MonotonicTi
   }
 
   rank = plans.rank_of(@settings.seed, journey, plan)
+  importance = ranks.importance_of(rank)
   @has_weighed_plan = true
   work = cost_of(plan, @costs)
   @door.note_demand(rank, work)
   if not @door.admits(rank) {
     // Its calls won't come to show that it needed the workers.
-    @needs.note_demand(rank, work)
+    @needs.note_demand(importance, work)
     @declined += 1
     return :declined(rank, @door.limit())
   }
 
   slow_part = slow_part_of(plan, @costs)
   if slow_part > 0s {
-    @door.reserve_worker(journey, rank, from: now + work, slow_part)
+    @door.reserve_worker(journey, importance, from: now + work, slow_part)
   }
 
   @ledger.begin(journey, plan, @next_ticket, now)
@@ -349,9 +350,9 @@ pub fn Shedder.submit(
   if is_in_time {
     work = @costs.expected(attempt.call.kind, attempt.call.importance)
     @gate.note_demand(rank, work)
-    @shelter.note_demand(rank, work)
-    @needs.note_demand(rank, work)
-    @needs.note_deadline(rank, attempt.call.time_allowed, now)
+    @shelter.note_demand(attempt.call.importance, work)
+    @needs.note_demand(attempt.call.importance, work)
+    @needs.note_deadline(attempt.call.importance, attempt.call.time_allowed, now)
 
     // The door has already counted a plan's steps.
     if @has_weighed_plan and @ledger.journeys.step_for(attempt.call) is none {
@@ -512,9 +513,9 @@ pub fn Shedder.tick(edit self, now: MonotonicTime) -> List<Refusal> {
   waits = @waits(now)
   elapsed = now - @gate.adjusted
   @needs.adjust(elapsed)
-  sheltered = @shelter.adjust(elapsed, free_workers, lent, waits.best_delayed)
+  sheltered = @shelter.adjust(elapsed, free_workers, lent, waits.delayed)
   @gate.adjust(waits.delay, unanswered_calls, free_workers, now)
-  @gate.close_to(waits.best_kept_too_long)
+  if waits.kept_too_long is some(rank) { @gate.close_to(rank) }
   @gate.open_to(sheltered)
   @door.end_reservations(now, journey => @ledger.journeys.is_open(journey))
   @door.adjust(@gate.threshold, unanswered_calls, free_workers, lent, now)
@@ -523,9 +524,9 @@ pub fn Shedder.tick(edit self, now: MonotonicTime) -> List<Refusal> {
 
 // A call that's kept from a worker is no sign of an overload, so its wait is judged apart.
 data Waits {
-  delay: Duration = 0s,                        // of the calls that aren't kept
-  best_delayed: Threshold = ranks.rank_count,  // the best rank of those that are past the target
-  best_kept_too_long: Threshold = ranks.rank_count,
+  delay: Duration = 0s,         // of the calls that aren't kept
+  delayed: Importance? = none,  // the highest importance of those that are past the target
+  kept_too_long: Rank? = none,  // the best rank of the kept calls that are due to be shed
 }
 
 fn Shedder.waits(self, now: MonotonicTime) -> Waits {
@@ -533,15 +534,16 @@ fn Shedder.waits(self, now: MonotonicTime) -> Waits {
 
   if @line.size() == 0 { return Waits {} }
   taken = Importance.all.map(importance => @runs.taken(importance, now))
-  Waits {
-    delay: @line.delay(now, attempt => not @is_kept(attempt.call, taken)),
-    best_delayed: @line.best_rank_where(attempt => {
-      now - attempt.arrived > @settings.target_delay and not @is_kept(attempt.call, taken)
-    }),
-    best_kept_too_long: @line.best_rank_where(attempt => {
-      now - attempt.arrived >= @settings.kept_for() and @is_kept(attempt.call, taken)
-    }),
-  }
+  delay = @line.delay(now, attempt => not @is_kept(attempt.call, taken))
+  best_delayed = @line.best_rank_where(attempt => {
+    now - attempt.arrived > @settings.target_delay and not @is_kept(attempt.call, taken)
+  })
+
+  kept_too_long = @line.best_rank_where(attempt => {
+    now - attempt.arrived >= @settings.kept_for() and @is_kept(attempt.call, taken)
+  })
+
+  Waits { delay, delayed: best_delayed.map(ranks.importance_of), kept_too_long }
 }
 
 fn Shedder.is_kept(self, call: Call, taken: [Size]) -> Bool {

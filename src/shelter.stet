@@ -6,7 +6,7 @@
 import ./calls { Importance }
 import ./demand { easy_share, faded, least_work }
 import ./gate { Threshold }
-import ./ranks { Rank }
+import ./ranks
 
 // A shelter outlasts its cause by this many adjustments, since journeys pause between their steps.
 const grace = 16
@@ -30,29 +30,29 @@ pub type Shelter {
 
 pub fn Shelter.new(expects_rush: Bool) -> Shelter { Shelter { expects_rush } }
 
-pub fn Shelter.note_demand(edit self, rank: Rank, work: Duration) {
-  for importance in Importance.all {
-    if ranks.is_above(rank, importance) { @above[Int(importance)].offered += max(work, least_work) }
+pub fn Shelter.note_demand(edit self, importance: Importance, work: Duration) {
+  for other in Importance.all {
+    if importance.is_above(other) { @above[Int(other)].offered += max(work, least_work) }
   }
 }
 
 // Returns the limit below which ranks are sheltered. `free` is how many workers aren't held by a
-// slow run, and no rank below `best_delayed` has a call that's waiting too long for a worker.
+// slow run, and `delayed` is the highest importance with a call that has waited too long.
 pub fn Shelter.adjust(
   edit self,
   elapsed: Duration,
   free: Size,
   lent: Lent,
-  best_delayed: Threshold,
+  delayed: Importance?,
 ) -> Threshold {
   var limit: Threshold = 0
   for importance in Importance.all {
     edit account = @above[Int(importance)]
-    best = ranks.best_of(importance)
-    is_catching_up = account.adjustments_left > 0 and best_delayed < best
+    is_delayed = delayed is some(highest) and highest.is_above(importance)
+    is_catching_up = account.adjustments_left > 0 and is_delayed
     account.adjust(elapsed, free, lent[Int(importance)], is_catching_up)
     if not (is_catching_up and @expects_rush) { account.slack = faded(account.slack) }
-    if account.adjustments_left > 0 { limit = best }
+    if account.adjustments_left > 0 { limit = ranks.first_of(importance) }
   }
 
   limit

@@ -9,8 +9,8 @@ fn Shelter.after(
 ) -> Threshold {
   var limit: Threshold = 0
   for _ in 0..times {
-    @note_demand(300, work)
-    limit = @adjust(100ms, 8 - lent, [0, lent, lent, lent], if is_delayed { 300 } else { 1024 })
+    @note_demand(:high, work)
+    limit = @adjust(100ms, 8 - lent, [0, lent, lent, lent], if is_delayed { :high } else { none })
   }
 
   limit
@@ -53,5 +53,5 @@ test "where no rush is expected, slack isn't saved up" {
 test "a shelter ends at once if no worker is free or due back" {
   var shelter = Shelter(expects_rush: true)
   _ = shelter.after(100, 10ms, lent: 8, is_delayed: true)
-  expect shelter.adjust(100ms, free: 0, [0, 0, 0, 0], best_delayed: 300) == 0
+  expect shelter.adjust(100ms, free: 0, [0, 0, 0, 0], delayed: :high) == 0
 }
