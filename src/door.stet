@@ -12,7 +12,7 @@
 import shared_state { Table, Visitor }
 import ./calls { Importance, Name }
 import ./demand { with_margin }
-import ./gate { Gate, TargetDelay, Threshold, WorkerCount }
+import ./gate { Gate, Pressure, TargetDelay, Threshold, WorkerCount }
 import ./ranks { Rank, rank_count }
 import ./shelter { Lent, Shelter }
 
@@ -83,13 +83,12 @@ pub fn Door.end_reservations(edit self, now: MonotonicTime, is_open: pure fn(Nam
   @reservations.retain((journey, reservation) => now < reservation.until and is_open(journey))
 }
 
-// Call this whenever the threshold has been adjusted. `unanswered_calls` is how many real calls are
-// running or in line, and `free_workers` is how many workers aren't held by a slow run.
-// `lent` is of real workers too.
+// Call this whenever the threshold has been adjusted. The arguments describe the real server:
+// whether any call is running or in line, and how many of its workers are free and lent.
 pub fn Door.adjust(
   edit self,
   threshold: Threshold,
-  unanswered_calls: Int,
+  has_calls: Bool,
   free_workers: Size,
   lent: Lent,
   now: MonotonicTime,
@@ -97,7 +96,7 @@ pub fn Door.adjust(
   claim @limit() <= threshold
 
   // Whatever plans are sent, a server that has no calls waits only so long before it eases.
-  claim if unanswered_calls == 0 and (old self).limit() < rank_count {
+  claim if not has_calls and (old self).limit() < rank_count {
     @empty_adjustments == old @empty_adjustments + 1
   }
 
@@ -105,34 +104,33 @@ pub fn Door.adjust(
     @limit() > (old self).limit() or @limit() == threshold
   }
 
-  // The two counts overlap, once a plan's slow step is running.
-  free = min(
-    free_workers,
-    @gate.workers - @reservations.count((_, reservation) => reservation.from <= now),
-  )
-  capacity = (now - @gate.adjusted) * free
-  is_idle = @promised < capacity
-
-  // If every worker is held, the line is for the first that comes free.
-  workers = max(free, 1)
-  @promised = min(max(@promised - capacity, 0s), @gate.target * longest_line * workers)
+  // Held and reserved workers overlap, once a plan's slow step is running.
+  reserved = @reservations.count((_, reservation) => reservation.from <= now)
+  free = min(free_workers, @gate.workers - reserved)
+  elapsed = now - @gate.adjusted
+  pressure = @work_off(elapsed, free)
 
   // The imaginary line has no order, so either every importance is delayed in it or none is.
-  delay = @promised / workers / line_stretch
-  delayed: Importance? = if delay > @gate.target { :critical } else { none }
-  lent_here = @lent(free, free_workers, lent, now)
-  sheltered = @shelter.adjust(now - @gate.adjusted, free, lent_here, delayed)
+  delayed: Importance? = if pressure.delay > @gate.target { :critical } else { none }
+  sheltered = @shelter.adjust(elapsed, free, @lent(free, free_workers, lent, now), delayed)
 
-  is_waiting = unanswered_calls == 0 and (@promised > 0s or @limit() < rank_count)
-  @empty_adjustments = if is_waiting { @empty_adjustments + 1 } else { 0 }
-  if is_idle or @empty_adjustments >= most_empty_adjustments {
-    @gate.adjust(delay: 0s, unanswered_calls: 0, free, now)
-  } else {
-    @gate.adjust(delay, unanswered_calls: @gate.workers, free, now)
-  }
-
+  is_empty = not has_calls and (@promised > 0s or @limit() < rank_count)
+  @empty_adjustments = if is_empty { @empty_adjustments + 1 } else { 0 }
+  believes_plans = @empty_adjustments < most_empty_adjustments
+  if believes_plans { @gate.adjust(pressure, free, now) } else { @gate.ease(free, now) }
   @gate.open_to(sheltered)
   @close_to(threshold)
+}
+
+// Lets the free imaginary workers take work from their line, and then measures it.
+fn Door.work_off(edit self, elapsed: Duration, free: Size) -> Pressure {
+  capacity = elapsed * free
+  has_idle_worker = @promised < capacity
+
+  // If no worker is free, the line is for the first that comes free.
+  workers = max(free, 1)
+  @promised = min(max(@promised - capacity, 0s), @gate.target * longest_line * workers)
+  Pressure { delay: @promised / workers / line_stretch, has_idle_worker }
 }
 
 // How many imaginary workers are lent. A less important plan's reservation is only ever a loan,

@@ -6,10 +6,10 @@ fn Door.next_limit(
   edit self,
   work: Duration,
   threshold: Threshold = 1024,
-  unanswered_calls: Int = 1,
+  has_calls: Bool = true,
 ) -> Threshold {
   for rank in 0..1024 { @note_demand(rank, work) }
-  @adjust(threshold, unanswered_calls, free_workers: 1, lent: [0, 0, 0, 0], @gate.adjusted + 100ms)
+  @adjust(threshold, has_calls, free_workers: 1, lent: [0, 0, 0, 0], @gate.adjusted + 100ms)
   @limit()
 }
 
@@ -37,10 +37,10 @@ test "plans that send no calls don't keep an idle server declining" {
   var door = new_door()
 
   // Time with nothing promised doesn't count. The door remembers 300 ms of its capacity.
-  for _ in 0..100 { _ = door.next_limit(0s, unanswered_calls: 0) }
-  for _ in 1..most_empty_adjustments { expect door.next_limit(1ms, unanswered_calls: 0) < 300 }
-  for _ in 0..10 { _ = door.next_limit(1ms, unanswered_calls: 0) }
-  for _ in 0..100 { expect door.next_limit(1ms, unanswered_calls: 0) == 1024 }
+  for _ in 0..100 { _ = door.next_limit(0s, has_calls: false) }
+  for _ in 1..most_empty_adjustments { expect door.next_limit(1ms, has_calls: false) < 300 }
+  for _ in 0..10 { _ = door.next_limit(1ms, has_calls: false) }
+  for _ in 0..100 { expect door.next_limit(1ms, has_calls: false) == 1024 }
 
   // Once calls come, plans are believed again.
   expect door.next_limit(1ms) < 300

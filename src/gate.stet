@@ -26,6 +26,9 @@ pub const most_workers = 1000
 pub type WorkerCount = Int where 1 <= it <= most_workers
 type Stride = Int where 1 <= it <= rank_count
 
+// What an adjustment finds in the line behind a gate, and at its workers.
+pub data Pressure { delay: Duration, has_idle_worker: Bool }
+
 pub type Gate {
   pub readonly threshold: Threshold = rank_count,
   pub readonly target: TargetDelay,
@@ -70,31 +73,27 @@ pub fn Gate.open_to(edit self, limit: Threshold) { @threshold = max(@threshold, 
 
 pub fn Gate.is_due(self, now: MonotonicTime) -> Bool { now - @adjusted >= @target }
 
-// `unanswered_calls` is how many calls are running or in line. `free_workers` is how many workers
-// aren't held by a slow run, and only their time is capacity.
-pub fn Gate.adjust(
-  edit self,
-  delay: Duration,
-  unanswered_calls: Int,
-  free_workers: Size,
-  now: MonotonicTime,
-) {
+// `free_workers` is how many workers aren't held by a slow run, and only their time is capacity.
+pub fn Gate.adjust(edit self, pressure: Pressure, free_workers: Size, now: MonotonicTime) {
   // Shedding never grows while calls are served promptly, and never eases while they aren't.
-  claim if delay <= @target and not old @has_missed_deadline { @threshold >= old @threshold }
-  claim if delay > @target { @threshold <= old @threshold }
+  claim if pressure.delay <= @target and not old @has_missed_deadline {
+    @threshold >= old @threshold
+  }
+
+  claim if pressure.delay > @target { @threshold <= old @threshold }
 
   // It always eases when a worker has nothing to do.
-  claim if delay <= @target and unanswered_calls < @workers {
+  claim if pressure.delay <= @target and pressure.has_idle_worker {
     @threshold > old @threshold or @threshold == rank_count
   }
 
   @capacity += (now - @adjusted) * free_workers
   @adjusted = now
-  fitting = @ranks_within(@budget(delay))
+  fitting = @ranks_within(@budget(pressure.delay))
   stride = replace(edit @stride, 1)
-  if delay > @target {
+  if pressure.delay > @target {
     @threshold = min(@threshold, fitting)
-  } else if unanswered_calls < @workers {
+  } else if pressure.has_idle_worker {
     if @threshold < rank_count { @open_for_idle_workers(stride, fitting) }
   } else if @has_missed_deadline {
     // Deadlines that are shorter than the target keep the delay low, however great the overload.
@@ -109,6 +108,11 @@ pub fn Gate.adjust(
 
   @has_missed_deadline = false
   @fade()
+}
+
+// An adjustment that disregards the line, and so always eases the shedding.
+pub fn Gate.ease(edit self, free_workers: Size, now: MonotonicTime) {
+  @adjust(Pressure { delay: 0s, has_idle_worker: true }, free_workers, now)
 }
 
 // One idle moment may be chance, so the steps start small. They double until calls wait too long.

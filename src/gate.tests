@@ -6,8 +6,8 @@ fn gate_with_demand(ranks: Rank) -> Gate {
   gate
 }
 
-fn Gate.next_threshold(edit self, delay: Duration, unanswered_calls: Int = 1) -> Threshold {
-  @adjust(delay, unanswered_calls, free_workers: 1, @adjusted + 100ms)
+fn Gate.next_threshold(edit self, delay: Duration, has_idle_worker: Bool = false) -> Threshold {
+  @adjust(Pressure { delay, has_idle_worker }, free_workers: 1, @adjusted + 100ms)
   @threshold
 }
 
@@ -48,14 +48,14 @@ test "idle workers raise the threshold in steps that double, until calls wait to
   var gate = gate_with_demand(0)
   for rank in 0..rank_count { gate.note_demand(rank, 1h) }
   expect gate.next_threshold(1s) == 0
-  expect gate.next_threshold(0s, unanswered_calls: 0) == 1
-  expect gate.next_threshold(0s, unanswered_calls: 0) == 3
-  expect gate.next_threshold(0s, unanswered_calls: 0) == 7
+  expect gate.next_threshold(0s, has_idle_worker: true) == 1
+  expect gate.next_threshold(0s, has_idle_worker: true) == 3
+  expect gate.next_threshold(0s, has_idle_worker: true) == 7
 
   // The demand of the ranks that were let in is forgotten, so a delay doesn't shut them out again.
   expect gate.next_threshold(1s) == 7
-  expect gate.next_threshold(0s, unanswered_calls: 0) == 8
-  for _ in 0..9 { _ = gate.next_threshold(0s, unanswered_calls: 0) }
+  expect gate.next_threshold(0s, has_idle_worker: true) == 8
+  for _ in 0..9 { _ = gate.next_threshold(0s, has_idle_worker: true) }
   expect gate.threshold == rank_count
 }
 
@@ -64,7 +64,7 @@ test "a busy moment between two idle ones doesn't shorten the steps" {
   for rank in 0..rank_count { gate.note_demand(rank, 1h) }
   expect gate.next_threshold(1s) == 0
   for _ in 0..10 {
-    _ = gate.next_threshold(0s, unanswered_calls: 0)
+    _ = gate.next_threshold(0s, has_idle_worker: true)
     _ = gate.next_threshold(0s)
   }
 

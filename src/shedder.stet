@@ -4,7 +4,7 @@ import ./calls { Attempt, Call, ClientId, Importance, Name, Refusal, Run, Ticket
 import ./costs { Costs }
 import ./demand { least_work }
 import ./door { Door }
-import ./gate { Gate, TargetDelay, Threshold, WorkerCount }
+import ./gate { Gate, Pressure, TargetDelay, Threshold, WorkerCount }
 import ./journeys { Ending, NotEnded }
 import ./ledger { Ledger, Tally }
 import ./line { Line }
@@ -514,11 +514,12 @@ pub fn Shedder.tick(edit self, now: MonotonicTime) -> List<Refusal> {
   elapsed = now - @gate.adjusted
   @needs.adjust(elapsed)
   sheltered = @shelter.adjust(elapsed, free_workers, lent, waits.delayed)
-  @gate.adjust(waits.delay, unanswered_calls, free_workers, now)
+  has_idle_worker = unanswered_calls < @settings.workers
+  @gate.adjust(Pressure { delay: waits.delay, has_idle_worker }, free_workers, now)
   if waits.kept_too_long is some(rank) { @gate.close_to(rank) }
   @gate.open_to(sheltered)
   @door.end_reservations(now, journey => @ledger.journeys.is_open(journey))
-  @door.adjust(@gate.threshold, unanswered_calls, free_workers, lent, now)
+  @door.adjust(@gate.threshold, has_calls: unanswered_calls > 0, free_workers, lent, now)
   refusals + shed_waiting(edit @line, edit @ledger, @gate, now)
 }
 
