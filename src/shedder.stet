@@ -1,4 +1,6 @@
 // Decides what runs and when. It never waits or reads a clock, so a test can drive it directly.
+part ticks
+
 import shared_state { Visitor }
 import ./calls { Attempt, Call, ClientId, Importance, Name, Refusal, Run, Ticket, times_refused }
 import ./costs { Costs }
@@ -463,92 +465,6 @@ pub fn Shedder.complete(edit self, run: Run, now: MonotonicTime) {
   @runs.end(run.attempt.ticket)
   @costs.learn(run.attempt.call.kind, run.attempt.call.importance, now - run.started, now)
   @ledger.complete(run, now)
-}
-
-// Call this every `tick_interval`, so that a refusal doesn't have to wait for a free worker.
-pub fn Shedder.tick(edit self, now: MonotonicTime) -> List<Refusal> {
-  claim @accounts_for(result, old self)
-  claim every refusal in result { @may_refuse(refusal, now) }
-
-  // No call waits on once it's out of time.
-  claim every ticket: Ticket {
-    if @line.get(ticket) is some(attempt) { not @is_out_of_time(attempt, now) }
-  }
-
-  // A server with a worker to spare always eases its shedding, whatever it has been sent.
-  claim if (old @gate).is_due(now)
-      and (old @line).size() == 0
-      and old @ledger.tally.running < @settings.workers {
-    @gate.threshold > old @gate.threshold or @gate.threshold == ranks.rank_count
-  }
-
-  // And it soon eases its declining, whatever plans it has been sent.
-  claim if not (old @gate).is_due(now) { identical(@door, old @door) }
-  claim if (old @gate).is_due(now)
-      and (old @line).size() == 0
-      and old @ledger.tally.running == 0
-      and (old @door).limit() < ranks.rank_count {
-    @door.empty_adjustments == old @door.empty_adjustments + 1
-      and (@door.empty_adjustments < door.most_empty_adjustments
-        or @door.limit() > (old @door).limit())
-  }
-
-  @ledger.abandon_timed_out(now)
-  out_of_time = @line.remove_where(attempt => not has_time(attempt, @costs, now))
-  if not out_of_time.is_empty() { @gate.note_missed_deadline() }
-  refusals = @ledger.refuse_all(out_of_time, :deadline, now)
-  if not @gate.is_due(now) { return refusals }
-
-  // If the first calls hold every worker, no cost is ever learned. The line must still be shed.
-  backlog = @line.work_by_rank(
-    attempt => max(@costs.expected(attempt.call.kind, attempt.call.importance), least_work)
-  )
-  for rank, work in backlog { @gate.note_backlog(rank, work) }
-  unanswered_calls = @unanswered_calls()
-  free_workers = max(@settings.workers - @runs.held(now), 0)
-  lent = Importance.all.map(importance => {
-    @runs.lent(importance, @needs.patience(importance), @costs, now)
-  })
-
-  waits = @waits(now)
-  elapsed = now - @gate.adjusted
-  @needs.adjust(elapsed)
-  sheltered = @shelter.adjust(elapsed, free_workers, lent, waits.delayed)
-  has_idle_worker = unanswered_calls < @settings.workers
-  @gate.adjust(Pressure { delay: waits.delay, has_idle_worker }, free_workers, now)
-  if waits.kept_too_long is some(rank) { @gate.close_to(rank) }
-  @gate.open_to(sheltered)
-  @door.end_reservations(now, journey => @ledger.journeys.is_open(journey))
-  @door.adjust(@gate.threshold, has_calls: unanswered_calls > 0, free_workers, lent, now)
-  refusals + shed_waiting(edit @line, edit @ledger, @gate, now)
-}
-
-// A call that's kept from a worker is no sign of an overload, so its wait is judged apart.
-data Waits {
-  delay: Duration = 0s,         // of the calls that aren't kept
-  delayed: Importance? = none,  // the highest importance of those that are past the target
-  kept_too_long: Rank? = none,  // the best rank of the kept calls that are due to be shed
-}
-
-fn Shedder.waits(self, now: MonotonicTime) -> Waits {
-  claim if @line.size() == 0 { result == Waits {} }
-
-  if @line.size() == 0 { return Waits {} }
-  taken = Importance.all.map(importance => @runs.taken(importance, now))
-  delay = @line.delay(now, attempt => not @is_kept(attempt.call, taken))
-  best_delayed = @line.best_rank_where(attempt => {
-    now - attempt.arrived > @settings.target_delay and not @is_kept(attempt.call, taken)
-  })
-
-  kept_too_long = @line.best_rank_where(attempt => {
-    now - attempt.arrived >= @settings.kept_for() and @is_kept(attempt.call, taken)
-  })
-
-  Waits { delay, delayed: best_delayed.map(ranks.importance_of), kept_too_long }
-}
-
-fn Shedder.is_kept(self, call: Call, taken: [Size]) -> Bool {
-  not may_start(call, @costs, @needs, () => taken[Int(call.importance)])
 }
 
 // The threshold applies to the line too, or a burst's worst calls would use up the capacity that
