@@ -264,36 +264,35 @@ pub fn Shedder.begin(edit self, journey: Name, take plan: Plan, now: MonotonicTi
   }
 
   rank = plans.rank_of(@settings.seed, journey, plan)
-  importance = ranks.importance_of(rank)
-  @has_weighed_plan = true
-  work = cost_of(plan, @costs)
-  @door.note_demand(rank, work)
+  @note_plan(journey, plan, rank, now)
   if not @door.admits(rank) {
-    // Its calls won't come to show that it needed the workers.
-    @needs.note_demand(importance, work)
     @declined += 1
     return :declined(rank, @door.limit())
-  }
-
-  slow_part = slow_part_of(plan, @costs)
-  if slow_part > 0s {
-    @door.reserve_worker(journey, importance, from: now + work, slow_part)
   }
 
   @ledger.begin(journey, plan, @next_ticket, now)
   :begun
 }
 
-fn cost_of(steps: [Step], costs: Costs) -> Duration {
-  var total = 0s
-  for step in steps { total += costs.expected(step.kind, step.importance) }
-  total
+// Counts a plan as demand, whether or not the door admits it. That doesn't move the door yet.
+fn Shedder.note_plan(edit self, journey: Name, plan: Plan, rank: Rank, now: MonotonicTime) {
+  @has_weighed_plan = true
+  importance = ranks.importance_of(rank)
+  work = @expected_work(plan)
+  @door.note_demand(rank, work)
+  if @door.admits(rank) {
+    slow_part = plan.sum(step => @costs.slow_part(step.kind))
+    if slow_part > 0s {
+      @door.reserve_worker(journey, importance, from: now + work, slow_part)
+    }
+  } else {
+    // Its calls won't come to show that it needed the workers.
+    @needs.note_demand(importance, work)
+  }
 }
 
-fn slow_part_of(steps: [Step], costs: Costs) -> Duration {
-  var total = 0s
-  for step in steps { total += costs.slow_part(step.kind) }
-  total
+fn Shedder.expected_work(self, steps: [Step]) -> Duration {
+  steps.sum(step => @costs.expected(step.kind, step.importance))
 }
 
 // Takes in a call, and returns the calls that are refused as a result.
@@ -342,26 +341,15 @@ pub fn Shedder.submit(
 
   claim @ledger.tally.has_counted(result, 0, old @ledger.tally)
 
-  @ledger.arrive(call, @next_ticket, now)
   rank = ranks.rank_of(@settings.seed, call.journey, call.importance)
   attempt = Attempt { ticket: @next_ticket, client, call, rank, arrived: now }
-  @next_ticket += 1
 
   // A call that has no chance wouldn't take a worker at any threshold, so it isn't demand.
   is_in_time = has_time(attempt, @costs, now)
-  if is_in_time {
-    work = @costs.expected(attempt.call.kind, attempt.call.importance)
-    @gate.note_demand(rank, work)
-    @shelter.note_demand(attempt.call.importance, work)
-    @needs.note_demand(attempt.call.importance, work)
-    @needs.note_deadline(attempt.call.importance, attempt.call.time_allowed, now)
+  if is_in_time { @note_call(attempt.call, rank, now) }
 
-    // The door has already counted a plan's steps.
-    if @has_weighed_plan and @ledger.journeys.step_for(attempt.call) is none {
-      @door.note_demand(rank, work)
-    }
-  }
-
+  @ledger.arrive(attempt.call, attempt.ticket, now)
+  @next_ticket += 1
   if not @gate.admits(rank) {
     return [@ledger.refuse(attempt, :shed(@gate.threshold), now)]
   }
@@ -375,6 +363,18 @@ pub fn Shedder.submit(
   @gate.close_to(@line.median_rank())
   @door.close_to(@gate.threshold)
   shed_waiting(edit @line, edit @ledger, @gate, now)
+}
+
+// Counts a call as demand, whether or not the threshold admits it.
+fn Shedder.note_call(edit self, call: Call, rank: Rank, now: MonotonicTime) {
+  work = @costs.expected(call.kind, call.importance)
+  @gate.note_demand(rank, work)
+  @shelter.note_demand(call.importance, work)
+  @needs.note_demand(call.importance, work)
+  @needs.note_deadline(call.importance, call.time_allowed, now)
+
+  // The door has already counted a plan's steps.
+  if @has_weighed_plan and @ledger.journeys.step_for(call) is none { @door.note_demand(rank, work) }
 }
 
 // Whether the call would typically meet its deadline, if it started now.
@@ -557,7 +557,7 @@ pub fn Shedder.end_journey(
   }
 
   // The journey ends first. If the refusals left it quiet, it could push out another quiet one.
-  unsent = cost_of(@ledger.journeys.steps_left(name), @costs)
+  unsent = @expected_work(@ledger.journeys.steps_left(name))
   work = @ledger.end_journey(name, ending, called_off.size)
   @door.release(unsent)
   (work, @ledger.refuse_all(called_off, :abandoned, now))
