@@ -30,7 +30,7 @@ type Journey {
   // name.
   first_ticket: Ticket,
   work: Work = 0s,
-  has_run: Bool = false,
+  has_started: Bool = false,  // whether any of its calls has been given to a worker
   unanswered: Size = 0,
   last_answered: MonotonicTime,
 
@@ -192,6 +192,8 @@ pub fn Journeys.call_arrived(edit self, name: Name, ticket: Ticket, now: Monoton
   @quiet.remove(name)
 }
 
+pub fn Journeys.call_started(edit self, name: Name) { @open.at_to_edit(name).has_started = true }
+
 // Takes one step off a journey's plan, if any that's left is for this call.
 pub fn Journeys.tick_off(edit self, call: Call) {
   claim @has_ticked_off(call, old self) and @keeps_plans(old self, changed: call.journey)
@@ -215,7 +217,6 @@ pub fn Journeys.call_answered(edit self, name: Name, work: Duration?, now: Monot
 
   edit journey = @open.at_to_edit(name)
   if work is some(took) {
-    journey.has_run = true
     journey.work += took
     @totals.open_work += took
   }
@@ -240,15 +241,13 @@ fn Journeys.limit_quiet(edit self) {
   }
 }
 
-// Returns the work that was done for the journey. `called_off` is how many of its unanswered calls
-// have been taken out of the line, so any others are running.
-pub fn Journeys.end(edit self, name: Name, ending: Ending, called_off: Size = 0) -> Duration
-    fails NotEnded {
+// Returns the work that was done for the journey.
+pub fn Journeys.end(edit self, name: Name, ending: Ending) -> Duration fails NotEnded {
   claim succeeds
     == ((old @open).get(name) is some(journey)
       and (ending is :abandoned or (journey.unanswered == 0 and journey.steps_left().is_empty())))
   claim if succeeds {
-    @has_booked(name, ending, called_off, old self) and (old self).work_of(name) == result
+    @has_booked(name, ending, old self) and (old self).work_of(name) == result
   }
 
   claim if fails { identical(self, old self) }
@@ -257,7 +256,7 @@ pub fn Journeys.end(edit self, name: Name, ending: Ending, called_off: Size = 0)
   if ending is :finished and journey.unanswered > 0 { fail NotEnded.busy }
   left = journey.steps_left().size
   if ending is :finished and left > 0 { fail NotEnded.unfinished(left) }
-  @book(name, ending, called_off)
+  @book(name, ending)
 }
 
 pub fn Journeys.abandon_timed_out(edit self, now: MonotonicTime) {
@@ -270,17 +269,11 @@ pub fn Journeys.abandon_timed_out(edit self, now: MonotonicTime) {
 
 // Just this journey has closed since `earlier`. It's counted by its ending, and its work is useful
 // if it finished and wasted if it didn't.
-pub spec fn Journeys.has_booked(
-  self,
-  name: Name,
-  ending: Ending,
-  called_off: Int,
-  earlier: Journeys,
-) -> Bool {
+pub spec fn Journeys.has_booked(self, name: Name, ending: Ending, earlier: Journeys) -> Bool {
   journey = earlier.open.get(name) else return false
   was = earlier.totals
   is_finished = ending is :finished
-  has_started = journey.has_run or journey.unanswered > called_off
+  has_started = journey.has_started
   work = journey.work.micros()
   @work_of(name) is none
     and (every other: Name { other == name or @open.get(other) == earlier.open.get(other) })
@@ -295,8 +288,8 @@ pub spec fn Journeys.has_booked(
       == was.wasted_work.micros() + (if is_finished { 0 } else { work })
 }
 
-fn Journeys.book(edit self, name: Name, ending: Ending, called_off: Size = 0) -> Duration {
-  claim @has_booked(name, ending, called_off, old self) and (old self).work_of(name) == result
+fn Journeys.book(edit self, name: Name, ending: Ending) -> Duration {
+  claim @has_booked(name, ending, old self) and (old self).work_of(name) == result
 
   journey = copy @open.at(name)
   @open.remove(name)
@@ -309,8 +302,7 @@ fn Journeys.book(edit self, name: Name, ending: Ending, called_off: Size = 0) ->
       @totals.useful_work += journey.work
     }
     :abandoned => {
-      is_running = journey.unanswered > called_off
-      if journey.has_run or is_running { @totals.broken += 1 } else { @totals.turned_away += 1 }
+      if journey.has_started { @totals.broken += 1 } else { @totals.turned_away += 1 }
       @totals.wasted_work += journey.work
     }
   }

@@ -1,5 +1,6 @@
 fn Journeys.whole_call(edit self, name: Name, work: Duration?, now: MonotonicTime) {
   @call_arrived(name, 0, now)
+  if work is not none { @call_started(name) }
   @call_answered(name, work, now)
 }
 

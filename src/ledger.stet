@@ -79,6 +79,7 @@ pub fn Ledger.arrive(edit self, call: Call, ticket: Ticket, now: MonotonicTime) 
 }
 
 pub fn Ledger.start(edit self, take attempt: Attempt, now: MonotonicTime) -> Run {
+  @journeys.call_started(attempt.call.journey)
   @tally.running += 1
   Run { attempt, started: now }
 }
@@ -140,9 +141,8 @@ pub fn Ledger.refuse_all(
 }
 
 // Returns the work that was done for the journey.
-pub fn Ledger.end_journey(edit self, name: Name, ending: Ending, called_off: Size) -> Duration
-    fails NotEnded {
-  @journeys.end(name, ending, called_off)
+pub fn Ledger.end_journey(edit self, name: Name, ending: Ending) -> Duration fails NotEnded {
+  @journeys.end(name, ending)
 }
 
 pub fn Ledger.abandon_timed_out(edit self, now: MonotonicTime) { @journeys.abandon_timed_out(now) }

@@ -513,7 +513,7 @@ pub fn Shedder.end_journey(
   now: MonotonicTime,
 ) -> (Duration, List<Refusal>) fails NotEnded {
   claim if succeeds {
-    @ledger.journeys.has_booked(name, ending, result.1.size, old @ledger.journeys)
+    @ledger.journeys.has_booked(name, ending, old @ledger.journeys)
       and (old @ledger.journeys).work_of(name) == result.0
   }
 
@@ -558,7 +558,7 @@ pub fn Shedder.end_journey(
 
   // The journey ends first. If the refusals left it quiet, it could push out another quiet one.
   unsent = @expected_work(@ledger.journeys.steps_left(name))
-  work = @ledger.end_journey(name, ending, called_off.size)
+  work = @ledger.end_journey(name, ending)
   @door.release(unsent)
   (work, @ledger.refuse_all(called_off, :abandoned, now))
 }
