@@ -1,6 +1,6 @@
 // The lines that clients send and receive. README.md describes them.
 import ./calls { Call, Importance, Name, Refusal, Run }
-import ./journeys { Ending, NotEnded }
+import ./ledger { Ending, NotEnded }
 import ./plans { Plan, Step, Verdict }
 import ./shedder { Report }
 

@@ -1,5 +1,5 @@
-import ./journeys { Totals }
-import ./ledger { Tally }
+import ./ledger { Totals }
+import ./tally { Tally }
 
 test "a call's fields are read in order" {
   expect parse_command("call c1 cart-7 high 250 pay 20") == :call(Call {

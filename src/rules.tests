@@ -2,11 +2,11 @@
 // what it returns and reports, against a plain record of what was sent.
 import random
 import ./calls { Call, ClientId, Importance, Name, Reason, Refusal, Run }
-import ./journeys { Ending, Totals }
-import ./ledger { Tally }
+import ./ledger { Ending, Totals }
 import ./plans
 import ./ranks
 import ./shedder { Settings, Shedder }
+import ./tally { Tally }
 
 const seed = 7
 const journey_timeout = 150ms  // Two waits can reach it, and one can't.

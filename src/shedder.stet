@@ -7,14 +7,14 @@ import ./costs { Costs }
 import ./demand { least_work }
 import ./door { Door }
 import ./gate { Gate, Pressure, TargetDelay, Threshold, WorkerCount }
-import ./journeys { Ending, NotEnded }
-import ./ledger { Ledger, Tally }
+import ./ledger { Ending, Ledger, NotEnded, Totals }
 import ./line { Line }
 import ./needs { Needs }
 import ./plans { Plan, Step, Verdict }
 import ./ranks { Rank, Seed }
 import ./runs { Runs }
 import ./shelter { Shelter }
+import ./tally { Tally }
 
 pub const tick_interval = 10ms
 pub const most_waiting = 10_000
@@ -41,7 +41,7 @@ pub data Report {
   waiting: Int,
   tally: Tally,
   open_journeys: Int,
-  totals: journeys.Totals,
+  totals: Totals,
   door: Threshold,
   declined: Int,
 }
@@ -83,22 +83,21 @@ pub type Shedder {
 
   // A plan is only set as its journey begins, and only shortened by a run that has ended.
   claim every pub method except [begin, complete] {
-    @ledger.journeys.keeps_plans(old @ledger.journeys, changed: none)
+    @ledger.keeps_plans(old @ledger, changed: none)
   }
 
   // A journey's calls are those that arrive while it's open, and none from before that.
   claim every pub method {
-    @ledger.journeys.keeps_first_tickets(old @ledger.journeys, old @next_ticket)
-      and every attempt: Attempt {
-        if @ledger.journeys.is_open(attempt.call.journey) {
-          @ledger.journeys.is_open_for(attempt)
-            == (attempt.ticket >= old @next_ticket or (old @ledger.journeys).is_open_for(attempt))
-        }
+    @ledger.keeps_first_tickets(old @ledger, old @next_ticket) and every attempt: Attempt {
+      if @ledger.is_open(attempt.call.journey) {
+        @ledger.is_open_for(attempt)
+          == (attempt.ticket >= old @next_ticket or (old @ledger).is_open_for(attempt))
       }
+    }
   }
 
   claim every name: Name {
-    if @ledger.journeys.first_ticket(name) is some(first) { first <= @next_ticket }
+    if @ledger.first_ticket(name) is some(first) { first <= @next_ticket }
   }
 
   // No call is left waiting for a server that's stopping.
@@ -146,7 +145,7 @@ pub type Shedder {
       and every ticket: Ticket { @line.get(ticket) == (old @line).get(ticket) }
   }
 
-spec fn Shedder.totals(self) -> journeys.Totals { @ledger.journeys.totals }
+spec fn Shedder.totals(self) -> Totals { @ledger.totals }
 
 spec fn Shedder.rank_for(self, call: Call) -> Rank {
   ranks.rank_of(@settings.seed, call.journey, call.importance)
@@ -158,7 +157,7 @@ spec fn Shedder.arrival(self, client: ClientId, call: Call, now: MonotonicTime) 
 }
 
 spec fn Shedder.verdict_for(self, journey: Name, plan: Plan) -> Verdict {
-  if @ledger.journeys.is_open(journey) { return :already }
+  if @ledger.is_open(journey) { return :already }
   if @is_shutting_down { return :shutdown }
   rank = plans.rank_of(@settings.seed, journey, plan)
   if rank < @door.limit() { :begun } else { :declined(rank, @door.limit()) }
@@ -212,7 +211,7 @@ pub proof fn shedding_is_fair(
 pub fn Shedder.new(settings: Settings, now: MonotonicTime) -> Shedder {
   claim result.next_ticket == 0 and result.ledger.tally == Tally {} and not result.is_shutting_down
   claim result.door.limit() == ranks.rank_count and result.declined == 0
-  claim result.totals() == journeys.Totals {} and result.ledger.journeys.open_count() == 0
+  claim result.totals() == Totals {} and result.ledger.open_count() == 0
 
   Shedder {
     settings,
@@ -248,16 +247,14 @@ pub fn Shedder.begin(edit self, journey: Name, take plan: Plan, now: MonotonicTi
   }
 
   // It starts with its whole plan. Any other verdict leaves the journeys and the counts alone.
-  claim @ledger.journeys.keeps_plans(old @ledger.journeys, changed: journey)
-  claim if result is :begun and @ledger.journeys.is_open(journey) {
-    @ledger.journeys.steps_left(journey) == old plan
-  }
+  claim @ledger.keeps_plans(old @ledger, changed: journey)
+  claim if result is :begun and @ledger.is_open(journey) { @ledger.steps_left(journey) == old plan }
 
   claim if result is not :begun { identical(@ledger, old @ledger) }
   claim if result is :already { identical(self, old self) }
   claim @declined == old @declined + if result is :begun | :already { 0 } else { 1 }
 
-  if @ledger.journeys.is_open(journey) { return :already }
+  if @ledger.is_open(journey) { return :already }
   if @is_shutting_down {
     @declined += 1
     return :shutdown
@@ -348,7 +345,7 @@ pub fn Shedder.submit(
   is_in_time = has_time(attempt, @costs, now)
   if is_in_time { @note_call(attempt.call, rank, now) }
 
-  @ledger.arrive(attempt.call, attempt.ticket, now)
+  @ledger.arrive(attempt.call.journey, attempt.ticket, now)
   @next_ticket += 1
   if not @gate.admits(rank) {
     return [@ledger.refuse(attempt, :shed(@gate.threshold), now)]
@@ -374,7 +371,7 @@ fn Shedder.note_call(edit self, call: Call, rank: Rank, now: MonotonicTime) {
   @needs.note_deadline(call.importance, call.time_allowed, now)
 
   // The door has already counted a plan's steps.
-  if @has_weighed_plan and @ledger.journeys.step_for(call) is none { @door.note_demand(rank, work) }
+  if @has_weighed_plan and @ledger.step_for(call) is none { @door.note_demand(rank, work) }
 }
 
 // Whether the call would typically meet its deadline, if it started now.
@@ -444,22 +441,22 @@ pub fn Shedder.complete(edit self, run: Run, now: MonotonicTime) {
 
   // The time that it took is reported once, as work for its own journey.
   claim @totals().all_work() == (old self).totals().all_work() + (now - run.started).micros()
-  claim @ledger.journeys.keeps_work(old @ledger.journeys, changed: run.attempt.call.journey)
+  claim @ledger.keeps_work(old @ledger, changed: run.attempt.call.journey)
 
   // If that journey has been abandoned, the time is wasted, and no open journey changes.
-  claim if not (old @ledger.journeys).is_open_for(run.attempt) {
+  claim if not (old @ledger).is_open_for(run.attempt) {
     @totals().wasted_work.micros()
         == (old self).totals().wasted_work.micros() + (now - run.started).micros()
-      and @ledger.journeys.keeps_work(old @ledger.journeys, changed: none)
+      and @ledger.keeps_work(old @ledger, changed: none)
   }
 
   // It ticks off a step of its own journey's plan if it ended by its deadline, and nothing if not.
-  claim @ledger.journeys.keeps_plans(old @ledger.journeys, changed: run.attempt.call.journey)
+  claim @ledger.keeps_plans(old @ledger, changed: run.attempt.call.journey)
   claim if now > run.attempt.arrived + run.attempt.call.time_allowed
-      or not (old @ledger.journeys).is_open_for(run.attempt) {
-    @ledger.journeys.keeps_plans(old @ledger.journeys, changed: none)
-  } else if @ledger.journeys.is_open(run.attempt.call.journey) {
-    @ledger.journeys.has_ticked_off(run.attempt.call, old @ledger.journeys)
+      or not (old @ledger).is_open_for(run.attempt) {
+    @ledger.keeps_plans(old @ledger, changed: none)
+  } else if @ledger.is_open(run.attempt.call.journey) {
+    @ledger.has_ticked_off(run.attempt.call, old @ledger)
   }
 
   @runs.end(run.attempt.ticket)
@@ -513,19 +510,18 @@ pub fn Shedder.end_journey(
   now: MonotonicTime,
 ) -> (Duration, List<Refusal>) fails NotEnded {
   claim if succeeds {
-    @ledger.journeys.has_booked(name, ending, old @ledger.journeys)
-      and (old @ledger.journeys).work_of(name) == result.0
+    @ledger.has_booked(name, ending, old @ledger) and (old @ledger).work_of(name) == result.0
   }
 
   // No work becomes useful while a step of its journey's plan is left.
-  claim if not (old @ledger.journeys).steps_left(name).is_empty() {
+  claim if not (old @ledger).steps_left(name).is_empty() {
     @totals().useful_work == (old self).totals().useful_work
   }
 
   claim if fails { identical(self, old self) }
 
   // An open journey can always be abandoned. That refuses its waiting calls, in order of arrival.
-  claim if ending is :abandoned { succeeds == (old @ledger.journeys).is_open(name) }
+  claim if ending is :abandoned { succeeds == (old @ledger).is_open(name) }
   claim if succeeds {
     @accounts_for(result.1, old self)
       and result.1.all(refusal => refusal.reason is :abandoned and ending is :abandoned)
@@ -534,7 +530,7 @@ pub fn Shedder.end_journey(
       }
   }
 
-  claim if ending is :abandoned and (old @ledger.journeys).is_busy(name) {
+  claim if ending is :abandoned and (old @ledger).is_busy(name) {
     every ticket: Ticket {
       if @line.get(ticket) is some(attempt) { attempt.call.journey != name }
     }
@@ -548,17 +544,17 @@ pub fn Shedder.end_journey(
   }
 
   claim identical(@gate, old @gate)
-  claim if not (old @ledger.journeys).is_busy(name) { Line.remove_where never called }
+  claim if not (old @ledger).is_busy(name) { Line.remove_where never called }
 
   // The line may be long, so it's only searched for a journey that could have a call in it.
   var called_off = List<Attempt>()
-  if ending is :abandoned and @ledger.journeys.is_busy(name) {
+  if ending is :abandoned and @ledger.is_busy(name) {
     called_off = @line.remove_where(attempt => attempt.call.journey == name)
   }
 
   // The journey ends first. If the refusals left it quiet, it could push out another quiet one.
-  unsent = @expected_work(@ledger.journeys.steps_left(name))
-  work = @ledger.end_journey(name, ending)
+  unsent = @expected_work(@ledger.steps_left(name))
+  work = @ledger.end(name, ending)
   @door.release(unsent)
   (work, @ledger.refuse_all(called_off, :abandoned, now))
 }
@@ -573,7 +569,7 @@ pub fn Shedder.worker_count(self) -> WorkerCount { @settings.workers }
 pub fn Shedder.report(self, now: MonotonicTime) -> Report {
   claim result.calls == result.waiting + result.tally.total()
   claim result.waiting == @line.size() and result.tally == @ledger.tally
-  claim result.totals == @totals() and result.open_journeys == @ledger.journeys.open_count()
+  claim result.totals == @totals() and result.open_journeys == @ledger.open_count()
   claim result.door == @door.limit() <= result.threshold and result.declined == @declined
 
   Report {
@@ -582,8 +578,8 @@ pub fn Shedder.report(self, now: MonotonicTime) -> Report {
     calls: @next_ticket,
     waiting: @line.size(),
     tally: @ledger.tally,
-    open_journeys: @ledger.journeys.open_count(),
-    totals: @ledger.journeys.totals,
+    open_journeys: @ledger.open_count(),
+    totals: @ledger.totals,
     door: @door.limit(),
     declined: @declined,
   }

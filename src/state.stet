@@ -2,7 +2,7 @@
 import shared_state { SharedState, Table, Tx, Visitor }
 import tasks
 import ./calls { Attempt, Call, ClientId, Name, Refusal, Run }
-import ./journeys { Ending }
+import ./ledger { Ending }
 import ./protocol { BadLine, Command }
 import ./shedder { Shedder }
 

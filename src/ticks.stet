@@ -51,7 +51,7 @@ fn Shedder.adjust(edit self, now: MonotonicTime) -> List<Refusal> {
   move_threshold(edit @gate, edit @shelter, survey, now)
 
   // The door and the line come last, since both have to fit under the new threshold.
-  @door.end_reservations(now, journey => @ledger.journeys.is_open(journey))
+  @door.end_reservations(now, journey => @ledger.is_open(journey))
   @door.adjust(@gate.threshold, survey.has_calls, survey.free_workers, survey.lent, now)
   shed_waiting(edit @line, edit @ledger, @gate, now)
 }
