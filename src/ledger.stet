@@ -71,10 +71,9 @@ pub type Ledger {
 
   // A plan is only set as its journey begins, and only shortened by ticking off a step.
   claim every pub method except [begin, tick_off] { @keeps_plans(old self, changed: none) }
-  claim every pub method except [begin, arrive] { @has_opened_none(old self) }
 
-  // A journey's first ticket is set as it opens, and never changes.
-  claim every pub method except [begin, arrive] { @keeps_first_tickets(old self, 0) }
+  // Only a plan or a call opens a journey. That sets its first ticket, which never changes.
+  claim every pub method except [begin, arrive] { @keeps_first_tickets(old self, opened_at: none) }
 
 // The work done for a journey, if it's open.
 pub spec fn Ledger.work_of(self, name: Name) -> Duration? {
@@ -102,17 +101,11 @@ pub spec fn Ledger.keeps_plans(self, earlier: Ledger, changed: Name?) -> Bool {
 
 pub spec fn Ledger.first_ticket(self, name: Name) -> Ticket? { @open.get(name)?.first_ticket }
 
-// Every journey that's open has the first ticket that it had in `earlier`, or `next_ticket` if it
-// has opened since then.
-pub spec fn Ledger.keeps_first_tickets(self, earlier: Ledger, next_ticket: Ticket) -> Bool {
+// Every journey that's open has the first ticket that it had in `earlier`, or `opened_at` if it has
+// opened since then. So if that's none, no journey has opened.
+pub spec fn Ledger.keeps_first_tickets(self, earlier: Ledger, opened_at: Ticket?) -> Bool {
   every name: Name {
-    if @first_ticket(name) is some(first) { first == (earlier.first_ticket(name) else next_ticket) }
-  }
-}
-
-pub spec fn Ledger.has_opened_none(self, earlier: Ledger) -> Bool {
-  every name: Name {
-    if @is_open(name) { earlier.is_open(name) }
+    if @first_ticket(name) is some(first) { first == (earlier.first_ticket(name) else opened_at) }
   }
 }
 
@@ -170,7 +163,7 @@ pub fn Ledger.begin(
   now: MonotonicTime,
 ) {
   require not @is_open(name)
-  claim @keeps_first_tickets(old self, next_ticket)
+  claim @keeps_first_tickets(old self, opened_at: next_ticket)
   claim @keeps_plans(old self, changed: name)
   claim if @is_open(name) { @steps_left(name) == old plan }
   claim @ever_opened() == (old self).ever_opened() + 1
@@ -185,7 +178,7 @@ pub fn Ledger.begin(
 pub fn Ledger.arrive(edit self, name: Name, ticket: Ticket, now: MonotonicTime) {
   claim @totals == old @totals and @keeps_work(old self, changed: name)
   claim @work_of(name) == ((old self).work_of(name) else 0s)
-  claim @keeps_first_tickets(old self, ticket)
+  claim @keeps_first_tickets(old self, opened_at: ticket)
   claim @open.size() == (old @open).size() + if (old @open).has(name) { 0 } else { 1 }
 
   @open.get_or_insert(name, Journey { first_ticket: ticket, last_answered: now }).unanswered += 1

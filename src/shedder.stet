@@ -88,12 +88,13 @@ pub type Shedder {
 
   // A journey's calls are those that arrive while it's open, and none from before that.
   claim every pub method {
-    @ledger.keeps_first_tickets(old @ledger, old @next_ticket) and every attempt: Attempt {
-      if @ledger.is_open(attempt.call.journey) {
-        @ledger.is_open_for(attempt)
-          == (attempt.ticket >= old @next_ticket or (old @ledger).is_open_for(attempt))
+    @ledger.keeps_first_tickets(old @ledger, opened_at: old @next_ticket)
+      and every attempt: Attempt {
+        if @ledger.is_open(attempt.call.journey) {
+          @ledger.is_open_for(attempt)
+            == (attempt.ticket >= old @next_ticket or (old @ledger).is_open_for(attempt))
+        }
       }
-    }
   }
 
   claim every name: Name {
