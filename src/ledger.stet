@@ -61,19 +61,21 @@ pub type Ledger {
   claim @totals.open_work.micros() == @shares.entry_list().sum(share => share.value.micros())
 
   // Work and journeys move from one total to another, and none is lost or counted twice.
-  claim every pub method except [complete] { @totals.all_work() == (old @totals).all_work() }
-  claim every pub method except [begin, arrive] { @ever_opened() == (old self).ever_opened() }
+  claim every method except [complete, call_answered, add_waste] {
+    @totals.all_work() == (old @totals).all_work()
+  }
+  claim every method except [begin, arrive] { @ever_opened() == (old self).ever_opened() }
 
   // Only a client can say that a journey has finished.
-  claim every pub method except [end] {
+  claim every method except [end, book] {
     @totals.useful_work == old @totals.useful_work and @totals.finished == old @totals.finished
   }
 
-  // A plan is only set as its journey begins, and only shortened by ticking off a step.
-  claim every pub method except [begin, tick_off] { @keeps_plans(old self, changed: none) }
+  // A plan is only set as its journey begins, and only shortened by a run that has ended.
+  claim every method except [begin, complete, tick_off] { @keeps_plans(old self, changed: none) }
 
   // Only a plan or a call opens a journey. That sets its first ticket, which never changes.
-  claim every pub method except [begin, arrive] { @keeps_first_tickets(old self, opened_at: none) }
+  claim every method except [begin, arrive] { @keeps_first_tickets(old self, opened_at: none) }
 
 // The work done for a journey, if it's open.
 pub spec fn Ledger.work_of(self, name: Name) -> Duration? {

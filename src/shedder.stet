@@ -547,6 +547,8 @@ pub fn Shedder.end_journey(
   claim identical(@gate, old @gate)
   claim if not (old @ledger).is_busy(name) { Line.remove_where never called }
 
+  unsent = @expected_work(@ledger.steps_left(name))
+
   // The line may be long, so it's only searched for a journey that could have a call in it.
   var called_off = List<Attempt>()
   if ending is :abandoned and @ledger.is_busy(name) {
@@ -554,7 +556,6 @@ pub fn Shedder.end_journey(
   }
 
   // The journey ends first. If the refusals left it quiet, it could push out another quiet one.
-  unsent = @expected_work(@ledger.steps_left(name))
   work = @ledger.end(name, ending)
   @door.release(unsent)
   (work, @ledger.refuse_all(called_off, :abandoned, now))
