@@ -32,7 +32,7 @@ type Journey {
   // name.
   first_ticket: Ticket,
   work: Work = 0s,
-  has_started: Bool = false,  // whether any of its calls has been given to a worker
+  has_run: Bool = false,
   unanswered: Size = 0,
   last_answered: MonotonicTime,
 
@@ -189,7 +189,6 @@ pub fn Ledger.arrive(edit self, name: Name, ticket: Ticket, now: MonotonicTime) 
 }
 
 pub fn Ledger.start(edit self, take attempt: Attempt, now: MonotonicTime) -> Run {
-  @open.at_to_edit(attempt.call.journey).has_started = true
   @tally.running += 1
   Run { attempt, started: now }
 }
@@ -273,6 +272,7 @@ fn Ledger.call_answered(edit self, name: Name, work: Duration?, now: MonotonicTi
 
   edit journey = @open.at_to_edit(name)
   if work is some(took) {
+    journey.has_run = true
     journey.work += took
     @totals.open_work += took
   }
@@ -297,13 +297,21 @@ fn Ledger.limit_quiet(edit self) {
   }
 }
 
-// Returns the work that was done for the journey.
+// Takes the calls that were in line off a journey that's about to be abandoned, so that `end` can
+// tell that any others are running. Unlike a refusal, this never makes the journey quiet.
+pub fn Ledger.call_off(edit self, name: Name, count: Size) {
+  claim every other: Name { other == name or @open.get(other) == (old @open).get(other) }
+
+  @open.at_to_edit(name).unanswered -= count
+}
+
+// Returns the work that was done for the journey. To abandon one, first call off its waiting calls.
 pub fn Ledger.end(edit self, name: Name, ending: Ending) -> Duration fails NotEnded {
   claim succeeds
     == ((old @open).get(name) is some(journey)
       and (ending is :abandoned or (journey.unanswered == 0 and journey.steps_left().is_empty())))
   claim if succeeds {
-    @has_booked(name, ending, old self) and (old self).work_of(name) == result
+    @has_booked(name, ending, old self, in_line: 0) and (old self).work_of(name) == result
   }
 
   claim if fails { identical(self, old self) }
@@ -324,12 +332,18 @@ pub fn Ledger.abandon_timed_out(edit self, now: MonotonicTime) {
 }
 
 // Just this journey has closed since `earlier`. It's counted by its ending, and its work is useful
-// if it finished and wasted if it didn't.
-pub spec fn Ledger.has_booked(self, name: Name, ending: Ending, earlier: Ledger) -> Bool {
+// if it finished and wasted if it didn't. `in_line` is how many of its calls were waiting then.
+pub spec fn Ledger.has_booked(
+  self,
+  name: Name,
+  ending: Ending,
+  earlier: Ledger,
+  in_line: Int,
+) -> Bool {
   journey = earlier.open.get(name) else return false
   was = earlier.totals
   is_finished = ending is :finished
-  has_started = journey.has_started
+  has_started = journey.has_run or journey.unanswered > in_line
   work = journey.work.micros()
   @work_of(name) is none
     and (every other: Name { other == name or @open.get(other) == earlier.open.get(other) })
@@ -345,7 +359,7 @@ pub spec fn Ledger.has_booked(self, name: Name, ending: Ending, earlier: Ledger)
 }
 
 fn Ledger.book(edit self, name: Name, ending: Ending) -> Duration {
-  claim @has_booked(name, ending, old self) and (old self).work_of(name) == result
+  claim @has_booked(name, ending, old self, in_line: 0) and (old self).work_of(name) == result
 
   journey = copy @open.at(name)
   @open.remove(name)
@@ -358,7 +372,8 @@ fn Ledger.book(edit self, name: Name, ending: Ending) -> Duration {
       @totals.useful_work += journey.work
     }
     :abandoned => {
-      if journey.has_started { @totals.broken += 1 } else { @totals.turned_away += 1 }
+      is_running = journey.unanswered > 0
+      if journey.has_run or is_running { @totals.broken += 1 } else { @totals.turned_away += 1 }
       @totals.wasted_work += journey.work
     }
   }

@@ -511,7 +511,8 @@ pub fn Shedder.end_journey(
   now: MonotonicTime,
 ) -> (Duration, List<Refusal>) fails NotEnded {
   claim if succeeds {
-    @ledger.has_booked(name, ending, old @ledger) and (old @ledger).work_of(name) == result.0
+    @ledger.has_booked(name, ending, old @ledger, in_line: result.1.size)
+      and (old @ledger).work_of(name) == result.0
   }
 
   // No work becomes useful while a step of its journey's plan is left.
@@ -553,10 +554,12 @@ pub fn Shedder.end_journey(
   var called_off = List<Attempt>()
   if ending is :abandoned and @ledger.is_busy(name) {
     called_off = @line.remove_where(attempt => attempt.call.journey == name)
+    @ledger.call_off(name, called_off.size)
   }
 
   // The journey ends first. If the refusals left it quiet, it could push out another quiet one.
   work = @ledger.end(name, ending)
+  prove @ledger.has_booked(name, ending, old @ledger, in_line: called_off.size)
   @door.release(unsent)
   (work, @ledger.refuse_all(called_off, :abandoned, now))
 }
