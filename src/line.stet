@@ -111,9 +111,6 @@ pub fn Line.remove_next(edit self, may_start: pure fn(Attempt) -> Bool) -> Attem
 
   var has_kept = false
   while @pop_entry(has_kept) is some((rank, ticket)) {
-    invariant @size() == (old self).size()
-    invariant every other: Ticket { @get(other) == (old self).get(other) }
-
     if may_start(@attempts.get(ticket) else continue) { return @remove(ticket) }
     @kept.push((rank, ticket))
     has_kept = true

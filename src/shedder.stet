@@ -559,8 +559,10 @@ pub fn Shedder.end_journey(
 
   // The journey ends first. If the refusals left it quiet, it could push out another quiet one.
   work = @ledger.end(name, ending)
-  prove @ledger.has_booked(name, ending, old @ledger, in_line: called_off.size)
   @door.release(unsent)
+
+  // The journey is fully booked by now, and the refusals only change the tally.
+  prove @ledger.has_booked(name, ending, old @ledger, in_line: called_off.size)
   (work, @ledger.refuse_all(called_off, :abandoned, now))
 }
 
