@@ -63,6 +63,21 @@ fn reported(names: [Str], connection: Str = "observer") -> Text {
 
 const journey_counts: [Str] = ["open", "finished", "broken", "turned_away"]
 
+test "README.md's example sheds a call, and finishes a journey" with scenarios {
+  with_server(target_delay: default_delay, () => {
+    wait(each(0s, 30s))
+    expect reply_to("call 1 ann high 9000 cart 100") == "done 1 waited_ms=0 ran_ms=100"
+    expect reply_to("call 2 bob low 9000 cart 100") == "done 2 waited_ms=0 ran_ms=100"
+    expect ask("team", ["call 3 ann high 9000 pay 3000", "call 4 bob low 9000 pay 100"], 1)
+      == ["refused 4 shed rank=941 threshold=941"]
+    expect reply_to("abandon bob") == "abandoned bob work_ms=100"
+    expect next_reply() == "done 3 waited_ms=0 ran_ms=3000"
+    expect reply_to("finish ann") == "finished ann work_ms=3100"
+    expect reported(["shed", "finished", "broken", "useful_ms", "wasted_ms"])
+      == "shed=1 finished=1 broken=1 useful_ms=3100 wasted_ms=100"
+  })
+}
+
 test "one connection carries many calls, and each is answered when it ends" with scenarios {
   with_server(workers: 2, () => {
     calls = ["call a j normal 900 k 300", "call b j normal 900 k 100", "call c j normal 900 k 50"]
