@@ -301,6 +301,11 @@ fn Ledger.limit_quiet(edit self) {
 // tell that any others are running. Unlike a refusal, this never makes the journey quiet.
 pub fn Ledger.call_off(edit self, name: Name, count: Size) {
   claim every other: Name { other == name or @open.get(other) == (old @open).get(other) }
+  claim (old @open).get(name) is some(was)
+    and @open.get(name) is some(journey)
+    and identical(journey, Journey { ..was, unanswered: journey.unanswered })
+    and journey.unanswered == was.unanswered - count
+  claim @totals == old @totals and @open.size() == (old @open).size()
 
   @open.at_to_edit(name).unanswered -= count
 }
